@@ -1,0 +1,98 @@
+// An election: its seat rules, parties and districts, as election.json gives them.
+import json { Json }
+import ./rules { Method, Rules, SeatCount, Threshold }
+
+pub type Name = Text where not it.is_blank(), "can't be blank"
+
+pub table Color {
+  red
+  orange
+  yellow
+  green
+  teal
+  blue
+  purple
+  pink
+  brown
+  gray
+}
+
+pub data Party { code: Name, name: Name, color: Color }
+
+// `ballot` has the codes of the parties that stand here. A district's counts and seats are listed
+// in that order.
+pub data District { name: Text, rules: Rules, ballot: List<Text> }
+
+pub data Election {
+  name: Text,
+  method: Method,
+  threshold: Threshold,
+  parties: List<Party>,
+  districts: List<District>,
+}
+
+data DistrictEntry { name: Name, seats: SeatCount, parties: List<Text>? = none }
+
+data ElectionFile is Json {
+  name: Name,
+  method: Method,
+  threshold_percent: Threshold = 0,
+  parties: List<Party>,
+  districts: List<DistrictEntry>,
+}
+
+pub data InvalidElection { reason: Text }
+
+pub fn Election.parse(source: [u8]) -> Election {
+  file = json.decode_strict<ElectionFile>(source) catch e { fail InvalidElection { reason: "{e}" } }
+  codes: List<Text> = file.parties.map(party => party.code)
+  check_names("parties", codes)
+  check_names("districts", file.districts.map(entry => entry.name))
+
+  var districts = List<District>()
+  for entry in file.districts {
+    ballot = entry.parties else codes
+    check_names("the parties of {entry.name}", ballot)
+    if ballot.first_where(code => not codes.has(code)) is some(code) {
+      fail InvalidElection { reason: "the parties of {entry.name}: there's no party {code}" }
+    }
+
+    seat_rules = Rules {
+      method: file.method,
+      threshold: file.threshold_percent,
+      seats: entry.seats,
+    }
+
+    districts.push(District { name: entry.name, rules: seat_rules, ballot })
+  }
+
+  Election {
+    name: file.name,
+    method: file.method,
+    threshold: file.threshold_percent,
+    parties: file.parties,
+    districts,
+  }
+}
+
+// Reports find districts and parties by name, so no two may share one.
+fn check_names(list_name: Str, names: [Text]) {
+  if names.is_empty() {
+    fail InvalidElection { reason: "{list_name}: the list is empty" }
+  }
+
+  var seen = Set<Text>()
+  for name in names {
+    if not seen.add(name) {
+      fail InvalidElection { reason: "{list_name}: {name} is there twice" }
+    }
+  }
+}
+
+pub fn Election.seats(self) -> Int { @districts.sum(district => district.rules.seats) }
+
+// Describes the rules in a few words, such as "D'Hondt, 5% district threshold".
+pub fn Election.rules_text(self) -> Text {
+  if @threshold == 0 { return @method.title }
+  "{@method.title}, {@threshold.text().without_trailing_zeros()}% district threshold"
+}

@@ -1,0 +1,37 @@
+import ./samples { election_json, small_election }
+
+// Returns why the sample is refused after one edit.
+fn refusal(original: Str, replacement: Str) -> Text {
+  _ = Election.parse(election_json.replace(original, replacement)) catch e { return e.reason }
+  "accepted"
+}
+
+test "every party stands in a district, unless the district lists its own" {
+  small = small_election()
+  expect small.districts.map(district => district.ballot.join(" ")) == ["RED GRN BLU", "BLU RED"]
+  expect small.districts[1].rules == Rules { method: :dhondt, threshold: 5, seats: 3 }
+  expect small.seats() == 8
+}
+
+test "the rules are described in words" {
+  expect small_election().rules_text() == "D'Hondt, 5% district threshold"
+  expect Election { ..small_election(), threshold: 3.25 }.rules_text().contains(" 3.25% ")
+  expect Election { ..small_election(), threshold: 0 }.rules_text() == "D'Hondt"
+}
+
+test "names that a report couldn't tell apart are refused" {
+  expect refusal("GRN", "RED") == "parties: RED is there twice"
+  expect refusal("Isles", "North") == "districts: North is there twice"
+  expect refusal(`["BLU", "RED"]`, `["BLU", "BLU"]`) == "the parties of Isles: BLU is there twice"
+  expect refusal(`["BLU", "RED"]`, `["TAN"]`) == "the parties of Isles: there's no party TAN"
+  expect refusal(`["BLU", "RED"]`, "[]") == "the parties of Isles: the list is empty"
+  expect refusal("Isles", " ").contains("can't be blank")
+}
+
+test "a rule that's misspelled or out of range is refused, and never ignored" {
+  expect refusal("threshold_percent", "treshold_percent").contains("treshold_percent")
+  expect refusal("dhondt", "hare").contains("method")
+  expect refusal(`percent": 5`, each(`percent": 100`, `percent": -1`, `percent": 4.999`))
+    .contains("threshold_percent")
+  expect refusal(`"seats": 5`, each(`"seats": 0`, `"seats": 1001`)).contains("districts[0].seats")
+}

@@ -1,0 +1,23 @@
+// A small election that the tests share.
+import ./election { Election }
+
+pub const election_json = """
+  \{
+    "name": "Test Assembly",
+    "method": "dhondt",
+    "threshold_percent": 5,
+    "parties": [
+      \{"code": "RED", "name": "Red Party", "color": "red"},
+      \{"code": "GRN", "name": "Green Party", "color": "green"},
+      \{"code": "BLU", "name": "Blue Party", "color": "blue"}
+    ],
+    "districts": [
+      \{"name": "North", "seats": 5},
+      \{"name": "Isles", "seats": 3, "parties": ["BLU", "RED"]}
+    ]
+  }
+  """
+
+pub fn small_election() -> Election {
+  Election.parse(election_json) catch e { panic("the sample is invalid: {e.reason}") }
+}
