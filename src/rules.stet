@@ -22,3 +22,35 @@ pub table Method        | title: Str {
 pub Method is Json
 
 pub data Rules { method: Method, threshold: Threshold, seats: SeatCount }
+
+pub type Divisor = Int where 1 <= it <= 10 * max_seats + 5
+
+// Returns what a party's votes are divided by to compete for one more seat, once it holds `held`.
+// The modified series 1.4, 3, 5, … is multiplied by 5 to make it whole, which keeps its order.
+pub fn Method.divisor(self, held: Seats) -> Divisor {
+  match self {
+    :dhondt => held + 1
+    :sainte_lague => 2 * held + 1
+    :modified_sainte_lague => if held == 0 { 7 } else { 10 * held + 5 }
+  }
+}
+
+// A fraction. The division is never done.
+pub data Quotient { votes: Votes, divisor: Divisor }
+
+pub fn Quotient.beats(self, other: Quotient) -> Bool {
+  @votes * other.divisor > other.votes * @divisor
+}
+
+pub fn Rules.quotient(self, votes: Votes, held: Seats) -> Quotient {
+  Quotient { votes, divisor: @method.divisor(held) }
+}
+
+// A threshold's units are hundredths of a percent.
+const units_in_whole = 10_000
+
+// Returns the fewest votes with which a party competes for seats when `total` have been counted.
+// Exactly the threshold is enough, but no votes at all never is.
+pub fn Rules.votes_to_compete(self, total: Votes) -> Votes {
+  max((@threshold.units * total).ceil_div(units_in_whole), 1)
+}
