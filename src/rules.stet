@@ -47,7 +47,7 @@ pub fn Rules.quotient(self, votes: Votes, held: Seats) -> Quotient {
 }
 
 // A threshold's units are hundredths of a percent.
-const units_in_whole = 10_000
+pub const units_in_whole = 10_000
 
 // Returns the fewest votes with which a party competes for seats when `total` have been counted.
 // Exactly the threshold is enough, but no votes at all never is.
