@@ -1,7 +1,7 @@
 // Finds who holds a district's last seat, who is nearest to taking it, and by how many votes.
 import ./count { Count }
 import ./law { is_higher, qualifies }
-import ./rules { Quotient, Rules, Seats, Votes, units_in_whole }
+import ./rules { Quotient, Rules, Seats, Votes }
 
 // Parties are given by their positions on the ballot. Several are listed if they're exactly level.
 // `challengers` is empty, and `gap` is none, only if no other party stands.
@@ -65,7 +65,5 @@ fn votes_to_pass(
   }
 
   to_beat = holder_votes * rules.method.divisor(held) / rules.method.divisor(holder_seats - 1) + 1
-  share = rules.threshold.units
-  to_qualify = (share * total - units_in_whole * votes).ceil_div(units_in_whole - share)
-  max(to_beat - votes, to_qualify)
+  max(to_beat - votes, rules.votes_short_of_threshold(votes, total))
 }

@@ -47,10 +47,17 @@ pub fn Rules.quotient(self, votes: Votes, held: Seats) -> Quotient {
 }
 
 // A threshold's units are hundredths of a percent.
-pub const units_in_whole = 10_000
+const units_in_whole = 10_000
 
 // Returns the fewest votes with which a party competes for seats when `total` have been counted.
 // Exactly the threshold is enough, but no votes at all never is.
 pub fn Rules.votes_to_compete(self, total: Votes) -> Votes {
   max((@threshold.units * total).ceil_div(units_in_whole), 1)
+}
+
+// Returns how many new votes a party needs to meet the threshold, given that they add to the total
+// too. It's 0 or less if the party meets it already.
+pub fn Rules.votes_short_of_threshold(self, votes: Votes, total: Votes) -> Int {
+  share = @threshold.units
+  (share * total - units_in_whole * votes).ceil_div(units_in_whole - share)
 }

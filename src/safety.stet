@@ -1,0 +1,76 @@
+// Decides which seats the uncounted ballots can't take.
+//
+// The bound assumes the worst for a party: it gets none of those ballots, its rivals share them in
+// whatever way hurts it most, and it loses every tie. A party loses its nth seat only if rivals
+// fill all but n - 1 seats with quotients as high as its nth. Each rival has a price in ballots for
+// each number of such quotients, so finding their cheapest way to do it is a knapsack problem.
+import ./count { Count }
+import ./rules { Quotient, Rules, Seats, Votes, max_ballots }
+
+// A number of ballots, where one more than are uncounted stands for any that's out of reach.
+type Price = Int where 0 <= it <= max_ballots + 1
+
+// Returns how many of the `won` seats that a party has now are safe.
+pub fn safe_seats(rules: Rules, count: Count, party: Size, won: Seats) -> Seats {
+  require party < count.votes.size and won <= rules.seats
+
+  var safe: Seats = 0, at_most = won
+  while safe < at_most {
+    middle = (safe + at_most + 1) / 2
+    if is_safe(rules, count, party, middle) { safe = middle } else { at_most = middle - 1 }
+  }
+
+  safe
+}
+
+// Returns true only if the party is sure of at least `seats` seats.
+fn is_safe(rules: Rules, count: Count, party: Size, seats: Seats) -> Bool {
+  require party < count.votes.size and 1 <= seats <= rules.seats
+
+  // The threshold rises as ballots are counted.
+  if count.votes[party] < rules.votes_to_compete(count.counted + count.uncounted) { return false }
+
+  target = rules.quotient(count.votes[party], seats - 1)
+  to_fill = rules.seats - seats + 1
+
+  // cheapest[n] is the fewest ballots with which the rivals so far could fill n seats.
+  var cheapest = List.filled(to_fill + 1, Price(count.uncounted + 1))
+  cheapest[0] = 0
+  for rival, votes in count.votes {
+    if rival != party {
+      cheapest = with_rival(cheapest, prices(rules, count, votes, target, to_fill))
+    }
+  }
+
+  cheapest[to_fill] > count.uncounted
+}
+
+// Returns the ballots that a rival with `votes` needs in order to have 0, 1, 2, … quotients as high
+// as `target`. The list ends at `most` quotients, or where the uncounted ballots run out.
+fn prices(rules: Rules, count: Count, votes: Votes, target: Quotient, most: Seats) -> List<Price> {
+  to_qualify = max(rules.votes_short_of_threshold(votes, count.counted), 0)
+  var found: List<Price> = [0]
+  for held in 0..most {
+    to_match = (target.votes * rules.method.divisor(held)).ceil_div(target.divisor) - votes
+    price = max(to_match, to_qualify)
+    if price > count.uncounted { break }
+    found.push(price)
+  }
+
+  found
+}
+
+// Returns `cheapest` as it is once one more rival can fill some of the seats.
+fn with_rival(cheapest: [Price], rival_prices: [Price]) -> List<Price> {
+  var after = List<Price>()
+  for seats, without_rival in cheapest {
+    var best = without_rival
+    for share in 0..min(seats + 1, rival_prices.size) {
+      best = min(best, cheapest[seats - share] + rival_prices[share])
+    }
+
+    after.push(best)
+  }
+
+  after
+}
