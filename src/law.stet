@@ -25,3 +25,11 @@ pub spec fn qualifies(rules: Rules, votes: Int, total: Int) -> Bool {
 pub spec fn competes(rules: Rules, count: Count, party: Int) -> Bool {
   0 <= party < count.votes.size and qualifies(rules, count.votes[party], count.counted)
 }
+
+// Whether counting some or all of the uncounted ballots could turn `count` into `later`. Some of
+// them may be spoiled, or may not exist.
+pub spec fn can_follow(count: Count, later: Count) -> Bool {
+  later.votes.size == count.votes.size
+    and later.votes.sum() <= count.votes.sum() + count.uncounted
+    and every party in 0..count.votes.size { later.votes[party] >= count.votes[party] }
+}
