@@ -21,3 +21,13 @@ pub const election_json = """
 pub fn small_election() -> Election {
   Election.parse(election_json) catch e { panic("the sample is invalid: {e.reason}") }
 }
+
+pub fn north(number: Int, red: Int, green: Int, blue: Int, uncounted: Int) -> Text {
+  votes = "\{\"RED\": {red}, \"GRN\": {green}, \"BLU\": {blue}}"
+  "\{\"district\": \"North\", \"number\": {number}, \"votes\": {votes}, \"uncounted\": {uncounted}}\n"
+}
+
+pub fn isles(number: Int, red: Int, blue: Int, uncounted: Int) -> Text {
+  votes = "\{\"RED\": {red}, \"BLU\": {blue}}"
+  "\{\"district\": \"Isles\", \"number\": {number}, \"votes\": {votes}, \"uncounted\": {uncounted}}\n"
+}

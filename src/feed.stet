@@ -1,0 +1,130 @@
+// Reads the districts' reports, which arrive as lines of JSON, and keeps the latest of each.
+import json { Json }
+import ./count { Count }
+import ./election { District, Election }
+import ./law { can_follow }
+import ./rules { Votes, max_ballots }
+
+pub type ReportNumber = Int where it >= 1
+
+// A report gives a district's whole count so far, and not what's new since the one before.
+data Line is Json {
+  district: Text,
+  number: ReportNumber,
+  votes: Map<Text, Votes>,
+  uncounted: Votes,
+}
+
+// `last_correction` is the number of the district's latest report that contradicted the one before.
+pub data Report { number: ReportNumber, count: Count, last_correction: ReportNumber? = none }
+
+pub data Refusal is Json { line: Size, reason: Text }
+
+// `latest` has an item for each district. `unfinished_line` is one that's still being written.
+pub data Feed { latest: List<Report?>, refusals: List<Refusal> = [], unfinished_line: Size? = none }
+
+data BadReport { reason: Text }
+
+// `accepted` has every report so far by district and number, to tell a repeat from a conflict.
+type Reader {
+  election: read Election,
+  positions: Map<Text, Size>,
+  latest: List<Report?>,
+  accepted: Map<(Size, ReportNumber), Count> = Map(),
+}
+
+// A line that can't be used is listed, and changes nothing else.
+pub fn Feed.parse(election: Election, source: [u8]) -> Feed {
+  var reader = Reader { election, positions: Map(), latest: election.districts.map(_ => none) }
+  for position, district in election.districts { reader.positions[district.name] = position }
+
+  var refusals = List<Refusal>(), unfinished_line: Size? = none
+  lines = source.split('\n').list()
+  for index, line in lines {
+    if line.trim().is_empty() { continue }
+    if index == lines.size - 1 and not is_json(line) {
+      unfinished_line = index + 1
+    } else {
+      reader.add(line) catch e { refusals.push(Refusal { line: index + 1, reason: e.reason }) }
+    }
+  }
+
+  Feed { latest: reader.latest, refusals, unfinished_line }
+}
+
+fn is_json(source: [u8]) -> Bool {
+  _ = json.parse(source) catch _ { return false }
+  true
+}
+
+fn Reader.add(edit self, source: [u8]) {
+  line = json.decode_strict<Line>(source, ignores_unknown_names: true) catch e {
+    fail BadReport { reason: "{e}" }
+  }
+
+  position = @positions.get(line.district)
+    else fail BadReport { reason: "there's no district {line.district}" }
+  count = line.count(@election.districts[position])
+  if @accepted.get((position, line.number)) is some(earlier) {
+    if earlier == count { return }
+    fail line.refuse("it came before with other figures, and a correction needs a higher number")
+  }
+
+  // A late report is listed too, or one mistyped number would silence a district all night.
+  if not receive(edit @latest[position], line.number, count) {
+    fail line.refuse("it came after a report with a higher number")
+  }
+
+  @accepted[(position, line.number)] = count
+}
+
+fn Line.refuse(self, reason: Str) -> BadReport {
+  BadReport { reason: "{@district}, report {@number}: {reason}" }
+}
+
+fn Line.count(self, district: District) -> Count {
+  for code, _ in @votes {
+    if not district.ballot.has(code) { fail @refuse("{code} isn't on the ballot") }
+  }
+
+  var votes = List<Votes>()
+  for code in district.ballot {
+    votes.push(@votes.get(code) else fail @refuse("{code} is missing"))
+  }
+
+  Count.of(votes, @uncounted) else fail @refuse("it has over {max_ballots.with_commas()} ballots")
+}
+
+// Replaces a district's report, and returns true, if this one has a higher number.
+fn receive(edit latest: Report?, number: ReportNumber, take count: Count) -> Bool {
+  claim result == (number > ((old latest)?.number else 0))
+  claim if result {
+    latest is some(now) and now.number == number and now.count == count
+  } else {
+    latest == old latest
+  }
+
+  // A count that the earlier report's safe seats didn't allow for is marked as a correction.
+  claim if result and old latest is some(earlier) and not can_follow(earlier.count, count) {
+    latest?.last_correction == number
+  }
+
+  var last_correction: ReportNumber? = none
+  if latest is some(earlier) {
+    if number <= earlier.number { return false }
+    last_correction = if continues(earlier.count, count) { earlier.last_correction } else { number }
+  }
+
+  latest = Report { number, count, last_correction }
+  true
+}
+
+// Whether no party has lost votes, and the district has no more ballots than it allowed for.
+fn continues(earlier: Count, later: Count) -> Bool {
+  if later.votes.size != earlier.votes.size { return false }
+  for party, votes in later.votes {
+    if votes < earlier.votes[party] { return false }
+  }
+
+  later.counted + later.uncounted <= earlier.counted + earlier.uncounted
+}

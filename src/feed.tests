@@ -1,0 +1,78 @@
+import ./model { count_of }
+import ./samples { isles, north, small_election }
+
+fn feed_of(lines: [Text]) -> Feed { Feed.parse(small_election(), lines.join("")) }
+
+const first = north(1, 50, 30, 20, uncounted: 100)
+
+test "votes are put in the order of the district's ballot" {
+  expect feed_of([isles(1, red: 7, blue: 9, uncounted: 4)])
+    == Feed { latest: [none, Report { number: 1, count: count_of([9, 7], 4) }] }
+}
+
+test "a later report replaces the earlier one" {
+  expect feed_of([first, north(2, 90, 40, 20, uncounted: 50)]).latest[0]
+    == Report { number: 2, count: count_of([90, 40, 20], 50) }
+}
+
+test "fewer votes or more ballots make a correction, which later reports remember" {
+  corrected = each(north(2, 49, 31, 20, uncounted: 100), north(2, 50, 30, 20, uncounted: 101))
+  expect feed_of([first, corrected]).latest[0]?.last_correction == 2
+  expect feed_of([first, corrected, north(3, 60, 40, 20, uncounted: 0)]).latest[0]?.last_correction
+    == 2
+}
+
+test "a second copy of an old report changes nothing" {
+  corrected = north(2, 30, 50, 20, uncounted: 100)
+  expect feed_of([first, corrected, first, corrected]) == feed_of([first, corrected])
+}
+
+test "a bad line is listed, and the rest still count" {
+  second = north(2, 60, 30, 20, uncounted: 90)
+  third = north(3, 70, 30, 20, uncounted: 80)
+  (line, reason) = each(
+    (first, "North, report 1: it came after a report with a higher number"),
+    (second.replace("60", "61"), "North, report 2: it came before with other figures"),
+    (third.replace("North", "South"), "there's no district South"),
+    (third.replace("GRN", "TAN"), "North, report 3: TAN isn't on the ballot"),
+    (third.replace(`"GRN": 30, `, ""), "North, report 3: GRN is missing"),
+    (third.replace(`"GRN": 30`, `"GRN": 30, "GRN": 31`), `"votes.*": appears twice`),
+    (third.replace("70", "-70"), `"votes.*": must be`),
+    (third.replace("70", "70.5"), `"votes.*": must be`),
+    (third.replace("70", "999999999999"), "it has over 1,000,000,000,000 ballots"),
+    (third.replace("uncounted", "left"), "uncounted"),
+    (Text("hello\n"), ""),
+  )
+  other = isles(1, 7, 9, uncounted: 4)
+  feed = feed_of([second, "\r\n", line, other])
+  expect feed.latest == feed_of([second, other]).latest
+  expect feed.refusals.size == 1 and feed.refusals[0].line == 3
+  expect feed.refusals[0].reason.contains(reason)
+}
+
+test "a line that's half written is waited for" {
+  written = each(1..first.size - 1)
+  expect feed_of([first[..written]]) == Feed { latest: [none, none], unfinished_line: 1 }
+}
+
+test "CR LF, a byte-order mark, extra fields and a missing last newline are accepted" {
+  line = each(first.replace("\n", "\r\n"), "\u{feff}{first}", first.replace("}\n", ", \"at\": 9}"))
+  expect feed_of([line]) == feed_of([first])
+}
+
+type FewReports = Int where 1 <= it <= 5
+
+test "the highest number wins in any order, with any repeats" (numbers: List<FewReports>) {
+  feed = feed_of(numbers.map(number => north(number, 100 - number, number, 0, uncounted: 0)))
+  highest = numbers.max() else return
+  expect feed.latest[0]?.count == count_of([100 - highest, highest, 0])
+}
+
+test "a damaged line is never silently dropped" (position: u8, byte: u8) {
+  var line = copy first.bytes
+  line[Int(position) % line.size] = byte
+  feed = Feed.parse(small_election(), line)
+  expect feed.latest[0] is not none
+    or not feed.refusals.is_empty()
+    or feed.unfinished_line is not none
+}
