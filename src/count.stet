@@ -10,6 +10,10 @@ pub type Count {
   claim @counted == @votes.sum()
   claim @counted + @uncounted <= max_ballots
 
+pub fn Count.empty(parties: Size) -> Count {
+  Count { votes: List.filled(parties, Votes(0)), counted: 0, uncounted: 0 }
+}
+
 // Returns none if that would be more than `max_ballots` in all.
 pub fn Count.of(take votes: List<Votes>, uncounted: Votes) -> Count? {
   claim (result is none) == (votes.sum() + uncounted > max_ballots)

@@ -1,4 +1,5 @@
 // A small election that the tests share.
+import ./board { Board }
 import ./election { Election }
 
 pub const election_json = """
@@ -30,4 +31,19 @@ pub fn north(number: Int, red: Int, green: Int, blue: Int, uncounted: Int) -> Te
 pub fn isles(number: Int, red: Int, blue: Int, uncounted: Int) -> Text {
   votes = "\{\"RED\": {red}, \"BLU\": {blue}}"
   "\{\"district\": \"Isles\", \"number\": {number}, \"votes\": {votes}, \"uncounted\": {uncounted}}\n"
+}
+
+pub fn board_after(lines: [Text]) -> Board { Board.new(small_election()).with_feed(lines.join("")) }
+
+pub type Tens = Int where 0 <= it <= 6
+
+// A report for tests to generate. Its round numbers often tie.
+pub data AnyReport { is_north: Bool, red: Tens, green: Tens, blue: Tens, uncounted: Tens }
+
+pub fn AnyReport.line(self, number: Int) -> Text {
+  if @is_north {
+    return north(number, 10 * @red, 10 * @green, 10 * @blue, 10 * @uncounted)
+  }
+
+  isles(number, 10 * @red, 10 * @blue, 10 * @uncounted)
 }

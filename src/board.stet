@@ -1,0 +1,88 @@
+// The whole parliament at one moment: each district's result for its latest report, and the totals.
+import json { Json }
+import ./election { Election }
+import ./feed { Feed }
+import ./results { DistrictResult }
+
+pub type Board {
+  pub readonly election: Election,
+  pub readonly feed: Feed,
+  pub readonly districts: List<DistrictResult>,
+}
+  claim @feed.latest.size == @election.districts.size
+    and @districts.size == @election.districts.size
+
+  // No result is left over from an earlier report.
+  claim every at in 0..@districts.size {
+    @districts[at] == DistrictResult.of(@election.districts[at], @feed.latest[at])
+  }
+
+pub fn Board.new(take election: Election) -> Board {
+  feed = Feed { latest: election.districts.map(_ => none) }
+  districts = election.districts.map(district => DistrictResult.of(district, none))
+  Board { election, feed, districts }
+}
+
+// Returns the board for all that the feed now holds. Only districts whose reports differ from this
+// board's are worked out again.
+pub fn Board.with_feed(self, source: [u8]) -> Board {
+  feed = Feed.parse(@election, source)
+  var districts = List<DistrictResult>()
+  for at, district in @election.districts {
+    latest = feed.latest[at]
+    districts.push(
+      if latest == @feed.latest[at] { @districts[at] } else { DistrictResult.of(district, latest) }
+    )
+  }
+
+  Board { election: @election, feed, districts }
+}
+
+// `seats` includes the safe ones. `ties` is the number of districts where the party is tied for
+// one more.
+pub data PartyTotal {
+  party: Text,
+  name: Text,
+  votes: Int = 0,
+  seats: Int = 0,
+  safe: Int = 0,
+  ties: Int = 0,
+}
+
+// `parties` is in the election's order.
+pub data Totals is Json {
+  seats: Int,
+  majority: Int,
+  parties: List<PartyTotal>,
+  tied: Int = 0,
+  undecided: Int = 0,
+  districts_reporting: Int = 0,
+}
+
+pub fn Board.totals(self) -> Totals {
+  seats = @election.seats()
+  var totals = Totals { seats, majority: seats / 2 + 1, parties: [] }
+  var positions = Map<Text, Size>()
+  for party in @election.parties {
+    positions[party.code] = totals.parties.size
+    totals.parties.push(PartyTotal { party: party.code, name: party.name })
+  }
+
+  for district in @districts {
+    totals.tied += district.tie?.seats else 0
+    totals.undecided += district.undecided
+    if district.report is not none { totals.districts_reporting += 1 }
+
+    for result in district.parties {
+      edit total = totals.parties[positions.get(result.party) else panic("ballots were checked")]
+      total.votes += result.votes
+      total.seats += result.seats
+      total.safe += result.safe
+      if district.tie is some(tie) and tie.parties.has(result.party) { total.ties += 1 }
+    }
+  }
+
+  totals
+}
+
+pub fn Totals.safe(self) -> Int { @parties.sum(party => party.safe) }

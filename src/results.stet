@@ -1,0 +1,90 @@
+// One district's result, with its parties named, as the screen and a snapshot show it.
+import json { Json }
+import ./count { Count }
+import ./election { District }
+import ./feed { Report, ReportNumber }
+import ./last_seat
+import ./rules { SeatCount, Seats, Votes }
+import ./safety { safe_seats }
+import ./seats { Allocation, award }
+
+// `seats` includes the safe ones, but none that the party is tied for.
+pub data PartyResult { party: Text, votes: Votes, seats: Seats, safe: Seats }
+
+pub data Tie { seats: Seats, parties: List<Text> }
+
+// A challenger needs `gap` more votes to win the seat outright.
+pub data LastSeat { holders: List<Text>, challengers: List<Text>, gap: Int? }
+
+pub data Progress {
+  number: ReportNumber,
+  last_correction: ReportNumber?,
+  counted: Votes,
+  uncounted: Votes,
+}
+
+// Seats are `undecided` until some party has the votes to compete. There's a `last_seat` unless
+// some are tied or undecided.
+pub data DistrictResult {
+  name: Text,
+  seats: SeatCount,
+  report: Progress?,
+  parties: List<PartyResult>,
+  tie: Tie?,
+  undecided: Seats,
+  last_seat: LastSeat?,
+}
+
+pub DistrictResult is Json { writes_null = true }
+
+pub fn DistrictResult.of(district: District, latest: Report?) -> DistrictResult {
+  count = latest?.count else Count.empty(district.ballot.size)
+  allocation = award(district.rules, count)
+  tie = find_tie(district, allocation)
+  DistrictResult {
+    name: district.name,
+    seats: district.rules.seats,
+    report: latest.map(report => Progress {
+      number: report.number,
+      last_correction: report.last_correction,
+      counted: count.counted,
+      uncounted: count.uncounted,
+    }),
+    parties: party_results(district, count, allocation),
+    tie,
+    undecided: if tie is none { allocation.open } else { 0 },
+    last_seat: find_last_seat(district, count, allocation),
+  }
+}
+
+fn party_results(district: District, count: Count, allocation: Allocation) -> List<PartyResult> {
+  var results = List<PartyResult>()
+  for party, code in district.ballot {
+    won = allocation.won[party]
+    safe = safe_seats(district.rules, count, party, won)
+    results.push(PartyResult { party: code, votes: count.votes[party], seats: won, safe })
+  }
+
+  results
+}
+
+fn find_tie(district: District, allocation: Allocation) -> Tie? {
+  var parties = List<Text>()
+  for party, is_tied in allocation.is_tied {
+    if is_tied { parties.push(district.ballot[party]) }
+  }
+
+  if parties.is_empty() { none } else { Tie { seats: allocation.open, parties } }
+}
+
+fn find_last_seat(district: District, count: Count, allocation: Allocation) -> LastSeat? {
+  if allocation.open > 0 { return none }
+  found = last_seat.find(district.rules, count, allocation.won)
+  LastSeat {
+    holders: found.holders.map(party => district.ballot[party]),
+    challengers: found.challengers.map(party => district.ballot[party]),
+    gap: found.gap,
+  }
+}
+
+pub fn DistrictResult.safe(self) -> Int { @parties.sum(party => Int(party.safe)) }
