@@ -35,7 +35,7 @@ pub fn Board.with_feed(self, source: [u8]) -> Board {
     )
   }
 
-  Board { election: @election, feed, districts }
+  Board { election: copy @election, feed, districts }
 }
 
 // `seats` includes the safe ones. `ties` is the number of districts where the party is tied for

@@ -4,13 +4,13 @@
 import cli
 import io
 import screen_io { ScreenIo }
-import system
 import terminal
 import extra/term_ui as ui
-import ./election { Election }
-import ./view { App }
+import ./app { App }
+import ./folder { Failure, Folder }
+import ./view
 
-// Turns partial vote counts into seats. FOLDER holds election.json.
+// Turns partial vote counts into seats. FOLDER holds election.json and reports.jsonl.
 data Options { folder: cli.File }
 
 Options is cli.Cli { folder as "FOLDER" }
@@ -18,20 +18,21 @@ Options is cli.Cli { folder as "FOLDER" }
 // How long the program has to finish after a signal such as SIGTERM.
 const time_to_stop = 5s
 
-type Failure { message: LogLine }
+const time_between_reads = 500ms
 
-fn load_election(folder: Path) -> Election {
-  source = io.read("{folder}/election.json") catch e { fail Failure { message: "{e}" } }
-  Election.parse(source) catch e {
-    fail Failure { message: "election.json: {system.unquoted_line(e.reason)}" }
-  }
+type State { app: App, folder: Folder }
+
+fn run_view(edit state: State) {
+  if ui.every("feed", time_between_reads) { state.folder.read_feed(edit state.app) }
+  view.show(edit state.app)
 }
 
-fn run(folder: Path) -> ui.Ending {
-  var app = App { election: load_election(folder) }
+fn run(path: Path) -> ui.Ending {
+  var files = Folder.new(path)
+  var state = State { app: files.load(), folder: files }
   (ending, received) = terminal.full_screen(time_to_stop, screen => with ScreenIo = screen.io() {
-    ui.run(edit app, (edit draft, edit provider) => with ui.View = edit provider {
-      view.show(edit draft)
+    ui.run(edit state, (edit draft, edit provider) => with ui.View = edit provider {
+      run_view(edit draft)
     })
   }) catch e {
     fail Failure { message: "can't use the terminal: {e}" }

@@ -1,9 +1,9 @@
 // These tests run the real main on a simulated machine, where waiting takes no time.
 import extra/tui
 import server/scenarios {
-  CommandResult, HostProcess, becomes_true, run_command, start_command, write_file,
+  CommandResult, HostProcess, becomes_true, main_host, run_command, start_command, write_file,
 }
-import ./samples { election_json }
+import ./samples { election_json, north }
 
 fn with_folder(scene: fn()) {
   scenarios.run(main, autostart: false, files: [("night/election.json", election_json)], scene)
@@ -45,5 +45,33 @@ test "it says why it can't start" with scenarios {
       exit_code: 1,
       stderr: "seatwatch: election.json: parties: RED is there twice\n",
     }
+  })
+}
+
+const feed_path = "night/reports.jsonl"
+
+test "the screen follows the feed, through a correction" with scenarios {
+  with_folder(() => {
+    program = start()
+    wait_for(program, "0 of 2 districts")
+
+    first = north(1, 900, 0, 0, uncounted: 100)
+    write_file(feed_path, first)
+    wait_for(program, "90%")
+    write_file(feed_path, first + north(2, 300, 0, 0, uncounted: 100))
+    wait_for(program, "75%")
+  })
+}
+
+test "if the feed goes missing, the figures stay up with a warning" with scenarios {
+  with_folder(() => {
+    write_file(feed_path, north(1, 900, 0, 0, uncounted: 100))
+    program = start()
+    main_host().edit_disk(disk => _ = disk.files.swap_remove(feed_path))
+    wait_for(program, "Can't read the feed")
+    expect screen(program).contains("90%")
+
+    write_file(feed_path, north(1, 900, 0, 0, uncounted: 100))
+    expect becomes_true(1s, () => not screen(program).contains("Can't read the feed"))
   })
 }

@@ -1,38 +1,29 @@
 // What the screen shows, and what each key does.
 import extra/term_ui as ui
-import extra/tui { Style }
-import ./election { Election }
-
-pub data App { election: Election, selected: Size = 0 }
-
-const district_columns = [
-  ui.TableColumn { title: "District" },
-  ui.TableColumn { title: "Seats", width: :fixed(5), align: :right },
-]
+import ./app { App }
+import ./district_table
+import ./styles
 
 // This runs again after every key or timer, so change the state only inside a handler.
 pub fn show(edit app: App) {
-  ui.row(() => {
-    ui.label(app.election.name, style: Style { bold: true }, width: :fill)
-    ui.label(app.election.rules_text())
+  totals = app.board.totals()
+  ui.row(gap: 2, () => {
+    ui.label(app.board.election.name, style: styles.strong, width: :fill)
+    ui.label("{totals.districts_reporting} of {app.board.districts.size} districts reporting")
   })
 
-  districts = app.election.districts
-  app.selected = ui.table_list(
-    "districts",
-    district_columns,
-    districts.size,
-    app.selected,
-    (row, column) => {
-      district = districts[row]
-      if column == 0 {
-        ui.label(district.name)
-      } else {
-        ui.label("{district.rules.seats}", align: :right)
-      }
-    },
-  )
+  ui.label(app.board.election.rules_text(), style: styles.muted)
 
+  app.selected = district_table.show(app.board.value, app.selected)
+  feed_status(app)
   if ui.is_pressed(:char('q'), help: "quit") { ui.quit() }
   ui.key_help()
+}
+
+fn feed_status(app: App) {
+  if app.feed_trouble is some(reason) {
+    ui.text("Can't read the feed, so these figures may be old: {reason}", style: styles.alarm)
+  } else if app.board.feed.unfinished_line is some(line) {
+    ui.label("Waiting for the rest of line {line} of the feed.", style: styles.attention)
+  }
 }

@@ -1,8 +1,50 @@
 // A Session runs the view with no terminal.
-import ./samples { small_election }
+import ./samples { board_after, isles, north, small_election }
 
-test "the screen names the election, its rules and its districts" {
-  var app = App { election: small_election() }, session = ui.Session.new((80, 24))
-  screen = session.render((edit provider) => with ui.View = edit provider { show(edit app) }).text()
-  expect screen.contains(each("Test Assembly", "D'Hondt, 5% district threshold", "North", "Isles"))
+type Screen { app: App, session: ui.Session }
+
+fn Screen.of(lines: [Text], size: (Int, Int) = (80, 24)) -> Screen {
+  var app = App.new(small_election())
+  app.board = Frozen.of(board_after(lines))
+  Screen { app, session: ui.Session.new(size) }
+}
+
+// Types the keys and returns the screen's rows, with single spaces between their words.
+fn Screen.press(edit self, keys: Str) -> Text {
+  @session.send_keys(keys)
+  frame = @session.render((edit provider) => with ui.View = edit provider { show(edit @app) })
+  frame.text().lines().map(line => line.words().list().join(" ")).join("\n")
+}
+
+fn shown(lines: [Text], keys: Str = "") -> Text {
+  var screen = Screen.of(lines)
+  screen.press(keys)
+}
+
+test "the screen names the election, its rules and the districts that it's waiting for" {
+  expect shown([]).contains(
+    each(
+      "Test Assembly 0 of 2 districts reporting",
+      "D'Hondt, 5% district threshold",
+      "North waiting 0 of 5\n",
+    )
+  )
+}
+
+test "a district's row has its last seat, the challenger and the votes between them" {
+  expect shown([isles(1, red: 10_000, blue: 4000, uncounted: 2000)])
+    .contains("Isles 87% 2 of 3 BLU RED 2,001\n")
+}
+
+test "a tie is shown with every party that's in it" {
+  expect shown([north(1, 300, 200, 100, uncounted: 0)])
+    .contains("North 100% 3 of 5 TIE for 2 RED=GRN=BLU tied\n")
+}
+
+test "a district isn't 100% counted while a ballot is left" {
+  expect shown([north(1, 99_999, 0, 0, uncounted: 1)]).contains("North 99% ")
+}
+
+test "a line that's never finished doesn't go unnoticed" {
+  expect shown(["\{\"district\": "]).contains("Waiting for the rest of line 1")
 }
