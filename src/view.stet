@@ -2,10 +2,15 @@
 import extra/term_ui as ui
 import ./app { App }
 import ./district_table
+import ./parliament
 import ./styles
 
 // This runs again after every key or timer, so change the state only inside a handler.
 pub fn show(edit app: App) {
+  ui.with_size((columns, rows) => overview(edit app, columns, rows))
+}
+
+fn overview(edit app: App, columns: Size, rows: Size) {
   totals = app.board.totals()
   ui.row(gap: 2, () => {
     ui.label(app.board.election.name, style: styles.strong, width: :fill)
@@ -14,6 +19,8 @@ pub fn show(edit app: App) {
 
   ui.label(app.board.election.rules_text(), style: styles.muted)
 
+  parliament.show(app.board.election, totals, columns, rows: rows * 2 / 5)
+  ui.separator()
   app.selected = district_table.show(app.board.value, app.selected)
   feed_status(app)
   if ui.is_pressed(:char('q'), help: "quit") { ui.quit() }

@@ -48,3 +48,23 @@ test "a district isn't 100% counted while a ballot is left" {
 test "a line that's never finished doesn't go unnoticed" {
   expect shown(["\{\"district\": "]).contains("Waiting for the rest of line 1")
 }
+
+test "the parliament sets safe seats apart from those that could move" {
+  screen =
+    shown([north(1, 300, 200, 100, uncounted: 0), isles(1, red: 100, blue: 40, uncounted: 20)])
+  expect screen.contains("● 5 safe ○ 1 could move ? 2 tied · 0 undecided Majority: 5 of 8")
+  expect screen.contains(each("RED Red Party 4 4 1 54.0%", "BLU Blue Party 1 0 1 18.9%"))
+
+  // The legend has one of each mark too.
+  expect (screen.count("●"), screen.count("○"), screen.count("?")) == (6, 2, 3)
+}
+
+test "a majority is called only when its seats are safe" {
+  expect shown([north(1, 900, 0, 0, uncounted: 180)]).contains("Majority: 5 of 8")
+  expect shown([north(1, 900, 0, 0, uncounted: 179)]).contains("Safe majority: RED")
+}
+
+test "parties that don't fit are added up in one row" {
+  var screen = Screen.of([north(1, 310, 210, 90, uncounted: 0)], size: (80, 9))
+  expect screen.press("").contains("2 others 2 2 49.1%")
+}
