@@ -1,16 +1,14 @@
 // What the screen shows, and what each key does.
 import extra/term_ui as ui
 import ./app { App }
+import ./board { Totals }
+import ./district_page
 import ./district_table
 import ./parliament
 import ./styles
 
 // This runs again after every key or timer, so change the state only inside a handler.
 pub fn show(edit app: App) {
-  ui.with_size((columns, rows) => overview(edit app, columns, rows))
-}
-
-fn overview(edit app: App, columns: Size, rows: Size) {
   totals = app.board.totals()
   ui.row(gap: 2, () => {
     ui.label(app.board.election.name, style: styles.strong, width: :fill)
@@ -19,12 +17,39 @@ fn overview(edit app: App, columns: Size, rows: Size) {
 
   ui.label(app.board.election.rules_text(), style: styles.muted)
 
-  parliament.show(app.board.election, totals, columns, rows: rows * 2 / 5)
-  ui.separator()
-  app.selected = district_table.show(app.board.value, app.selected)
+  match app.page {
+    :overview => overview(edit app, totals)
+    :district(selected_party) => district(edit app, selected_party)
+  }
+
   feed_status(app)
   if ui.is_pressed(:char('q'), help: "quit") { ui.quit() }
   ui.key_help()
+}
+
+fn overview(edit app: App, totals: Totals) {
+  ui.with_size((columns, rows) => {
+    parliament.show(app.board.election, totals, columns, rows: rows * 9 / 20)
+    ui.separator()
+    app.selected_district = district_table.show(app.board.value, app.selected_district)
+  })
+
+  if ui.is_pressed(:enter, help: "district") { app.page = :district(0) }
+}
+
+fn district(edit app: App, selected_party: Size) {
+  election = app.board.election
+  at = app.selected_district
+  ui.separator()
+  app.page = :district(
+    district_page.show(
+      election,
+      election.districts[at].rules,
+      app.board.districts[at],
+      selected_party,
+    )
+  )
+  if ui.is_pressed(:escape, help: "back") { app.page = :overview }
 }
 
 fn feed_status(app: App) {

@@ -65,6 +65,31 @@ test "a majority is called only when its seats are safe" {
 }
 
 test "parties that don't fit are added up in one row" {
-  var screen = Screen.of([north(1, 310, 210, 90, uncounted: 0)], size: (80, 9))
+  var screen = Screen.of([north(1, 310, 210, 90, uncounted: 0)], size: (80, 10))
   expect screen.press("").contains("2 others 2 2 49.1%")
+}
+
+const down = "\x1b[B"
+const escape = "\x1b"
+
+test "Enter shows how a district's seats were worked out, and Esc goes back" {
+  var screen =
+    Screen.of([north(1, 7000, 3000, 400, uncounted: 0), north(2, 7000, 2900, 400, uncounted: 150)])
+  expect screen.press("\r").contains(
+    each(
+      "North, 5 seats",
+      "Report 2: 10,300 counted, at most 150 uncounted. Report 2 was a correction.",
+      "RED has the last seat. GRN would pass with 601 more votes.",
+      "RED 7,000 67.9% 4 4 1,750.00 (÷4) 1,400.00 (÷5)",
+      "BLU 400 3.8% 0 0 below threshold",
+    )
+  )
+
+  expect screen.press(escape).contains("Votes apart")
+  expect screen.press("{down}\r").contains("Isles, 3 seats\nNo report has come yet.")
+}
+
+test "a district's page spells out its tie" {
+  expect shown([north(1, 300, 200, 100, uncounted: 0)], "\r")
+    .contains("RED and GRN and BLU are tied for 2 seats.")
 }

@@ -1,0 +1,104 @@
+// The page that shows how one district's seats were worked out.
+import extra/term_ui as ui
+import extra/tui { Style }
+import ./election { Election }
+import ./parliament { share_text }
+import ./results { DistrictResult, PartyResult }
+import ./rules { Method, Rules, Seats, Votes }
+import ./styles
+
+table Column | title: Str {
+  party      | "Party"
+  votes      | "Votes"
+  share      | "Share"
+  seats      | "Seats"
+  safe       | "Safe"
+  last       | "Last quotient"
+  next       | "Next quotient"
+}
+
+// Returns the row of the party that's selected now.
+pub fn show(election: Election, rules: Rules, district: DistrictResult, selected: Size) -> Size {
+  ui.label("{district.name}, {district.seats.with_noun("seat", "seats")}", style: styles.strong)
+  ui.text(progress_text(district))
+  ui.text(
+    last_seat_text(district),
+    style: if district.tie is none { Style {} } else { styles.attention },
+  )
+  ui.separator()
+
+  columns = Column.all.map(column => {
+    if column is :party { return ui.TableColumn { title: column.title } }
+    ui.TableColumn { title: column.title, width: :fit, align: :right }
+  })
+
+  counted = district.report?.counted else 0
+  ui.table_list("parties", columns, district.parties.size, selected, (row, at) => {
+    result = district.parties[row]
+    text = cell(rules, counted, result, Column.all[at])
+    if at == 0 {
+      ui.label(text, style: styles.of_party(election, result.party))
+    } else {
+      ui.label(text, align: :right)
+    }
+  })
+}
+
+fn progress_text(district: DistrictResult) -> Text {
+  report = district.report else return "No report has come yet."
+  left = if report.uncounted == 0 {
+    Text("none")
+  } else {
+    "at most {report.uncounted.with_commas()}"
+  }
+
+  text = "Report {report.number}: {report.counted.with_commas()} counted, {left} uncounted."
+  corrected = report.last_correction else return text
+  "{text} Report {corrected} was a correction."
+}
+
+fn last_seat_text(district: DistrictResult) -> Text {
+  if district.tie is some(tie) {
+    return "{tie.parties.join(" and ")} are tied for {tie.seats.with_noun("seat", "seats")}."
+  }
+
+  last = district.last_seat else return "No party has the votes for a seat yet."
+  held = if last.holders.size == 1 {
+    "{last.holders[0]} has the last seat."
+  } else {
+    "{last.holders.join(" and ")} won the last seats with equal quotients."
+  }
+
+  gap = last.gap else return "{held} No other party stands."
+  "{held} {last.challengers.join(" or ")} would pass with {gap.with_noun("more vote", "more votes")}."
+}
+
+fn cell(rules: Rules, counted: Votes, result: PartyResult, column: Column) -> Text {
+  match column {
+    :party => result.party
+    :votes => result.votes.with_commas()
+    :share => share_text(result.votes, counted)
+    :seats => "{result.seats}"
+    :safe => "{result.safe}"
+    :last => if result.seats == 0 {
+      ""
+    } else {
+      quotient_text(rules.method, result.votes, result.seats - 1)
+    }
+    :next if result.votes == 0 => ""
+    :next if result.votes < rules.votes_to_compete(counted) => "below threshold"
+    :next => quotient_text(rules.method, result.votes, result.seats)
+  }
+}
+
+// The quotient is rounded down for reading. Seats never depend on this figure.
+fn quotient_text(method: Method, votes: Votes, held: Seats) -> Text {
+  scale = if method is :modified_sainte_lague { 5 } else { 1 }
+  divisor = method.divisor(held)
+  hundredths = 100 * scale * votes / divisor
+  "{(hundredths / 100).with_commas()}.{(hundredths % 100).zero_pad(2)} (÷{F64(divisor) / F64(scale)})"
+}
+
+expect quotient_text(:dhondt, 10_000, 2) == "3,333.33 (÷3)"
+expect quotient_text(:modified_sainte_lague, 100, 0) == "71.42 (÷1.4)"
+expect quotient_text(:modified_sainte_lague, 100, 2) == "20.00 (÷5)"
