@@ -1,0 +1,66 @@
+import ./samples { AnyReport, board_after, north }
+
+fn all_acknowledged(lines: [Text]) -> Acknowledged {
+  var acknowledged = Acknowledged {}
+  for change in pending(board_after(lines), Acknowledged {}) { acknowledged.add(change) }
+  acknowledged
+}
+
+// Describes what's pending if `seen` was acknowledged and then `later` came.
+fn described(seen: [Text], later: [Text]) -> List<Text> {
+  pending(board_after(seen + later), all_acknowledged(seen))
+    .map(change => "{change.subject()}: {change.description()}")
+}
+
+const first = north(1, 700, 300, 0, uncounted: 100)
+
+test "a change says how the seats have moved since they were acknowledged" {
+  expect described([], []).is_empty()
+  expect described([], [first]) == ["North: RED seats 0→4, safe 0→3; GRN seats 0→1, safe 0→1"]
+  expect described([first], [north(2, 700, 350, 0, uncounted: 50)])
+    == ["North: RED seats 4→3; RED=GRN tied for 1"]
+  expect described([north(1, 700, 350, 0, uncounted: 50)], [north(2, 700, 400, 0, uncounted: 0)])
+    == ["North: GRN seats 1→2, safe 1→2; the tie is over"]
+}
+
+test "votes that move no seat need no acknowledgement" {
+  expect described([first], [north(2, 701, 301, 0, uncounted: 98)]).is_empty()
+}
+
+test "a correction is a change even if the seats end up as they were" {
+  wrong = north(2, 700, 0, 300, uncounted: 100)
+  expect described([first], [wrong, north(3, 700, 300, 0, uncounted: 100)])
+    == ["North: corrected by report 3"]
+}
+
+test "each refused line is a change of its own" {
+  unknown = first.replace("North", "South")
+  expect described([unknown], [unknown])
+    == ["Line 2 of the feed: refused: there's no district South"]
+}
+
+test "a withdrawn safe seat comes first" {
+  seen = AnyReport { is_north: false, red: 6, green: 0, blue: 0, uncounted: 0 }
+  changes = pending(
+    board_after([seen.line(1), first, AnyReport { ..seen, blue: 4 }.line(2)]),
+    all_acknowledged([seen.line(1)]),
+  )
+  expect changes.map(change => (change.subject(), change.withdraws_safe_seat()))
+    == [("Isles", true), ("North", false)]
+}
+
+test "every change has something to say, and acknowledging them all leaves none" (
+  seen: List<AnyReport>,
+  later: List<AnyReport>,
+) {
+  reports = seen + later
+  lines = List.filled_by(reports.size, index => reports[index].line(index + 1))
+  var acknowledged = all_acknowledged(lines[..seen.size])
+  for change in pending(board_after(lines), copy acknowledged) {
+    expect not change.description().is_empty()
+    acknowledged.add(change)
+  }
+
+  expect pending(board_after(lines), json.decode_saved<Acknowledged>(json.encode(acknowledged)))
+    .is_empty()
+}
