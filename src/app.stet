@@ -1,16 +1,44 @@
 // The state of the screen. There are no ports here.
-import ./board { Board }
-import ./election { Election }
+import ./changes { Change }
+import ./desk { Desk }
 
-pub type Page = overview | district(selected_party: Size)
+// A review lists the changes as they were when it was opened, so that a report can't slip in
+// between an editor's reading and their key.
+pub data Review { changes: Frozen<List<Change>>, selected: Size = 0 }
 
-// The state is copied for each key, so the board is shared and not copied.
+pub type Page = overview | district(selected_party: Size) | review(Review)
+
+// What a key asks for that has to be saved. A review's changes are given by their positions.
+pub type Command = acknowledge(first: Size, end: Size)
+
+// How the last command went.
+pub type Notice = done(Text) | failed(Text)
+
 pub data App {
-  board: Frozen<Board>,
+  desk: Desk,
   // Why the feed can't be read, in which case the board may be out of date.
   feed_trouble: Text? = none,
+  notice: Notice? = none,
   page: Page = :overview,
   selected_district: Size = 0,
 }
 
-pub fn App.new(take election: Election) -> App { App { board: Frozen.of(Board.new(election)) } }
+pub fn App.open_review(edit self) { @page = :review(Review { changes: @desk.changes }) }
+
+// Acknowledges some of the review's changes, and closes it if no others are left. Nothing changes
+// unless `save` succeeds.
+pub fn App.acknowledge<E>(edit self, first: Size, end: Size, save: fn(Desk) fails E) {
+  :review(review) = @page else panic("only a review acknowledges changes")
+  var after = copy @desk
+  after.acknowledge(review.changes.value[first..end])
+  save(after)
+
+  @desk = after
+  left = review.changes.value[..first] + review.changes.value[end..]
+  @notice = :done("Acknowledged {(end - first).with_noun("change", "changes")}.")
+  @page = if left.is_empty() {
+    :overview
+  } else {
+    :review(Review { selected: min(first, left.size - 1), changes: Frozen.of(left) })
+  }
+}

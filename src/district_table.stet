@@ -1,12 +1,12 @@
 // The table with a row for each district.
 import extra/term_ui as ui
 import extra/tui { Run, Style }
-import ./board { Board }
-import ./election { Election }
+import ./desk { Desk }
 import ./results { DistrictResult, Progress }
 import ./styles
 
 table Column | title: Str    | width: ui.Length | align: ui.Align {
+  changed    | ""            | :fixed(1)        | :left
   name       | "District"    | :weighted(4)     | :left
   counted    | "Counted"     | :fit             | :right
   safe       | "Safe seats"  | :fit             | :right
@@ -16,7 +16,8 @@ table Column | title: Str    | width: ui.Length | align: ui.Align {
 }
 
 // Returns the row that's selected now.
-pub fn show(board: Board, selected: Size) -> Size {
+pub fn show(desk: Desk, selected: Size) -> Size {
+  board = desk.board
   columns = Column.all.map(column => ui.TableColumn {
     title: column.title,
     width: column.width,
@@ -25,16 +26,14 @@ pub fn show(board: Board, selected: Size) -> Size {
 
   ui.table_list("districts", columns, board.districts.size, selected, (row, at) => {
     column = Column.all[at]
-    ui.styled_text(
-      cell(board.election, board.districts[row], column),
-      wraps: false,
-      align: column.align,
-    )
+    ui.styled_text(cell(desk, board.districts[row], column), wraps: false, align: column.align)
   })
 }
 
-fn cell(election: Election, district: DistrictResult, column: Column) -> List<Run> {
+fn cell(desk: Desk, district: DistrictResult, column: Column) -> List<Run> {
+  election = desk.board.election
   match column {
+    :changed => if desk.has_changed(district) { run("!", styles.attention) } else { [] }
     :name => run(district.name)
     :counted => if district.report is some(report) {
       run(share_counted(report))

@@ -1,7 +1,11 @@
 // The election's folder. All of the program's reading and writing is here.
 import io
+import json
 import system
-import ./app { App }
+import ./app { App, Command }
+import ./board { Board }
+import ./changes { Acknowledged }
+import ./desk { Desk }
 import ./election { Election }
 
 pub data Failure { message: LogLine }
@@ -11,15 +15,37 @@ pub type Folder { path: Path, feed_bytes: Frozen<List<u8>> }
 
 pub fn Folder.new(take path: Path) -> Folder { Folder { path, feed_bytes: Frozen.of(List<u8>()) } }
 
+// Two screens on one folder would overwrite each other's acknowledgements.
+pub fn Folder.lock(self) -> io.Lock {
+  io.lock("{@path}/", wait: 0s) catch e {
+    if e.reason is :busy {
+      fail Failure { message: "another seatwatch is using that folder" }
+    }
+
+    fail Failure { message: "{e}" }
+  }
+}
+
 pub fn Folder.load(edit self) -> App {
   source = io.read("{@path}/election.json") catch e { fail Failure { message: "{e}" } }
   parsed = Election.parse(source) catch e {
     fail Failure { message: "election.json: {system.unquoted_line(e.reason)}" }
   }
 
-  var loaded = App.new(parsed)
+  var loaded = App { desk: Desk.new(Board.new(parsed), @read_acknowledged()) }
   @read_feed(edit loaded)
   loaded
+}
+
+fn Folder.read_acknowledged(self) -> Acknowledged {
+  source = io.read("{@path}/acknowledged.json") catch e {
+    if e.reason is :missing { return Acknowledged {} }
+    fail Failure { message: "{e}" }
+  }
+
+  json.decode_saved<Acknowledged>(source) catch e {
+    fail Failure { message: "acknowledged.json: {e}" }
+  }
 }
 
 // Reads the whole feed each time, so that a line that's mended in place is noticed too. If it can't
@@ -33,6 +59,22 @@ pub fn Folder.read_feed(edit self, edit state: App) {
 
   state.feed_trouble = none
   if source == @feed_bytes.value { return }
-  state.board = Frozen.of(state.board.with_feed(source))
+  state.desk.read_feed(source)
   @feed_bytes = Frozen.of(source)
+}
+
+pub fn Folder.carry_out(self, command: Command, edit state: App) {
+  match command {
+    :acknowledge(first, end) => state.acknowledge(
+      first,
+      end,
+      after => @save_acknowledged(after),
+    ) catch e {
+      state.notice = :failed("Not acknowledged: {e.unquoted()}")
+    }
+  }
+}
+
+fn Folder.save_acknowledged(self, desk: Desk) {
+  io.save("{@path}/acknowledged.json", json.encode(desk.acknowledged.value))
 }

@@ -24,11 +24,12 @@ type State { app: App, folder: Folder }
 
 fn run_view(edit state: State) {
   if ui.every("feed", time_between_reads) { state.folder.read_feed(edit state.app) }
-  view.show(edit state.app)
+  if view.show(edit state.app) is some(command) { state.folder.carry_out(command, edit state.app) }
 }
 
 fn run(path: Path) -> ui.Ending {
   var files = Folder.new(path)
+  _lock = files.lock()
   var state = State { app: files.load(), folder: files }
   (ending, received) = terminal.full_screen(time_to_stop, screen => with ScreenIo = screen.io() {
     ui.run(edit state, (edit draft, edit provider) => with ui.View = edit provider {

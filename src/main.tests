@@ -75,3 +75,47 @@ test "if the feed goes missing, the figures stay up with a warning" with scenari
     expect becomes_true(1s, () => not screen(program).contains("Can't read the feed"))
   })
 }
+
+fn press(program: HostProcess, keys: Str, expected: Str) {
+  program.type_text(keys)
+  wait_for(program, expected)
+}
+
+test "acknowledgements outlast a crash" with scenarios {
+  with_folder(() => {
+    write_file(feed_path, north(1, 700, 300, 0, uncounted: 100) + "hello\n")
+    first = start()
+    press(first, "cA", "Acknowledged 2 changes.")
+    first.signal(:kill)
+    _ = first.wait_for_exit(1s)
+    wait_for(start(), "No changes waiting")
+  })
+}
+
+test "an acknowledgement that can't be saved doesn't count" with scenarios {
+  with_folder(() => {
+    write_file(feed_path, north(1, 700, 300, 0, uncounted: 100))
+    program = start()
+    main_host().edit_disk(disk => disk.free_bytes = 0)
+    press(program, "cA", "Not acknowledged")
+    wait_for(program, "1 change waiting")
+  })
+}
+
+test "damaged acknowledgements aren't taken for none" with scenarios {
+  with_folder(() => {
+    write_file("night/acknowledged.json", "\{")
+    result = run_command("night")
+    expect result.exit_code == 1 and result.stderr.contains("acknowledged.json")
+  })
+}
+
+test "a second screen on the same folder is refused" with scenarios {
+  with_folder(() => {
+    _ = start()
+    expect run_command("night") == CommandResult {
+      exit_code: 1,
+      stderr: "seatwatch: another seatwatch is using that folder\n",
+    }
+  })
+}

@@ -1,61 +1,101 @@
 // What the screen shows, and what each key does.
 import extra/term_ui as ui
-import ./app { App }
+import ./app { App, Command }
 import ./board { Totals }
+import ./desk { Desk }
 import ./district_page
 import ./district_table
 import ./parliament
+import ./review_page
 import ./styles
 
-// This runs again after every key or timer, so change the state only inside a handler.
-pub fn show(edit app: App) {
-  totals = app.board.totals()
-  ui.row(gap: 2, () => {
-    ui.label(app.board.election.name, style: styles.strong, width: :fill)
-    ui.label("{totals.districts_reporting} of {app.board.districts.size} districts reporting")
-  })
+const notice_time = 10s
 
-  ui.label(app.board.election.rules_text(), style: styles.muted)
+// Returns the command that a key has just asked for, if any. This runs again after every key or
+// timer, so change the state only inside a handler.
+pub fn show(edit app: App) -> Command? {
+  totals = app.desk.board.totals()
+  heading(app.desk, totals)
 
-  match app.page {
+  var command: Command? = none
+  if app.page is not :overview { ui.separator() }
+  match edit app.page {
     :overview => overview(edit app, totals)
-    :district(selected_party) => district(edit app, selected_party)
+    :district(selected_party) => {
+      board = app.desk.board
+      at = app.selected_district
+      selected_party = district_page.show(
+        board.election,
+        board.election.districts[at].rules,
+        board.districts[at],
+        selected_party,
+      )
+    }
+    :review(review) => {
+      command = review_page.show(edit review)
+      if review.changes.value != app.desk.changes.value {
+        ui.label("Newer changes have come in. Press c to see them.", style: styles.attention)
+      }
+    }
   }
 
-  feed_status(app)
+  if app.page is not :overview and ui.is_pressed(:escape, help: "back") { app.page = :overview }
+  if ui.is_pressed(:char('c'), help: "changes") { app.open_review() }
   if ui.is_pressed(:char('q'), help: "quit") { ui.quit() }
+  feed_status(app)
+  notice(edit app)
   ui.key_help()
+  command
+}
+
+fn heading(desk: Desk, totals: Totals) {
+  ui.row(gap: 2, () => {
+    ui.label(desk.board.election.name, style: styles.strong, width: :fill)
+    ui.label("{totals.districts_reporting} of {desk.board.districts.size} districts reporting")
+  })
+
+  changes = desk.changes.value
+  ui.row(gap: 2, () => {
+    ui.label(desk.board.election.rules_text(), style: styles.muted, width: :fill)
+    if changes.any(change => change.withdraws_safe_seat()) {
+      ui.label("SAFE SEAT WITHDRAWN", style: styles.alarm)
+    }
+
+    if changes.is_empty() {
+      ui.label("No changes waiting", style: styles.muted)
+    } else {
+      ui.label("{changes.size.with_noun("change", "changes")} waiting", style: styles.attention)
+    }
+  })
 }
 
 fn overview(edit app: App, totals: Totals) {
   ui.with_size((columns, rows) => {
-    parliament.show(app.board.election, totals, columns, rows: rows * 9 / 20)
+    parliament.show(app.desk.board.election, totals, columns, rows: rows * 9 / 20)
     ui.separator()
-    app.selected_district = district_table.show(app.board.value, app.selected_district)
+    app.selected_district = district_table.show(app.desk, app.selected_district)
   })
 
   if ui.is_pressed(:enter, help: "district") { app.page = :district(0) }
 }
 
-fn district(edit app: App, selected_party: Size) {
-  election = app.board.election
-  at = app.selected_district
-  ui.separator()
-  app.page = :district(
-    district_page.show(
-      election,
-      election.districts[at].rules,
-      app.board.districts[at],
-      selected_party,
-    )
-  )
-  if ui.is_pressed(:escape, help: "back") { app.page = :overview }
-}
-
 fn feed_status(app: App) {
   if app.feed_trouble is some(reason) {
     ui.text("Can't read the feed, so these figures may be old: {reason}", style: styles.alarm)
-  } else if app.board.feed.unfinished_line is some(line) {
+  } else if app.desk.board.feed.unfinished_line is some(line) {
     ui.label("Waiting for the rest of line {line} of the feed.", style: styles.attention)
   }
+}
+
+fn notice(edit app: App) {
+  current = app.notice else return
+  (text, style) = match current {
+    :done(message) => (message, styles.strong)
+    :failed(message) => (message, styles.alarm)
+  }
+
+  ui.text(text, style: style)
+
+  // The timer is named after the notice, so a new one gets its full time.
+  if ui.after(text, notice_time) { app.notice = none }
 }

@@ -1,18 +1,23 @@
 // A Session runs the view with no terminal.
-import ./samples { board_after, isles, north, small_election }
+import ./changes { Acknowledged }
+import ./samples { AnyReport, board_after, isles, north }
 
 type Screen { app: App, session: ui.Session }
 
 fn Screen.of(lines: [Text], size: (Int, Int) = (80, 24)) -> Screen {
-  var app = App.new(small_election())
-  app.board = Frozen.of(board_after(lines))
+  app = App { desk: Desk.new(board_after(lines), Acknowledged {}) }
   Screen { app, session: ui.Session.new(size) }
 }
 
 // Types the keys and returns the screen's rows, with single spaces between their words.
 fn Screen.press(edit self, keys: Str) -> Text {
   @session.send_keys(keys)
-  frame = @session.render((edit provider) => with ui.View = edit provider { show(edit @app) })
+  frame = @session.render((edit provider) => with ui.View = edit provider {
+    if show(edit @app) is some(:acknowledge(first, end)) {
+      @app.acknowledge(first, end, _ => {})
+    }
+  })
+
   frame.text().lines().map(line => line.words().list().join(" ")).join("\n")
 }
 
@@ -92,4 +97,51 @@ test "Enter shows how a district's seats were worked out, and Esc goes back" {
 test "a district's page spells out its tie" {
   expect shown([north(1, 300, 200, 100, uncounted: 0)], "\r")
     .contains("RED and GRN and BLU are tied for 2 seats.")
+}
+
+const first_reports: List<Text> = [
+  north(1, 700, 300, 0, uncounted: 100),
+  isles(1, red: 100, blue: 40, uncounted: 20),
+]
+
+test "changes are acknowledged one by one, or all at once" {
+  var screen = Screen.of(first_reports)
+  expect screen.press("").contains(each("2 changes waiting", "! North", "! Isles"))
+  expect screen.press("c")
+    .contains("North\nRED seats 0→4, safe 0→3; GRN seats 0→1, safe 0→1\nIsles\n")
+  expect screen.press("{down}a").contains("1 change to review\nNorth\n")
+
+  between = screen.press(escape)
+  expect between.contains("! North") and not between.contains("! Isles")
+  expect screen.press("ca").contains("No changes waiting")
+  expect shown(first_reports, "cA").contains("No changes waiting")
+}
+
+test "a report that comes during a review isn't acknowledged by it" {
+  var screen = Screen.of(first_reports)
+  _ = screen.press("c")
+  screen.app.desk.read_feed(first_reports.join("") + north(2, 300, 700, 0, uncounted: 100))
+  expect screen.press("").contains("Newer changes have come in")
+  expect screen.press("A").contains("SAFE SEAT WITHDRAWN 1 change waiting")
+  expect screen.press("c")
+    .contains("North SAFE SEAT WITHDRAWN\ncorrected by report 2; RED seats 4→1, safe 3→1;")
+}
+
+type Side = Int where 0 <= it <= 100
+
+test "no keys crash the screen, at any size" (
+  columns: Side,
+  rows: Side,
+  reports: List<AnyReport>,
+  choices: List<u8>,
+) {
+  lines = List.filled_by(reports.size, index => reports[index].line(index + 1))
+  var screen = Screen.of(lines[..lines.size / 2], (columns, rows))
+  _ = screen.press("")
+  for step, choice in choices.first_items(20) {
+    if step == 3 { screen.app.desk.read_feed(lines.join("")) }
+    events = screen.session.active_events()
+    screen.session.send_event(events[choice % events.size])
+    _ = screen.press("")
+  }
 }

@@ -1,0 +1,35 @@
+// A board, together with what editors have acknowledged of it.
+import ./board { Board }
+import ./changes { Acknowledged, Call, Change, is_all_acknowledged, pending }
+import ./results { DistrictResult }
+
+// The screen copies its state for each key, so the parts are shared and not copied.
+pub type Desk {
+  pub readonly board: Frozen<Board>,
+  pub readonly acknowledged: Frozen<Acknowledged>,
+  pub readonly changes: Frozen<List<Change>>,
+}
+  claim @changes.value.is_empty() == is_all_acknowledged(@board.value, @acknowledged.value)
+
+pub fn Desk.new(take board: Board, take acknowledged: Acknowledged) -> Desk {
+  Desk.of(Frozen.of(board), Frozen.of(acknowledged))
+}
+
+fn Desk.of(take board: Frozen<Board>, take acknowledged: Frozen<Acknowledged>) -> Desk {
+  Desk { changes: Frozen.of(pending(board.value, acknowledged.value)), board, acknowledged }
+}
+
+pub fn Desk.has_changed(self, district: DistrictResult) -> Bool {
+  @acknowledged.call(district.name) != Call.of(district)
+}
+
+pub fn Desk.read_feed(edit self, source: [u8]) {
+  self = Desk.of(Frozen.of(@board.with_feed(source)), @acknowledged)
+}
+
+// Records the changes as they were shown. If a district has moved on since, it stays pending.
+pub fn Desk.acknowledge(edit self, shown: [Change]) {
+  var acknowledged = copy @acknowledged.value
+  for change in shown { acknowledged.add(change) }
+  self = Desk.of(@board, Frozen.of(acknowledged))
+}
