@@ -9,7 +9,7 @@ pub data Review { changes: Frozen<List<Change>>, selected: Size = 0 }
 pub type Page = overview | district(selected_party: Size) | review(Review)
 
 // What a key asks for that has to be saved. A review's changes are given by their positions.
-pub type Command = acknowledge(first: Size, end: Size)
+pub type Command = acknowledge(first: Size, end: Size) | save_snapshot
 
 // How the last command went.
 pub type Notice = done(Text) | failed(Text)

@@ -2,11 +2,12 @@
 import io
 import json
 import system
-import ./app { App, Command }
+import ./app { App, Command, Notice }
 import ./board { Board }
 import ./changes { Acknowledged }
 import ./desk { Desk }
 import ./election { Election }
+import ./snapshot { Snapshot }
 
 pub data Failure { message: LogLine }
 
@@ -63,18 +64,37 @@ pub fn Folder.read_feed(edit self, edit state: App) {
   @feed_bytes = Frozen.of(source)
 }
 
-pub fn Folder.carry_out(self, command: Command, edit state: App) {
+pub fn Folder.carry_out(edit self, command: Command, edit state: App) {
   match command {
-    :acknowledge(first, end) => state.acknowledge(
-      first,
-      end,
-      after => @save_acknowledged(after),
-    ) catch e {
-      state.notice = :failed("Not acknowledged: {e.unquoted()}")
+    :acknowledge(first, end) => {
+      state.acknowledge(first, end, after => @save_acknowledged(after)) catch e {
+        state.notice = :failed("Not acknowledged: {e.unquoted()}")
+      }
+    }
+    :save_snapshot => {
+      // A correction may have come since the last read.
+      @read_feed(edit state)
+      state.notice = @try_snapshot(state)
     }
   }
 }
 
 fn Folder.save_acknowledged(self, desk: Desk) {
   io.save("{@path}/acknowledged.json", json.encode(desk.acknowledged.value))
+}
+
+fn Folder.try_snapshot(self, state: App) -> Notice {
+  if state.feed_trouble is not none { return :failed("Not saved: the feed can't be read.") }
+  taken = Snapshot.of(state.desk, Clock.now())
+    else return :failed("Not saved: changes are waiting. Press c to review them.")
+  @save_snapshot(taken) catch e { return :failed("Not saved: {e.unquoted()}") }
+  :done("Saved snapshots/{taken.file_name()}")
+}
+
+fn Folder.save_snapshot(self, taken: Snapshot) {
+  // `save_new` writes a whole file or nothing, and never replaces one.
+  claim never uses files except [io.make_folders, io.save_new]
+
+  io.make_folders("{@path}/snapshots")
+  io.save_new("{@path}/snapshots/{taken.file_name()}", taken.file_text())
 }

@@ -1,7 +1,9 @@
 // These tests run the real main on a simulated machine, where waiting takes no time.
+import json
 import extra/tui
 import server/scenarios {
-  CommandResult, HostProcess, becomes_true, main_host, run_command, start_command, write_file,
+  CommandResult, HostProcess, becomes_true, main_host, read_file, run_command, start_command,
+  write_file,
 }
 import ./samples { election_json, north }
 
@@ -117,5 +119,63 @@ test "a second screen on the same folder is refused" with scenarios {
       exit_code: 1,
       stderr: "seatwatch: another seatwatch is using that folder\n",
     }
+  })
+}
+
+// Returns the first party's seats in each snapshot, the oldest first.
+fn snapshot_seats() -> List<Int> {
+  names = io.list_names("night/snapshots") catch io.Error { reason: :missing, .. } { List<Text>() }
+  var seats = List<Int>()
+  for name in names {
+    // A save that's cut short may leave a hidden file of its own.
+    if name.starts_with(".") { continue }
+    saved = json.parse(read_file("night/snapshots/{name}") else panic("it was listed"))
+    seats.push(saved.at("totals").at("parties").item(0).at("seats").int())
+  }
+
+  seats
+}
+
+test "a snapshot waits for acknowledgement, and a later one leaves it alone" with scenarios {
+  with_folder(() => {
+    first = north(1, 700, 300, 0, uncounted: 100)
+    write_file(feed_path, first)
+    program = start()
+    press(program, "s", "Not saved: changes are waiting")
+    expect snapshot_seats().is_empty()
+    press(program, "cAs", "Saved snapshots/")
+
+    // The screen hasn't read this correction yet when s is pressed.
+    write_file(feed_path, first + north(2, 300, 700, 0, uncounted: 100))
+    press(program, "s", "Not saved: changes are waiting")
+    press(program, "cAs", "Saved snapshots/")
+    expect snapshot_seats() == [4, 1]
+  })
+}
+
+test "there's no snapshot without the feed, or room on the disk" with scenarios {
+  with_folder(() => {
+    write_file(feed_path, north(1, 700, 300, 0, uncounted: 100))
+    program = start()
+    press(program, "cA", "Acknowledged")
+    main_host().edit_disk(disk => disk.free_bytes = 0)
+    press(program, "s", "Not saved")
+    main_host().edit_disk(disk => _ = disk.files.swap_remove(feed_path))
+    press(program, "s", "Not saved: the feed can't be read.")
+    expect snapshot_seats().is_empty()
+  })
+}
+
+test "whatever fails, a snapshot is whole, and is there if the screen said so" with scenarios {
+  with_folder(() => {
+    write_file(feed_path, north(1, 700, 300, 0, uncounted: 100))
+    program = start()
+    simulate(() => {
+      program.type_text("cAs")
+      _ = becomes_true(3s, () => screen(program).contains("Saved"))
+    })
+
+    seats = snapshot_seats()
+    expect seats == [4] or (seats.is_empty() and not screen(program).contains("Saved"))
   })
 }

@@ -35,7 +35,10 @@ pub data DistrictResult {
   last_seat: LastSeat?,
 }
 
+// A snapshot's readers always find the same fields.
 pub DistrictResult is Json { writes_null = true }
+pub Progress is Json { writes_null = true }
+pub LastSeat is Json { writes_null = true }
 
 pub fn DistrictResult.of(district: District, latest: Report?) -> DistrictResult {
   count = latest?.count else Count.empty(district.ballot.size)

@@ -41,6 +41,7 @@ pub fn show(edit app: App) -> Command? {
 
   if app.page is not :overview and ui.is_pressed(:escape, help: "back") { app.page = :overview }
   if ui.is_pressed(:char('c'), help: "changes") { app.open_review() }
+  if ui.is_pressed(:char('s'), help: "save snapshot") { command = :save_snapshot }
   if ui.is_pressed(:char('q'), help: "quit") { ui.quit() }
   feed_status(app)
   notice(edit app)

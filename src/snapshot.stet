@@ -1,0 +1,48 @@
+// What's saved for publication.
+import json { Json }
+import time
+import ./board { Totals }
+import ./changes { is_all_acknowledged }
+import ./desk { Desk }
+import ./feed { Refusal }
+import ./results { DistrictResult }
+import ./rules { Method, Threshold }
+
+// The fields are private, so a snapshot can only come from `Snapshot.of`.
+pub type Snapshot {
+  election: Text,
+  taken_at: Moment,
+  method: Method,
+  threshold_percent: Threshold,
+  totals: Totals,
+  districts: List<DistrictResult>,
+  refused_lines: List<Refusal>,
+}
+
+Snapshot is Json { writes_null = true }
+
+pub fn Snapshot.of(desk: Desk, now: Moment) -> Snapshot? {
+  claim (result is not none) == is_all_acknowledged(desk.board.value, desk.acknowledged.value)
+  claim if result is some(taken) { taken.districts == desk.board.districts }
+
+  if not desk.changes.value.is_empty() { return none }
+  board = desk.board
+  Snapshot {
+    election: board.election.name,
+    taken_at: now,
+    method: board.election.method,
+    threshold_percent: board.election.threshold,
+    totals: board.totals(),
+    districts: board.districts,
+    refused_lines: board.feed.refusals,
+  }
+}
+
+// Names sort by time, and don't come round again if earlier files are moved away.
+pub fn Snapshot.file_name(self) -> Text {
+  ms = @taken_at.ms().floor_mod(24h.ms())
+  clock = [ms / 3_600_000, ms / 60_000 % 60, ms / 1000 % 60].map(part => part.zero_pad(2)).join("")
+  "{time.date(@taken_at)}T{clock}.{(ms % 1000).zero_pad(3)}Z.json"
+}
+
+pub fn Snapshot.file_text(self) -> Text { json.pretty(json.encode(self)) + "\n" }

@@ -1,0 +1,49 @@
+import ./changes { Acknowledged }
+import ./samples { AnyReport, board_after, isles }
+
+const evening = Moment.from_ms(1_799_355_845_060)
+
+fn acknowledged_snapshot(lines: [Text]) -> Snapshot {
+  var desk = Desk.new(board_after(lines), Acknowledged {})
+  desk.acknowledge(desk.changes.value)
+  Snapshot.of(desk, evening) else panic("everything was acknowledged")
+}
+
+test "there's no snapshot while a change or a refused line is waiting" {
+  line = each(isles(1, red: 100, blue: 40, uncounted: 20), Text("hello\n"))
+  expect Snapshot.of(Desk.new(board_after([line]), Acknowledged {}), evening) is none
+}
+
+test "the file's name and contents" {
+  snapshot = acknowledged_snapshot([isles(1, red: 50, blue: 50, uncounted: 9)])
+  expect snapshot.file_name() == "2027-01-07T210405.060Z.json"
+
+  saved = json.parse(snapshot.file_text())
+  expect saved.at("taken_at").text() == "2027-01-07T21:04:05.060Z"
+  expect saved.at("districts").item(0).json().contains(`"report":null`)
+  expect json.encode(snapshot.districts[1])
+    == [
+      `{"name":"Isles","seats":3,`,
+      `"report":{"number":1,"last_correction":null,"counted":100,"uncounted":9},`,
+      `"parties":[{"party":"BLU","votes":50,"seats":1,"safe":1},`,
+      `{"party":"RED","votes":50,"seats":1,"safe":1}],`,
+      `"tie":{"seats":1,"parties":["BLU","RED"]},"undecided":0,"last_seat":null}`,
+    ].join("")
+}
+
+test "the saved totals are the sums of the saved districts" (reports: List<AnyReport>) {
+  lines = List.filled_by(reports.size, index => reports[index].line(index + 1))
+  saved = json.decode<Snapshot>(acknowledged_snapshot(lines).file_text())
+  for total in saved.totals.parties {
+    own = saved.districts.flat_map(
+      district => district.parties.filter(result => result.party == total.party)
+    )
+    expect total.votes == own.sum(result => Int(result.votes))
+    expect total.seats == own.sum(result => Int(result.seats))
+    expect total.safe == own.sum(result => Int(result.safe))
+  }
+
+  expect saved.totals.tied == saved.districts.sum(district => Int(district.tie?.seats else 0))
+  expect saved.totals.parties.sum(total => total.seats) + saved.totals.tied + saved.totals.undecided
+    == 8
+}
