@@ -20,9 +20,7 @@ pub fn Count.of(take votes: List<Votes>, uncounted: Votes) -> Count? {
   claim if result is some(count) { count.votes == votes and count.uncounted == uncounted }
 
   var counted: Votes = 0
-  for party, party_votes in votes {
-    invariant counted == votes[..party].sum() and counted + uncounted <= max_ballots
-
+  for party_votes in votes {
     if counted + party_votes + uncounted > max_ballots { return none }
     counted += party_votes
   }

@@ -41,9 +41,6 @@ pub fn safe_seats(rules: Rules, count: Count, party: Size, won: Seats) -> Seats 
 
   var safe: Seats = 0, at_most = won
   while safe < at_most {
-    invariant safe <= at_most <= won
-    invariant safe == 0 or is_out_of_reach(rules, count, party, safe)
-
     middle = (safe + at_most + 1) / 2
     if is_safe(rules, count, party, middle) { safe = middle } else { at_most = middle - 1 }
   }
@@ -67,6 +64,8 @@ fn is_safe(rules: Rules, count: Count, party: Size, seats: Seats) -> Bool {
   cheapest[0] = 0
   for rival, votes in count.votes {
     invariant cheapest.size == to_fill + 1
+
+    // The rivals before this one have no cheaper way than the list says.
     invariant is_lower_bound(rules, count, party, seats, rival, cheapest)
 
     if rival != party {
@@ -114,17 +113,8 @@ fn with_rival(cheapest: [Price], rival_prices: [Price]) -> List<Price> {
 
   var after = List<Price>()
   for seats, without_rival in cheapest {
-    invariant after.size == seats
-    invariant every n in 0..seats {
-      every share in 0..min(n + 1, rival_prices.size) {
-        after[n] <= cheapest[n - share] + rival_prices[share]
-      }
-    }
-
     var best = without_rival
     for share in 0..min(seats + 1, rival_prices.size) {
-      invariant every tried in 0..share { best <= cheapest[seats - tried] + rival_prices[tried] }
-
       best = min(best, cheapest[seats - share] + rival_prices[share])
     }
 

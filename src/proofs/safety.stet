@@ -203,7 +203,6 @@ proof fn rival_reaches(
 
   if share > 0 {
     gains_add_up(count, later, count.votes.size)
-    prove competes(rules, later, rival)
     prove not is_higher(
       rules.method,
       later.votes[party],
@@ -233,7 +232,6 @@ proof fn rivals_fill(
 
   if end == 0 { return }
   rival = end - 1
-  gains_add_up(count, later, rival)
   if rival == party {
     rivals_fill(rules, count, party, n, later, final, rival, to_fill, ballots)
   } else {
