@@ -6,6 +6,7 @@ SPEC.md is a brief, so these were decided here. The owner may want another answe
 - **How do reports arrive?** As lines that something else adds to a file. Nobody types counts into the screen.
 - **What are an election's seat rules?** A series of divisors, an optional threshold within each district, and each district's number of seats. There are no national thresholds or levelling seats.
 - **Can a correction take a safe seat?** Yes. "Safe" is about the uncounted ballots, and takes the latest report as true. No bound can cover a report that was wrong, so every correction is put before an editor.
+- **What if a correction comes with the same number as the report that it corrects?** It's refused and put before an editor, since nothing says which of the two is right. The earlier figures and their safe seats stay up until a higher number comes, or the line is mended.
 - **Who settles a tie?** Not this program. A tied seat stays tied until a report changes the votes.
 
 ## Rules that must always hold
@@ -16,3 +17,20 @@ SPEC.md is a brief, so these were decided here. The owner may want another answe
 5. An acknowledgement covers only what the editor was shown.
 6. A snapshot shows one moment, its totals are the sums of its districts, and it has no change that an editor hasn't acknowledged.
 7. A saved snapshot is whole, and is never overwritten.
+
+## Other rules
+- Exactly the threshold is enough. A party with no votes never gets a seat, and seats are "undecided" until some party qualifies.
+- The last seat is the one with the lowest winning quotient. The nearest challenger is the other party that needs the fewest new votes to pass it, which may not be the one with the next highest quotient. Parties that are level are all named.
+- The gap is in new votes, and not votes that switch sides. It's enough to win and not just to tie, and includes reaching the threshold. It ignores that those votes could push another party below the threshold.
+- The gap is shown even if fewer ballots than that are left.
+- A report is a correction if any party's votes fall, or if its counted and uncounted ballots add up to more than the earlier report's did.
+- A change is a difference from what was last acknowledged in a district's seats, safe seats, tie or latest correction. Votes that move none of those need no acknowledgement.
+- "SAFE SEAT WITHDRAWN" means that a party has fewer safe seats in a district than were acknowledged. Such changes are listed first.
+- A review lists the changes as they were when it was opened. `A` acknowledges that whole list, including any part that's scrolled out of sight.
+- A line that can't be used is refused, and has to be acknowledged like a change. That includes a report that first arrives after a higher number. An exact repeat of an accepted report is ignored, and so are blank lines and a report's unknown fields.
+- A last line that isn't whole JSON yet is waited for, and doesn't hold up a snapshot.
+- The screen shows what the feed holds now, so editing or removing a line takes effect. If the feed can't be read, or vanishes, the last figures stay up with a warning, and no snapshot can be saved.
+- `s` reads the feed once more before it saves.
+- An acknowledgement that can't be saved doesn't count. A damaged acknowledged.json stops the program from starting.
+- Only one screen can use a folder at a time.
+- Percentages and quotients on the screen are rounded down. If the chart has no room for a mark for each seat, it says "scaled".
