@@ -21,14 +21,40 @@ pub data Party { code: Name, name: Name, color: Color }
 
 // `ballot` has the codes of the parties that stand here. A district's counts and seats are listed
 // in that order.
-pub data District { name: Text, rules: Rules, ballot: List<Text> }
+pub type District {
+  pub readonly name: Text,
+  pub readonly rules: Rules,
+  pub readonly ballot: List<Text>,
+}
+  claim are_distinct(@ballot)
 
-pub data Election {
-  name: Text,
-  method: Method,
-  threshold: Threshold,
-  parties: List<Party>,
-  districts: List<District>,
+pub type Election {
+  pub readonly name: Text,
+  pub readonly method: Method,
+  pub readonly threshold: Threshold,
+  pub readonly parties: List<Party>,
+  pub readonly districts: List<District>,
+}
+  // A code means one party, and a name means one district.
+  claim every b in 0..@parties.size {
+    every a in 0..b { @parties[a].code != @parties[b].code }
+  }
+  claim every b in 0..@districts.size {
+    every a in 0..b { @districts[a].name != @districts[b].name }
+  }
+  claim every district in @districts {
+    every code in district.ballot { @parties.any(party => party.code == code) }
+  }
+
+  // Each district has the rules that the screen and a snapshot give for the whole election.
+  claim every district in @districts {
+    district.rules.method == @method and district.rules.threshold == @threshold
+  }
+
+pub spec fn are_distinct(names: [Text]) -> Bool {
+  every b in 0..names.size {
+    every a in 0..b { names[a] != names[b] }
+  }
 }
 
 data DistrictEntry { name: Name, seats: SeatCount, parties: List<Text>? = none }
@@ -77,6 +103,8 @@ pub fn Election.parse(source: [u8]) -> Election {
 
 // Reports find districts and parties by name, so no two may share one.
 fn check_names(list_name: Str, names: [Text]) {
+  claim if succeeds { are_distinct(names) }
+
   if names.is_empty() {
     fail InvalidElection { reason: "{list_name}: the list is empty" }
   }

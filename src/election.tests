@@ -13,10 +13,21 @@ test "every party stands in a district, unless the district lists its own" {
   expect small.seats() == 8
 }
 
+fn with_threshold(percent: Str) -> Election {
+  Election.parse(election_json.replace(`percent": 5`, "percent\": {percent}"))
+}
+
 test "the rules are described in words" {
   expect small_election().rules_text() == "D'Hondt, 5% district threshold"
-  expect Election { ..small_election(), threshold: 3.25 }.rules_text().contains(" 3.25% ")
-  expect Election { ..small_election(), threshold: 0 }.rules_text() == "D'Hondt"
+  expect with_threshold("3.25").rules_text().contains(" 3.25% ")
+  expect with_threshold("0").rules_text() == "D'Hondt"
+}
+
+test "each district gets the election's method and threshold" {
+  method = each(Method.all)
+  parsed = Election.parse(election_json.replace("dhondt", method.name))
+  expect parsed.districts.map(district => district.rules)
+    == [Rules { method, threshold: 5, seats: 5 }, Rules { method, threshold: 5, seats: 3 }]
 }
 
 test "names that a report couldn't tell apart are refused" {
