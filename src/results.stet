@@ -6,7 +6,7 @@ import ./feed { Report, ReportNumber }
 import ./last_seat
 import ./rules { SeatCount, Seats, Votes }
 import ./safety { safe_seats }
-import ./seats { Allocation, award }
+import ./seats { Allocation, award, highest_have_won }
 
 // `seats` includes the safe ones, but none that the party is tied for.
 pub data PartyResult { party: Text, votes: Votes, seats: Seats, safe: Seats }
@@ -81,6 +81,8 @@ fn find_tie(district: District, allocation: Allocation) -> Tie? {
 }
 
 fn find_last_seat(district: District, count: Count, allocation: Allocation) -> LastSeat? {
+  proved require highest_have_won(district.rules, count, allocation.won)
+
   if allocation.open > 0 { return none }
   found = last_seat.find(district.rules, count, allocation.won)
   LastSeat {
