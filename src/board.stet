@@ -2,7 +2,7 @@
 import json { Json }
 import ./election { Election }
 import ./feed { Feed }
-import ./results { DistrictResult }
+import ./results { DistrictResult, is_result_for }
 
 pub type Board {
   pub readonly election: Election,
@@ -11,6 +11,9 @@ pub type Board {
 }
   claim @feed.latest.size == @election.districts.size
     and @districts.size == @election.districts.size
+  claim every at in 0..@districts.size {
+    is_result_for(@election.districts[at], @feed.latest[at], @districts[at])
+  }
 
   // No result is left over from an earlier report.
   claim every at in 0..@districts.size {

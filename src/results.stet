@@ -1,12 +1,15 @@
 // One district's result, with its parties named, as the screen and a snapshot show it.
+part specs/results
+
 import json { Json }
 import ./count { Count }
 import ./election { District }
 import ./feed { Report, ReportNumber }
-import ./last_seat
+import ./last_seat { holds_last_seat, none_is_nearer, would_pass }
+import ./law { can_follow }
 import ./rules { SeatCount, Seats, Votes }
-import ./safety { safe_seats }
-import ./seats { Allocation, award, highest_have_won }
+import ./safety { is_sure_of, safe_seats }
+import ./seats { Allocation, award, highest_have_won, is_lawful }
 
 // `seats` includes the safe ones, but none that the party is tied for.
 pub data PartyResult { party: Text, votes: Votes, seats: Seats, safe: Seats }
@@ -41,6 +44,16 @@ pub Progress is Json { writes_null = true }
 pub LastSeat is Json { writes_null = true }
 
 pub fn DistrictResult.of(district: District, latest: Report?) -> DistrictResult {
+  require if latest is some(report) { report.count.votes.size == district.ballot.size }
+  claim is_result_for(district, latest, result)
+
+  // No seat that the bound finds safe is left out.
+  claim if latest is some(report) {
+    every at, own in result.parties {
+      own.safe == safe_seats(district.rules, report.count, at, own.seats)
+    }
+  }
+
   count = latest?.count else Count.empty(district.ballot.size)
   allocation = award(district.rules, count)
   tie = find_tie(district, allocation)
@@ -61,6 +74,17 @@ pub fn DistrictResult.of(district: District, latest: Report?) -> DistrictResult 
 }
 
 fn party_results(district: District, count: Count, allocation: Allocation) -> List<PartyResult> {
+  require count.votes.size == district.ballot.size
+  claim result.size == district.ballot.size
+  claim every at, own in result {
+    own.party == district.ballot[at]
+      and own.votes == count.votes[at]
+      and allocation.won.get(at) == own.seats
+      and own.safe <= own.seats
+      and own.safe == safe_seats(district.rules, count, at, own.seats)
+      and is_sure_of(district.rules, count, at, own.safe)
+  }
+
   var results = List<PartyResult>()
   for party, code in district.ballot {
     won = allocation.won[party]
@@ -72,6 +96,15 @@ fn party_results(district: District, count: Count, allocation: Allocation) -> Li
 }
 
 fn find_tie(district: District, allocation: Allocation) -> Tie? {
+  require allocation.is_tied.size == district.ballot.size
+  claim (result is none) == not allocation.is_tied.has(true)
+  claim if result is some(tie) {
+    tie.seats == allocation.open
+      and tie.parties.size == allocation.is_tied.count(is_tied => is_tied)
+      and every code in tie.parties { district.ballot.has(code) }
+      and every at, code in district.ballot { tie.parties.has(code) == allocation.is_tied[at] }
+  }
+
   var parties = List<Text>()
   for party, is_tied in allocation.is_tied {
     if is_tied { parties.push(district.ballot[party]) }
@@ -82,6 +115,9 @@ fn find_tie(district: District, allocation: Allocation) -> Tie? {
 
 fn find_last_seat(district: District, count: Count, allocation: Allocation) -> LastSeat? {
   proved require highest_have_won(district.rules, count, allocation.won)
+  require count.votes.size == district.ballot.size
+  claim (result is none) == (allocation.open > 0)
+  claim if result is some(last) { names_last_seat(district, count, allocation.won, last) }
 
   if allocation.open > 0 { return none }
   found = last_seat.find(district.rules, count, allocation.won)

@@ -33,11 +33,21 @@ pub proof fn safe_seats_are_kept(
   }
 }
 
+// Whether a party wins at least so many seats outright, however the uncounted ballots fall.
+pub spec fn is_sure_of(rules: Rules, count: Count, party: Int, seats: Int) -> Bool {
+  0 <= party < count.votes.size and every later: Count {
+    every final: Allocation {
+      if can_follow(count, later) and is_lawful(rules, later, final) { final.won[party] >= seats }
+    }
+  }
+}
+
 // Returns how many of the `won` seats that a party has now are safe.
 pub fn safe_seats(rules: Rules, count: Count, party: Size, won: Seats) -> Seats {
   require party < count.votes.size and won <= rules.seats
   claim result <= won
   claim result == 0 or is_out_of_reach(rules, count, party, result)
+  claim is_sure_of(rules, count, party, result)
 
   var safe: Seats = 0, at_most = won
   while safe < at_most {
@@ -45,6 +55,7 @@ pub fn safe_seats(rules: Rules, count: Count, party: Size, won: Seats) -> Seats 
     if is_safe(rules, count, party, middle) { safe = middle } else { at_most = middle - 1 }
   }
 
+  proof out_of_reach_is_sure(rules, count, party, safe)
   safe
 }
 

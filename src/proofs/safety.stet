@@ -271,3 +271,17 @@ proof fn out_of_reach_is_kept(
     )
   }
 }
+
+proof fn out_of_reach_is_sure(rules: Rules, count: Count, party: Size, n: Seats) {
+  require party < count.votes.size, n <= rules.seats
+  require n == 0 or is_out_of_reach(rules, count, party, n)
+  claim is_sure_of(rules, count, party, n)
+
+  prove every later: Count {
+    every final: Allocation {
+      if can_follow(count, later) and is_lawful(rules, later, final) { final.won[party] >= n }
+    }
+  } by {
+    if n > 0 { out_of_reach_is_kept(rules, count, party, n, later, final) }
+  }
+}
