@@ -75,6 +75,7 @@ pub fn DistrictResult.of(district: District, latest: Report?) -> DistrictResult 
 
 fn party_results(district: District, count: Count, allocation: Allocation) -> List<PartyResult> {
   require count.votes.size == district.ballot.size
+  proved require is_lawful(district.rules, count, allocation)
   claim result.size == district.ballot.size
   claim every at, own in result {
     own.party == district.ballot[at]
@@ -83,6 +84,7 @@ fn party_results(district: District, count: Count, allocation: Allocation) -> Li
       and own.safe <= own.seats
       and own.safe == safe_seats(district.rules, count, at, own.seats)
       and is_sure_of(district.rules, count, at, own.safe)
+      and if count.uncounted == 0 { own.safe == own.seats }
   }
 
   var results = List<PartyResult>()

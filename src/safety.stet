@@ -42,6 +42,13 @@ pub spec fn is_sure_of(rules: Rules, count: Count, party: Int, seats: Int) -> Bo
   }
 }
 
+// Whether the count is over, and gives a party at least so many seats.
+pub spec fn has_won_for_good(rules: Rules, count: Count, party: Int, seats: Int) -> Bool {
+  count.uncounted == 0
+    and 0 <= party < count.votes.size
+    and any final: Allocation { is_lawful(rules, count, final) and final.won[party] >= seats }
+}
+
 // Returns how many of the `won` seats that a party has now are safe.
 pub fn safe_seats(rules: Rules, count: Count, party: Size, won: Seats) -> Seats {
   require party < count.votes.size and won <= rules.seats
@@ -49,8 +56,13 @@ pub fn safe_seats(rules: Rules, count: Count, party: Size, won: Seats) -> Seats 
   claim result == 0 or is_out_of_reach(rules, count, party, result)
   claim is_sure_of(rules, count, party, result)
 
+  // Once no ballot is left, every seat that's won is safe.
+  claim if has_won_for_good(rules, count, party, won) { result == won }
+
   var safe: Seats = 0, at_most = won
   while safe < at_most {
+    invariant if has_won_for_good(rules, count, party, won) { at_most == won }
+
     middle = (safe + at_most + 1) / 2
     if is_safe(rules, count, party, middle) { safe = middle } else { at_most = middle - 1 }
   }
@@ -63,6 +75,7 @@ pub fn safe_seats(rules: Rules, count: Count, party: Size, won: Seats) -> Seats 
 fn is_safe(rules: Rules, count: Count, party: Size, seats: Seats) -> Bool {
   require party < count.votes.size and 1 <= seats <= rules.seats
   claim if result { is_out_of_reach(rules, count, party, seats) }
+  claim if has_won_for_good(rules, count, party, seats) { result }
 
   // The threshold rises as ballots are counted.
   if count.votes[party] < rules.votes_to_compete(count.counted + count.uncounted) { return false }
@@ -78,6 +91,7 @@ fn is_safe(rules: Rules, count: Count, party: Size, seats: Seats) -> Bool {
 
     // The rivals before this one have no cheaper way than the list says.
     invariant is_lower_bound(rules, count, party, seats, rival, cheapest)
+    invariant fills_only_won_seats(rules, count, party, seats, rival, cheapest)
 
     if rival != party {
       rival_prices = prices(rules, count, votes, target, to_fill)
@@ -91,10 +105,21 @@ fn is_safe(rules: Rules, count: Count, party: Size, seats: Seats) -> Bool {
         rival_prices,
         with_rival(cheapest, rival_prices),
       )
+      proof rival_fills_only_won_seats(
+        rules,
+        count,
+        party,
+        seats,
+        rival,
+        cheapest,
+        rival_prices,
+        with_rival(cheapest, rival_prices),
+      )
       cheapest = with_rival(cheapest, rival_prices)
     }
   }
 
+  proof won_seats_leave_no_room(rules, count, party, seats, cheapest)
   cheapest[to_fill] > count.uncounted
 }
 
@@ -102,12 +127,14 @@ fn is_safe(rules: Rules, count: Count, party: Size, seats: Seats) -> Bool {
 // as `target`. The list ends at `most` quotients, or where the uncounted ballots run out.
 fn prices(rules: Rules, count: Count, votes: Votes, target: Quotient, most: Seats) -> List<Price> {
   claim are_prices(rules, count, votes, target.votes, target.divisor, most, result)
+  claim are_enough(rules, count, votes, target.votes, target.divisor, result)
 
   to_qualify = max(rules.votes_short_of_threshold(votes, count.counted), 0)
   var found: List<Price> = [0]
   for held in 0..most {
     invariant found.size == held + 1
     invariant are_prices(rules, count, votes, target.votes, target.divisor, held, found)
+    invariant are_enough(rules, count, votes, target.votes, target.divisor, found)
 
     to_match = (target.votes * rules.method.divisor(held)).ceil_div(target.divisor) - votes
     price = max(to_match, to_qualify)
@@ -121,6 +148,7 @@ fn prices(rules: Rules, count: Count, votes: Votes, target: Quotient, most: Seat
 // Returns `cheapest` as it is once one more rival can fill some of the seats.
 fn with_rival(cheapest: [Price], rival_prices: [Price]) -> List<Price> {
   claim is_combined(cheapest, rival_prices, result)
+  claim is_reached(cheapest, rival_prices, result)
 
   var after = List<Price>()
   for seats, without_rival in cheapest {

@@ -285,3 +285,96 @@ proof fn out_of_reach_is_sure(rules: Rules, count: Count, party: Size, n: Seats)
     if n > 0 { out_of_reach_is_kept(rules, count, party, n, later, final) }
   }
 }
+
+// Why every seat is safe once the count is over. A rival's price is then only ever met by a
+// quotient that has won, so the rivals can fill no more seats than they hold.
+
+spec fn are_enough(
+  rules: Rules,
+  count: Count,
+  votes: Int,
+  target_votes: Int,
+  target_divisor: Int,
+  found: [Price],
+) -> Bool {
+  target_votes == 0 or every share, price in found {
+    price <= count.uncounted
+      and if price == 0 {
+        reaches(rules, count, votes, target_votes, target_divisor, share, 0)
+      }
+  }
+}
+
+spec fn is_reached(before: [Price], rival_prices: [Price], after: [Price]) -> Bool {
+  after.size == before.size and every n in 0..before.size {
+    after[n] == before[n] or any share in 0..min(n + 1, rival_prices.size) {
+      after[n] == before[n - share] + rival_prices[share]
+    }
+  }
+}
+
+spec fn won_by_rivals(final: Allocation, party: Size, end: Size) -> Int {
+  if end > final.won.size { return 0 }
+  final.won[..end].sum() - if party < end { final.won[party] } else { 0 }
+}
+
+spec fn fills_only_won_seats(
+  rules: Rules,
+  count: Count,
+  party: Size,
+  n: Int,
+  end: Size,
+  cheapest: [Price],
+) -> Bool {
+  count.uncounted > 0 or party >= count.votes.size or every final: Allocation {
+    if is_lawful(rules, count, final) and final.won[party] >= n {
+      every to_fill, price in cheapest {
+        if price == 0 { to_fill <= won_by_rivals(final, party, end) }
+      }
+    }
+  }
+}
+
+proof fn rival_fills_only_won_seats(
+  rules: Rules,
+  count: Count,
+  party: Size,
+  n: Int,
+  rival: Size,
+  before: [Price],
+  rival_prices: [Price],
+  after: [Price],
+) {
+  require party < count.votes.size, rival < count.votes.size, rival != party, n >= 1
+  require fills_only_won_seats(rules, count, party, n, rival, before)
+  require are_enough(
+    rules,
+    count,
+    count.votes[rival],
+    count.votes[party],
+    nth_divisor(rules.method, n),
+    rival_prices,
+  )
+  require is_reached(before, rival_prices, after)
+  claim fills_only_won_seats(rules, count, party, n, rival + 1, after)
+
+  prove every final: Allocation {
+    if is_lawful(rules, count, final) and final.won[party] >= n {
+      every share, price in rival_prices {
+        if price == 0 { share <= final.won[rival] }
+      }
+    }
+  }
+}
+
+proof fn won_seats_leave_no_room(
+  rules: Rules,
+  count: Count,
+  party: Size,
+  n: Int,
+  cheapest: [Price],
+) {
+  require 1 <= n <= rules.seats, cheapest.size == rules.seats - n + 2
+  require fills_only_won_seats(rules, count, party, n, count.votes.size, cheapest)
+  claim if has_won_for_good(rules, count, party, n) { cheapest[rules.seats - n + 1] > 0 }
+}

@@ -54,7 +54,10 @@ spec fn shows_seats(district: District, count: Count, result: DistrictResult) ->
 }
 
 spec fn shows_safe_seats(district: District, count: Count, result: DistrictResult) -> Bool {
-  every at, own in result.parties { is_sure_of(district.rules, count, at, own.safe) }
+  every at, own in result.parties {
+    is_sure_of(district.rules, count, at, own.safe)
+      and if count.uncounted == 0 { own.safe == own.seats }
+  }
 }
 
 spec fn shows_last_seat(district: District, count: Count, result: DistrictResult) -> Bool {
