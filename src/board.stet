@@ -1,7 +1,7 @@
 // The whole parliament at one moment: each district's result for its latest report, and the totals.
 import json { Json }
 import ./election { Election }
-import ./feed { Feed }
+import ./feed { Feed, is_feed_of }
 import ./results { DistrictResult, is_result_for }
 
 pub type Board {
@@ -29,6 +29,8 @@ pub fn Board.new(take election: Election) -> Board {
 // Returns the board for all that the feed now holds. Only districts whose reports differ from this
 // board's are worked out again.
 pub fn Board.with_feed(self, source: [u8]) -> Board {
+  claim result.election == @election and is_feed_of(@election, source.parts('\n'), result.feed)
+
   feed = Feed.parse(@election, source)
   var districts = List<DistrictResult>()
   for at, district in @election.districts {

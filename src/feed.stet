@@ -1,4 +1,6 @@
 // Reads the districts' reports, which arrive as lines of JSON, and keeps the latest of each.
+part specs/feed, proofs/feed
+
 import json { Json }
 import ./count { Count }
 import ./election { District, Election }
@@ -35,17 +37,31 @@ type Reader {
 
 // A line that can't be used is listed, and changes nothing else.
 pub fn Feed.parse(election: Election, source: [u8]) -> Feed {
+  claim is_feed_of(election, source.parts('\n'), result)
+
   var reader = Reader { election, positions: Map(), latest: election.districts.map(_ => none) }
   for position, district in election.districts { reader.positions[district.name] = position }
 
   var refusals = List<Refusal>(), unfinished_line: Size? = none
   lines = source.split('\n').list()
   for index, line in lines {
-    if line.trim().is_empty() { continue }
-    if index == lines.size - 1 and not is_json(line) {
-      unfinished_line = index + 1
+    invariant identical(reader.election, election) and has_read(reader, lines[..index])
+    invariant if unfinished_line is some(number) {
+      number == index
+        and index == lines.size
+        and is_cut_short(lines[number - 1])
+        and unusable_lines(election, lines[..index])
+          == refusals.map(refusal => Int(refusal.line)) + [number]
     } else {
-      reader.add(line) catch e { refusals.push(Refusal { line: index + 1, reason: e.reason }) }
+      unusable_lines(election, lines[..index]) == refusals.map(refusal => Int(refusal.line))
+    }
+
+    reader.add(line, proof_only(lines[..index])) catch e {
+      if index == lines.size - 1 and not is_json(line) {
+        unfinished_line = index + 1
+      } else {
+        refusals.push(Refusal { line: index + 1, reason: e.reason })
+      }
     }
   }
 
@@ -57,7 +73,14 @@ fn is_json(source: [u8]) -> Bool {
   true
 }
 
-fn Reader.add(edit self, source: [u8]) {
+// `before` is the lines that it has read so far.
+fn Reader.add(edit self, source: [u8], before: ProofOnly<[[u8]]>) {
+  proved require has_read(self, before)
+  claim identical(@election, old @election)
+  claim has_read(self, before + [source])
+  claim succeeds == ends_well(@election, before + [source])
+
+  if source.trim().is_empty() { return }
   line = json.decode_strict<Line>(source, ignores_unknown_names: true) catch e {
     fail BadReport { reason: "{e}" }
   }
@@ -83,6 +106,11 @@ fn Line.refuse(self, reason: Str) -> BadReport {
 }
 
 fn Line.count(self, district: District) -> Count {
+  claim succeeds == is_valid_for(district, self)
+  claim if succeeds {
+    result.votes == votes_on(district, self) and result.uncounted == @uncounted
+  }
+
   for code, _ in @votes {
     if not district.ballot.has(code) { fail @refuse("{code} isn't on the ballot") }
   }
@@ -107,6 +135,19 @@ fn receive(edit latest: Report?, number: ReportNumber, take count: Count) -> Boo
   // A count that the earlier report's safe seats didn't allow for is marked as a correction.
   claim if result and old latest is some(earlier) and not can_follow(earlier.count, count) {
     latest?.last_correction == number
+  }
+
+  // So is one that raises the limit on the ballots, and no other.
+  claim if result and latest is some(now) {
+    if old latest is some(earlier) {
+      if corrects(as_sent(earlier.number, earlier.count), as_sent(number, count)) {
+        now.last_correction == number
+      } else {
+        now.last_correction == earlier.last_correction
+      }
+    } else {
+      now.last_correction is none
+    }
   }
 
   var last_correction: ReportNumber? = none

@@ -55,6 +55,11 @@ test "a line that's half written is waited for" {
   expect feed_of([first[..written]]) == Feed { latest: [none, none], unfinished_line: 1 }
 }
 
+test "a line that's ended, or is whole JSON, is refused and not waited for" {
+  feed = feed_of([each("{first[..20]}\n", first.replace("North", "South").replace("\n", ""))])
+  expect feed.refusals.map(refusal => refusal.line) == [1] and feed.unfinished_line is none
+}
+
 test "CR LF, a byte-order mark, extra fields and a missing last newline are accepted" {
   line = each(first.replace("\n", "\r\n"), "\u{feff}{first}", first.replace("}\n", ", \"at\": 9}"))
   expect feed_of([line]) == feed_of([first])
