@@ -1,8 +1,10 @@
 // The whole parliament at one moment: each district's result for its latest report, and the totals.
+part specs/board, proofs/board
+
 import json { Json }
-import ./election { Election }
+import ./election { Election, Party }
 import ./feed { Feed, is_feed_of }
-import ./results { DistrictResult, is_result_for }
+import ./results { DistrictResult, PartyResult, is_result_for, lists_each_party_once }
 
 pub type Board {
   pub readonly election: Election,
@@ -65,6 +67,12 @@ pub data Totals is Json {
 }
 
 pub fn Board.totals(self) -> Totals {
+  claim are_totals_of(@election.parties, @districts, result)
+  claim result.seats == @districts.sum(district => Int(district.seats))
+
+  // A majority is the fewest seats that are more than half.
+  claim 2 * result.majority > result.seats and 2 * (result.majority - 1) <= result.seats
+
   seats = @election.seats()
   var totals = Totals { seats, majority: seats / 2 + 1, parties: [] }
   var positions = Map<Text, Size>()
@@ -73,21 +81,41 @@ pub fn Board.totals(self) -> Totals {
     totals.parties.push(PartyTotal { party: party.code, name: party.name })
   }
 
-  for district in @districts {
+  for at, district in @districts {
+    invariant totals.seats == seats and totals.majority == seats / 2 + 1
+    invariant are_totals_of(@election.parties, @districts[..at], totals)
+
+    prove is_result_for(@election.districts[at], @feed.latest[at], district)
+    prove lists_each_party_once(district) and lists_tied_parties(district)
+
     totals.tied += district.tie?.seats else 0
     totals.undecided += district.undecided
     if district.report is not none { totals.districts_reporting += 1 }
-
-    for result in district.parties {
-      edit total = totals.parties[positions.get(result.party) else panic("ballots were checked")]
-      total.votes += result.votes
-      total.seats += result.seats
-      total.safe += result.safe
-      if district.tie is some(tie) and tie.parties.has(result.party) { total.ties += 1 }
-    }
+    add_district(edit totals.parties, positions, district)
   }
 
   totals
+}
+
+// `positions` says where each party's total is.
+fn add_district(
+  edit totals: List<PartyTotal>,
+  positions: Map<Text, Size>,
+  district: DistrictResult,
+) {
+  proved require are_positions_of(totals, positions)
+  proved require lists_each_party_once(district) and lists_tied_parties(district)
+  claim are_added(old totals, district, district.parties, totals)
+
+  for done, result in district.parties {
+    invariant are_added(old totals, district, district.parties[..done], totals)
+
+    edit total = totals[positions.get(result.party) else panic("ballots were checked")]
+    total.votes += result.votes
+    total.seats += result.seats
+    total.safe += result.safe
+    if district.tie is some(tie) and tie.parties.has(result.party) { total.ties += 1 }
+  }
 }
 
 pub fn Totals.safe(self) -> Int { @parties.sum(party => party.safe) }

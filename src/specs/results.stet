@@ -25,6 +25,12 @@ pub spec fn is_result_for(district: District, latest: Report?, result: DistrictR
     }
 }
 
+pub spec fn lists_each_party_once(result: DistrictResult) -> Bool {
+  every b in 0..result.parties.size {
+    every a in 0..b { result.parties[a].party != result.parties[b].party }
+  }
+}
+
 spec fn shows_progress(report: Report, result: DistrictResult) -> Bool {
   result.report is some(progress)
     and progress.number == report.number
