@@ -1,8 +1,11 @@
 // What editors have acknowledged, and how a board differs from it.
+part specs/changes
+
 import json { Json }
 import ./board { Board }
-import ./feed { Refusal, ReportNumber }
-import ./results { DistrictResult, Tie }
+import ./election { District }
+import ./feed { Refusal, Report, ReportNumber }
+import ./results { DistrictResult, Tie, is_result_for, lists_each_party_once }
 import ./rules { Seats }
 
 pub data PartyCall { seats: Seats = 0, safe: Seats = 0 }
@@ -16,6 +19,11 @@ pub data Call {
 }
 
 pub fn Call.of(district: DistrictResult) -> Call {
+  claim if lists_each_party_once(district) {
+    is_call_of(result, district)
+      and every call: Call { (call == result) == is_call_of(call, district) }
+  }
+
   var parties = Map<Text, PartyCall>()
   for result in district.parties {
     if result.seats > 0 {
@@ -47,32 +55,52 @@ pub fn Acknowledged.add(edit self, change: Change) {
   }
 }
 
-pub spec fn is_all_acknowledged(board: Board, acknowledged: Acknowledged) -> Bool {
-  board.districts.all(district => acknowledged.call(district.name) == Call.of(district))
-    and board.feed.refusals.all(refusal => acknowledged.refusals.has(refusal))
-}
-
 // Returns the changes that nobody has acknowledged, with withdrawn safe seats first.
 pub fn pending(board: Board, acknowledged: Acknowledged) -> List<Change> {
   claim result.is_empty() == is_all_acknowledged(board, acknowledged)
+  claim are_changes_of(board, acknowledged, result)
 
   var changes = List<Change>()
-  for district in board.districts {
+  for at, district in board.districts {
+    invariant every change in changes { is_waiting(board, acknowledged, change) }
+    invariant every done in board.districts[..at] {
+      is_acknowledged(done, acknowledged) or any change in changes { presents(change, done) }
+    }
+
+    prove is_result_for(board.election.districts[at], board.feed.latest[at], district)
+    prove lists_each_party_once(district)
+
     (before, after) = (acknowledged.call(district.name), Call.of(district))
     if before != after {
       changes.push(:call(CallChange { district: district.name, before, after }))
     }
   }
 
-  for refusal in board.feed.refusals {
+  for at, refusal in board.feed.refusals {
+    invariant every change in changes { is_waiting(board, acknowledged, change) }
+    invariant every district in board.districts {
+      is_acknowledged(district, acknowledged)
+        or any change in changes { presents(change, district) }
+    }
+
+    invariant every done in board.feed.refusals[..at] {
+      acknowledged.refusals.has(done) or changes.has(:refusal(done))
+    }
+
     if not acknowledged.refusals.has(refusal) { changes.push(:refusal(refusal)) }
   }
 
+  prove are_changes_of(board, acknowledged, changes)
   changes.sort_by(change => not change.withdraws_safe_seat())
   changes
 }
 
 pub fn Change.withdraws_safe_seat(self) -> Bool {
+  claim result
+    == (self is :call(changed) and any code, was in changed.before.parties {
+      (changed.after.parties.get(code)?.safe else 0) < was.safe
+    })
+
   :call(changed) = self else return false
   changed.before.parties.any((code, before) => changed.after.of_party(code).safe < before.safe)
 }

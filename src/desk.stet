@@ -1,6 +1,8 @@
 // A board, together with what editors have acknowledged of it.
 import ./board { Board }
-import ./changes { Acknowledged, Call, Change, is_all_acknowledged, pending }
+import ./changes {
+  Acknowledged, Call, Change, are_changes_of, is_acknowledged, is_all_acknowledged, pending,
+}
 import ./results { DistrictResult }
 
 // The screen copies its state for each key, so the parts are shared and not copied.
@@ -10,6 +12,7 @@ pub type Desk {
   pub readonly changes: Frozen<List<Change>>,
 }
   claim @changes.value.is_empty() == is_all_acknowledged(@board.value, @acknowledged.value)
+  claim are_changes_of(@board.value, @acknowledged.value, @changes.value)
 
 pub fn Desk.new(take board: Board, take acknowledged: Acknowledged) -> Desk {
   Desk.of(Frozen.of(board), Frozen.of(acknowledged))
@@ -20,6 +23,10 @@ fn Desk.of(take board: Frozen<Board>, take acknowledged: Frozen<Acknowledged>) -
 }
 
 pub fn Desk.has_changed(self, district: DistrictResult) -> Bool {
+  claim if @board.districts.has(district) {
+    result == not is_acknowledged(district, @acknowledged.value)
+  }
+
   @acknowledged.call(district.name) != Call.of(district)
 }
 
