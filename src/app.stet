@@ -1,5 +1,5 @@
 // The state of the screen. There are no ports here.
-import ./changes { Change }
+import ./changes { Change, adds_only, records }
 import ./desk { Desk }
 
 // A review lists the changes as they were when it was opened, so that a report can't slip in
@@ -23,11 +23,36 @@ pub data App {
   selected_district: Size = 0,
 }
 
-pub fn App.open_review(edit self) { @page = :review(Review { changes: @desk.changes }) }
+pub fn App.open_review(edit self) {
+  claim @page is :review(review) and identical(review.changes.value, @desk.changes.value)
+  claim identical(@desk, old @desk)
+
+  @page = :review(Review { changes: @desk.changes })
+}
 
 // Acknowledges some of the review's changes, and closes it if no others are left. Nothing changes
 // unless `save` succeeds.
 pub fn App.acknowledge<E>(edit self, first: Size, end: Size, save: fn(Desk) fails E) {
+  claim if fails { identical(self, old self) }
+  claim identical(@desk.board.value, old @desk.board.value)
+
+  // It covers those changes as the review listed them, and no others.
+  claim if succeeds {
+    old @page is :review(review)
+      and adds_only(
+        old @desk.acknowledged.value,
+        review.changes.value[first..end],
+        @desk.acknowledged.value,
+      )
+      and records(review.changes.value[first..end], @desk.acknowledged.value)
+  }
+
+  // The others stay in the review, and no newer one joins them.
+  claim if succeeds and old @page is :review(was) {
+    others = was.changes.value[..first] + was.changes.value[end..]
+    if @page is :review(now) { identical(now.changes.value, others) } else { others.is_empty() }
+  }
+
   :review(review) = @page else panic("only a review acknowledges changes")
   var after = copy @desk
   after.acknowledge(review.changes.value[first..end])

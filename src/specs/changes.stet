@@ -57,6 +57,46 @@ pub spec fn are_changes_of(board: Board, acknowledged: Acknowledged, changes: [C
     }
 }
 
+// Whether all that `after` has and `before` hadn't comes from the `shown` changes.
+pub spec fn adds_only(before: Acknowledged, shown: [Change], after: Acknowledged) -> Bool {
+  every name: Text {
+    identical(after.calls.get(name), before.calls.get(name)) or any change in shown {
+      change is :call(changed)
+        and changed.district == name
+        and identical(after.calls.get(name), some(changed.after))
+    }
+  }
+    and every refusal: Refusal {
+      after.refusals.has(refusal) == (before.refusals.has(refusal) or shown.has(:refusal(refusal)))
+    }
+}
+
+// Whether each district that was `shown` now has a call that was shown for it.
+pub spec fn records(shown: [Change], after: Acknowledged) -> Bool {
+  every change in shown {
+    if change is :call(wanted) {
+      any other in shown {
+        other is :call(changed)
+          and changed.district == wanted.district
+          and identical(after.calls.get(wanted.district), some(changed.after))
+      }
+    }
+  }
+}
+
+// Whatever the feed has done since a review was opened, a district doesn't become acknowledged
+// unless the editor was shown it just as it stands.
+pub proof fn unseen_result_stays_waiting(
+  before: Acknowledged,
+  shown: [Change],
+  after: Acknowledged,
+  district: DistrictResult,
+) {
+  require adds_only(before, shown, after)
+  require not is_acknowledged(district, before), not shown.any(change => presents(change, district))
+  claim not is_acknowledged(district, after)
+}
+
 // Once a result is acknowledged, another is a change exactly when it differs in some party's seats
 // or safe seats, in its tie or in its latest correction.
 pub proof fn every_move_is_a_change(
