@@ -68,22 +68,24 @@ pub data Totals is Json {
 
 pub fn Board.totals(self) -> Totals {
   claim are_totals_of(@election.parties, @districts, result)
-  claim result.seats == @districts.sum(district => Int(district.seats))
-
-  // A majority is the fewest seats that are more than half.
-  claim 2 * result.majority > result.seats and 2 * (result.majority - 1) <= result.seats
 
   seats = @election.seats()
   var totals = Totals { seats, majority: seats / 2 + 1, parties: [] }
   var positions = Map<Text, Size>()
-  for party in @election.parties {
+  for at, party in @election.parties {
+    invariant totals.parties.size == at and are_positions_of(totals.parties, positions)
+    invariant every done, total in totals.parties {
+      total
+        == PartyTotal { party: @election.parties[done].code, name: @election.parties[done].name }
+    }
+
     positions[party.code] = totals.parties.size
     totals.parties.push(PartyTotal { party: party.code, name: party.name })
   }
 
   for at, district in @districts {
     invariant totals.seats == seats and totals.majority == seats / 2 + 1
-    invariant are_totals_of(@election.parties, @districts[..at], totals)
+    invariant are_sums_of(@election.parties, @districts[..at], totals)
 
     prove is_result_for(@election.districts[at], @feed.latest[at], district)
     prove lists_each_party_once(district) and lists_tied_parties(district)

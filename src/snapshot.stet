@@ -1,7 +1,7 @@
 // What's saved for publication.
 import json { Json }
 import time
-import ./board { Totals }
+import ./board { Board, Totals, are_totals_of }
 import ./changes { is_all_acknowledged }
 import ./desk { Desk }
 import ./feed { Refusal }
@@ -21,9 +21,21 @@ pub type Snapshot {
 
 Snapshot is Json { writes_null = true }
 
+// Whether all of a snapshot is from this one board, and its totals are the sums of its districts.
+pub spec fn is_snapshot_of(board: Board, taken: Snapshot) -> Bool {
+  taken.election == board.election.name
+    and taken.method == board.election.method
+    and taken.threshold_percent == board.election.threshold
+    and taken.districts == board.districts
+    and taken.refused_lines == board.feed.refusals
+    and are_totals_of(board.election.parties, taken.districts, taken.totals)
+}
+
 pub fn Snapshot.of(desk: Desk, now: Moment) -> Snapshot? {
   claim (result is not none) == is_all_acknowledged(desk.board.value, desk.acknowledged.value)
-  claim if result is some(taken) { taken.districts == desk.board.districts }
+  claim if result is some(taken) {
+    is_snapshot_of(desk.board.value, taken) and taken.taken_at == now
+  }
 
   if not desk.changes.value.is_empty() { return none }
   board = desk.board
@@ -45,4 +57,8 @@ pub fn Snapshot.file_name(self) -> Text {
   "{time.date(@taken_at)}T{clock}.{(ms % 1000).zero_pad(3)}Z.json"
 }
 
-pub fn Snapshot.file_text(self) -> Text { json.pretty(json.encode(self)) + "\n" }
+pub fn Snapshot.file_text(self) -> Text {
+  claim json.means(result, self)
+
+  json.pretty(json.encode(self)) + "\n"
+}

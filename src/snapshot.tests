@@ -31,6 +31,12 @@ test "the file's name and contents" {
     ].join("")
 }
 
+test "a snapshot lists the lines that were refused" {
+  unknown = isles(1, red: 50, blue: 50, uncounted: 9).replace("Isles", "South")
+  saved = json.parse(acknowledged_snapshot(["\n", unknown]).file_text())
+  expect saved.at("refused_lines").json() == `[{"line":2,"reason":"there's no district South"}]`
+}
+
 test "the saved totals are the sums of the saved districts" (reports: List<AnyReport>) {
   lines = List.filled_by(reports.size, index => reports[index].line(index + 1))
   saved = json.decode<Snapshot>(acknowledged_snapshot(lines).file_text())

@@ -28,7 +28,7 @@ spec fn is_total_for(party: Party, districts: [DistrictResult], total: PartyTota
 }
 
 // Whether each of the totals is the sum of the districts' figures, and every seat is counted once.
-pub spec fn are_totals_of(parties: [Party], districts: [DistrictResult], totals: Totals) -> Bool {
+spec fn are_sums_of(parties: [Party], districts: [DistrictResult], totals: Totals) -> Bool {
   totals.parties.size == parties.size
     and every at, party in parties { is_total_for(party, districts, totals.parties[at]) }
     and totals.tied == districts.sum(district => Int(district.tie?.seats else 0))
@@ -36,4 +36,11 @@ pub spec fn are_totals_of(parties: [Party], districts: [DistrictResult], totals:
     and totals.districts_reporting == districts.count(district => district.report is not none)
     and totals.parties.sum(total => total.seats) + totals.tied + totals.undecided
       == districts.sum(district => Int(district.seats))
+}
+
+// A majority is the fewest seats that are more than half.
+pub spec fn are_totals_of(parties: [Party], districts: [DistrictResult], totals: Totals) -> Bool {
+  are_sums_of(parties, districts, totals)
+    and totals.seats == districts.sum(district => Int(district.seats))
+    and 2 * (totals.majority - 1) <= totals.seats < 2 * totals.majority
 }
