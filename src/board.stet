@@ -23,6 +23,8 @@ pub type Board {
   }
 
 pub fn Board.new(take election: Election) -> Board {
+  claim is_feed_of(result.election, List<u8>().parts('\n'), result.feed)
+
   feed = Feed { latest: election.districts.map(_ => none) }
   districts = election.districts.map(district => DistrictResult.of(district, none))
   Board { election, feed, districts }

@@ -4,15 +4,22 @@ import json
 import system
 import ./app { App, Command, Notice }
 import ./board { Board }
-import ./changes { Acknowledged }
+import ./changes { Acknowledged, is_all_acknowledged }
 import ./desk { Desk }
 import ./election { Election }
-import ./snapshot { Snapshot }
+import ./feed { is_feed_of }
+import ./snapshot { Snapshot, is_file_of, is_snapshot_of }
 
 pub data Failure { message: LogLine }
 
 // `feed_bytes` is what the app's board was made from.
 pub type Folder { path: Path, feed_bytes: Frozen<List<u8>> }
+
+// Whether the app's board is for the bytes that were last read from the feed.
+pub spec fn is_in_step(files: Folder, state: App) -> Bool {
+  board = state.desk.board.value
+  is_feed_of(board.election, files.feed_bytes.value.parts('\n'), board.feed)
+}
 
 pub fn Folder.new(take path: Path) -> Folder { Folder { path, feed_bytes: Frozen.of(List<u8>()) } }
 
@@ -28,6 +35,9 @@ pub fn Folder.lock(self) -> io.Lock {
 }
 
 pub fn Folder.load(edit self) -> App {
+  proved require @feed_bytes.value.is_empty()
+  claim if succeeds { is_in_step(self, result) }
+
   source = io.read("{@path}/election.json") catch e { fail Failure { message: "{e}" } }
   parsed = Election.parse(source) catch e {
     fail Failure { message: "election.json: {system.unquoted_line(e.reason)}" }
@@ -52,6 +62,17 @@ fn Folder.read_acknowledged(self) -> Acknowledged {
 // Reads the whole feed each time, so that a line that's mended in place is noticed too. If it can't
 // be read, the last figures stay up.
 pub fn Folder.read_feed(edit self, edit state: App) {
+  proved require is_in_step(self, state)
+  claim is_in_step(self, state)
+  claim identical(state.desk.acknowledged.value, old state.desk.acknowledged.value)
+  claim identical(state.page, old state.page)
+
+  // Without a warning, the figures are for what was just read, or for a feed that's yet to come.
+  claim if state.feed_trouble is none {
+    any io.read(_, _) returned source { source == @feed_bytes.value }
+      or (io.read failed io.Error { reason: :missing, .. } and @feed_bytes.value.is_empty())
+  }
+
   source = io.read("{@path}/reports.jsonl") catch e {
     is_yet_to_come = e.reason is :missing and @feed_bytes.value.is_empty()
     state.feed_trouble = if is_yet_to_come { none } else { "{e.unquoted()}" }
@@ -65,6 +86,14 @@ pub fn Folder.read_feed(edit self, edit state: App) {
 }
 
 pub fn Folder.carry_out(edit self, command: Command, edit state: App) {
+  proved require is_in_step(self, state)
+  claim is_in_step(self, state)
+  claim before Folder.try_snapshot(_, _) { Folder.read_feed called }
+
+  // An acknowledgement only counts once it's saved.
+  claim identical(state.desk.acknowledged.value, old state.desk.acknowledged.value)
+    or any Folder.save_acknowledged(_, saved) returned _ { identical(saved, state.desk) }
+
   match command {
     :acknowledge(first, end) => {
       state.acknowledge(first, end, after => @save_acknowledged(after)) catch e {
@@ -80,10 +109,26 @@ pub fn Folder.carry_out(edit self, command: Command, edit state: App) {
 }
 
 fn Folder.save_acknowledged(self, desk: Desk) {
+  claim never uses files except [io.save]
+  claim before io.save(_, text, is_durable) {
+    json.spells(text, desk.acknowledged.value) and is_durable
+  }
+
+  claim if succeeds { io.save returned _ }
+
   io.save("{@path}/acknowledged.json", json.encode(desk.acknowledged.value))
 }
 
 fn Folder.try_snapshot(self, state: App) -> Notice {
+  proved require is_in_step(self, state)
+  claim before Folder.save_snapshot(_, taken) {
+    state.feed_trouble is none
+      and is_snapshot_of(state.desk.board.value, taken)
+      and is_all_acknowledged(state.desk.board.value, state.desk.acknowledged.value)
+  }
+
+  claim (result is :done(_)) == (Folder.save_snapshot returned _)
+
   if state.feed_trouble is not none { return :failed("Not saved: the feed can't be read.") }
   taken = Snapshot.of(state.desk, Clock.now())
     else return :failed("Not saved: changes are waiting. Press c to review them.")
@@ -94,6 +139,8 @@ fn Folder.try_snapshot(self, state: App) -> Notice {
 fn Folder.save_snapshot(self, taken: Snapshot) {
   // `save_new` writes a whole file or nothing, and never replaces one.
   claim never uses files except [io.make_folders, io.save_new]
+  claim before io.save_new(_, text, _) { is_file_of(taken, text) }
+  claim if succeeds { io.save_new returned _ }
 
   io.make_folders("{@path}/snapshots")
   io.save_new("{@path}/snapshots/{taken.file_name()}", taken.file_text())

@@ -7,7 +7,9 @@ import screen_io { ScreenIo }
 import terminal
 import extra/term_ui as ui
 import ./app { App }
-import ./folder { Failure, Folder }
+import ./changes { Acknowledged }
+import ./desk { Desk }
+import ./folder { Failure, Folder, is_in_step }
 import ./view
 
 // Turns partial vote counts into seats. FOLDER holds election.json and reports.jsonl.
@@ -21,6 +23,16 @@ const time_to_stop = 5s
 const time_between_reads = 500ms
 
 type State { app: App, folder: Folder }
+  claim is_in_step(@folder, @app)
+
+// The claims on these functions would say little if there were a way around them.
+claim never uses files except [files.read, io.lock, Folder.save_acknowledged, Folder.save_snapshot]
+claim never uses Folder.save_snapshot except [Folder.try_snapshot]
+claim never uses Folder.try_snapshot except [Folder.carry_out]
+claim never uses Folder.save_acknowledged except [Folder.carry_out]
+claim never uses App.acknowledge except [Folder.carry_out]
+claim never uses Desk.acknowledge except [App.acknowledge]
+claim never uses Desk.new except [Folder.load]
 
 fn run_view(edit state: State) {
   if ui.every("feed", time_between_reads) { state.folder.read_feed(edit state.app) }

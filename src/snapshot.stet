@@ -57,8 +57,10 @@ pub fn Snapshot.file_name(self) -> Text {
   "{time.date(@taken_at)}T{clock}.{(ms % 1000).zero_pad(3)}Z.json"
 }
 
+pub spec fn is_file_of(taken: Snapshot, text: [u8]) -> Bool { json.means(text, taken) }
+
 pub fn Snapshot.file_text(self) -> Text {
-  claim json.means(result, self)
+  claim is_file_of(self, result)
 
   json.pretty(json.encode(self)) + "\n"
 }

@@ -14,6 +14,8 @@ const notice_time = 10s
 // Returns the command that a key has just asked for, if any. This runs again after every key or
 // timer, so change the state only inside a handler.
 pub fn show(edit app: App) -> Command? {
+  claim identical(app.desk, old app.desk)
+
   totals = app.desk.board.totals()
   heading(app.desk, totals)
 
