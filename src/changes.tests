@@ -23,6 +23,22 @@ test "a change says how the seats have moved since they were acknowledged" {
     == ["North: GRN seats 1→2, safe 1→2; the tie is over"]
 }
 
+test "a change names a party that has lost its last seat" {
+  expect described([first], [north(2, 790, 100, 0, uncounted: 0)])
+    == ["North: corrected by report 2; RED seats 4→5, safe 3→5; GRN seats 1→0, safe 1→0"]
+}
+
+test "a change spells out a tie that has gained a party" {
+  expect described([north(1, 400, 200, 99, uncounted: 1)], [north(2, 400, 200, 100, uncounted: 0)])
+    == ["North: RED=GRN=BLU tied for 1"]
+}
+
+test "a correction that's taken out of the feed is a change" {
+  seen = all_acknowledged([first, north(2, 699, 300, 0, uncounted: 100)])
+  expect pending(board_after([first]), seen).map(change => change.description())
+    == ["a correction has left the feed"]
+}
+
 test "votes that move no seat need no acknowledgement" {
   expect described([first], [north(2, 701, 301, 0, uncounted: 98)]).is_empty()
 }
@@ -63,4 +79,53 @@ test "every change has something to say, and acknowledging them all leaves none"
 
   expect pending(board_after(lines), json.decode_saved<Acknowledged>(json.encode(acknowledged)))
     .is_empty()
+}
+
+// Returns what an editor has to be told about a district, worked out from its two results.
+fn moves_between(was: DistrictResult, now: DistrictResult) -> Set<Text> {
+  var moves = Set<Text>()
+  if now.report?.last_correction is some(number) and number != was.report?.last_correction {
+    moves.add("corrected by report {number}")
+  }
+
+  for at, after in now.parties {
+    before = was.parties[at]
+    (seats, safe) = ("seats {before.seats}→{after.seats}", "safe {before.safe}→{after.safe}")
+    match (before.seats != after.seats, before.safe != after.safe) {
+      (true, true) => moves.add("{after.party} {seats}, {safe}")
+      (true, false) => moves.add("{after.party} {seats}")
+      (false, true) => moves.add("{after.party} {safe}")
+      (false, false) => {}
+    }
+  }
+
+  if now.tie != was.tie {
+    moves.add(
+      now.tie.map(tie => "{tie.parties.join("=")} tied for {tie.seats}") else "the tie is over"
+    )
+  }
+
+  moves
+}
+
+test "a description has every move and no other, and says if a safe seat has gone" (
+  seen: List<AnyReport>,
+  later: List<AnyReport>,
+) {
+  reports = seen + later
+  lines = List.filled_by(reports.size, index => reports[index].line(index + 1))
+  (before, after) = (board_after(lines[..seen.size]), board_after(lines))
+  changes = pending(after, all_acknowledged(lines[..seen.size]))
+  for at, now in after.districts {
+    was = before.districts[at]
+    change = changes.first_where(change => change.subject() == now.name) else {
+      expect moves_between(was, now).is_empty()
+      continue
+    }
+
+    expect Set.of(change.description().split_text("; ").map(move => Text(move)))
+      == moves_between(was, now)
+    expect change.withdraws_safe_seat()
+      == any party, own in now.parties { own.safe < was.parties[party].safe }
+  }
 }

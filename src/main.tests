@@ -5,7 +5,9 @@ import server/scenarios {
   CommandResult, HostProcess, becomes_true, main_host, read_file, run_command, start_command,
   write_file,
 }
-import ./samples { election_json, north }
+import tasks
+import ./results { DistrictResult }
+import ./samples { AnyReport, board_after, election_json, north }
 
 fn with_folder(scene: fn()) {
   scenarios.run(main, autostart: false, files: [("night/election.json", election_json)], scene)
@@ -177,5 +179,99 @@ test "whatever fails, a snapshot is whole, and is there if the screen said so" w
 
     seats = snapshot_seats()
     expect seats == [4] or (seats.is_empty() and not screen(program).contains("Saved"))
+  })
+}
+
+// All that an editor answers for in each district, or in a snapshot's.
+fn calls_in(districts: [DistrictResult]) -> List<Text> {
+  districts.map(district => {
+    parties = district.parties.map(own => "{own.party} {own.seats} {own.safe}").join(", ")
+    tie = district.tie.map(tie => "{tie.parties} {tie.seats}") else "no tie"
+    "{parties}; {tie}; {district.report?.last_correction else 0}"
+  })
+}
+
+data SavedSnapshot is json.Json { districts: List<DistrictResult> }
+
+// Returns the districts of each snapshot, the oldest first.
+fn snapshot_districts() -> List<List<DistrictResult>> {
+  names = io.list_names("night/snapshots") catch io.Error { reason: :missing, .. } { List<Text>() }
+  names.map(name => json.decode<SavedSnapshot>(io.read("night/snapshots/{name}")).districts)
+}
+
+type Step = report(AnyReport) | review | acknowledge | save | crash
+type Steps = List<Step> where it.size <= 12
+
+test "over a whole night, a snapshot is saved just when an editor has seen what's in it" (
+  steps: Steps,
+) with scenarios {
+  with_folder(() => {
+    var program = start(), lines = List<Text>(), published = List<List<DistrictResult>>()
+    var acknowledged = calls_in(board_after([]).districts), in_review: List<Text>? = none
+    for step in steps + [:acknowledge, :save, :review, :acknowledge, :save] {
+      districts = board_after(lines).districts
+      match step {
+        :report(report) => {
+          lines.push(report.line(lines.size + 1))
+          write_file(feed_path, lines.join(""))
+        }
+        :review => {
+          program.type_text("c")
+          in_review = calls_in(districts)
+        }
+        :acknowledge => {
+          program.type_text("A")
+          acknowledged = in_review.take() else acknowledged
+        }
+        :save => {
+          program.type_text("s")
+          if calls_in(districts) == acknowledged { published.push(districts) }
+        }
+        :crash => {
+          program.signal(:kill)
+          _ = program.wait_for_exit(1s)
+          (program, in_review) = (start(), none)
+        }
+      }
+
+      _ = tasks.sleep(600ms)
+      expect snapshot_districts() == published
+    }
+
+    expect not published.is_empty()
+  })
+}
+
+test "while reports pour in, each snapshot shows one moment of the feed" with scenarios {
+  with_folder(() => {
+    lines = List.filled_by(4, at => {
+      AnyReport { is_north: at % 2 == 0, red: 6 - at, green: 2, blue: at, uncounted: 1 }.line(
+        at + 1
+      )
+    })
+
+    program = start()
+    simulate(
+      only: [],
+      () => tasks.all(
+        () => for line in lines {
+          io.append_lines(feed_path, line)
+          _ = tasks.sleep(100ms)
+        },
+        () => for _ in 0..4 {
+          program.type_text("cAs")
+          _ = tasks.sleep(100ms)
+        },
+      ),
+    )
+
+    // The simulator may have held up the writer or the screen, so the last word comes after both.
+    _ = tasks.sleep(5s)
+    program.type_text("cAs")
+    _ = tasks.sleep(1s)
+
+    moments = List.filled_by(lines.size + 1, size => board_after(lines[..size]).districts)
+    saved = snapshot_districts()
+    expect saved.all(districts => moments.has(districts)) and saved.last() == moments.last()
   })
 }

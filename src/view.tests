@@ -1,5 +1,7 @@
 // A Session runs the view with no terminal.
+import extra/tui { Frame }
 import ./changes { Acknowledged }
+import ./election { Color }
 import ./samples { AnyReport, board_after, isles, north }
 
 type Screen { app: App, session: ui.Session }
@@ -9,16 +11,18 @@ fn Screen.of(lines: [Text], size: (Int, Int) = (80, 24)) -> Screen {
   Screen { app, session: ui.Session.new(size) }
 }
 
-// Types the keys and returns the screen's rows, with single spaces between their words.
-fn Screen.press(edit self, keys: Str) -> Text {
+fn Screen.frame_after(edit self, keys: Str) -> Frame {
   @session.send_keys(keys)
-  frame = @session.render((edit provider) => with ui.View = edit provider {
+  @session.render((edit provider) => with ui.View = edit provider {
     if show(edit @app) is some(:acknowledge(first, end)) {
       @app.acknowledge(first, end, _ => {})
     }
   })
+}
 
-  frame.text().lines().map(line => line.words().list().join(" ")).join("\n")
+// Types the keys and returns the screen's rows, with single spaces between their words.
+fn Screen.press(edit self, keys: Str) -> Text {
+  @frame_after(keys).text().lines().map(line => line.words().list().join(" ")).join("\n")
 }
 
 fn shown(lines: [Text], keys: Str = "") -> Text {
@@ -99,6 +103,72 @@ test "a district's page spells out its tie" {
     .contains("RED and GRN and BLU are tied for 2 seats.")
 }
 
+test "a district's page names every party that's level" {
+  expect shown([isles(1, red: 200, blue: 100, uncounted: 0)], "{down}\r").contains(
+    "BLU and RED won the last seats with equal quotients. BLU or RED would pass with\n101 more"
+  )
+  expect shown([north(1, 500, 90, 90, uncounted: 0)], "\r")
+    .contains("RED has the last seat. GRN or BLU would pass with 11 more votes.")
+}
+
+test "a list of parties that doesn't fit is marked as cut short, and is whole on the page" {
+  level = north(1, 40, 40, 20, uncounted: 0)
+  expect shown([level]).contains("North 100% 5 of 5 RED=GRN=B… RED=GRN=BLU 21\n")
+  expect shown([level], "\r").contains("RED and GRN and BLU won the last seats")
+}
+
+test "a party that's exactly at the threshold isn't shown below it" {
+  expect shown([north(1, 950, 50, 0, uncounted: 0)], "\r").contains("GRN 50 5.0% 0 0 50.00 (÷1)")
+  expect shown([north(1, 951, 50, 0, uncounted: 0)], "\r")
+    .contains("GRN 50 4.9% 0 0 below threshold")
+}
+
+test "each figure on the screen is the board's, beside the right name" (reports: List<AnyReport>) {
+  lines = List.filled_by(reports.size, index => reports[index].line(index + 1))
+  var screen = Screen.of(lines, size: (100, 24))  // No column is cut short at this width.
+  board = copy screen.app.desk.board.value
+  rows = screen.press("").lines().map(line => Text(line))
+  for total in board.totals().parties {
+    ties = if total.ties > 0 { " {total.ties}" } else { Text("") }
+    figures = "{total.party} {total.name} {total.seats} {total.safe}{ties}"
+    expect rows.any(row => row.contains("{figures} ") or row.ends_with(figures))
+  }
+
+  for district in board.districts {
+    last_seat = if district.tie is some(tie) {
+      " TIE for {tie.seats} {tie.parties.join("=")} tied"
+    } else if district.last_seat is some(last) {
+      " {last.holders.join("=")} {last.challengers.join("=")} {last.gap else 0}"
+    } else {
+      Text("")
+    }
+
+    safe = district.parties.sum(own => Int(own.safe))
+    row = rows.first_where(row => row.contains(district.name)) else panic("each district has a row")
+    expect row.ends_with(" {safe} of {district.seats}{last_seat}")
+
+    page = screen.press("\r")
+    for own in district.parties {
+      line = page.lines().last_where(line => line.starts_with("{own.party} {own.votes}")) else ""
+      words = line.words().filter(word => not word.ends_with("%"))
+      expect words.first_items(4).join(" ") == "{own.party} {own.votes} {own.seats} {own.safe}"
+    }
+
+    _ = screen.press(escape)
+    _ = screen.press(down)
+  }
+}
+
+test "a party's seats and its code are drawn in its color" {
+  var screen = Screen.of([north(1, 310, 210, 90, uncounted: 0), isles(1, 0, blue: 9, uncounted: 0)])
+  runs = screen.frame_after("").runs().flatten()
+  (code, color, seats) =
+    each(("RED", Color.red, 3), ("GRN", Color.green, 2), ("BLU", Color.blue, 3))
+  colored = runs.filter(run => run.style.color == styles.of_color(color).color)
+  expect colored.sum(run => run.text.count("●")) == seats
+  expect colored.any(run => run.text.starts_with("{code} "))
+}
+
 const first_reports: List<Text> = [
   north(1, 700, 300, 0, uncounted: 100),
   isles(1, red: 100, blue: 40, uncounted: 20),
@@ -125,6 +195,23 @@ test "a report that comes during a review isn't acknowledged by it" {
   expect screen.press("A").contains("SAFE SEAT WITHDRAWN 1 change waiting")
   expect screen.press("c")
     .contains("North SAFE SEAT WITHDRAWN\ncorrected by report 2; RED seats 4→1, safe 3→1;")
+}
+
+test "a withdrawn safe seat is flagged among other changes, and only then" {
+  var screen = Screen.of(first_reports[..1])
+  expect not screen.press("").contains("WITHDRAWN") and not screen.press("c").contains("WITHDRAWN")
+  _ = screen.press("A")
+  screen.app.desk.read_feed(first_reports.join("") + north(2, 300, 700, 0, uncounted: 100))
+  expect screen.press("").contains("SAFE SEAT WITHDRAWN 2 changes waiting")
+}
+
+test "a acknowledges the change that's highlighted, however far the list has scrolled" {
+  var screen = Screen.of(List.filled(30, Text("hello\n")))
+  steps = each(0, 1, 12, 29)
+  highlighted = ui.highlighted_text(screen.frame_after("c" + down.repeat(steps)))
+  expect highlighted.contains("Line {steps + 1} of the feed")
+  _ = screen.press("a")
+  expect screen.app.desk.acknowledged.refusals.keys().map(refusal => refusal.line) == [steps + 1]
 }
 
 type Side = Int where 0 <= it <= 100
