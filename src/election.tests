@@ -23,6 +23,12 @@ test "the rules are described in words" {
   expect with_threshold("0").rules_text() == "D'Hondt"
 }
 
+test "names and colors are the file's" {
+  parsed = Election.parse(election_json.replace("Test Assembly", "Town Council"))
+  expect parsed.name == "Town Council"
+  expect parsed.parties[1] == Party { code: "GRN", name: "Green Party", color: :green }
+}
+
 test "each district gets the election's method and threshold" {
   method = each(Method.all)
   parsed = Election.parse(election_json.replace("dhondt", method.name))

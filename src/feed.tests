@@ -33,6 +33,7 @@ test "a bad line is listed, and the rest still count" {
   (line, reason) = each(
     (first, "North, report 1: it came after a report with a higher number"),
     (second.replace("60", "61"), "North, report 2: it came before with other figures"),
+    (second.replace("90", "89"), "North, report 2: it came before with other figures"),
     (third.replace("North", "South"), "there's no district South"),
     (third.replace("GRN", "TAN"), "North, report 3: TAN isn't on the ballot"),
     (third.replace(`"GRN": 30, `, ""), "North, report 3: GRN is missing"),
