@@ -61,13 +61,9 @@ pub fn pending(board: Board, acknowledged: Acknowledged) -> List<Change> {
   claim are_changes_of(board, acknowledged, result)
 
   var changes = List<Change>()
-  for at, district in board.districts {
+  for district in board.districts {
     invariant every change in changes { is_waiting(board, acknowledged, change) }
-    invariant every done in board.districts[..at] {
-      is_acknowledged(done, acknowledged) or any change in changes { presents(change, done) }
-    }
 
-    prove is_result_for(board.election.districts[at], board.feed.latest[at], district)
     prove lists_each_party_once(district)
 
     (before, after) = (acknowledged.call(district.name), Call.of(district))

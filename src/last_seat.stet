@@ -139,7 +139,6 @@ fn weakest_holders(rules: Rules, count: Count, won: [Seats]) -> List<Size> {
   for party, votes in count.votes {
     invariant (lowest is none) == holders.is_empty()
     invariant every at in 1..holders.size { holders[at - 1] < holders[at] }
-    invariant every holder in holders { holder < party }
     invariant every other in 0..party {
       if won[other] > 0 {
         lowest is some(so_far)

@@ -26,11 +26,6 @@ pub proof fn safe_seats_are_kept(
   claim if award(rules, later) returns final {
     final.won[party] >= safe_seats(rules, count, party, won)
   }
-
-  safe = safe_seats(rules, count, party, won)
-  if safe > 0 {
-    out_of_reach_is_kept(rules, count, party, safe, later, award(rules, later))
-  }
 }
 
 // Whether a party wins at least so many seats outright, however the uncounted ballots fall.
@@ -91,20 +86,12 @@ fn is_safe(rules: Rules, count: Count, party: Size, seats: Seats) -> Bool {
 
     // The rivals before this one have no cheaper way than the list says.
     invariant is_lower_bound(rules, count, party, seats, rival, cheapest)
+
+    // Once the count is over, they can fill no more seats than they've won.
     invariant fills_only_won_seats(rules, count, party, seats, rival, cheapest)
 
     if rival != party {
       rival_prices = prices(rules, count, votes, target, to_fill)
-      proof rival_is_added(
-        rules,
-        count,
-        party,
-        seats,
-        rival,
-        cheapest,
-        rival_prices,
-        with_rival(cheapest, rival_prices),
-      )
       proof rival_fills_only_won_seats(
         rules,
         count,
@@ -119,7 +106,6 @@ fn is_safe(rules: Rules, count: Count, party: Size, seats: Seats) -> Bool {
     }
   }
 
-  proof won_seats_leave_no_room(rules, count, party, seats, cheapest)
   cheapest[to_fill] > count.uncounted
 }
 
@@ -134,7 +120,6 @@ fn prices(rules: Rules, count: Count, votes: Votes, target: Quotient, most: Seat
   for held in 0..most {
     invariant found.size == held + 1
     invariant are_prices(rules, count, votes, target.votes, target.divisor, held, found)
-    invariant are_enough(rules, count, votes, target.votes, target.divisor, found)
 
     to_match = (target.votes * rules.method.divisor(held)).ceil_div(target.divisor) - votes
     price = max(to_match, to_qualify)

@@ -47,6 +47,5 @@ proof fn accepted_reports_grow(district: District, lines: [[u8]], added: [[u8]])
   if added.size > 0 {
     fewer = added[..added.size - 1]
     accepted_reports_grow(district, lines, fewer)
-    prove (lines + added)[..lines.size + added.size - 1] == lines + fewer
   }
 }

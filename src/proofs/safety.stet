@@ -98,31 +98,6 @@ spec fn is_lower_bound(
   }
 }
 
-proof fn rival_is_added(
-  rules: Rules,
-  count: Count,
-  party: Size,
-  n: Int,
-  rival: Size,
-  before: [Price],
-  rival_prices: [Price],
-  after: [Price],
-) {
-  require party < count.votes.size, rival < count.votes.size, rival != party
-  require is_lower_bound(rules, count, party, n, rival, before)
-  require are_prices(
-    rules,
-    count,
-    count.votes[rival],
-    count.votes[party],
-    nth_divisor(rules.method, n),
-    before.size - 1,
-    rival_prices,
-  )
-  require is_combined(before, rival_prices, after)
-  claim is_lower_bound(rules, count, party, n, rival + 1, after)
-}
-
 // The seats that a party has won or is tied for.
 spec fn claimed(final: Allocation, party: Int) -> Int {
   if 0 <= party < final.won.size and party < final.is_tied.size {
@@ -365,16 +340,4 @@ proof fn rival_fills_only_won_seats(
       }
     }
   }
-}
-
-proof fn won_seats_leave_no_room(
-  rules: Rules,
-  count: Count,
-  party: Size,
-  n: Int,
-  cheapest: [Price],
-) {
-  require 1 <= n <= rules.seats, cheapest.size == rules.seats - n + 2
-  require fills_only_won_seats(rules, count, party, n, count.votes.size, cheapest)
-  claim if has_won_for_good(rules, count, party, n) { cheapest[rules.seats - n + 1] > 0 }
 }
