@@ -7,6 +7,7 @@ SPEC.md is a brief, so these were decided here. The owner may want another answe
 - **What are an election's seat rules?** A series of divisors, an optional threshold within each district, and each district's number of seats. There are no national thresholds or levelling seats.
 - **Can a correction take a safe seat?** Yes. "Safe" is about the uncounted ballots, and takes the latest report as true. No bound can cover a report that was wrong, so every correction is put before an editor.
 - **What if a correction comes with the same number as the report that it corrects?** It's refused and put before an editor, since nothing says which of the two is right. The earlier figures and their safe seats stay up until a higher number comes, or the line is mended.
+- **When has an editor been shown a change?** When it's in the review that they opened. `A` covers rows that they haven't scrolled to, and keys can be typed before the list is drawn. A stricter desk would have each change scrolled into sight first.
 - **Who settles a tie?** Not this program. A tied seat stays tied until a report changes the votes.
 
 ## Rules that must always hold
@@ -33,4 +34,5 @@ SPEC.md is a brief, so these were decided here. The owner may want another answe
 - `s` reads the feed once more before it saves.
 - An acknowledgement that can't be saved doesn't count. A damaged acknowledged.json stops the program from starting.
 - Only one screen can use a folder at a time.
+- A list of parties that doesn't fit its column ends in "…". The district's page names them all.
 - Percentages and quotients on the screen are rounded down. If the chart has no room for a mark for each seat, it says "scaled".

@@ -51,18 +51,30 @@ This builds the program and plays an invented night, a report a second. Watch fo
 The program writes **acknowledged.json**, and a JSON file in **snapshots/** for each snapshot, named by its time in UTC. A snapshot has the totals, each district's result and report number, and the lines that were refused.
 
 ## What's proved
-These hold for every input, in any call that returns.
+These hold for every input, in any call that returns. They're about the results and totals that the screen is drawn from, and that a snapshot holds. src/law.stet and src/specs/ have the terms that the claims use.
 
-- **Seats.** In a district, each quotient that wins is strictly higher than each that doesn't, among the parties that meet the threshold. Seats that are won and seats that are open add up to the district's. Seats are open only if more parties are exactly level than there are seats for, or if no party qualifies. A party never has fewer seats than one with no more votes.
-- **Safe seats.** However the uncounted ballots fall, a party wins its safe seats outright. That takes the latest report as true, so a correction can still withdraw one.
-- **The gap.** It's the fewest new votes with which a given party meets the threshold and passes a given holder's last quotient. Choosing the holder and the challenger is only tested.
-- **Corrections.** Once a line is accepted as a report, it replaces the district's count exactly when its number is higher. It's marked as a correction if the earlier report didn't allow for its votes. The board never keeps a result from a report that has been replaced.
-- **Snapshots.** One can be made exactly when no change is waiting, and its districts are all from one board. It's saved by a call that never replaces a file. What counts as a change is only tested.
+- **The election.** No two parties share a code, and no two districts a name. A ballot lists known parties, each once, and each district has the election's method and threshold.
+- **Reports.** A district's figures are those of one line of the feed, the first valid report with its highest number. A copy of an earlier line changes no district. Every line that isn't blank, accepted or an exact repeat of an accepted one is listed as refused, and no other is. The exception is a last line that isn't JSON yet, which may be waited for.
+- **Corrections.** A report is marked as one exactly when a party's votes fall, or the counted and uncounted ballots add up to more than before. However many lines are added, a district's count is one that its safe seats allowed for, unless it shows a new correction.
+- **Seats.** Each party's votes and seats stand under its own code. In a district, each quotient that wins is strictly higher than each that doesn't, among the parties that meet the threshold. Won, tied and undecided seats add up to the district's. Seats are undecided only if no party qualifies. A party never has fewer seats than one with no more votes.
+- **Ties.** Seats are tied only if more parties are exactly level than there are seats for, and the tie names just those parties. Parties with equal votes have equal seats, and a tie names both or neither.
+- **Safe seats.** However the uncounted ballots fall, a party wins its safe seats outright. That takes the latest report as true, so a correction can still withdraw one. Once no ballot is left, every seat that's won is safe.
+- **The last seat.** Its holders are just the parties with the lowest winning quotient. The gap is the fewest new votes, at least 1, with which any party would meet the threshold and pass another's last seat. The challengers are just the parties that it's enough for.
+- **Totals.** Each party's votes, seats, safe seats and ties are the sums over the districts, every seat is counted once, and a majority is the fewest seats that are more than half.
+- **Changes.** A district is waiting exactly when its seats, safe seats, tie or latest correction differ from what was acknowledged. A review opens with each such district as it stands, each refused line that isn't acknowledged, and nothing else.
+- **Acknowledgements.** One records the chosen changes as the review listed them, and no others. A district that the review didn't list as it now stands stays waiting. An acknowledgement only counts once it's saved, and nothing in the feed acknowledges anything.
+- **Snapshots.** One can be made exactly when no change is waiting. `s` reads the feed first, and saves nothing if that fails, unless the feed is yet to be created. The districts, totals and refused lines are all for what it read, and the file's JSON says the same. `s` only reports success once the file is saved.
+- **Files.** The program writes in two places: one saves the acknowledgements, and the other saves a snapshot by a call that never replaces a file.
+
+The proofs take Stet's libraries on trust, including how JSON is read and how files are saved. They stop before the screen, and can't tell whether an editor read what a review listed.
 
 ## What's only tested
-- That the safe bound isn't too cautious. On small districts it's compared with every way that the count could finish, and matches exactly when there's no threshold or no ballot is left.
-- Reading the two files, putting names to a district's figures, adding up the totals, and all that's on the screen.
-- That an acknowledgement covers only what was in the editor's list, and outlasts a crash.
-- That a snapshot is whole or absent on a simulated machine that fails as it's saved.
+- That the safe bound isn't too cautious while ballots are left. On small districts it's compared with every way that the count could finish, and matches exactly when there's no threshold.
+- All that's drawn: the tables, the chart, a change's wording and the order of the changes. Generated nights compare the votes, seats, safe seats, ties, last seats and wording with the proved results.
+- What each key asks for, such as that `a` means the highlighted change. Generated nights of reports, reviews, snapshots and crashes run through the whole program and are compared with a model, and another test writes the feed while snapshots are saved.
+- That the election has election.json's values, that a valid one is accepted, and the reasons that are given for refusing a file or a line.
+- The files' names, reading the acknowledgements back, and keeping a second screen out.
+- That acknowledgements and snapshots are whole and outlast a crash, a failing disk or a power cut, on a simulated machine.
 
-Ranges and indexes that aren't proved are checked at run time.
+## What's checked at run time
+Ranges, indexes and `require` lines that aren't proved, such as that a count has a figure for each party on the ballot. Nothing proves that the program never panics.
