@@ -89,6 +89,11 @@ pub fn Folder.carry_out(edit self, command: Command, edit state: App) {
   proved require is_in_step(self, state)
   claim is_in_step(self, state)
   claim before Folder.try_snapshot(_, _) { Folder.read_feed called }
+  claim if command is :save_snapshot {
+    Folder.try_snapshot called
+  } else {
+    Folder.save_acknowledged called
+  }
 
   // An acknowledgement only counts once it's saved.
   claim identical(state.desk.acknowledged.value, old state.desk.acknowledged.value)
