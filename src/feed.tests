@@ -61,6 +61,11 @@ test "a line that's ended, or is whole JSON, is refused and not waited for" {
   expect feed.refusals.map(refusal => refusal.line) == [1] and feed.unfinished_line is none
 }
 
+test "a last line with a mistake in it is refused, even with no newline after it" {
+  feed = feed_of([first, north(2, 30, 50, 20, uncounted: 100).replace("}\n", ",}")])
+  expect feed.refusals.map(refusal => refusal.line) == [2] and feed.unfinished_line is none
+}
+
 test "CR LF, a byte-order mark, extra fields and a missing last newline are accepted" {
   line = each(first.replace("\n", "\r\n"), "\u{feff}{first}", first.replace("}\n", ", \"at\": 9}"))
   expect feed_of([line]) == feed_of([first])
