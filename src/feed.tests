@@ -66,6 +66,26 @@ test "a last line with a mistake in it is refused, even with no newline after it
   expect feed.refusals.map(refusal => refusal.line) == [2] and feed.unfinished_line is none
 }
 
+test "a report that's written to its end means the same with or without its newline" (
+  position: u8,
+  slip: u8,
+) {
+  // These can leave a string open, and then the line may really be half written.
+  if slip is '"' | '\\' | '\n' { return }
+
+  var line = copy first.trim().bytes
+  line.insert(Int(position) % (line.size + 1), slip)
+  expect Feed.parse(small_election(), line) == Feed.parse(small_election(), concat([line, "\n"]))
+}
+
+test "a line is waited for wherever it's cut, even inside a character, a word or a number" {
+  extras = `"by": "Zoë \u00e9\n", "flags": [true, false, null], "swing": -1.5e+3`
+  line = "\u{feff} {first.replace("}\n", ", {extras}}")}"
+  expect feed_of([line]) == feed_of([first])
+  expect Feed.parse(small_election(), line.bytes[..each(1..line.size)])
+    == Feed { latest: [none, none], unfinished_line: 1 }
+}
+
 test "CR LF, a byte-order mark, extra fields and a missing last newline are accepted" {
   line = each(first.replace("\n", "\r\n"), "\u{feff}{first}", first.replace("}\n", ", \"at\": 9}"))
   expect feed_of([line]) == feed_of([first])
