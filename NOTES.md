@@ -7,6 +7,7 @@ SPEC.md is a brief, so these were decided here. The owner may want another answe
 - **What are an election's seat rules?** A series of divisors, an optional threshold within each district, and each district's number of seats. There are no national thresholds or levelling seats.
 - **Can a correction take a safe seat?** Yes. "Safe" is about the uncounted ballots, and takes the latest report as true. No bound can cover a report that was wrong, so every correction is put before an editor.
 - **What if a correction comes with the same number as the report that it corrects?** It's refused and put before an editor, since nothing says which of the two is right. The earlier figures and their safe seats stay up until a higher number comes, or the line is mended.
+- **Should a half-written last line hold up a snapshot?** It doesn't, since a busy feed often has one. But a line that's never finished, such as a correction that lacks its last brace and its newline, is then only a warning on the screen, and snapshots don't mention it. A stricter desk would refuse `s` until the line is whole, or list the line in the snapshot.
 - **When has an editor been shown a change?** When it's in the review that they opened. `A` covers rows that they haven't scrolled to, and keys can be typed before the list is drawn. A stricter desk would have each change scrolled into sight first.
 - **Who settles a tie?** Not this program. A tied seat stays tied until a report changes the votes.
 
@@ -29,7 +30,7 @@ SPEC.md is a brief, so these were decided here. The owner may want another answe
 - "SAFE SEAT WITHDRAWN" means that a party has fewer safe seats in a district than were acknowledged. Such changes are listed first.
 - A review lists the changes as they were when it was opened. `A` acknowledges that whole list, including any part that's scrolled out of sight.
 - A line that can't be used is refused, and has to be acknowledged like a change. That includes a report that first arrives after a higher number. An exact repeat of an accepted report is ignored, and so are blank lines and a report's unknown fields.
-- A last line that isn't whole JSON yet is waited for, and doesn't hold up a snapshot.
+- A last line with no newline is waited for if it's JSON that stops too soon. One that has a mistake in it is refused at once.
 - The screen shows what the feed holds now, so editing or removing a line takes effect. If the feed can't be read, or vanishes, the last figures stay up with a warning, and no snapshot can be saved.
 - `s` reads the feed once more before it saves.
 - An acknowledgement that can't be saved doesn't count. A damaged acknowledged.json stops the program from starting.

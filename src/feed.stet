@@ -57,7 +57,7 @@ pub fn Feed.parse(election: Election, source: [u8]) -> Feed {
     }
 
     reader.add(line, proof_only(lines[..index])) catch e {
-      if index == lines.size - 1 and not is_json(line) {
+      if index == lines.size - 1 and not is_json(line) and could_become_json(line) {
         unfinished_line = index + 1
       } else {
         refusals.push(Refusal { line: index + 1, reason: e.reason })
@@ -71,6 +71,19 @@ pub fn Feed.parse(election: Election, source: [u8]) -> Feed {
 fn is_json(source: [u8]) -> Bool {
   _ = json.parse(source) catch _ { return false }
   true
+}
+
+// The JSON reader takes a number, true, false or null that's cut off for a mistake. One of these
+// finishes it.
+const value_endings: [Str] = ["", "0", "e", "ue", "rue", "se", "lse", "alse", "l", "ll", "ull"]
+
+// Whether all that's wrong with a line so far is that it stops too soon.
+fn could_become_json(source: [u8]) -> Bool {
+  value_endings.any(ending => {
+    longer = concat([source.trim_partial_char(), ending])
+    _ = json.parse(longer) catch e { return e.offset == longer.size }
+    false
+  })
 }
 
 // `before` is the lines that it has read so far.
