@@ -1,4 +1,4 @@
-import ./samples { AnyReport, board_after, north }
+import ./samples { AnyReport, board_after, isles, north }
 
 fn all_acknowledged(lines: [Text]) -> Acknowledged {
   var acknowledged = Acknowledged {}
@@ -53,6 +53,12 @@ test "each refused line is a change of its own" {
   unknown = first.replace("North", "South")
   expect described([unknown], [unknown])
     == ["Line 2 of the feed: refused: there's no district South"]
+}
+
+test "a bad line isn't covered by the acknowledgement of one that stood in its place" {
+  seen = all_acknowledged([first, isles(1, red: -1, blue: 2, uncounted: 0)])
+  changes = pending(board_after([first, north(2, 300, 700, -1, uncounted: 100)]), seen)
+  expect changes.map(change => change.subject()) == ["Line 2 of the feed"]
 }
 
 test "a withdrawn safe seat comes first" {
