@@ -61,6 +61,34 @@ test "a bad line isn't covered by the acknowledgement of one that stood in its p
   expect changes.map(change => change.subject()) == ["Line 2 of the feed"]
 }
 
+type Slip = negative_votes | no_uncounted | not_json | unknown_party
+
+data BadLine { report: AnyReport, slip: Slip }
+
+fn BadLine.text(self) -> Text {
+  line = @report.line(1)
+  match @slip {
+    :negative_votes => line.replace(`"RED": `, `"RED": -1`)
+    :no_uncounted => line.replace("uncounted", "left")
+    :not_json => "x{line}"
+    :unknown_party => line.replace("RED", "TAN")
+  }
+}
+
+test "however the feed is rewritten, a bad line waits unless that very line was acknowledged" (
+  seen: List<BadLine>,
+  later: List<BadLine>,
+  kept: u8,
+) {
+  was = seen.map(line => line.text())
+  now = was.first_items(kept % 4) + later.map(line => line.text())
+  saved = json.decode_saved<Acknowledged>(json.encode(all_acknowledged(was)))
+  waiting = pending(board_after(now), saved).map(change => change.subject())
+  for at, line in now {
+    expect waiting.has("Line {at + 1} of the feed") == (at >= was.size or was[at] != line)
+  }
+}
+
 test "a withdrawn safe seat comes first" {
   seen = AnyReport { is_north: false, red: 6, green: 0, blue: 0, uncounted: 0 }
   changes = pending(
