@@ -29,7 +29,7 @@ SPEC.md is a brief, so these were decided here. The owner may want another answe
 - A change is a difference from what was last acknowledged in a district's seats, safe seats, tie or latest correction. Votes that move none of those need no acknowledgement.
 - "SAFE SEAT WITHDRAWN" means that a party has fewer safe seats in a district than were acknowledged. Such changes are listed first.
 - A review lists the changes as they were when it was opened. `A` acknowledges that whole list, including any part that's scrolled out of sight.
-- A line that can't be used is refused, and has to be acknowledged like a change. That includes a report that first arrives after a higher number. An exact repeat of an accepted report is ignored, and so are blank lines and a report's unknown fields.
+- A line that can't be used is refused, and has to be acknowledged like a change. That includes a report that first arrives after a higher number. If the line's text, place or reason changes, it has to be acknowledged again. An exact repeat of an accepted report is ignored, and so are blank lines and a report's unknown fields.
 - A last line with no newline is waited for if it's JSON that stops too soon. One that has a mistake in it is refused at once.
 - The screen shows what the feed holds now, so editing or removing a line takes effect. If the feed can't be read, or vanishes, the last figures stay up with a warning, and no snapshot can be saved.
 - `s` reads the feed once more before it saves.

@@ -61,6 +61,13 @@ test "a bad line isn't covered by the acknowledgement of one that stood in its p
   expect changes.map(change => change.subject()) == ["Line 2 of the feed"]
 }
 
+test "an acknowledgement that was saved without its line's text is asked for again" {
+  saved = json.decode_saved<Acknowledged>(
+    `{"calls":{},"refusals":[{"line":1,"reason":"there's no district South"}]}`
+  )
+  expect pending(board_after([first.replace("North", "South")]), saved).size == 1
+}
+
 type Slip = negative_votes | no_uncounted | not_json | unknown_party
 
 data BadLine { report: AnyReport, slip: Slip }

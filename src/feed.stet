@@ -20,7 +20,9 @@ data Line is Json {
 // `last_correction` is the number of the district's latest report that contradicted the one before.
 pub data Report { number: ReportNumber, count: Count, last_correction: ReportNumber? = none }
 
-pub data Refusal is Json { line: Size, reason: Text }
+// `text` is the line itself, so that acknowledging it doesn't cover another that takes its place.
+// Older acknowledgements have none, and so match no line.
+pub data Refusal is Json { line: Size, reason: Text, text: Text = "" }
 
 // `latest` has an item for each district. `unfinished_line` is one that's still being written.
 pub data Feed { latest: List<Report?>, refusals: List<Refusal> = [], unfinished_line: Size? = none }
@@ -46,6 +48,7 @@ pub fn Feed.parse(election: Election, source: [u8]) -> Feed {
   lines = source.split('\n').list()
   for index, line in lines {
     invariant identical(reader.election, election) and has_read(reader, lines[..index])
+    invariant every refusal in refusals { quotes_its_line(lines, refusal) }
     invariant if unfinished_line is some(number) {
       number == index
         and index == lines.size
@@ -60,7 +63,7 @@ pub fn Feed.parse(election: Election, source: [u8]) -> Feed {
       if index == lines.size - 1 and not is_json(line) and could_become_json(line) {
         unfinished_line = index + 1
       } else {
-        refusals.push(Refusal { line: index + 1, reason: e.reason })
+        refusals.push(Refusal { line: index + 1, reason: e.reason, text: line.trim().utf8_lossy() })
       }
     }
   }

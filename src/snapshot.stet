@@ -4,9 +4,11 @@ import time
 import ./board { Board, Totals, are_totals_of }
 import ./changes { is_all_acknowledged }
 import ./desk { Desk }
-import ./feed { Refusal }
 import ./results { DistrictResult }
 import ./rules { Method, Threshold }
+
+// A refused line's own text isn't for publication.
+data RefusedLine { line: Size, reason: Text }
 
 // The fields are private, so a snapshot can only come from `Snapshot.of`.
 pub type Snapshot {
@@ -16,7 +18,7 @@ pub type Snapshot {
   threshold_percent: Threshold,
   totals: Totals,
   districts: List<DistrictResult>,
-  refused_lines: List<Refusal>,
+  refused_lines: List<RefusedLine>,
 }
 
 Snapshot is Json { writes_null = true }
@@ -27,7 +29,11 @@ pub spec fn is_snapshot_of(board: Board, taken: Snapshot) -> Bool {
     and taken.method == board.election.method
     and taken.threshold_percent == board.election.threshold
     and taken.districts == board.districts
-    and taken.refused_lines == board.feed.refusals
+    and taken.refused_lines.size == board.feed.refusals.size
+    and every at, refusal in board.feed.refusals {
+      taken.refused_lines[at].line == refusal.line
+        and taken.refused_lines[at].reason == refusal.reason
+    }
     and are_totals_of(board.election.parties, taken.districts, taken.totals)
 }
 
@@ -46,7 +52,10 @@ pub fn Snapshot.of(desk: Desk, now: Moment) -> Snapshot? {
     threshold_percent: board.election.threshold,
     totals: board.totals(),
     districts: board.districts,
-    refused_lines: board.feed.refusals,
+    refused_lines: board.feed.refusals.map(refusal => RefusedLine {
+      line: refusal.line,
+      reason: refusal.reason,
+    }),
   }
 }
 

@@ -88,6 +88,12 @@ spec fn is_cut_short(text: [u8]) -> Bool {
   text.size <= Size.max_items() and json.parse(text) fails _
 }
 
+spec fn quotes_its_line(lines: [[u8]], refusal: Refusal) -> Bool {
+  1 <= refusal.line <= lines.size
+    and lines[refusal.line - 1].size <= Size.max_items()
+    and refusal.text == lines[refusal.line - 1].trim().utf8_lossy()
+}
+
 // Whether `feed` has each district's standing report, and lists just the lines that can't be used.
 // Only the last of them may be waited for, and only if it isn't JSON yet.
 pub spec fn is_feed_of(election: Election, lines: [[u8]], feed: Feed) -> Bool {
@@ -96,6 +102,7 @@ pub spec fn is_feed_of(election: Election, lines: [[u8]], feed: Feed) -> Bool {
     and every at, district in election.districts {
       is_last_of(accepted_reports(district, lines), feed.latest[at])
     }
+    and every refusal in feed.refusals { quotes_its_line(lines, refusal) }
     and if feed.unfinished_line is some(line) {
       line == lines.size
         and line > 0
