@@ -35,6 +35,18 @@ test "a feed that can't be read at the start isn't taken for one that's yet to c
   expect state.notice == :failed("Not saved: the feed can't be read.")
 }
 
+test "a feed that has vanished isn't taken for one that's yet to come, even after a restart" {
+  var (files, state) = opened()
+  acknowledge_all(edit files, edit state)
+  io.remove("night/reports.jsonl")
+
+  (files, state) = opened()
+  expect state.feed_trouble is not none
+  acknowledge_all(edit files, edit state)
+  files.carry_out(:save_snapshot, edit state)
+  expect state.notice == :failed("Not saved: the feed can't be read.")
+}
+
 test "acknowledgements that can't be read aren't taken for none" {
   Fs.files["night/acknowledged.json"] = copy "\{}".bytes
   Fs.denied = ["night/acknowledged.json"]
