@@ -73,6 +73,12 @@ pub fn Folder.read_feed(edit self, edit state: App) {
       or (io.read failed io.Error { reason: :missing, .. } and @feed_bytes.value.is_empty())
   }
 
+  // Once anything has been acknowledged, in this run or an earlier one, only a feed that was read
+  // can clear the warning.
+  claim if state.feed_trouble is none and state.desk.acknowledged.value != Acknowledged {} {
+    io.read returned _
+  }
+
   source = io.read("{@path}/reports.jsonl") catch e {
     is_yet_to_come = e.reason is :missing and @feed_bytes.value.is_empty()
     state.feed_trouble = if is_yet_to_come { none } else { "{e.unquoted()}" }
