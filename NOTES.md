@@ -32,6 +32,7 @@ SPEC.md is a brief, so these were decided here. The owner may want another answe
 - A line that can't be used is refused, and has to be acknowledged like a change. That includes a report that first arrives after a higher number. If the line's text, place or reason changes, it has to be acknowledged again. An exact repeat of an accepted report is ignored, and so are blank lines and a report's unknown fields.
 - A last line with no newline is waited for if it's JSON that stops too soon. One that has a mistake in it is refused at once.
 - The screen shows what the feed holds now, so editing or removing a line takes effect. If the feed can't be read, or vanishes, the last figures stay up with a warning, and no snapshot can be saved.
+- A missing feed is only taken for one that's yet to come if this run has read nothing from it and nothing has ever been acknowledged. So after a rehearsal, remove acknowledged.json too.
 - `s` reads the feed once more before it saves.
 - An acknowledgement that can't be saved doesn't count. A damaged acknowledged.json stops the program from starting.
 - Only one screen can use a folder at a time.

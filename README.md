@@ -63,7 +63,7 @@ These hold for every input, in any call that returns. They're about the results 
 - **Totals.** Each party's votes, seats, safe seats and ties are the sums over the districts, every seat is counted once, and a majority is the fewest seats that are more than half.
 - **Changes.** A district is waiting exactly when its seats, safe seats, tie or latest correction differ from what was acknowledged. A review opens with each such district as it stands, each refused line that isn't acknowledged, and nothing else.
 - **Acknowledgements.** One records the chosen changes as the review listed them, and no others. A district that the review didn't list as it now stands stays waiting. A refused line is acknowledged by its text and its place, so another bad line in that place waits too. An acknowledgement only counts once it's saved, and nothing in the feed acknowledges anything.
-- **Snapshots.** One can be made exactly when no change is waiting. `s` reads the feed first, and saves nothing if that fails, unless the feed is yet to be created. The districts, totals and refused lines are all for what it read, and the file's JSON says the same. `s` only reports success once the file is saved.
+- **Snapshots.** One can be made exactly when no change is waiting. `s` reads the feed first, and saves nothing if that fails, unless the feed doesn't exist and nothing has been read from it or acknowledged. The districts, totals and refused lines are all for what it read, and the file's JSON says the same. `s` only reports success once the file is saved.
 - **Files.** The program writes in two places: one saves the acknowledgements, and the other saves a snapshot by a call that never replaces a file.
 
 The proofs take Stet's libraries on trust, including how JSON is read and how files are saved. They stop before the screen, and can't tell whether an editor read what a review listed.

@@ -80,7 +80,10 @@ pub fn Folder.read_feed(edit self, edit state: App) {
   }
 
   source = io.read("{@path}/reports.jsonl") catch e {
-    is_yet_to_come = e.reason is :missing and @feed_bytes.value.is_empty()
+    // An acknowledgement shows that there was a feed, even if this run never saw it.
+    is_yet_to_come = e.reason is :missing
+      and @feed_bytes.value.is_empty()
+      and state.desk.acknowledged.value == Acknowledged {}
     state.feed_trouble = if is_yet_to_come { none } else { "{e.unquoted()}" }
     return
   }
