@@ -39,6 +39,13 @@ test "a correction that's taken out of the feed is a change" {
     == ["a correction has left the feed"]
 }
 
+test "a correction that's taken out isn't announced as the one before it" {
+  older = [first, north(2, 699, 300, 0, uncounted: 100)]
+  seen = all_acknowledged(older + [north(3, 698, 300, 0, uncounted: 100)])
+  expect pending(board_after(older), seen).map(change => change.description())
+    == ["a correction has left the feed"]
+}
+
 test "votes that move no seat need no acknowledgement" {
   expect described([first], [north(2, 701, 301, 0, uncounted: 98)]).is_empty()
 }
