@@ -177,3 +177,18 @@ test "a description has every move and no other, and says if a safe seat has gon
       == any party, own in now.parties { own.safe < was.parties[party].safe }
   }
 }
+
+test "when lines are lost from the end of the feed, no district is said to have been corrected" (
+  kept: List<AnyReport>,
+  lost: List<AnyReport>,
+) {
+  reports = kept + lost
+  lines = List.filled_by(reports.size, index => reports[index].line(index + 1))
+  changes = pending(board_after(lines[..kept.size]), all_acknowledged(lines))
+  for was in board_after(lines).districts {
+    text = changes.first_where(change => change.subject() == was.name)?.description() else ""
+    has_lost_correction = (was.report?.last_correction else 0) > kept.size
+    expect text.contains("a correction has left the feed") == has_lost_correction
+    expect not text.contains("corrected by")
+  }
+}
