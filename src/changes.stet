@@ -118,13 +118,11 @@ pub fn Change.description(self) -> Text {
 fn differences(before: Call, after: Call) -> List<Text> {
   var found = List<Text>()
   if after.last_correction != before.last_correction {
-    found.push(
-      if after.last_correction is some(number) {
-        "corrected by report {number}"
-      } else {
-        "a correction has left the feed"
-      }
-    )
+    found.push(match after.last_correction {
+      some(number) if number > (before.last_correction else 0) => "corrected by report {number}"
+      some(number) => "a correction has left the feed, and the latest is now report {number}"
+      none => "a correction has left the feed"
+    })
   }
 
   for code in Set.of(before.parties.keys() + after.parties.keys()) {

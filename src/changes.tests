@@ -43,7 +43,7 @@ test "a correction that's taken out isn't announced as the one before it" {
   older = [first, north(2, 699, 300, 0, uncounted: 100)]
   seen = all_acknowledged(older + [north(3, 698, 300, 0, uncounted: 100)])
   expect pending(board_after(older), seen).map(change => change.description())
-    == ["a correction has left the feed"]
+    == ["a correction has left the feed, and the latest is now report 2"]
 }
 
 test "votes that move no seat need no acknowledgement" {
