@@ -155,6 +155,19 @@ test "a snapshot waits for acknowledgement, and a later one leaves it alone" wit
   })
 }
 
+test "a snapshot that's refused again is said to be, even as the first notice runs out"
+    with scenarios {
+  with_folder(() => {
+    write_file(feed_path, north(1, 700, 300, 0, uncounted: 100))
+    program = start()
+    press(program, "s", "Not saved")
+    _ = tasks.sleep(9500ms)
+    program.type_text("s")
+    _ = tasks.sleep(1s)
+    expect screen(program).contains("Not saved")
+  })
+}
+
 test "there's no snapshot without the feed, or room on the disk" with scenarios {
   with_folder(() => {
     write_file(feed_path, north(1, 700, 300, 0, uncounted: 100))
