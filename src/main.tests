@@ -168,6 +168,24 @@ test "a snapshot that's refused again is said to be, even as the first notice ru
   })
 }
 
+test "the answer to a key is up for ten seconds, whatever came before it" with scenarios {
+  pause = each(0s, 2s, 9s, 11s)
+  (first_acknowledges, second_acknowledges) = (each(false, true), each(false, true))
+  with_folder(() => {
+    write_file(feed_path, "hello\n".repeat(3))
+    program = start()
+    program.type_text(if first_acknowledges { "ca" } else { "s" })
+    _ = tasks.sleep(pause)
+
+    program.type_text(if second_acknowledges { "ca" } else { "s" })
+    answer = if second_acknowledges { "Acknowledged 1 change." } else { "Not saved" }
+    _ = tasks.sleep(9500ms)
+    expect screen(program).contains(answer)
+    _ = tasks.sleep(1s)
+    expect not screen(program).contains(answer)
+  })
+}
+
 test "there's no snapshot without the feed, or room on the disk" with scenarios {
   with_folder(() => {
     write_file(feed_path, north(1, 700, 300, 0, uncounted: 100))
