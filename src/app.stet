@@ -19,6 +19,8 @@ pub data App {
   // Why the feed can't be read, in which case the board may be out of date.
   feed_trouble: Text? = none,
   notice: Notice? = none,
+  // How many commands keys have asked for, which tells a notice from an earlier one like it.
+  commands: Int = 0,
   page: Page = :overview,
   selected_district: Size = 0,
 }

@@ -45,6 +45,8 @@ pub fn show(edit app: App) -> Command? {
   if ui.is_pressed(:char('c'), help: "changes") { app.open_review() }
   if ui.is_pressed(:char('s'), help: "save snapshot") { command = :save_snapshot }
   if ui.is_pressed(:char('q'), help: "quit") { ui.quit() }
+  if command is not none { app.commands += 1 }
+
   feed_status(app)
   notice(edit app)
   ui.key_help()
@@ -99,6 +101,6 @@ fn notice(edit app: App) {
 
   ui.text(text, style: style)
 
-  // The timer is named after the notice, so a new one gets its full time.
-  if ui.after(text, notice_time) { app.notice = none }
+  // A new name is a new timer, so each notice gets its full time.
+  if ui.after("{app.commands} {text}", notice_time) { app.notice = none }
 }
