@@ -98,6 +98,11 @@ test "Enter shows how a district's seats were worked out, and Esc goes back" {
   expect screen.press("{down}\r").contains("Isles, 3 seats\nNo report has come yet.")
 }
 
+test "a district's page names its parties, even with nearly the most ballots" {
+  page = shown([north(1, 500_000_000_000, 400_000_000_000, 0, uncounted: 0)], "\r")
+  expect page.contains("\nRED 500,000,000,000 55.5% 3 3 ")
+}
+
 test "a district's page spells out its tie" {
   expect shown([north(1, 300, 200, 100, uncounted: 0)], "\r")
     .contains("RED and GRN and BLU are tied for 2 seats.")
