@@ -103,6 +103,26 @@ test "a district's page names its parties, even with nearly the most ballots" {
   expect page.contains("\nRED 500,000,000,000 55.5% 3 3 ")
 }
 
+test "at 80 columns, a party's code, votes and seats are whole for a count of any size" (
+  report: AnyReport,
+) {
+  scale: Int = Int(10).pow(each(0..=10))
+  line = north(
+    1,
+    report.red * scale,
+    report.green * scale,
+    report.blue * scale,
+    report.uncounted * scale,
+  )
+  page = shown([line], "\r")
+  for own in board_after([line]).districts[0].parties {
+    row = page.lines().last_where(row => row.starts_with("{own.party} ")) else ""
+    words = row.words().filter(word => not word.ends_with("%"))
+    expect words.first_items(4).join(" ")
+      == "{own.party} {own.votes.with_commas()} {own.seats} {own.safe}"
+  }
+}
+
 test "a district's page spells out its tie" {
   expect shown([north(1, 300, 200, 100, uncounted: 0)], "\r")
     .contains("RED and GRN and BLU are tied for 2 seats.")
