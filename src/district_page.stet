@@ -7,14 +7,15 @@ import ./results { DistrictResult, PartyResult }
 import ./rules { Method, Rules, Seats, Votes }
 import ./styles
 
-table Column | title: Str {
-  party      | "Party"
-  votes      | "Votes"
-  share      | "Share"
-  seats      | "Seats"
-  safe       | "Safe"
-  last       | "Last quotient"
-  next       | "Next quotient"
+// If there isn't room for everything, it's the quotients that are cut short.
+table Column | title: Str      | width: ui.Length {
+  party      | "Party"         | :fit
+  votes      | "Votes"         | :fit
+  share      | "Share"         | :fit
+  seats      | "Seats"         | :fit
+  safe       | "Safe"          | :fit
+  last       | "Last quotient" | :fill
+  next       | "Next quotient" | :fill
 }
 
 // Returns the row of the party that's selected now.
@@ -27,9 +28,10 @@ pub fn show(election: Election, rules: Rules, district: DistrictResult, selected
   )
   ui.separator()
 
-  columns = Column.all.map(column => {
-    if column is :party { return ui.TableColumn { title: column.title } }
-    ui.TableColumn { title: column.title, width: :fit, align: :right }
+  columns = Column.all.map(column => ui.TableColumn {
+    title: column.title,
+    width: column.width,
+    align: if column is :party { :left } else { :right },
   })
 
   counted = district.report?.counted else 0
