@@ -68,3 +68,17 @@ test "matches trying every way that the count could finish" (
   for party in 0..votes.size { expect called[party] <= fewest[party] }
   if district.threshold is :off or uncounted == 0 { expect called == fewest }
 }
+
+test "counting more ballots never withdraws a seat that was called safe" (
+  district: SmallDistrict,
+  gains: [FewBallots; 4],
+  spoiled: FewBallots,
+  left: FewBallots,
+) {
+  votes = district.votes()
+  later = List.filled_by(votes.size, party => Votes(votes[party] + gains[party]))
+  uncounted = gains[..votes.size].sum(gain => Int(gain)) + spoiled + left
+  before = all_safe_seats(district.rules(), votes, uncounted)
+  after = all_safe_seats(district.rules(), later, left)
+  for party in 0..votes.size { expect after[party] >= before[party] }
+}
