@@ -42,7 +42,7 @@ This builds the program and plays an invented night, a report a second. Watch fo
 - The chart seats the parties from left to right in this order. The colors are red, orange, yellow, green, teal, blue, purple, pink, brown and gray.
 - Every party stands in a district, unless the district lists its own. A district can have up to 1,000 seats and a trillion ballots.
 
-**reports.jsonl** is read twice a second. Add a line for each report:
+**reports.jsonl** is read twice a second, so it has to be a plain file in the folder, and not a pipe or a link that leads out of it. Add a line for each report:
 
     {"district": "Hill", "number": 1, "votes": {"ASH": 4100, "OAK": 1800}, "uncounted": 900}
 
@@ -55,11 +55,11 @@ These hold for every input, in any call that returns. They're about the results 
 
 - **The election.** No two parties share a code, and no two districts a name. A ballot lists known parties, each once, and each district has the election's method and threshold.
 - **Reports.** A district's figures are those of one line of the feed, the first valid report with its highest number. A copy of an earlier line changes no district. Every line that isn't blank, accepted or an exact repeat of an accepted one is listed as refused, and no other is. The exception is a last line that isn't JSON yet, which may be waited for.
-- **Corrections.** A report is marked as one exactly when a party's votes fall, or the counted and uncounted ballots add up to more than before. However many lines are added, a district's count is one that its safe seats allowed for, unless it shows a new correction.
+- **Corrections.** A report is marked as one exactly when a party's votes fall, or the counted and uncounted ballots add up to more than in the district's accepted report before it in the feed. However many lines are added, a district's count is one that its safe seats allowed for, unless it shows a new correction.
 - **Seats.** Each party's votes and seats stand under its own code. In a district, each quotient that wins is strictly higher than each that doesn't, among the parties that meet the threshold. Won, tied and undecided seats add up to the district's. Seats are undecided only if no party qualifies. A party never has fewer seats than one with no more votes.
 - **Ties.** Seats are tied only if more parties are exactly level than there are seats for, and the tie names just those parties. Parties with equal votes have equal seats, and a tie names both or neither.
 - **Safe seats.** However the uncounted ballots fall, a party wins its safe seats outright. That takes the latest report as true, so a correction can still withdraw one. Once no ballot is left, every seat that's won is safe.
-- **The last seat.** Its holders are just the parties with the lowest winning quotient. The gap is the fewest new votes, at least 1, with which any party would meet the threshold and pass another's last seat. The challengers are just the parties that it's enough for.
+- **The last seat.** Its holders are just the parties with the lowest winning quotient. The gap is the fewest new votes, at least 1, with which any party would meet the threshold and pass that quotient, where it's another party's. The challengers are just the parties that it's enough for.
 - **Totals.** Each party's votes, seats, safe seats and ties are the sums over the districts, every seat is counted once, and a majority is the fewest seats that are more than half.
 - **Changes.** A district is waiting exactly when its seats, safe seats, tie or latest correction differ from what was acknowledged. A review opens with each such district as it stands, each refused line that isn't acknowledged, and nothing else.
 - **Acknowledgements.** One records the chosen changes as the review listed them, and no others. A district that the review didn't list as it now stands stays waiting. A refused line is acknowledged by its text and its place, so another bad line in that place waits too. An acknowledgement only counts once it's saved, and nothing in the feed acknowledges anything.
@@ -69,7 +69,8 @@ These hold for every input, in any call that returns. They're about the results 
 The proofs take Stet's libraries on trust, including how JSON is read and how files are saved. They stop before the screen, and can't tell whether an editor read what a review listed.
 
 ## What's only tested
-- That the safe bound isn't too cautious while ballots are left. On small districts it's compared with every way that the count could finish, and matches exactly when there's no threshold.
+- That the safe bound isn't too cautious while ballots are left. On small districts it's compared with every way that the count could finish, and matches exactly when there's no threshold. Another test checks that counting more ballots never lowers it.
+- That a last line which isn't JSON is waited for if it stops too soon, and refused if it has a mistake in it.
 - All that's drawn: the tables, the chart, a change's wording and the order of the changes. Generated nights compare the votes, seats, safe seats, ties, last seats and wording with the proved results.
 - What each key asks for, such as that `a` means the highlighted change. Generated nights of reports, reviews, snapshots and crashes run through the whole program and are compared with a model, and another test writes the feed while snapshots are saved.
 - That the election has election.json's values, that a valid one is accepted, and the reasons that are given for refusing a file or a line.
