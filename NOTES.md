@@ -1,17 +1,7 @@
 # Notes
 
 ## Open questions
-SPEC.md is a brief, so these were decided here. The owner may want another answer.
-
-- **How do reports arrive?** As lines that something else adds to a file. Nobody types counts into the screen.
-- **What are an election's seat rules?** A series of divisors, an optional threshold within each district, and each district's number of seats. There are no national thresholds or levelling seats.
-- **Can a correction take a safe seat?** Yes. "Safe" is about the uncounted ballots, and takes the latest report as true. No bound can cover a report that was wrong, so every correction that's added to the feed is put before an editor.
-- **What if a correction comes with the same number as the report that it corrects?** It's refused and put before an editor, since nothing says which of the two is right. The earlier figures and their safe seats stay up until a higher number comes, or the line is mended, and once the refusal is acknowledged a snapshot publishes them. The other answer is to let the later line win, but then a late copy could undo a correction.
-- **Is a line that's edited in place a correction?** No. Its new figures are used, but a report is only compared with the one before it in the feed. So lowering a party's votes that way needs no acknowledgement unless it moves a seat, a safe seat, a tie or which report is the latest correction. Flagging it would mean saving the votes with each acknowledgement.
-- **Should a half-written last line hold up a snapshot?** It doesn't, since a busy feed often has one. But a line that's never finished, such as a correction that lacks its last brace and its newline, is then only a warning on the screen, and snapshots don't mention it. A stricter desk would refuse `s` until the line is whole, or list the line in the snapshot.
-- **When has an editor been shown a change?** When it's in the review that they opened. `A` covers rows that they haven't scrolled to, and keys can be typed before the list is drawn. No key scrolls within a change that's taller than the list, which at 80 by 24 takes over 40 parties moving in one district. A stricter desk would have each change scrolled into sight first.
-- **Should the gap allow for a third party falling below the threshold?** It doesn't: it's the votes that pass the last seat's quotient. With 20 seats, D'Hondt, a 5% threshold and votes of 5,900, 3,600 and 500, the gap is 334, though one more vote for either large party would cost the third its seat. That seat isn't called safe. The other answer is the fewest votes that move any seat.
-- **Who settles a tie?** Not this program. A tied seat stays tied until a report changes the votes.
+None. The owner has accepted the nine earlier answers, which are under "Settled by the owner".
 
 ## Rules that must always hold
 1. Seats go to the highest quotients, compared exactly, and every seat is accounted for once.
@@ -21,6 +11,8 @@ SPEC.md is a brief, so these were decided here. The owner may want another answe
 5. An acknowledgement covers only what was in the review that the editor opened.
 6. A snapshot shows one moment, its totals are the sums of its districts, and it has no change that an editor hasn't acknowledged.
 7. A saved snapshot is whole, and is never overwritten.
+8. Unless a report is corrected, a bloc never ends with fewer seats than were called safe, or more than its at most, however ballots and lots fall.
+9. No snapshot has a bloc's totals or verdict that an editor hasn't acknowledged, and those totals are the sums of its district figures in that snapshot. Its figures before any report need no acknowledgement.
 
 ## Other rules
 - Exactly the threshold is enough. A party with no votes never gets a seat, and seats are "undecided" until some party qualifies.
@@ -28,8 +20,8 @@ SPEC.md is a brief, so these were decided here. The owner may want another answe
 - The gap is in new votes, and not votes that switch sides. It's enough to win and not just to tie, and includes reaching the threshold.
 - The gap is shown even if fewer ballots than that are left.
 - A report is a correction if any party's votes fall, or if its counted and uncounted ballots add up to more than the earlier report's did.
-- A change is a difference from what was last acknowledged in a district's seats, safe seats, tie or latest correction. Votes that move none of those need no acknowledgement.
-- "SAFE SEAT WITHDRAWN" means that a party has fewer safe seats in a district than were acknowledged. Such changes are listed first.
+- A change is a difference from what was last acknowledged in a district's seats, safe seats, tie or latest correction, or in a bloc's totals or verdict. Votes that move none of those need no acknowledgement.
+- "SAFE SEAT WITHDRAWN" means that a party has fewer safe seats in a district than were acknowledged, or that a bloc has a lower safe total. Such changes are listed first. Otherwise districts come first, then blocs, then refused lines.
 - A review lists the changes as they were when it was opened. `A` acknowledges that whole list, including any part that's scrolled out of sight.
 - A line that can't be used is refused, and has to be acknowledged like a change. That includes a report that first arrives after a higher number. If the line's text, place or reason changes, it has to be acknowledged again. An exact repeat of an accepted report is ignored, and so are blank lines and a report's unknown fields.
 - A last line with no newline is waited for if it's JSON that stops too soon. One that has a mistake in it is refused at once.
@@ -41,3 +33,27 @@ SPEC.md is a brief, so these were decided here. The owner may want another answe
 - Only one screen can use a folder at a time.
 - A list of parties that doesn't fit its column ends in "…". The district's page names them all. If that page is too narrow, it's the quotients that are cut short.
 - Percentages and quotients on the screen are rounded down. If the chart has no room for a mark for each seat, it says "scaled".
+
+### Blocs
+- Blocs pool no votes, and change no party's figures. A blank or repeated name, no parties, or an unknown or repeated party stops the program from starting.
+- Safe and at most are exact with no threshold, and once no ballot is left. Otherwise they may be cautious, but safe is never below the sum of the bloc's parties' safe seats, and at most never above the district's seats less the other parties' safe seats.
+- Counting more ballots never lowers a bloc's safe or raises its at most.
+- Before a district reports, a bloc has 0 seats there, 0 safe and at most all of them. All three are 0 where none of its parties stands, or none can still qualify.
+- A bloc is one change, and can be waiting when no district is. The review gives all its totals and its verdict, with the old value of each that moved.
+- A bloc is acknowledged under its name and parties, in whatever order they're listed. One that never has been is compared with its figures before any report. A removed bloc isn't waiting, and if it's put back, its last acknowledgement counts again.
+- A bloc's open districts are those where its safe is below its at most. They're listed with the widest difference first, and then in the election's order.
+- If no party has a safe majority but blocs do, the overview names the first of them, and counts the others.
+- A bloc's bar is scaled to the screen, but passes the majority line only with a figure that reaches the majority.
+- With no blocs, `b` says so, and isn't listed among the keys.
+- With ten blocs, 20 parties and 52 seven-seat districts, a report shows within a second.
+
+### Settled by the owner
+- Reports arrive as lines that something else adds to a file. Nobody types counts into the screen.
+- An election's seat rules are a series of divisors, an optional threshold within each district, and each district's number of seats. There are no national thresholds or levelling seats.
+- A correction can take a safe seat. "Safe" is about the uncounted ballots, and takes the latest report as true, so every correction that's added to the feed is put before an editor.
+- A correction with the same number as the report that it corrects is refused and put before an editor. The earlier figures and their safe seats stay up until a higher number comes, or the line is mended, and once the refusal is acknowledged a snapshot publishes them.
+- A line that's edited in place isn't a correction. Its new figures are used, but a report is only compared with the one before it in the feed. So lowering a party's votes that way needs no acknowledgement unless it makes a change as defined above.
+- A half-written last line doesn't hold up a snapshot. One that's never finished is only a warning on the screen, and snapshots don't mention it.
+- An editor has been shown a change when it's in the review that they opened. `A` covers rows that they haven't scrolled to, and keys can be typed before the list is drawn. No key scrolls within a change that's taller than the list.
+- The gap is the votes that pass the last seat's quotient, and doesn't allow for a third party falling below the threshold. With 20 seats, D'Hondt, a 5% threshold and votes of 5,900, 3,600 and 500, the gap is 334, though one more vote for either large party would cost the third its seat. That seat isn't called safe.
+- This program doesn't settle a tie. A tied seat stays tied until a report changes the votes.
