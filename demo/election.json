@@ -24,5 +24,9 @@
     {"name": "Marrow Sands", "seats": 7},
     {"name": "Northwick", "seats": 5, "parties": ["WRK", "GRN", "LIB", "FRM", "CON", "HER"]},
     {"name": "Outer Skerries", "seats": 3, "parties": ["WRK", "ISL", "CON"]}
+  ],
+  "blocs": [
+    {"name": "Left", "parties": ["WRK", "GRN", "LIB"]},
+    {"name": "Right", "parties": ["FRM", "CON", "HER"]}
   ]
 }

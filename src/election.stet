@@ -1,4 +1,4 @@
-// An election: its seat rules, parties and districts, as election.json gives them.
+// An election: its seat rules, parties, districts and blocs, as election.json gives them.
 import json { Json }
 import ./rules { Method, Rules, SeatCount, Threshold }
 
@@ -28,12 +28,16 @@ pub type District {
 }
   claim are_distinct(@ballot)
 
+// A coalition that the desk follows. `parties` has their codes.
+pub data Bloc { name: Name, parties: List<Text> }
+
 pub type Election {
   pub readonly name: Text,
   pub readonly method: Method,
   pub readonly threshold: Threshold,
   pub readonly parties: List<Party>,
   pub readonly districts: List<District>,
+  pub readonly blocs: List<Bloc>,
 }
   // A code means one party, and a name means one district.
   claim every b in 0..@parties.size {
@@ -51,6 +55,16 @@ pub type Election {
     district.rules.method == @method and district.rules.threshold == @threshold
   }
 
+  // A name means one bloc, which has some of the election's parties, each once.
+  claim every b in 0..@blocs.size {
+    every a in 0..b { @blocs[a].name != @blocs[b].name }
+  }
+  claim every bloc in @blocs {
+    not bloc.parties.is_empty()
+      and are_distinct(bloc.parties)
+      and every code in bloc.parties { @parties.any(party => party.code == code) }
+  }
+
 pub spec fn are_distinct(names: [Text]) -> Bool {
   every b in 0..names.size {
     every a in 0..b { names[a] != names[b] }
@@ -65,6 +79,7 @@ data ElectionFile is Json {
   threshold_percent: Threshold = 0,
   parties: List<Party>,
   districts: List<DistrictEntry>,
+  blocs: List<Bloc> = [],
 }
 
 pub data InvalidElection { reason: Text }
@@ -78,10 +93,7 @@ pub fn Election.parse(source: [u8]) -> Election {
   var districts = List<District>()
   for entry in file.districts {
     ballot = entry.parties else codes
-    check_names("the parties of {entry.name}", ballot)
-    if ballot.first_where(code => not codes.has(code)) is some(code) {
-      fail InvalidElection { reason: "the parties of {entry.name}: there's no party {code}" }
-    }
+    check_parties("the parties of {entry.name}", ballot, codes)
 
     seat_rules = Rules {
       method: file.method,
@@ -92,12 +104,25 @@ pub fn Election.parse(source: [u8]) -> Election {
     districts.push(District { name: entry.name, rules: seat_rules, ballot })
   }
 
+  if not file.blocs.is_empty() { check_names("blocs", file.blocs.map(bloc => bloc.name)) }
+  for bloc in file.blocs {
+    check_parties("the parties of bloc {bloc.name}", bloc.parties, codes)
+  }
+
   Election {
     name: file.name,
     method: file.method,
     threshold: file.threshold_percent,
     parties: file.parties,
     districts,
+    blocs: file.blocs,
+  }
+}
+
+fn check_parties(list_name: Str, listed: [Text], known: [Text]) {
+  check_names(list_name, listed)
+  if listed.first_where(code => not known.has(code)) is some(code) {
+    fail InvalidElection { reason: "{list_name}: there's no party {code}" }
   }
 }
 

@@ -1,3 +1,4 @@
+import ./bloc_samples { Town, centre, left }
 import ./samples { election_json, small_election }
 
 // Returns why the sample is refused after one edit.
@@ -51,4 +52,31 @@ test "a rule that's misspelled or out of range is refused, and never ignored" {
   expect refusal(`percent": 5`, each(`percent": 100`, `percent": -1`, `percent": 4.999`))
     .contains("threshold_percent")
   expect refusal(`"seats": 5`, each(`"seats": 0`, `"seats": 1001`)).contains("districts[0].seats")
+}
+
+test "blocs are optional, keep their order, and may overlap or have one party" {
+  expect small_election().blocs.is_empty() and Town { blocs: [] }.election().blocs.is_empty()
+  expect Town {}.election().blocs == [
+    Bloc { name: "Left", parties: ["ASH", "ELM"] },
+    Bloc { name: "Centre", parties: ["ELM", "OAK"] },
+    Bloc { name: "Oak", parties: ["OAK"] },
+  ]
+}
+
+// Returns why an election is refused if this bloc comes after Centre and Left.
+fn bloc_refusal(bloc: Str) -> Text {
+  _ = Election.parse(Town { blocs: [centre, left, bloc] }.json()) catch e { return e.reason }
+  "accepted"
+}
+
+test "a bloc that's wrong is refused, and the reason says which it is" {
+  expect bloc_refusal(`{"name": "Wood", "parties": ["ASH", "FIR"]}`)
+    == "the parties of bloc Wood: there's no party FIR"
+  expect bloc_refusal(`{"name": "Wood", "parties": ["ASH", "ASH"]}`)
+    == "the parties of bloc Wood: ASH is there twice"
+  expect bloc_refusal(`{"name": "Wood", "parties": []}`)
+    == "the parties of bloc Wood: the list is empty"
+  expect bloc_refusal(`{"name": "Left", "parties": ["OAK"]}`) == "blocs: Left is there twice"
+  expect bloc_refusal(`{"name": "", "parties": ["OAK"]}`).contains(each("blocs[2]", "blank"))
+  expect bloc_refusal(`{"name": "Wood"}`).contains(each("blocs[2]", "parties"))
 }
