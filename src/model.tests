@@ -62,3 +62,35 @@ pub fn model_seats(rules: Rules, votes: [Votes]) -> (List<Int>, List<Bool>) {
 
   (won, is_tied)
 }
+
+// Returns the seats that a side has for each way that lots could be drawn.
+pub fn model_draws(rules: Rules, votes: [Votes], side: [Bool]) -> List<Int> {
+  (won, is_tied) = model_seats(rules, votes)
+  tied_seats = if is_tied.has(true) { rules.seats - won.sum() } else { 0 }
+  parties = List.filled_by(votes.size, party => party)
+  var outcomes = List<Int>()
+  for bits in 0..(1 << votes.size) {
+    lucky = parties.filter(party => (bits >> party) % 2 == 1)
+    if lucky.size != tied_seats or not lucky.all(party => is_tied[party]) { continue }
+    members = parties.filter(party => side[party])
+    outcomes.push(members.sum(party => won[party] + Int(lucky.has(party))))
+  }
+
+  outcomes
+}
+
+pub type FewBallots = Int where 0 <= it <= 7
+
+// Returns the seats that a side has for each way that the count could finish and lots be drawn.
+pub fn model_endings(rules: Rules, votes: [Votes], uncounted: Int, side: [Bool]) -> List<Int> {
+  var finishes: List<(List<Votes>, Int)> = [(copy votes, uncounted)]
+  for party in 0..votes.size {
+    finishes = finishes.flat_map(((so_far, left)) => List.filled_by(left + 1, given => {
+      var later = copy so_far
+      later[party] += given
+      (later, left - given)
+    }))
+  }
+
+  finishes.flat_map(((final, _)) => model_draws(rules, final, side))
+}

@@ -1,6 +1,7 @@
-import ./model { SmallDistrict, count_of, model_seats }
+import ./model { FewBallots, SmallDistrict, count_of, model_draws, model_endings, model_seats }
 import ./rules { SeatCount, Threshold }
 import ./seats { award }
+import ./sides { seats_between }
 
 fn all_safe_seats(rules: Rules, votes: [Votes], uncounted: Votes) -> List<Int> {
   count = count_of(votes, uncounted)
@@ -54,8 +55,6 @@ fn try_every_finish(
   }
 }
 
-type FewBallots = Int where 0 <= it <= 7
-
 test "matches trying every way that the count could finish" (
   district: SmallDistrict,
   uncounted: FewBallots,
@@ -81,4 +80,28 @@ test "counting more ballots never withdraws a seat that was called safe" (
   before = all_safe_seats(district.rules(), votes, uncounted)
   after = all_safe_seats(district.rules(), later, left)
   for party in 0..votes.size { expect after[party] >= before[party] }
+}
+
+test "a seat that can only pass between allies is safe for the pair" {
+  rules = Rules { method: :dhondt, threshold: 0, seats: 5 }
+  expect safe(5, [44, 29, 37], uncounted: 10) == [2, 1, 1]
+  expect safe_between(rules, count_of([44, 29, 37], 10), [false, true, true], 3) == 3
+  expect safe_between(rules, count_of([44, 29, 37], 20), [false, true, true], 3) == 2
+}
+
+test "a side's safe seats match trying every finish and every draw of lots" (
+  district: SmallDistrict,
+  uncounted: FewBallots,
+  members: [Bool; 4],
+) {
+  (rules, votes) = (district.rules(), district.votes())
+  side = members[..votes.size]
+  count = count_of(votes, uncounted)
+  seats = seats_between(side, award(rules, count))
+  expect Int(seats) == model_draws(rules, votes, side).min()
+
+  called = safe_between(rules, count, side, seats)
+  fewest = model_endings(rules, votes, uncounted, side).min() else panic("a count has an end")
+  expect called <= fewest
+  if district.threshold is :off or uncounted == 0 { expect called == fewest }
 }

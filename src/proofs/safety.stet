@@ -18,43 +18,30 @@ spec fn reaches(
       and (votes + ballots) * target_divisor >= target_votes * nth_divisor(rules.method, share))
 }
 
-// Whether the rivals among the first `end` parties could share `ballots` so as to have `to_fill`
-// quotients as high as the party's nth.
+// Whether a side's rivals among the first `end` parties could share `ballots` so as to have
+// `to_fill` quotients as high as `target`.
 spec fn can_fill(
   rules: Rules,
   count: Count,
-  party: Size,
-  n: Int,
+  side: [Bool],
+  target: Quotient,
   end: Int,
   to_fill: Int,
   ballots: Int,
 ) -> Bool {
   decreases end
 
-  if end <= 0 or end > count.votes.size or party >= count.votes.size { return to_fill == 0 }
-  if end - 1 == party {
-    return can_fill(rules, count, party, n, end - 1, to_fill, ballots)
+  if end <= 0 or end > count.votes.size { return to_fill == 0 }
+  if is_on(side, end - 1) {
+    return can_fill(rules, count, side, target, end - 1, to_fill, ballots)
   }
 
   any share in 0..=to_fill {
     any spent in 0..=ballots {
-      reaches(
-        rules,
-        count,
-        count.votes[end - 1],
-        count.votes[party],
-        nth_divisor(rules.method, n),
-        share,
-        spent,
-      ) and can_fill(rules, count, party, n, end - 1, to_fill - share, ballots - spent)
+      reaches(rules, count, count.votes[end - 1], target.votes, target.divisor, share, spent)
+        and can_fill(rules, count, side, target, end - 1, to_fill - share, ballots - spent)
     }
   }
-}
-
-spec fn is_out_of_reach(rules: Rules, count: Count, party: Size, n: Int) -> Bool {
-  party < count.votes.size
-    and qualifies(rules, count.votes[party], count.counted + count.uncounted)
-    and not can_fill(rules, count, party, n, count.votes.size, rules.seats - n + 1, count.uncounted)
 }
 
 spec fn are_prices(
@@ -86,16 +73,98 @@ spec fn is_combined(before: [Price], rival_prices: [Price], after: [Price]) -> B
 spec fn is_lower_bound(
   rules: Rules,
   count: Count,
-  party: Size,
-  n: Int,
+  side: [Bool],
+  target: Quotient,
   end: Int,
   cheapest: [Price],
 ) -> Bool {
   every to_fill in 0..cheapest.size {
     every ballots in 0..=count.uncounted {
-      if can_fill(rules, count, party, n, end, to_fill, ballots) { cheapest[to_fill] <= ballots }
+      if can_fill(rules, count, side, target, end, to_fill, ballots) {
+        cheapest[to_fill] <= ballots
+      }
     }
   }
+}
+
+// Whether a party is on the side, and meets the threshold even if it gets no more votes.
+spec fn is_sure_member(rules: Rules, count: Count, side: [Bool], party: Int) -> Bool {
+  is_on(side, party)
+    and party < count.votes.size
+    and qualifies(rules, count.votes[party], count.counted + count.uncounted)
+}
+
+// Whether `next` is a sure member, and no other among the first `end` has a higher next quotient.
+spec fn is_next(
+  rules: Rules,
+  count: Count,
+  side: [Bool],
+  held: [Seats],
+  next: Int,
+  end: Int,
+) -> Bool {
+  held.size == side.size and is_sure_member(rules, count, side, next) and every other in 0..end {
+    if is_sure_member(rules, count, side, other) {
+      not is_higher(
+        rules.method,
+        count.votes[other],
+        held[other] + 1,
+        count.votes[next],
+        held[next] + 1,
+      )
+    }
+  }
+}
+
+// Whether sure members hold `taken` quotients, none of them lower than the one that's next.
+spec fn is_line_of(rules: Rules, count: Count, side: [Bool], taken: Int, line: Line) -> Bool {
+  side.size == count.votes.size
+    and is_next(rules, count, side, line.held, line.next, side.size)
+    and held_by(side, line.held, side.size) == taken
+    and every holder, seats in line.held {
+      if seats > 0 {
+        is_sure_member(rules, count, side, holder)
+          and not is_higher(
+            rules.method,
+            count.votes[line.next],
+            line.held[line.next] + 1,
+            count.votes[holder],
+            seats,
+          )
+      }
+    }
+}
+
+// Whether `target` is the side's nth highest quotient, as `line` shows.
+spec fn is_nth(
+  rules: Rules,
+  count: Count,
+  side: [Bool],
+  n: Int,
+  line: Line,
+  target: Quotient,
+) -> Bool {
+  1 <= n <= rules.seats
+    and is_line_of(rules, count, side, n - 1, line)
+    and target.votes == count.votes[line.next]
+    and target.divisor == nth_divisor(rules.method, line.held[line.next] + 1)
+}
+
+proof fn none_are_held(side: [Bool], held: [Seats], end: Size) {
+  require every seats in held { seats == 0 }
+  decreases end
+  claim held_by(side, held, end) == 0
+
+  if end > 0 { none_are_held(side, held, end - 1) }
+}
+
+proof fn one_more_is_held(side: [Bool], before: [Seats], after: [Seats], member: Size, end: Size) {
+  require is_on(side, member), before.size == side.size, after.size == side.size, end <= side.size
+  require every party in 0..side.size { after[party] == before[party] + Int(party == member) }
+  decreases end
+  claim held_by(side, after, end) == held_by(side, before, end) + Int(member < end)
+
+  if end > 0 { one_more_is_held(side, before, after, member, end - 1) }
 }
 
 // The seats that a party has won or is tied for.
@@ -107,23 +176,23 @@ spec fn claimed(final: Allocation, party: Int) -> Int {
   }
 }
 
-// The same for all of a party's rivals among the first `end` parties.
-spec fn claimed_by_rivals(final: Allocation, party: Size, end: Int) -> Int {
+// The same for all of a side's rivals among the first `end` parties.
+spec fn claimed_by_rivals(final: Allocation, side: [Bool], end: Int) -> Int {
   decreases end
   claim result >= 0
 
   if end <= 0 { return 0 }
-  claimed_by_rivals(final, party, end - 1)
-    + if end - 1 == party { 0 } else { claimed(final, end - 1) }
+  claimed_by_rivals(final, side, end - 1)
+    + if is_on(side, end - 1) { 0 } else { claimed(final, end - 1) }
 }
 
-proof fn claims_add_up(final: Allocation, party: Size, end: Size) {
+proof fn claims_add_up(final: Allocation, side: [Bool], end: Size) {
   require end <= final.won.size, final.is_tied.size == final.won.size
   decreases end
-  claim claimed_by_rivals(final, party, end) + (if party < end { claimed(final, party) } else { 0 })
-    == final.won[..end].sum() + final.is_tied[..end].count(is_tied => is_tied)
+  claim claimed_by_rivals(final, side, end) + held_by(side, final.won, end)
+    == final.won[..end].sum() + tied_outside(side, final.is_tied, end)
 
-  if end > 0 { claims_add_up(final, party, end - 1) }
+  if end > 0 { claims_add_up(final, side, end - 1) }
 }
 
 // No party has gained more votes than the total has.
@@ -138,40 +207,41 @@ proof fn gains_add_up(count: Count, later: Count, end: Size) {
   if end > 0 { gains_add_up(count, later, end - 1) }
 }
 
-// Whether `final` is the outcome of a later count in which the party competes, and has fewer than n
-// seats.
+// Whether `final` is the outcome of a later count in which the party competes, and one of its
+// quotients that's now as high as `target` hasn't won.
 spec fn falls_short(
   rules: Rules,
   count: Count,
   party: Size,
-  n: Int,
+  target: Quotient,
   later: Count,
   final: Allocation,
 ) -> Bool {
   can_follow(count, later)
     and is_lawful(rules, later, final)
     and competes(rules, later, party)
-    and final.won[party] < n
+    and count.votes[party] * target.divisor
+      >= target.votes * nth_divisor(rules.method, final.won[party] + 1)
 }
 
 proof fn rival_reaches(
   rules: Rules,
   count: Count,
   party: Size,
-  n: Int,
+  target: Quotient,
   later: Count,
   final: Allocation,
   rival: Size,
   share: Int,
 ) {
-  require falls_short(rules, count, party, n, later, final)
+  require falls_short(rules, count, party, target, later, final)
   require rival < count.votes.size, 0 <= share <= claimed(final, rival)
   claim reaches(
     rules,
     count,
     count.votes[rival],
-    count.votes[party],
-    nth_divisor(rules.method, n),
+    target.votes,
+    target.divisor,
     share,
     later.votes[rival] - count.votes[rival],
   )
@@ -191,78 +261,107 @@ proof fn rival_reaches(
 proof fn rivals_fill(
   rules: Rules,
   count: Count,
+  side: [Bool],
   party: Size,
-  n: Int,
+  target: Quotient,
   later: Count,
   final: Allocation,
   end: Size,
   to_fill: Int,
   ballots: Int,
 ) {
-  require falls_short(rules, count, party, n, later, final)
-  require end <= count.votes.size, 0 <= to_fill <= claimed_by_rivals(final, party, end)
+  require falls_short(rules, count, party, target, later, final)
+  require end <= count.votes.size, 0 <= to_fill <= claimed_by_rivals(final, side, end)
   require ballots >= later.votes[..end].sum() - count.votes[..end].sum()
   decreases end
-  claim can_fill(rules, count, party, n, end, to_fill, ballots)
+  claim can_fill(rules, count, side, target, end, to_fill, ballots)
 
   if end == 0 { return }
   rival = end - 1
-  if rival == party {
-    rivals_fill(rules, count, party, n, later, final, rival, to_fill, ballots)
+  if is_on(side, rival) {
+    rivals_fill(rules, count, side, party, target, later, final, rival, to_fill, ballots)
   } else {
     share = min(to_fill, claimed(final, rival))
-    spent = later.votes[rival] - count.votes[rival]
-    rival_reaches(rules, count, party, n, later, final, rival, share)
-    rivals_fill(rules, count, party, n, later, final, rival, to_fill - share, ballots - spent)
+    left = ballots - (later.votes[rival] - count.votes[rival])
+    rival_reaches(rules, count, party, target, later, final, rival, share)
+    rivals_fill(rules, count, side, party, target, later, final, rival, to_fill - share, left)
   }
+}
+
+// If every member has won all that it holds in the line, and the next has won more, so has the
+// side.
+proof fn line_is_won(side: [Bool], line: Line, won: [Seats], end: Size) {
+  require won.size == side.size, line.held.size == side.size, end <= side.size
+  require is_on(side, line.next)
+  require every party in 0..side.size { won[party] >= line.held[party] + Int(party == line.next) }
+  decreases end
+  claim held_by(side, won, end) >= held_by(side, line.held, end) + Int(line.next < end)
+
+  if end > 0 { line_is_won(side, line, won, end - 1) }
 }
 
 proof fn out_of_reach_is_kept(
   rules: Rules,
   count: Count,
-  party: Size,
+  side: [Bool],
   n: Int,
+  line: Line,
+  target: Quotient,
   later: Count,
   final: Allocation,
 ) {
-  require 1 <= n <= rules.seats, is_out_of_reach(rules, count, party, n)
+  require is_nth(rules, count, side, n, line, target)
+  require not can_fill(rules, count, side, target, side.size, rules.seats - n + 1, count.uncounted)
   require can_follow(count, later), is_lawful(rules, later, final)
-  claim final.won[party] >= n
+  claim share_of(side, final) >= n
 
-  prove competes(rules, later, party)
+  if share_of(side, final) < n {
+    prove competes(rules, later, line.next)
+    claims_add_up(final, side, side.size)
+    to_fill = rules.seats - n + 1
+    prove to_fill <= claimed_by_rivals(final, side, side.size)
+    prove every party in 0..side.size {
+      final.won[party] >= line.held[party] + Int(party == line.next)
+    } by {
+      if final.won[party] < line.held[party] + Int(party == line.next) {
+        prove competes(rules, later, party)
+        rivals_fill(
+          rules, count, side, party, target, later, final, side.size, to_fill, count.uncounted,
+        )
+      }
+    }
 
-  if final.won[party] < n {
-    claims_add_up(final, party, count.votes.size)
-    rivals_fill(
-      rules,
-      count,
-      party,
-      n,
-      later,
-      final,
-      count.votes.size,
-      rules.seats - n + 1,
-      count.uncounted,
-    )
+    line_is_won(side, line, final.won, side.size)
   }
 }
 
-proof fn out_of_reach_is_sure(rules: Rules, count: Count, party: Size, n: Seats) {
-  require party < count.votes.size, n <= rules.seats
-  require n == 0 or is_out_of_reach(rules, count, party, n)
-  claim is_sure_of(rules, count, party, n)
+proof fn out_of_reach_is_sure(
+  rules: Rules,
+  count: Count,
+  side: [Bool],
+  n: Int,
+  line: Line,
+  target: Quotient,
+) {
+  require is_nth(rules, count, side, n, line, target)
+  claim can_fill(rules, count, side, target, side.size, rules.seats - n + 1, count.uncounted)
+    or are_sure_of(rules, count, side, n)
 
-  prove every later: Count {
-    every final: Allocation {
-      if can_follow(count, later) and is_lawful(rules, later, final) { final.won[party] >= n }
+  if not can_fill(rules, count, side, target, side.size, rules.seats - n + 1, count.uncounted) {
+    prove every later: Count {
+      every final: Allocation {
+        if can_follow(count, later) and is_lawful(rules, later, final) {
+          share_of(side, final) >= n
+        }
+      }
+    } by {
+      out_of_reach_is_kept(rules, count, side, n, line, target, later, final)
     }
-  } by {
-    if n > 0 { out_of_reach_is_kept(rules, count, party, n, later, final) }
   }
 }
 
 // Why every seat is safe once the count is over. A rival's price is then only ever met by a
-// quotient that has won, so the rivals can fill no more seats than they hold.
+// quotient that has won or is tied, so the rivals can fill no more seats than they claim.
 
 spec fn are_enough(
   rules: Rules,
@@ -288,55 +387,46 @@ spec fn is_reached(before: [Price], rival_prices: [Price], after: [Price]) -> Bo
   }
 }
 
-spec fn won_by_rivals(final: Allocation, party: Size, end: Size) -> Int {
-  if end > final.won.size { return 0 }
-  final.won[..end].sum() - if party < end { final.won[party] } else { 0 }
-}
-
-spec fn fills_only_won_seats(
+spec fn are_free_seats_filled(
   rules: Rules,
   count: Count,
-  party: Size,
-  n: Int,
+  side: [Bool],
+  target: Quotient,
   end: Size,
   cheapest: [Price],
 ) -> Bool {
-  count.uncounted > 0 or party >= count.votes.size or every final: Allocation {
-    if is_lawful(rules, count, final) and final.won[party] >= n {
-      every to_fill, price in cheapest {
-        if price == 0 { to_fill <= won_by_rivals(final, party, end) }
-      }
-    }
+  count.uncounted > 0 or target.votes == 0 or every to_fill, price in cheapest {
+    if price == 0 { can_fill(rules, count, side, target, end, to_fill, 0) }
   }
 }
 
-proof fn rival_fills_only_won_seats(
+proof fn winners_have_a_sure_member(rules: Rules, count: Count, side: [Bool], n: Int) {
+  require side.size == count.votes.size, n >= 1
+  require every party in 0..side.size { not is_sure_member(rules, count, side, party) }
+  claim not have_won_for_good(rules, count, side, n)
+}
+
+proof fn won_is_out_of_reach(
   rules: Rules,
   count: Count,
-  party: Size,
+  side: [Bool],
   n: Int,
-  rival: Size,
-  before: [Price],
-  rival_prices: [Price],
-  after: [Price],
+  line: Line,
+  target: Quotient,
 ) {
-  require party < count.votes.size, rival < count.votes.size, rival != party, n >= 1
-  require fills_only_won_seats(rules, count, party, n, rival, before)
-  require are_enough(
-    rules,
-    count,
-    count.votes[rival],
-    count.votes[party],
-    nth_divisor(rules.method, n),
-    rival_prices,
-  )
-  require is_reached(before, rival_prices, after)
-  claim fills_only_won_seats(rules, count, party, n, rival + 1, after)
+  require is_nth(rules, count, side, n, line, target)
+  claim if have_won_for_good(rules, count, side, n) {
+    not can_fill(rules, count, side, target, side.size, rules.seats - n + 1, 0)
+  }
+}
 
-  prove every final: Allocation {
-    if is_lawful(rules, count, final) and final.won[party] >= n {
-      every share, price in rival_prices {
-        if price == 0 { share <= final.won[rival] }
+// A party alone never gets a tied seat for certain, since another is always tied for it.
+proof fn side_of_one(rules: Rules, side: [Bool], party: Size) {
+  require party < side.size, every other in 0..side.size { side[other] == (other == party) }
+  claim every count: Count {
+    every final: Allocation {
+      if count.votes.size == side.size and is_lawful(rules, count, final) {
+        share_of(side, final) == final.won[party]
       }
     }
   }
