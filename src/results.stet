@@ -131,3 +131,13 @@ fn find_last_seat(district: District, count: Count, allocation: Allocation) -> L
 }
 
 pub fn DistrictResult.safe(self) -> Int { @parties.sum(party => Int(party.safe)) }
+
+pub fn DistrictResult.allocation(self) -> Allocation {
+  claim result == allocation_in(self)
+
+  Allocation {
+    won: @parties.map(own => own.seats),
+    open: @tie?.seats else @undecided,
+    is_tied: @parties.map(own => @tie is some(tie) and tie.parties.has(own.party)),
+  }
+}

@@ -24,11 +24,31 @@ pub spec fn tied_outside(side: [Bool], is_tied: [Bool], end: Int) -> Int {
   tied_outside(side, is_tied, end - 1) + Int(is_on(is_tied, end - 1) and not is_on(side, end - 1))
 }
 
+spec fn tied_seats(allocation: Allocation) -> Int {
+  if allocation.is_tied.has(true) { allocation.open } else { 0 }
+}
+
+// Whether drawing lots could leave the parties with these seats. Each tied seat goes to a different
+// one of the tied parties.
+pub spec fn is_draw_of(allocation: Allocation, drawn: [Seats]) -> Bool {
+  drawn.size == allocation.won.size
+    and drawn.sum() == allocation.won.sum() + tied_seats(allocation)
+    and every party, won in allocation.won {
+      won <= drawn[party] <= won + Int(is_on(allocation.is_tied, party))
+    }
+}
+
 // What the side has won, and the tied seats that are left if every other tied party gets one.
 pub spec fn share_of(side: [Bool], allocation: Allocation) -> Int {
-  tied_seats = if allocation.is_tied.has(true) { Int(allocation.open) } else { 0 }
   held_by(side, allocation.won, side.size)
-    + max(tied_seats - tied_outside(side, allocation.is_tied, side.size), 0)
+    + max(tied_seats(allocation) - tied_outside(side, allocation.is_tied, side.size), 0)
+}
+
+// What the side has won, and as many tied seats as its own tied parties can take.
+pub spec fn largest_share_of(side: [Bool], allocation: Allocation) -> Int {
+  tied_inside =
+    allocation.is_tied.count(is_tied => is_tied) - tied_outside(side, allocation.is_tied, side.size)
+  held_by(side, allocation.won, side.size) + min(tied_seats(allocation), tied_inside)
 }
 
 // Returns the seats that a side has however lots are drawn.

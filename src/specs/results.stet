@@ -42,7 +42,7 @@ spec fn shows_progress(report: Report, result: DistrictResult) -> Bool {
 }
 
 // The seats and the tie as a reader takes them from a result.
-spec fn allocation_in(result: DistrictResult) -> Allocation {
+pub spec fn allocation_in(result: DistrictResult) -> Allocation {
   Allocation {
     won: result.parties.map(own => own.seats),
     open: result.tie?.seats else result.undecided,

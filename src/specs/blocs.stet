@@ -1,0 +1,45 @@
+// What a bloc's figures have to say. It calls none of the code that works them out.
+part of blocs
+
+spec fn side_of(bloc: Bloc, district: District) -> [Bool] {
+  district.ballot.map(code => bloc.parties.has(code))
+}
+
+// Whether a side ends with `fewest` to `most` seats, however the uncounted ballots and lots fall.
+spec fn ends_within(rules: Rules, count: Count, side: [Bool], fewest: Int, most: Int) -> Bool {
+  every later: Count {
+    every final: Allocation {
+      every drawn: List<Seats> {
+        if can_follow(count, later)
+            and is_lawful(rules, later, final)
+            and is_draw_of(final, drawn) {
+          fewest <= held_by(side, drawn, side.size) <= most
+        }
+      }
+    }
+  }
+}
+
+// `shown` is the district's own result for its latest report.
+pub spec fn are_figures_for(
+  bloc: Bloc,
+  district: District,
+  latest: Report?,
+  shown: DistrictResult,
+  figures: Figures,
+) -> Bool {
+  side = side_of(bloc, district)
+  figures.name == district.name
+    and figures.safe <= figures.seats <= figures.at_most <= district.rules.seats
+    and (side.has(true) or figures.at_most == 0)
+    and if latest is some(report) {
+      figures.seats == share_of(side, allocation_in(shown))
+        and ends_within(district.rules, report.count, side, figures.safe, figures.at_most)
+        and if report.count.uncounted == 0 {
+          figures.safe == figures.seats
+            and figures.at_most == largest_share_of(side, allocation_in(shown))
+        }
+    } else {
+      figures.seats == 0 and if side.has(true) { figures.at_most == district.rules.seats }
+    }
+}
