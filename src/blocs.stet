@@ -57,3 +57,45 @@ fn most_seats(rules: Rules, count: Count, side: [Bool], allocation: Allocation) 
   rivals = side.map(is_member => not is_member)
   rules.seats - safe_between(rules, count, rivals, seats_between(rivals, allocation))
 }
+
+pub table Verdict  | title: Str {
+  safe_majority    | "safe majority"
+  majority_for_now | "majority for now"
+  within_reach     | "within reach"
+  out_of_reach     | "out of reach"
+}
+
+pub fn Verdict.of(majority: Int, seats: Int, safe: Int, at_most: Int) -> Verdict {
+  claim is_verdict_for(majority, seats, safe, at_most, result)
+
+  if safe >= majority {
+    :safe_majority
+  } else if seats >= majority {
+    :majority_for_now
+  } else if at_most >= majority {
+    :within_reach
+  } else {
+    :out_of_reach
+  }
+}
+
+// A bloc's totals. `districts` has its figures in each, in the election's order.
+pub data BlocResult {
+  name: Text,
+  parties: List<Text>,
+  seats: Int,
+  safe: Int,
+  at_most: Int,
+  verdict: Verdict,
+  districts: List<Figures>,
+}
+
+pub fn BlocResult.of(bloc: Bloc, majority: Int, take districts: List<Figures>) -> BlocResult {
+  claim result.districts == districts and is_sum_for(bloc, majority, result)
+
+  seats = districts.sum(figures => Int(figures.seats))
+  safe = districts.sum(figures => Int(figures.safe))
+  at_most = districts.sum(figures => Int(figures.at_most))
+  verdict = Verdict.of(majority, seats, safe, at_most)
+  BlocResult { name: bloc.name, parties: bloc.parties, seats, safe, at_most, verdict, districts }
+}

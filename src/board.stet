@@ -2,7 +2,8 @@
 part specs/board, proofs/board
 
 import json { Json }
-import ./election { Election, Party }
+import ./blocs { BlocResult, Figures, are_figures_for, is_sum_for }
+import ./election { Bloc, Election, Party }
 import ./feed { Feed, is_feed_of }
 import ./results { DistrictResult, PartyResult, is_result_for, lists_each_party_once }
 
@@ -10,6 +11,7 @@ pub type Board {
   pub readonly election: Election,
   pub readonly feed: Feed,
   pub readonly districts: List<DistrictResult>,
+  pub readonly blocs: List<BlocResult>,
 }
   claim @feed.latest.size == @election.districts.size
     and @districts.size == @election.districts.size
@@ -22,12 +24,19 @@ pub type Board {
     @districts[at] == DistrictResult.of(@election.districts[at], @feed.latest[at])
   }
 
+  claim are_blocs_of(@election, @feed, @districts, @blocs)
+
 pub fn Board.new(take election: Election) -> Board {
   claim is_feed_of(result.election, List<u8>().parts('\n'), result.feed)
 
   feed = Feed { latest: election.districts.map(_ => none) }
   districts = election.districts.map(district => DistrictResult.of(district, none))
-  Board { election, feed, districts }
+  totals = election.blocs.map(bloc => {
+    figures = election.districts.map(district => Figures.before_report(bloc, district))
+    BlocResult.of(bloc, election.majority(), figures)
+  })
+
+  Board { election, feed, districts, blocs: totals }
 }
 
 // Returns the board for all that the feed now holds. Only districts whose reports differ from this
@@ -44,7 +53,35 @@ pub fn Board.with_feed(self, source: [u8]) -> Board {
     )
   }
 
-  Board { election: copy @election, feed, districts }
+  totals = List.filled_by(@blocs.size, at => @bloc_after(at, feed, districts))
+  Board { election: copy @election, feed, districts, blocs: totals }
+}
+
+// Returns the result of the bloc at `position` for a newer feed, which has given these `districts`.
+fn Board.bloc_after(self, position: Size, feed: Feed, districts: [DistrictResult]) -> BlocResult {
+  require position < @blocs.size
+  require feed.latest.size == @districts.size and districts.size == @districts.size
+  proved require every at, shown in districts {
+    is_result_for(@election.districts[at], feed.latest[at], shown)
+      and if feed.latest[at] == @feed.latest[at] { shown == @districts[at] }
+  }
+
+  claim is_bloc_of(@election, feed, districts, @election.blocs[position], result)
+
+  bloc = @election.blocs[position]
+  var figures = List<Figures>()
+  for at, district in @election.districts {
+    latest = feed.latest[at]
+    figures.push(
+      if latest == @feed.latest[at] {
+        @blocs[position].districts[at]
+      } else {
+        Figures.of(bloc, district, latest, districts[at])
+      }
+    )
+  }
+
+  BlocResult.of(bloc, @election.majority(), figures)
 }
 
 // `seats` includes the safe ones. `ties` is the number of districts where the party is tied for
@@ -72,7 +109,7 @@ pub fn Board.totals(self) -> Totals {
   claim are_totals_of(@election.parties, @districts, result)
 
   seats = @election.seats()
-  var totals = Totals { seats, majority: seats / 2 + 1, parties: [] }
+  var totals = Totals { seats, majority: @election.majority(), parties: [] }
   var positions = Map<Text, Size>()
   for at, party in @election.parties {
     invariant totals.parties.size == at and are_positions_of(totals.parties, positions)

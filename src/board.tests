@@ -1,3 +1,4 @@
+import ./bloc_samples { Town, TownReport, elm, harbour_report, left, town_lines, two_districts }
 import ./results { LastSeat, PartyResult, Progress, Tie }
 import ./samples { AnyReport, board_after, isles, north, small_election }
 
@@ -55,6 +56,61 @@ test "report by report, every seat is counted once, and only a correction takes 
       if district.report?.last_correction == index + 1 { continue }
       for party, result in district.parties {
         expect result.safe >= board.districts[at].parties[party].safe
+      }
+    }
+
+    board = next
+  }
+}
+
+fn outlooks(board: Board) -> List<Text> {
+  board.blocs.map(
+    bloc => "{bloc.name} {bloc.seats}/{bloc.safe}/{bloc.at_most} {bloc.verdict.title}"
+  )
+}
+
+test "a bloc's verdict is the first that applies" {
+  board = Town {}.board([harbour_report(1, uncounted: 20)])
+  expect board.districts[0].parties.map(own => (own.seats, own.safe)) == [(2, 2), (1, 1), (2, 1)]
+  expect outlooks(board)
+    == ["Left 3/3/4 safe majority", "Centre 3/2/3 majority for now", "Oak 2/1/2 out of reach"]
+}
+
+test "a tie that a bloc is sure of is still a tie" {
+  town = Town { districts: [`{"name": "Harbour", "seats": 1}`] }
+  board = town.board([harbour_report(1, uncounted: 0, votes: [100, 100, 50])])
+  expect board.districts[0].tie == Tie { seats: 1, parties: ["ASH", "ELM"] }
+  expect board.totals().parties.all(party => party.seats == 0)
+  expect outlooks(board)
+    == ["Left 1/1/1 safe majority", "Centre 0/0/1 within reach", "Oak 0/0/0 out of reach"]
+}
+
+test "half of the seats isn't a majority" {
+  town = Town { districts: [`{"name": "Harbour", "seats": 2}`] }
+  expect outlooks(town.board([harbour_report(1, uncounted: 0, votes: [100, 100, 100])]))
+    == ["Left 1/1/2 within reach", "Centre 1/1/2 within reach", "Oak 0/0/1 out of reach"]
+}
+
+test "a district that hasn't reported is open to the blocs that stand there" {
+  town = Town { ..two_districts(), blocs: [left, elm] }
+  expect outlooks(town.board([])) == ["Left 0/0/8 within reach", "Elm 0/0/5 within reach"]
+  expect outlooks(town.board([harbour_report(1, uncounted: 0)]))
+    == ["Left 3/3/6 within reach", "Elm 1/1/1 out of reach"]
+}
+
+test "report by report, blocs change no party's figures, and only a correction widens their own" (
+  reports: List<TownReport>,
+) {
+  (town, lines) = (two_districts(), town_lines(reports.first_items(8)))
+  var board = town.board([])
+  for end in 1..=lines.size {
+    next = board.with_feed(lines[..end].join(""))
+    expect next.blocs == town.board(lines[..end]).blocs
+    expect next.districts == Town { ..town, blocs: [] }.board(lines[..end]).districts
+
+    if not next.districts.any(district => district.report?.last_correction == end) {
+      for at, was in board.blocs {
+        expect next.blocs[at].safe >= was.safe and next.blocs[at].at_most <= was.at_most
       }
     }
 

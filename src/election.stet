@@ -144,6 +144,8 @@ fn check_names(list_name: Str, names: [Text]) {
 
 pub fn Election.seats(self) -> Int { @districts.sum(district => district.rules.seats) }
 
+pub fn Election.majority(self) -> Int { @seats() / 2 + 1 }
+
 // Describes the rules in a few words, such as "D'Hondt, 5% district threshold".
 pub fn Election.rules_text(self) -> Text {
   if @threshold == 0 { return @method.title }

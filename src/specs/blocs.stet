@@ -43,3 +43,28 @@ pub spec fn are_figures_for(
       figures.seats == 0 and if side.has(true) { figures.at_most == district.rules.seats }
     }
 }
+
+pub spec fn is_verdict_for(
+  majority: Int,
+  seats: Int,
+  safe: Int,
+  at_most: Int,
+  verdict: Verdict,
+) -> Bool {
+  match verdict {
+    :safe_majority => safe >= majority
+    :majority_for_now => safe < majority and seats >= majority
+    :within_reach => safe < majority and seats < majority and at_most >= majority
+    :out_of_reach => safe < majority and seats < majority and at_most < majority
+  }
+}
+
+// Whether a result is this bloc's, with the sums of its own districts and the verdict for them.
+pub spec fn is_sum_for(bloc: Bloc, majority: Int, total: BlocResult) -> Bool {
+  total.name == bloc.name
+    and total.parties == bloc.parties
+    and total.seats == total.districts.sum(figures => Int(figures.seats))
+    and total.safe == total.districts.sum(figures => Int(figures.safe))
+    and total.at_most == total.districts.sum(figures => Int(figures.at_most))
+    and is_verdict_for(majority, total.seats, total.safe, total.at_most, total.verdict)
+}

@@ -44,3 +44,35 @@ pub spec fn are_totals_of(parties: [Party], districts: [DistrictResult], totals:
     and totals.seats == districts.sum(district => Int(district.seats))
     and 2 * (totals.majority - 1) <= totals.seats < 2 * totals.majority
 }
+
+pub spec fn majority_in(election: Election) -> Int {
+  election.districts.sum(district => Int(district.rules.seats)) / 2 + 1
+}
+
+// Whether each bloc has its figures for every district's latest report, and their sums.
+spec fn are_blocs_of(
+  election: Election,
+  feed: Feed,
+  districts: [DistrictResult],
+  totals: [BlocResult],
+) -> Bool {
+  totals.size == election.blocs.size and every at, total in totals {
+    is_bloc_of(election, feed, districts, election.blocs[at], total)
+  }
+}
+
+spec fn is_bloc_of(
+  election: Election,
+  feed: Feed,
+  districts: [DistrictResult],
+  bloc: Bloc,
+  total: BlocResult,
+) -> Bool {
+  feed.latest.size == election.districts.size
+    and districts.size == election.districts.size
+    and total.districts.size == election.districts.size
+    and is_sum_for(bloc, majority_in(election), total)
+    and every at, figures in total.districts {
+      are_figures_for(bloc, election.districts[at], feed.latest[at], districts[at], figures)
+    }
+}
