@@ -1,6 +1,7 @@
 // What a bloc of parties has, is sure of and could still reach.
 part specs/blocs
 
+import json { Json }
 import ./count { Count }
 import ./election { Bloc, District }
 import ./feed { Report }
@@ -63,6 +64,10 @@ pub table Verdict  | title: Str {
   majority_for_now | "majority for now"
   within_reach     | "within reach"
   out_of_reach     | "out of reach"
+}
+
+pub Verdict is Json {
+  fn written_as(self) -> Text { @title }
 }
 
 pub fn Verdict.of(majority: Int, seats: Int, safe: Int, at_most: Int) -> Verdict {

@@ -2,8 +2,9 @@
 part specs/changes
 
 import json { Json }
-import ./board { Board }
-import ./election { District }
+import ./blocs { BlocResult, Figures, Verdict, is_verdict_for }
+import ./board { Board, majority_in }
+import ./election { Bloc, District, Election }
 import ./feed { Refusal, Report, ReportNumber }
 import ./results { DistrictResult, Tie, is_result_for, lists_each_party_once }
 import ./rules { Seats }
@@ -38,19 +39,49 @@ fn Call.of_party(self, code: Str) -> PartyCall { @parties.get(code) else PartyCa
 
 pub data CallChange { district: Text, before: Call, after: Call }
 
-pub type Change = call(CallChange) | refusal(Refusal)
+// What a bloc is acknowledged under. The parties are sorted, since their order means nothing.
+pub data BlocKey { name: Text, parties: List<Text> }
+
+fn BlocKey.of(bloc: Bloc) -> BlocKey { BlocKey { name: bloc.name, parties: bloc.parties.sorted() } }
+
+// The part of a bloc's result that an editor answers for.
+pub data BlocCall { seats: Int, safe: Int, at_most: Int, verdict: Verdict }
+
+fn BlocCall.of(total: BlocResult) -> BlocCall {
+  BlocCall { seats: total.seats, safe: total.safe, at_most: total.at_most, verdict: total.verdict }
+}
+
+pub data BlocChange { bloc: BlocKey, before: BlocCall, after: BlocCall }
+
+pub type Change = call(CallChange) | bloc(BlocChange) | refusal(Refusal)
 
 // This holds the calls themselves, and not report numbers, so that it's still right after the feed
 // or the election's rules are edited.
-pub data Acknowledged { calls: Map<Text, Call> = Map(), refusals: Set<Refusal> = Set() }
+pub data Acknowledged {
+  calls: Map<Text, Call> = Map(),
+  refusals: Set<Refusal> = Set(),
+  blocs: Map<BlocKey, BlocCall> = Map(),
+}
 
 pub Acknowledged is Json { is_saved = true }
 
 pub fn Acknowledged.call(self, district: Str) -> Call { @calls.get(district) else Call {} }
 
+// A bloc that has never been acknowledged is taken as it stood before any report.
+fn Acknowledged.bloc_call(self, election: Election, bloc: Bloc) -> BlocCall {
+  claim every call: BlocCall {
+    (call == result) == is_last_bloc_call(self, election, bloc, call)
+  }
+
+  if @blocs.get(BlocKey.of(bloc)) is some(call) { return call }
+  at_most = election.districts.sum(district => Int(Figures.before_report(bloc, district).at_most))
+  BlocCall { seats: 0, safe: 0, at_most, verdict: Verdict.of(election.majority(), 0, 0, at_most) }
+}
+
 pub fn Acknowledged.add(edit self, change: Change) {
   match change {
     :call(changed) => @calls[changed.district] = changed.after
+    :bloc(changed) => @blocs[changed.bloc] = changed.after
     :refusal(refusal) => @refusals.add(refusal)
   }
 }
@@ -72,6 +103,8 @@ pub fn pending(board: Board, acknowledged: Acknowledged) -> List<Change> {
     }
   }
 
+  changes.append(pending_blocs(board, acknowledged))
+
   for at, refusal in board.feed.refusals {
     invariant every change in changes { is_waiting(board, acknowledged, change) }
     invariant every district in board.districts {
@@ -79,6 +112,7 @@ pub fn pending(board: Board, acknowledged: Acknowledged) -> List<Change> {
         or any change in changes { presents(change, district) }
     }
 
+    invariant has_waiting_blocs(board, acknowledged, changes, board.blocs.size)
     invariant every done in board.feed.refusals[..at] {
       acknowledged.refusals.has(done) or changes.has(:refusal(done))
     }
@@ -91,19 +125,44 @@ pub fn pending(board: Board, acknowledged: Acknowledged) -> List<Change> {
   changes
 }
 
+fn pending_blocs(board: Board, acknowledged: Acknowledged) -> List<Change> {
+  claim every change in result { is_waiting(board, acknowledged, change) }
+  claim has_waiting_blocs(board, acknowledged, result, board.blocs.size)
+
+  var changes = List<Change>()
+  for at, total in board.blocs {
+    invariant every change in changes { is_waiting(board, acknowledged, change) }
+    invariant has_waiting_blocs(board, acknowledged, changes, at)
+
+    bloc = board.election.blocs[at]
+    (before, after) = (acknowledged.bloc_call(board.election, bloc), BlocCall.of(total))
+    if before != after {
+      changes.push(:bloc(BlocChange { bloc: BlocKey.of(bloc), before, after }))
+    }
+  }
+
+  changes
+}
+
 pub fn Change.withdraws_safe_seat(self) -> Bool {
   claim result
-    == (self is :call(changed) and any code, was in changed.before.parties {
-      (changed.after.parties.get(code)?.safe else 0) < was.safe
-    })
+    == ((self is :bloc(moved) and moved.after.safe < moved.before.safe)
+      or (self is :call(changed) and any code, was in changed.before.parties {
+        (changed.after.parties.get(code)?.safe else 0) < was.safe
+      }))
 
-  :call(changed) = self else return false
-  changed.before.parties.any((code, before) => changed.after.of_party(code).safe < before.safe)
+  match self {
+    :call(changed) =>
+      changed.before.parties.any((code, before) => changed.after.of_party(code).safe < before.safe)
+    :bloc(changed) => changed.after.safe < changed.before.safe
+    :refusal(_) => false
+  }
 }
 
 pub fn Change.subject(self) -> Text {
   match self {
     :call(changed) => changed.district
+    :bloc(changed) => "Bloc {changed.bloc.name}"
     :refusal(refusal) => "Line {refusal.line} of the feed"
   }
 }
@@ -111,8 +170,22 @@ pub fn Change.subject(self) -> Text {
 pub fn Change.description(self) -> Text {
   match self {
     :call(changed) => differences(changed.before, changed.after).join("; ")
+    :bloc(changed) => bloc_description(changed.before, changed.after)
     :refusal(refusal) => "refused: {refusal.reason}"
   }
+}
+
+// Gives all that the editor is acknowledging, whether it has moved or not.
+fn bloc_description(was: BlocCall, now: BlocCall) -> Text {
+  seats = old_and_new("{was.seats}", "{now.seats}")
+  safe = old_and_new("{was.safe}", "{now.safe}")
+  at_most = old_and_new("{was.at_most}", "{now.at_most}")
+  verdict = old_and_new(was.verdict.title, now.verdict.title)
+  "seats {seats}, safe {safe}, at most {at_most}; {verdict}"
+}
+
+fn old_and_new(was: Str, now: Str) -> Text {
+  if was == now { now } else { "{was}→{now}" }
 }
 
 fn differences(before: Call, after: Call) -> List<Text> {

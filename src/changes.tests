@@ -1,3 +1,4 @@
+import ./bloc_samples { Town, TownReport, harbour_report, left, oak, town_lines, two_districts }
 import ./samples { AnyReport, board_after, isles, north }
 
 fn all_acknowledged(lines: [Text]) -> Acknowledged {
@@ -191,4 +192,101 @@ test "when lines are lost from the end of the feed, no district is said to have 
     expect text.contains("a correction has left the feed") == has_lost_correction
     expect not text.contains("corrected by")
   }
+}
+
+// Returns what's read back after acknowledging all that's waiting on each board in turn.
+fn acknowledged_on(boards: [Board]) -> Acknowledged {
+  var acknowledged = Acknowledged {}
+  for seen in boards {
+    for change in pending(seen, copy acknowledged) { acknowledged.add(change) }
+  }
+
+  json.decode_saved<Acknowledged>(json.encode(acknowledged)) catch e {
+    panic("it's unreadable: {e}")
+  }
+}
+
+fn waiting_on(now: Board, seen: [Board]) -> List<Text> {
+  pending(now, acknowledged_on(seen)).map(change => {
+    alarm = if change.withdraws_safe_seat() { " (withdrawn)" } else { "" }
+    "{change.subject()}{alarm}: {change.description()}"
+  })
+}
+
+const harbour_night: List<Text> = [
+  harbour_report(1, uncounted: 20),
+  harbour_report(2, uncounted: 10),
+  harbour_report(3, uncounted: 20),
+]
+
+fn harbour_after(reports: Size, town: Town = Town {}) -> Board {
+  town.board(harbour_night[..reports])
+}
+
+test "a bloc is first compared with its figures before any report" {
+  expect waiting_on(two_districts().board([]), seen: []).is_empty()
+  expect waiting_on(harbour_after(1), seen: []) == [
+    "Harbour: ASH seats 0→2, safe 0→2; ELM seats 0→1, safe 0→1; OAK seats 0→2, safe 0→1",
+    "Bloc Left: seats 0→3, safe 0→3, at most 5→4; within reach→safe majority",
+    "Bloc Centre: seats 0→3, safe 0→2, at most 5→3; within reach→majority for now",
+    "Bloc Oak: seats 0→2, safe 0→1, at most 5→2; within reach→out of reach",
+  ]
+}
+
+test "a bloc can be waiting when no district is" {
+  expect waiting_on(harbour_after(2), seen: [harbour_after(1)])
+    == ["Bloc Centre: seats 3, safe 2→3, at most 3; majority for now→safe majority"]
+}
+
+test "a bloc's lower safe total comes first" {
+  expect waiting_on(harbour_after(3), seen: [harbour_after(2)]) == [
+    "Bloc Centre (withdrawn): seats 3, safe 3→2, at most 3; safe majority→majority for now",
+    "Harbour: corrected by report 3",
+  ]
+}
+
+test "a bloc with a new name or new parties starts afresh, and a removed one isn't waiting" {
+  seen = [harbour_after(1)]
+  renamed = Town { blocs: [left.replace("Left", "Wood")] }
+  expect waiting_on(harbour_after(1, renamed), seen)
+    == ["Bloc Wood: seats 0→3, safe 0→3, at most 5→4; within reach→safe majority"]
+
+  smaller = Town { blocs: [left.replace(`, "ELM"`, "")] }
+  expect waiting_on(harbour_after(1, smaller), seen)
+    == ["Bloc Left: seats 0→2, safe 0→2, at most 5→3; within reach"]
+}
+
+test "a bloc's acknowledgement outlasts a reordering, or a spell with other parties" {
+  reordered = Town { blocs: [oak, left.replace(`"ASH", "ELM"`, `"ELM", "ASH"`)] }
+  expect waiting_on(harbour_after(1, reordered), seen: [harbour_after(1)]).is_empty()
+
+  smaller = Town { blocs: [left.replace(`, "ELM"`, "")] }
+  expect waiting_on(harbour_after(1), seen: [harbour_after(1), harbour_after(1, smaller)])
+    .is_empty()
+}
+
+test "a verdict that moves with the majority is a change, though the totals stand" {
+  town = Town { blocs: [left] }
+  isle = `{"name": "Isle", "seats": 2, "parties": ["OAK"]}`
+  larger = Town { ..town, districts: town.districts + [isle] }
+  expect waiting_on(harbour_after(1, larger), seen: [harbour_after(1, town)])
+    == ["Bloc Left: seats 3, safe 3, at most 4; safe majority→within reach"]
+}
+
+test "a bloc waits just when its totals or verdict have moved, and says if safe has fallen" (
+  seen: List<TownReport>,
+  later: List<TownReport>,
+) {
+  (town, lines) = (two_districts(), town_lines(seen + later))
+  (before, after) = (town.board(lines[..seen.size]), town.board(lines))
+  changes = pending(after, acknowledged_on([before]))
+  for at, now in after.blocs {
+    was = before.blocs[at]
+    own = changes.filter(change => change.subject() == "Bloc {now.name}")
+    has_moved = BlocResult { ..was, districts: now.districts } != now
+    expect own.size == Int(has_moved)
+    expect own.any(change => change.withdraws_safe_seat()) == (now.safe < was.safe)
+  }
+
+  expect waiting_on(after, seen: [before, after]).is_empty()
 }

@@ -6,6 +6,7 @@ import server/scenarios {
   write_file,
 }
 import tasks
+import ./bloc_samples { Town, harbour_report }
 import ./results { DistrictResult }
 import ./samples { AnyReport, board_after, election_json, north }
 
@@ -24,9 +25,9 @@ fn wait_for(program: HostProcess, text: Str) {
   expect screen(program).contains(text)
 }
 
-fn start() -> HostProcess {
+fn start(title: Str = "Test Assembly") -> HostProcess {
   program = start_command("night", has_terminal: true)
-  wait_for(program, "Test Assembly")
+  wait_for(program, title)
   program
 }
 
@@ -304,5 +305,63 @@ test "while reports pour in, each snapshot shows one moment of the feed" with sc
     moments = List.filled_by(lines.size + 1, size => board_after(lines[..size]).districts)
     saved = snapshot_districts()
     expect saved.all(districts => moments.has(districts)) and saved.last() == moments.last()
+  })
+}
+
+fn start_town(town: Town = Town {}) -> HostProcess {
+  write_file("night/election.json", town.json())
+  start("Town Council")
+}
+
+test "a bloc that's wrong stops the program from starting" with scenarios {
+  with_folder(() => {
+    write_file("night/election.json", Town {}.json().replace(`["ASH", "ELM"]`, `["ASH", "FIR"]`))
+    expect run_command("night") == CommandResult {
+      exit_code: 1,
+      stderr: "seatwatch: election.json: the parties of bloc Left: there's no party FIR\n",
+    }
+  })
+}
+
+test "acknowledgements from before there were blocs load, and just the blocs wait" with scenarios {
+  with_folder(() => {
+    write_file(feed_path, harbour_report(1, uncounted: 20))
+    write_file(
+      "night/acknowledged.json",
+      `{"calls":{"Harbour":{"parties":{"ASH":{"seats":2,"safe":2},"ELM":{"seats":1,"safe":1},`
+        + `"OAK":{"seats":2,"safe":1}}}},"refusals":[]}`,
+    )
+
+    program = start_town()
+    press(program, "c", "3 changes to review")
+    expect ["Left", "Centre", "Oak"].all(name => screen(program).contains("Bloc {name}"))
+  })
+}
+
+test "a bloc that moves during a review isn't acknowledged by it" with scenarios {
+  with_folder(() => {
+    write_file(feed_path, harbour_report(1, uncounted: 20) + harbour_report(2, uncounted: 10))
+    program = start_town()
+    press(program, "cA", "No changes waiting")
+
+    io.append_lines(feed_path, harbour_report(3, uncounted: 20))
+    wait_for(program, "SAFE SEAT WITHDRAWN  2 changes waiting")
+    press(program, "c", "Bloc Centre  SAFE SEAT WITHDRAWN")
+    expect screen(program).contains("safe 3→2")
+
+    io.append_lines(feed_path, harbour_report(4, uncounted: 0))
+    wait_for(program, "Newer changes have come in")
+    press(program, "A", "4 changes waiting")
+    press(program, "c", "4 changes to review")
+    expect screen(program).lines().map(line => Text(line.trim()))[4..12] == [
+      "Harbour",
+      "OAK safe 1→2",
+      "Bloc Left",
+      "seats 3, safe 3, at most 4→3; safe majority",
+      "Bloc Centre",
+      "seats 3, safe 2→3, at most 3; majority for now→safe majority",
+      "Bloc Oak",
+      "seats 2, safe 1→2, at most 2; out of reach",
+    ]
   })
 }

@@ -23,8 +23,52 @@ pub spec fn is_acknowledged(district: DistrictResult, acknowledged: Acknowledged
   is_call_of(last_call(acknowledged, district.name), district)
 }
 
+spec fn key_of(bloc: Bloc) -> BlocKey {
+  BlocKey { name: bloc.name, parties: bloc.parties.sorted() }
+}
+
+spec fn seats_where_standing(election: Election, bloc: Bloc) -> Int {
+  election.districts.sum(district => {
+    if district.ballot.any(code => bloc.parties.has(code)) { Int(district.rules.seats) } else { 0 }
+  })
+}
+
+// Whether `call` is what was last acknowledged under a bloc's name and parties, or if nothing was,
+// what the bloc had before any report.
+spec fn is_last_bloc_call(
+  acknowledged: Acknowledged,
+  election: Election,
+  bloc: Bloc,
+  call: BlocCall,
+) -> Bool {
+  if acknowledged.blocs.get(key_of(bloc)) is some(last) { return call == last }
+  call.seats == 0
+    and call.safe == 0
+    and call.at_most == seats_where_standing(election, bloc)
+    and is_verdict_for(majority_in(election), 0, 0, call.at_most, call.verdict)
+}
+
+spec fn call_for(total: BlocResult) -> BlocCall {
+  BlocCall { seats: total.seats, safe: total.safe, at_most: total.at_most, verdict: total.verdict }
+}
+
+// A bloc is given by its position in the election's list.
+spec fn is_bloc_acknowledged(board: Board, at: Int, acknowledged: Acknowledged) -> Bool {
+  bloc = board.election.blocs.get(at) else return false
+  total = board.blocs.get(at) else return false
+  is_last_bloc_call(acknowledged, board.election, bloc, call_for(total))
+}
+
+// Whether a change puts a bloc before an editor just as it stands.
+spec fn presents_bloc(change: Change, board: Board, at: Int) -> Bool {
+  bloc = board.election.blocs.get(at) else return false
+  total = board.blocs.get(at) else return false
+  change is :bloc(changed) and changed.bloc == key_of(bloc) and changed.after == call_for(total)
+}
+
 pub spec fn is_all_acknowledged(board: Board, acknowledged: Acknowledged) -> Bool {
   board.districts.all(district => is_acknowledged(district, acknowledged))
+    and every at in 0..board.blocs.size { is_bloc_acknowledged(board, at, acknowledged) }
     and board.feed.refusals.all(refusal => acknowledged.refusals.has(refusal))
 }
 
@@ -41,17 +85,37 @@ spec fn is_waiting(board: Board, acknowledged: Acknowledged, change: Change) -> 
       and any district in board.districts {
         presents(change, district) and not is_acknowledged(district, acknowledged)
       }
+    :bloc(changed) => any at, bloc in board.election.blocs {
+      presents_bloc(change, board, at)
+        and is_last_bloc_call(acknowledged, board.election, bloc, changed.before)
+        and not is_bloc_acknowledged(board, at, acknowledged)
+    }
     :refusal(refusal) => board.feed.refusals.has(refusal) and not acknowledged.refusals.has(refusal)
   }
 }
 
-// Whether `changes` has each district and refused line that isn't acknowledged, and nothing else.
+// Whether `changes` has each of the first `end` blocs that isn't acknowledged.
+spec fn has_waiting_blocs(
+  board: Board,
+  acknowledged: Acknowledged,
+  changes: [Change],
+  end: Int,
+) -> Bool {
+  every at in 0..end {
+    is_bloc_acknowledged(board, at, acknowledged)
+      or any change in changes { presents_bloc(change, board, at) }
+  }
+}
+
+// Whether `changes` has each district, bloc and refused line that isn't acknowledged, and nothing
+// else.
 pub spec fn are_changes_of(board: Board, acknowledged: Acknowledged, changes: [Change]) -> Bool {
   every change in changes { is_waiting(board, acknowledged, change) }
     and every district in board.districts {
       is_acknowledged(district, acknowledged)
         or any change in changes { presents(change, district) }
     }
+    and has_waiting_blocs(board, acknowledged, changes, board.blocs.size)
     and every refusal in board.feed.refusals {
       acknowledged.refusals.has(refusal) or changes.has(:refusal(refusal))
     }
@@ -66,12 +130,17 @@ pub spec fn adds_only(before: Acknowledged, shown: [Change], after: Acknowledged
         and identical(after.calls.get(name), some(changed.after))
     }
   }
+    and every key: BlocKey {
+      after.blocs.get(key) == before.blocs.get(key) or any change in shown {
+        change is :bloc(changed) and changed.bloc == key and after.blocs.get(key) == changed.after
+      }
+    }
     and every refusal: Refusal {
       after.refusals.has(refusal) == (before.refusals.has(refusal) or shown.has(:refusal(refusal)))
     }
 }
 
-// Whether each district that was `shown` now has a call that was shown for it.
+// Whether each district or bloc that was `shown` now has a call that was shown for it.
 pub spec fn records(shown: [Change], after: Acknowledged) -> Bool {
   every change in shown {
     if change is :call(wanted) {
@@ -82,6 +151,15 @@ pub spec fn records(shown: [Change], after: Acknowledged) -> Bool {
       }
     }
   }
+    and every change in shown {
+      if change is :bloc(wanted) {
+        any other in shown {
+          other is :bloc(changed)
+            and changed.bloc == wanted.bloc
+            and after.blocs.get(wanted.bloc) == changed.after
+        }
+      }
+    }
 }
 
 // Whatever the feed has done since a review was opened, a district doesn't become acknowledged
@@ -95,6 +173,19 @@ pub proof fn unseen_result_stays_waiting(
   require adds_only(before, shown, after)
   require not is_acknowledged(district, before), not shown.any(change => presents(change, district))
   claim not is_acknowledged(district, after)
+}
+
+// Nor does a bloc.
+pub proof fn unseen_bloc_stays_waiting(
+  before: Acknowledged,
+  shown: [Change],
+  after: Acknowledged,
+  board: Board,
+  at: Size,
+) {
+  require adds_only(before, shown, after), not is_bloc_acknowledged(board, at, before)
+  require not shown.any(change => presents_bloc(change, board, at))
+  claim not is_bloc_acknowledged(board, at, after)
 }
 
 // Once a result is acknowledged, another is a change exactly when it differs in some party's seats
