@@ -6,7 +6,9 @@ import server/scenarios {
   write_file,
 }
 import tasks
-import ./bloc_samples { Town, harbour_report }
+import ./bloc_samples { Town, TownReport, harbour_report, town_lines, two_districts }
+import ./blocs { BlocResult }
+import ./board { Board }
 import ./results { DistrictResult }
 import ./samples { AnyReport, board_after, election_json, north }
 
@@ -223,12 +225,16 @@ fn calls_in(districts: [DistrictResult]) -> List<Text> {
   })
 }
 
-data SavedSnapshot is json.Json { districts: List<DistrictResult> }
+data SavedSnapshot is json.Json { districts: List<DistrictResult>, blocs: List<BlocResult> }
 
-// Returns the districts of each snapshot, the oldest first.
-fn snapshot_districts() -> List<List<DistrictResult>> {
+// Returns the snapshots, the oldest first.
+fn saved_snapshots() -> List<SavedSnapshot> {
   names = io.list_names("night/snapshots") catch io.Error { reason: :missing, .. } { List<Text>() }
-  names.map(name => json.decode<SavedSnapshot>(io.read("night/snapshots/{name}")).districts)
+  names.map(name => json.decode<SavedSnapshot>(io.read("night/snapshots/{name}")))
+}
+
+fn snapshot_districts() -> List<List<DistrictResult>> {
+  saved_snapshots().map(saved => saved.districts)
 }
 
 type Step = report(AnyReport) | review | acknowledge | save | crash
@@ -363,5 +369,85 @@ test "a bloc that moves during a review isn't acknowledged by it" with scenarios
       "Bloc Oak",
       "seats 2, safe 1→2, at most 2; out of reach",
     ]
+  })
+}
+
+fn outlooks(totals: [BlocResult]) -> List<Text> {
+  totals.map(bloc => "{bloc.seats}/{bloc.safe}/{bloc.at_most} {bloc.verdict.title}")
+}
+
+test "a bloc alone holds up a snapshot, and its acknowledgement outlasts a restart" with scenarios {
+  with_folder(() => {
+    write_file(feed_path, harbour_report(1, uncounted: 20))
+    program = start_town()
+    press(program, "cA", "Acknowledged 4 changes.")
+
+    // The screen hasn't read this report yet when s is pressed.
+    io.append_lines(feed_path, harbour_report(2, uncounted: 10))
+    press(program, "s", "Not saved: changes are waiting")
+    press(program, "c", "1 change to review")
+    expect screen(program).contains("Bloc Centre") and saved_snapshots().is_empty()
+
+    press(program, "as", "Saved snapshots/")
+    expect saved_snapshots().map(saved => outlooks(saved.blocs))
+      == [["3/3/4 safe majority", "3/3/3 safe majority", "2/1/2 out of reach"]]
+
+    program.signal(:kill)
+    _ = program.wait_for_exit(1s)
+    wait_for(start_town(), "No changes waiting")
+  })
+}
+
+// Counting on keeps the district's votes, and only lowers the limit. That can move a bloc alone.
+type TownStep = report(TownReport) | count_on | review | acknowledge | save | crash
+type TownSteps = List<TownStep> where it.size <= 10
+
+fn all_calls(shown: Board) -> List<Text> { calls_in(shown.districts) + outlooks(shown.blocs) }
+
+test "over a whole night, a snapshot is saved just when an editor has seen its blocs too" (
+  steps: TownSteps,
+) with scenarios {
+  with_folder(() => {
+    town = two_districts()
+    var program = start_town(town), published = List<List<BlocResult>>()
+    var reports: List<TownReport> = [
+      TownReport { is_harbour: true, votes: [4, 3, 4], uncounted: 2 },
+    ]
+    var acknowledged = all_calls(town.board([])), in_review: List<Text>? = none
+    for step in steps + [:acknowledge, :save, :review, :acknowledge, :save] {
+      write_file(feed_path, town_lines(reports).join(""))
+      _ = tasks.sleep(600ms)
+
+      now = town.board(town_lines(reports))
+      match step {
+        :report(report) => reports.push(report)
+        :count_on => {
+          last = reports[reports.size - 1]
+          reports.push(TownReport { ..last, uncounted: last.uncounted / 2 })
+        }
+        :review => {
+          program.type_text("c")
+          in_review = all_calls(now)
+        }
+        :acknowledge => {
+          program.type_text("A")
+          acknowledged = in_review.take() else acknowledged
+        }
+        :save => {
+          program.type_text("s")
+          if all_calls(now) == acknowledged { published.push(now.blocs) }
+        }
+        :crash => {
+          program.signal(:kill)
+          _ = program.wait_for_exit(1s)
+          (program, in_review) = (start_town(town), none)
+        }
+      }
+
+      _ = tasks.sleep(100ms)
+      expect saved_snapshots().map(saved => saved.blocs) == published
+    }
+
+    expect not published.is_empty()
   })
 }

@@ -1,6 +1,7 @@
 // What's saved for publication.
 import json { Json }
 import time
+import ./blocs { BlocResult, is_sum_for }
 import ./board { Board, Totals, are_totals_of }
 import ./changes { is_all_acknowledged }
 import ./desk { Desk }
@@ -18,6 +19,7 @@ pub type Snapshot {
   threshold_percent: Threshold,
   totals: Totals,
   districts: List<DistrictResult>,
+  blocs: List<BlocResult>,
   refused_lines: List<RefusedLine>,
 }
 
@@ -29,12 +31,17 @@ pub spec fn is_snapshot_of(board: Board, taken: Snapshot) -> Bool {
     and taken.method == board.election.method
     and taken.threshold_percent == board.election.threshold
     and taken.districts == board.districts
+    and taken.blocs == board.blocs
     and taken.refused_lines.size == board.feed.refusals.size
     and every at, refusal in board.feed.refusals {
       taken.refused_lines[at].line == refusal.line
         and taken.refused_lines[at].reason == refusal.reason
     }
     and are_totals_of(board.election.parties, taken.districts, taken.totals)
+    and taken.blocs.size == board.election.blocs.size
+    and every at, bloc in board.election.blocs {
+      is_sum_for(bloc, taken.totals.majority, taken.blocs[at])
+    }
 }
 
 pub fn Snapshot.of(desk: Desk, now: Moment) -> Snapshot? {
@@ -52,6 +59,7 @@ pub fn Snapshot.of(desk: Desk, now: Moment) -> Snapshot? {
     threshold_percent: board.election.threshold,
     totals: board.totals(),
     districts: board.districts,
+    blocs: board.blocs,
     refused_lines: board.feed.refusals.map(refusal => RefusedLine {
       line: refusal.line,
       reason: refusal.reason,

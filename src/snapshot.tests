@@ -1,10 +1,13 @@
+import ./bloc_samples { TownReport, harbour_report, town_lines, two_districts }
 import ./changes { Acknowledged }
 import ./samples { AnyReport, board_after, isles }
 
 const evening = Moment.from_ms(1_799_355_845_060)
 
-fn acknowledged_snapshot(lines: [Text]) -> Snapshot {
-  var desk = Desk.new(board_after(lines), Acknowledged {})
+fn acknowledged_snapshot(lines: [Text]) -> Snapshot { snapshot_of(board_after(lines)) }
+
+fn snapshot_of(shown: Board) -> Snapshot {
+  var desk = Desk.new(shown, Acknowledged {})
   desk.acknowledge(desk.changes.value)
   Snapshot.of(desk, evening) else panic("everything was acknowledged")
 }
@@ -52,4 +55,39 @@ test "the saved totals are the sums of the saved districts" (reports: List<AnyRe
   expect saved.totals.tied == saved.districts.sum(district => Int(district.tie?.seats else 0))
   expect saved.totals.parties.sum(total => total.seats) + saved.totals.tied + saved.totals.undecided
     == 8
+}
+
+test "with no blocs, a snapshot's list of them is empty" {
+  expect json.parse(acknowledged_snapshot([]).file_text()).at("blocs").json() == "[]"
+}
+
+test "a snapshot has each bloc, with its figures in every district" {
+  taken = snapshot_of(two_districts().board([harbour_report(1, uncounted: 20)]))
+  expect taken.blocs.map(bloc => bloc.name) == ["Left", "Centre", "Oak", "Elm"]
+  expect json.encode(taken).contains(
+    [
+      `{"name":"Elm","parties":["ELM"],"seats":1,"safe":1,"at_most":2,"verdict":"out of reach",`,
+      `"districts":[{"name":"Harbour","seats":1,"safe":1,"at_most":2},`,
+      `{"name":"Hill","seats":0,"safe":0,"at_most":0}]}`,
+    ].join("")
+  )
+}
+
+test "a bloc's saved totals are the sums of its saved districts" (reports: List<TownReport>) {
+  saved = json.parse(snapshot_of(two_districts().board(town_lines(reports))).file_text())
+  for bloc in saved.at("blocs").items() {
+    for figure in ["seats", "safe", "at_most"] {
+      var sum = 0
+      for district in bloc.at("districts").items() { sum += district.at(figure).int() }
+      expect bloc.at(figure).int() == sum
+    }
+
+    expect bloc.at("verdict").text()
+      == match ["safe", "seats", "at_most"].find_where(figure => bloc.at(figure).int() >= 5) {
+        some(0) => "safe majority"
+        some(1) => "majority for now"
+        some(_) => "within reach"
+        none => "out of reach"
+      }
+  }
 }
