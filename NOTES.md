@@ -44,7 +44,7 @@ None. The owner has accepted the nine earlier answers, which are under "Settled 
 - A bloc's open districts are those where its safe is below its at most. They're listed with the widest difference first, and then in the election's order.
 - If no party has a safe majority but blocs do, the overview names the first of them, and counts the others.
 - A bloc's bar is scaled to the screen, but passes the majority line only with a figure that reaches the majority.
-- With no blocs, `b` says so, and isn't listed among the keys.
+- `b` works on every page. It isn't listed among the keys in a review, or when there are no blocs.
 - With ten blocs, 20 parties and 52 seven-seat districts, a report shows within a second.
 
 ### Settled by the owner

@@ -6,7 +6,7 @@ import ./desk { Desk }
 // between an editor's reading and their key.
 pub data Review { changes: Frozen<List<Change>>, selected: Size = 0 }
 
-pub type Page = overview | district(selected_party: Size) | review(Review)
+pub type Page = overview | district(selected_party: Size) | review(Review) | blocs
 
 // What a key asks for that has to be saved. A review's changes are given by their positions.
 pub type Command = acknowledge(first: Size, end: Size) | save_snapshot
@@ -23,6 +23,7 @@ pub data App {
   commands: Int = 0,
   page: Page = :overview,
   selected_district: Size = 0,
+  selected_bloc: Size = 0,
 }
 
 pub fn App.open_review(edit self) {

@@ -30,9 +30,13 @@ pub fn of_party(election: Election, code: Str) -> Style {
 
 // Lists parties that are level, each in its color.
 pub fn level_parties(election: Election, codes: [Text]) -> List<Run> {
+  party_list(election, codes, "=")
+}
+
+pub fn party_list(election: Election, codes: [Text], separator: Str) -> List<Run> {
   var runs = List<Run>()
   for code in codes {
-    if not runs.is_empty() { runs.push(Run { text: "=" }) }
+    if not runs.is_empty() { runs.push(Run { text: separator }) }
     runs.push(Run { text: code, style: of_party(election, code) })
   }
 

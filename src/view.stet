@@ -1,6 +1,7 @@
 // What the screen shows, and what each key does.
 import extra/term_ui as ui
 import ./app { App, Command }
+import ./bloc_pages
 import ./board { Totals }
 import ./desk { Desk }
 import ./district_page
@@ -39,9 +40,18 @@ pub fn show(edit app: App) -> Command? {
         ui.label("Newer changes have come in. Press c to see them.", style: styles.attention)
       }
     }
+    :blocs => {
+      board = app.desk.board
+      app.selected_bloc =
+        bloc_pages.show_all(board.election, totals, board.blocs, app.selected_bloc)
+    }
   }
 
   if app.page is not :overview and ui.is_pressed(:escape, help: "back") { app.page = :overview }
+
+  // At 80 columns, a review has no room to list another key.
+  offers_blocs = not app.desk.board.blocs.is_empty() and app.page is not :review(_)
+  if ui.is_pressed(:char('b'), help: if offers_blocs { "blocs" } else { "" }) { app.page = :blocs }
   if ui.is_pressed(:char('c'), help: "changes") { app.open_review() }
   if ui.is_pressed(:char('s'), help: "save snapshot") { command = :save_snapshot }
   if ui.is_pressed(:char('q'), help: "quit") { ui.quit() }

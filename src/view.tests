@@ -1,5 +1,7 @@
 // A Session runs the view with no terminal.
 import extra/tui { Frame }
+import ./bloc_samples { Town, TownReport, harbour_report, town_lines, two_districts }
+import ./board { Board }
 import ./changes { Acknowledged }
 import ./election { Color }
 import ./samples { AnyReport, board_after, isles, north }
@@ -7,7 +9,11 @@ import ./samples { AnyReport, board_after, isles, north }
 type Screen { app: App, session: ui.Session }
 
 fn Screen.of(lines: [Text], size: (Int, Int) = (80, 24)) -> Screen {
-  app = App { desk: Desk.new(board_after(lines), Acknowledged {}) }
+  Screen.of_board(board_after(lines), size)
+}
+
+fn Screen.of_board(take board: Board, size: (Int, Int) = (80, 24)) -> Screen {
+  app = App { desk: Desk.new(board, Acknowledged {}) }
   Screen { app, session: ui.Session.new(size) }
 }
 
@@ -256,4 +262,40 @@ test "no keys crash the screen, at any size" (
     screen.session.send_event(events[choice % events.size])
     _ = screen.press("")
   }
+}
+
+fn shown_for(town: Town, lines: [Text], keys: Str = "") -> Text {
+  var screen = Screen.of_board(town.board(lines))
+  screen.press(keys)
+}
+
+test "b lists the blocs in order, each with its parties, totals, verdict and bar" {
+  (safe, for_now, at_most) = ("●".repeat(8), "○".repeat(8), "·".repeat(8))
+  expect shown_for(Town {}, [harbour_report(1, uncounted: 20)], "b").contains("""
+    Blocs ● safe ○ for now · at most | majority: 3 of 5
+    Left seats 3 safe 3 at most 4 safe majority
+    ASH, ELM {safe}{safe}●●●●|●●●●{at_most}
+    Centre seats 3 safe 2 at most 3 majority for now
+    ELM, OAK {safe}{safe}○○○○|○○○○
+    Oak seats 2 safe 1 at most 2 out of reach
+    OAK {safe}{for_now} |
+    """)
+}
+
+test "with no blocs, b says so, and isn't offered" {
+  expect shown([], each("b", "b\r")).contains("There are no blocs in this election.")
+  expect not shown([]).contains("blocs") and shown_for(Town {}, []).contains("b blocs")
+}
+
+test "a review still has its keys on one row" {
+  expect shown_for(Town {}, [harbour_report(1, uncounted: 20)], "c")
+    .contains("a acknowledge shift+a all escape back c changes s save snapshot q quit")
+}
+
+test "each of many blocs can be reached, and a long name is whole" {
+  name = "The Grand Alliance for Harbours, Hills and Everything Between"
+  many = List.filled_by(12, at => "\{\"name\": \"{name} {at}\", \"parties\": [\"OAK\", \"ASH\"]}")
+  var screen = Screen.of_board(Town { blocs: many }.board([]))
+  expect ui.highlighted_text(screen.frame_after("b" + down.repeat(11)))
+    .contains(each("The Grand Alliance", "Between 11", "OAK, ASH", "at most 5", "within reach"))
 }
