@@ -6,7 +6,12 @@ import ./desk { Desk }
 // between an editor's reading and their key.
 pub data Review { changes: Frozen<List<Change>>, selected: Size = 0 }
 
-pub type Page = overview | district(selected_party: Size) | review(Review) | blocs
+pub type Page =
+  | overview
+  | district(selected_party: Size)
+  | review(Review)
+  | blocs
+  | bloc(selected_district: Size)
 
 // What a key asks for that has to be saved. A review's changes are given by their positions.
 pub type Command = acknowledge(first: Size, end: Size) | save_snapshot

@@ -1,7 +1,7 @@
-// The page that lists the blocs.
+// The page that lists the blocs, and the one that lists a bloc's open districts.
 import extra/term_ui as ui
 import extra/tui { Style }
-import ./blocs { BlocResult, Verdict }
+import ./blocs { BlocResult, Figures, Verdict }
 import ./board { Totals }
 import ./election { Election }
 import ./styles
@@ -54,9 +54,9 @@ const bar_cells = 40
 // then the very seat that makes a majority, so rounding never carries a bar across.
 fn bar(bloc: BlocResult, all_seats: Int) -> Text {
   var cells = ""
-  for cell in 0..bar_cells {
-    if 2 * cell == bar_cells { cells.add("|") }
-    seat = cell * all_seats / bar_cells + 1
+  for at in 0..bar_cells {
+    if 2 * at == bar_cells { cells.add("|") }
+    seat = at * all_seats / bar_cells + 1
     cells.add(
       if seat <= bloc.safe {
         "●"
@@ -71,4 +71,45 @@ fn bar(bloc: BlocResult, all_seats: Int) -> Text {
   }
 
   cells
+}
+
+table Column | title: Str | width: ui.Length | align: ui.Align {
+  name       | "District" | :fill            | :left
+  seats      | "Seats"    | :fixed(7)        | :right
+  safe       | "Safe"     | :fixed(7)        | :right
+  at_most    | "At most"  | :fixed(9)        | :right
+}
+
+// Returns the row of the district that's selected now.
+pub fn show_one(election: Election, totals: Totals, bloc: BlocResult, selected: Size) -> Size {
+  entry(election, totals, bloc)
+  ui.separator()
+
+  districts = bloc.open_districts()
+  if districts.is_empty() {
+    ui.text("No district is still open for {bloc.name}.")
+    ui.spacer()
+    return 0
+  }
+
+  ui.label("{districts.size.with_noun("district", "districts")} still open", style: styles.strong)
+  columns = Column.all.map(column => ui.TableColumn {
+    title: column.title,
+    width: column.width,
+    align: column.align,
+  })
+
+  ui.table_list("open districts", columns, districts.size, selected, (row, at) => {
+    column = Column.all[at]
+    ui.label(cell(districts[row], column), align: column.align)
+  })
+}
+
+fn cell(figures: Figures, column: Column) -> Text {
+  match column {
+    :name => figures.name
+    :seats => "{figures.seats}"
+    :safe => "{figures.safe}"
+    :at_most => "{figures.at_most}"
+  }
 }

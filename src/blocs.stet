@@ -104,3 +104,11 @@ pub fn BlocResult.of(bloc: Bloc, majority: Int, take districts: List<Figures>) -
   verdict = Verdict.of(majority, seats, safe, at_most)
   BlocResult { name: bloc.name, parties: bloc.parties, seats, safe, at_most, verdict, districts }
 }
+
+// Returns the districts that aren't settled for the bloc, with the widest difference first. The
+// sort is stable, so those that are level stay in the election's order.
+pub fn BlocResult.open_districts(self) -> List<Figures> {
+  @districts
+    .filter(figures => figures.safe < figures.at_most)
+    .sorted_by(figures => Int(figures.safe) - figures.at_most)
+}

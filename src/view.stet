@@ -40,14 +40,17 @@ pub fn show(edit app: App) -> Command? {
         ui.label("Newer changes have come in. Press c to see them.", style: styles.attention)
       }
     }
-    :blocs => {
+    :blocs => bloc_list(edit app, totals)
+    :bloc(selected_district) => {
       board = app.desk.board
-      app.selected_bloc =
-        bloc_pages.show_all(board.election, totals, board.blocs, app.selected_bloc)
+      bloc = board.blocs[app.selected_bloc]
+      selected_district = bloc_pages.show_one(board.election, totals, bloc, selected_district)
     }
   }
 
-  if app.page is not :overview and ui.is_pressed(:escape, help: "back") { app.page = :overview }
+  if app.page is not :overview and ui.is_pressed(:escape, help: "back") {
+    app.page = if app.page is :bloc(_) { :blocs } else { :overview }
+  }
 
   // At 80 columns, a review has no room to list another key.
   offers_blocs = not app.desk.board.blocs.is_empty() and app.page is not :review(_)
@@ -92,6 +95,14 @@ fn overview(edit app: App, totals: Totals) {
   })
 
   if ui.is_pressed(:enter, help: "district") { app.page = :district(0) }
+}
+
+fn bloc_list(edit app: App, totals: Totals) {
+  board = app.desk.board
+  app.selected_bloc = bloc_pages.show_all(board.election, totals, board.blocs, app.selected_bloc)
+  if not board.blocs.is_empty() and ui.is_pressed(:enter, help: "open districts") {
+    app.page = :bloc(0)
+  }
 }
 
 fn feed_status(app: App) {

@@ -1,6 +1,8 @@
 // A Session runs the view with no terminal.
 import extra/tui { Frame }
-import ./bloc_samples { Town, TownReport, harbour_report, town_lines, two_districts }
+import ./bloc_samples {
+  Town, TownReport, elm, harbour, harbour_report, left, town_lines, two_districts,
+}
 import ./board { Board }
 import ./changes { Acknowledged }
 import ./election { Color }
@@ -255,12 +257,17 @@ test "no keys crash the screen, at any size" (
 ) {
   lines = List.filled_by(reports.size, index => reports[index].line(index + 1))
   var screen = Screen.of(lines[..lines.size / 2], (columns, rows))
-  _ = screen.press("")
+  screen.wander(choices, lines)
+}
+
+// Makes each choice among the keys and clicks that work. The feed grows to `lines` partway through.
+fn Screen.wander(edit self, choices: [u8], lines: [Text]) {
+  _ = @press("")
   for step, choice in choices.first_items(20) {
-    if step == 3 { screen.app.desk.read_feed(lines.join("")) }
-    events = screen.session.active_events()
-    screen.session.send_event(events[choice % events.size])
-    _ = screen.press("")
+    if step == 3 { @app.desk.read_feed(lines.join("")) }
+    events = @session.active_events()
+    @session.send_event(events[choice % events.size])
+    _ = @press("")
   }
 }
 
@@ -298,4 +305,58 @@ test "each of many blocs can be reached, and a long name is whole" {
   var screen = Screen.of_board(Town { blocs: many }.board([]))
   expect ui.highlighted_text(screen.frame_after("b" + down.repeat(11)))
     .contains(each("The Grand Alliance", "Between 11", "OAK, ASH", "at most 5", "within reach"))
+}
+
+test "Enter lists a bloc's open districts, and Esc goes back a page at a time" {
+  town = Town { ..two_districts(), blocs: [left, elm] }
+  var screen = Screen.of_board(town.board([harbour_report(1, uncounted: 0)]))
+  expect screen.press("b\r")
+    .contains("1 district still open\nDistrict Seats Safe At most\nHill 0 0 3\n\n")
+  expect screen.press(escape).contains("Elm seats 1 safe 1 at most 1 out of reach")
+  expect screen.press("{down}\r").contains("No district is still open for Elm.")
+  expect ui.highlighted_text(screen.frame_after(escape)).contains("Elm")
+  expect screen.press(escape).contains("Votes apart")
+}
+
+test "the widest difference comes first, and then the election's order" {
+  others = [("Weir", 2), ("Mill", 4), ("Dale", 2)].map(
+    ((name, seats)) => "\{\"name\": \"{name}\", \"seats\": {seats}}"
+  )
+  town = Town { districts: [Text(harbour)] + others }
+  expect shown_for(town, [harbour_report(1, uncounted: 20)], "b\r")
+    .contains("Mill 0 0 4\nWeir 0 0 2\nDale 0 0 2\nHarbour 3 3 4\n")
+}
+
+test "each bloc's figures on the screen are the board's, beside the right name" (
+  reports: List<TownReport>,
+) {
+  board = two_districts().board(town_lines(reports))
+  var screen = Screen.of_board(board)
+  list = screen.press("b")
+  for bloc in board.blocs {
+    row =
+      "{bloc.name} seats {bloc.seats} safe {bloc.safe} at most {bloc.at_most} {bloc.verdict.title}"
+    page = screen.press("\r")
+    expect list.contains("\n{row}\n{bloc.parties.join(", ")} ") and page.contains(row)
+    for own in bloc.districts {
+      expect page.contains(own.name) == (own.safe < own.at_most)
+      expect page.contains("\n{own.name} {own.seats} {own.safe} {own.at_most}\n")
+        == (own.safe < own.at_most)
+    }
+
+    _ = screen.press(escape)
+    _ = screen.press(down)
+  }
+}
+
+test "no keys crash the blocs' pages, at any size" (
+  columns: Side,
+  rows: Side,
+  reports: List<TownReport>,
+  choices: List<u8>,
+) {
+  lines = town_lines(reports)
+  var screen = Screen.of_board(two_districts().board(lines[..lines.size / 2]), (columns, rows))
+  _ = screen.press(each("b", "b\r"))
+  screen.wander(choices, lines)
 }
