@@ -1,6 +1,7 @@
 // The top of the screen: the chart, the parties' totals beside it and a legend below.
 import extra/term_ui as ui
 import extra/tui { Style }
+import ./blocs { BlocResult }
 import ./board { PartyTotal, Totals }
 import ./chart { Standing }
 import ./election { Election }
@@ -9,7 +10,13 @@ import ./styles
 // The party table needs this many columns, and the chart can have the rest.
 const table_columns = 44
 
-pub fn show(election: Election, totals: Totals, columns: Size, rows: Size) {
+pub fn show(
+  election: Election,
+  totals: Totals,
+  coalitions: [BlocResult],
+  columns: Size,
+  rows: Size,
+) {
   benches = chart.benches(election, totals)
   chart_columns = max(min(4 * rows - 3, columns - table_columns), 0)
   ui.row(height: :fixed(rows), gap: 2, () => {
@@ -26,12 +33,27 @@ pub fn show(election: Election, totals: Totals, columns: Size, rows: Size) {
 
     ui.label(majority_text(totals), style: styles.strong, align: :right, width: :fill)
   })
+
+  // The legend leaves too little room for a bloc's name, so this has a row of its own.
+  if party_with_majority(totals) is none and bloc_majority_text(coalitions) is some(text) {
+    ui.text(text, style: styles.strong, align: :right)
+  }
+}
+
+fn party_with_majority(totals: Totals) -> Text? {
+  totals.parties.first_where(party => party.safe >= totals.majority)?.party
 }
 
 fn majority_text(totals: Totals) -> Text {
-  winner = totals.parties.first_where(party => party.safe >= totals.majority)
-    else return "Majority: {totals.majority} of {totals.seats}"
-  "Safe majority: {winner.party}"
+  winner = party_with_majority(totals) else return "Majority: {totals.majority} of {totals.seats}"
+  "Safe majority: {winner}"
+}
+
+fn bloc_majority_text(coalitions: [BlocResult]) -> Text? {
+  first = try coalitions.first_where(bloc => bloc.verdict is :safe_majority)
+  others = coalitions.count(bloc => bloc.verdict is :safe_majority) - 1
+  if others == 0 { return "Safe majority: {first.name}" }
+  "Safe majority: {first.name} and {others.with_noun("other bloc", "other blocs")}"
 }
 
 // Lists the largest parties first. Those that don't fit share the last row.

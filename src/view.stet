@@ -89,7 +89,8 @@ fn heading(desk: Desk, totals: Totals) {
 
 fn overview(edit app: App, totals: Totals) {
   ui.with_size((columns, rows) => {
-    parliament.show(app.desk.board.election, totals, columns, rows: rows * 9 / 20)
+    board = app.desk.board
+    parliament.show(board.election, totals, board.blocs, columns, rows: rows * 9 / 20)
     ui.separator()
     app.selected_district = district_table.show(app.desk, app.selected_district)
   })

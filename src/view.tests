@@ -1,7 +1,7 @@
 // A Session runs the view with no terminal.
 import extra/tui { Frame }
 import ./bloc_samples {
-  Town, TownReport, elm, harbour, harbour_report, left, town_lines, two_districts,
+  Town, TownReport, centre, elm, harbour, harbour_report, left, town_lines, two_districts,
 }
 import ./board { Board }
 import ./changes { Acknowledged }
@@ -359,4 +359,21 @@ test "no keys crash the blocs' pages, at any size" (
   var screen = Screen.of_board(two_districts().board(lines[..lines.size / 2]), (columns, rows))
   _ = screen.press(each("b", "b\r"))
   screen.wander(choices, lines)
+}
+
+test "the overview names the first bloc with a safe majority, and counts the others" {
+  expect not shown_for(Town {}, [harbour_report(1, uncounted: 90)]).contains("Safe majority")
+  expect shown_for(Town {}, [harbour_report(1, uncounted: 20)])
+    .contains("Majority: 3 of 5\nSafe majority: Left\n")
+  expect shown_for(Town {}, [harbour_report(1, uncounted: 10)])
+    .contains("\nSafe majority: Left and 1 other bloc\n")
+
+  everyone = `{"name": "All", "parties": ["ASH", "ELM", "OAK"]}`
+  expect shown_for(Town { blocs: [elm, centre, everyone, left] }, [harbour_report(1, uncounted: 0)])
+    .contains("\nSafe majority: Centre and 2 other blocs\n")
+}
+
+test "a party's safe majority is named in place of any bloc's" {
+  screen = shown_for(Town {}, [harbour_report(1, uncounted: 0, votes: [90, 5, 5])])
+  expect screen.contains("Safe majority: ASH\n") and not screen.contains("Left")
 }
