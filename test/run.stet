@@ -1,5 +1,5 @@
-// Types into the built program, PROGRAM, on a terminal of its own: once for the demo's night, and
-// once for an election that's larger than any real one.
+// Types into the built program, PROGRAM, on a terminal of its own: for the demo's night, for a busy
+// one that has to keep up, and for an election that's larger than any real one.
 import exec
 import io
 import json
@@ -57,38 +57,76 @@ fn play_demo() {
   running.press("", "0 of 12 districts")
   io.append_lines("night/reports.jsonl", demo_night)
   running.press("", "● 100 safe  ○ 0 could move  ? 1 tied")
+  running.press("", "Safe majority: Left")
+  running.press("\x1b[F", "TIE for 1")
+  running.press("b", "seats  53  safe  53  at most  54  safe majority")
+  running.press("", "seats  44  safe  44  at most  44  out of reach")
+  running.press("\r", "1 district still open")
+  running.press("", "Outer Skerries")
   if running.publish() != 101 { panic("the demo's snapshot is wrong") }
+}
+
+// It has a district for each item of `seats`, and ten blocs that overlap.
+fn save_election(party_count: Size, seats: [Int]) {
+  parties =
+    List.filled_by(party_count, at => "\{\"code\":\"P{at}\",\"name\":\"P\",\"color\":\"red\"}")
+  districts = List.filled_by(seats.size, at => "\{\"name\":\"D{at}\",\"seats\":{seats[at]}}")
+  blocs = List.filled_by(10, at => {
+    members = List.filled_by(party_count / 2, member => "\"P{at + member}\"")
+    "\{\"name\":\"B{at}\",\"parties\":[{members.join(",")}]}"
+  })
+
+  lists = "\"parties\":[{parties.join(",")}],\"districts\":[{districts.join(",")}]"
+  io.save(
+    "night/election.json",
+    "\{\"name\":\"Large\",\"method\":\"modified_sainte_lague\",{lists},\"blocs\":[{blocs.join(",")}]}",
+  )
+}
+
+// Returns 20 reports for each district.
+fn twenty_rounds(party_count: Size, district_count: Size) -> Text {
+  var feed = ""
+  for number in 1..=20 {
+    votes = List
+      .filled_by(party_count, party => "\"P{party}\":{number * (party + 1) * 29_000_003}")
+      .join(",")
+    rest = "\"number\":{number},\"votes\":\{{votes}},\"uncounted\":250000000000"
+    for at in 0..district_count { feed.add("\{\"district\":\"D{at}\",{rest}}\n") }
+  }
+
+  feed
+}
+
+// All of the night's reports come at once, just after the feed was read.
+fn play_busy_night() {
+  save_election(20, List.filled(52, 7))
+  var running = start()
+  running.press("", "0 of 52 districts")
+  io.save("night/reports.jsonl", twenty_rounds(20, 52))
+  sent = Clock.monotonic()
+  running.press("", "52 of 52 districts")
+  delay = Clock.monotonic() - sent
+  if delay > 1s { panic("the reports took {delay} to show") }
+  if running.publish() != 52 * 7 { panic("the busy night's snapshot is wrong") }
 }
 
 // 500 districts report 20 times each for 50 parties. The first has the most seats that a district
 // may, and nearly the most ballots.
 fn play_large_election() {
-  parties = List.filled_by(50, party => "\{\"code\":\"P{party}\",\"name\":\"P\",\"color\":\"red\"}")
-  districts =
-    List.filled_by(500, at => "\{\"name\":\"D{at}\",\"seats\":{if at == 0 { 1000 } else { 20 }}}")
-  lists = "\"parties\":[{parties.join(",")}],\"districts\":[{districts.join(",")}]"
-  io.save(
-    "night/election.json",
-    "\{\"name\":\"Large\",\"method\":\"modified_sainte_lague\",{lists}}",
-  )
-
-  var feed = ""
-  for number in 1..=20 {
-    votes =
-      List.filled_by(50, party => "\"P{party}\":{number * (party + 1) * 29_000_003}").join(",")
-    rest = "\"number\":{number},\"votes\":\{{votes}},\"uncounted\":250000000000"
-    for at in 0..500 { feed.add("\{\"district\":\"D{at}\",{rest}}\n") }
-  }
-
-  io.save("night/reports.jsonl", feed)
+  save_election(50, List.filled_by(500, at => if at == 0 { 1000 } else { 20 }))
+  io.save("night/reports.jsonl", twenty_rounds(50, 500))
   var running = start()
   running.press("", "500 of 500 districts")
+  running.press("b\r", "500 districts still open")
   if running.publish() != 1000 + 499 * 20 { panic("the large snapshot is wrong") }
 }
 
 fn main() {
   io.make_folders("night")
   play_demo()
+  io.remove_tree("night")
+  io.make_folders("night")
+  play_busy_night()
   io.remove_tree("night")
   io.make_folders("night")
   play_large_election()
