@@ -1,16 +1,19 @@
 // What a bloc of parties has, is sure of and could still reach.
-part specs/blocs
+part specs/blocs, proofs/blocs
 
 import json { Json }
 import ./count { Count }
 import ./election { Bloc, District }
 import ./feed { Report }
-import ./law { can_follow }
+import ./law { can_follow, competes, qualifies }
 import ./results { DistrictResult, allocation_in, is_result_for }
 import ./rules { Rules, Seats }
-import ./safety { safe_between }
+import ./safety { are_sure_of, gains_add_up, safe_between }
 import ./seats { Allocation, is_lawful }
-import ./sides { held_by, is_draw_of, is_on, largest_share_of, seats_between, share_of }
+import ./sides {
+  are_opposed, held_by, is_draw_of, is_on, largest_share_of, no_member_has_a_seat,
+  no_member_is_tied, seats_are_split, seats_between, share_is_drawn, share_of, ties_are_split,
+}
 
 // A bloc's figures in the district that has this name. `seats` includes tied seats that it gets
 // however lots are drawn.
@@ -35,28 +38,37 @@ pub fn Figures.of(
   (rules, allocation) = (district.rules, shown.allocation())
   side = district.ballot.map(code => bloc.parties.has(code))
   seats = seats_between(side, allocation)
-  Figures {
-    name: district.name,
-    seats,
-    safe: safe_between(rules, report.count, side, seats),
-    at_most: most_seats(rules, report.count, side, allocation),
-  }
+  safe = safe_between(rules, report.count, side, seats)
+  at_most = most_seats(rules, report.count, side, allocation)
+  proof bounds_hold(rules, report.count, side, safe, at_most)
+  Figures { name: district.name, seats, safe, at_most }
 }
 
 // A side can have any seat that its rivals aren't sure of, provided that it can compete at all.
 fn most_seats(rules: Rules, count: Count, side: [Bool], allocation: Allocation) -> Seats {
   require side.size == count.votes.size
   proved require is_lawful(rules, count, allocation)
+  claim ends_with_at_most(rules, count, side, result)
+  claim share_of(side, allocation) <= result <= rules.seats
+  claim side.has(true) or result == 0
+  claim if count.uncounted == 0 { result == largest_share_of(side, allocation) }
 
   minimum = rules.votes_to_compete(count.counted + count.uncounted)
   can_compete = any party, votes in count.votes {
     side[party] and votes + count.uncounted >= minimum
   }
 
-  if not can_compete { return 0 }
+  prove can_compete == could_compete(rules, count, side)
+  if not can_compete {
+    proof shut_out_side_gets_nothing(rules, count, side, allocation)
+    return 0
+  }
 
   rivals = side.map(is_member => not is_member)
-  rules.seats - safe_between(rules, count, rivals, seats_between(rivals, allocation))
+  rivals_safe = safe_between(rules, count, rivals, seats_between(rivals, allocation))
+  proof shares_fit(rules, count, side, rivals, allocation)
+  proof rivals_keep_their_seats(rules, count, side, rivals, rivals_safe)
+  rules.seats - rivals_safe
 }
 
 pub table Verdict  | title: Str {

@@ -120,6 +120,10 @@ pub fn Election.parse(source: [u8]) -> Election {
 }
 
 fn check_parties(list_name: Str, listed: [Text], known: [Text]) {
+  claim if succeeds {
+    not listed.is_empty() and are_distinct(listed) and every code in listed { known.has(code) }
+  }
+
   check_names(list_name, listed)
   if listed.first_where(code => not known.has(code)) is some(code) {
     fail InvalidElection { reason: "{list_name}: there's no party {code}" }
@@ -128,7 +132,7 @@ fn check_parties(list_name: Str, listed: [Text], known: [Text]) {
 
 // Reports find districts and parties by name, so no two may share one.
 fn check_names(list_name: Str, names: [Text]) {
-  claim if succeeds { are_distinct(names) }
+  claim if succeeds { not names.is_empty() and are_distinct(names) }
 
   if names.is_empty() {
     fail InvalidElection { reason: "{list_name}: the list is empty" }

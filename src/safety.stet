@@ -9,9 +9,9 @@ part proofs/safety
 
 import ./count { Count }
 import ./law { can_follow, competes, is_higher, nth_divisor, qualifies }
-import ./seats { Allocation, award, is_lawful }
+import ./seats { Allocation, award, highest_have_won, is_lawful }
 import ./rules { Quotient, Rules, Seats, Votes, max_ballots }
-import ./sides { held_by, is_on, share_of, tied_outside }
+import ./sides { held_by, is_on, no_member_has_a_seat, share_of, tied_outside }
 
 // A number of ballots, where one more than are uncounted stands for any that's out of reach.
 type Price = Int where 0 <= it <= max_ballots + 1
@@ -130,7 +130,7 @@ fn line_up(rules: Rules, count: Count, side: [Bool], taken: Seats) -> Line? {
   }
 
   var held = List.filled(side.size, Seats(0))
-  proof none_are_held(side, held, side.size)
+  proof no_member_has_a_seat(side, held, side.size)
   var next = try next_member(rules, count, side, held)
   for done in 0..taken {
     invariant is_line_of(rules, count, side, done, Line { held, next })

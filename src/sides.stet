@@ -1,5 +1,7 @@
 // Counts the seats that several parties have between them. A side says, for each party on a
 // district's ballot, whether it's one of them.
+part proofs/sides
+
 import ./rules { Seats }
 import ./seats { Allocation }
 

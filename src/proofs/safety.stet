@@ -150,14 +150,6 @@ spec fn is_nth(
     and target.divisor == nth_divisor(rules.method, line.held[line.next] + 1)
 }
 
-proof fn none_are_held(side: [Bool], held: [Seats], end: Size) {
-  require every seats in held { seats == 0 }
-  decreases end
-  claim held_by(side, held, end) == 0
-
-  if end > 0 { none_are_held(side, held, end - 1) }
-}
-
 proof fn one_more_is_held(side: [Bool], before: [Seats], after: [Seats], member: Size, end: Size) {
   require is_on(side, member), before.size == side.size, after.size == side.size, end <= side.size
   require every party in 0..side.size { after[party] == before[party] + Int(party == member) }
@@ -196,7 +188,7 @@ proof fn claims_add_up(final: Allocation, side: [Bool], end: Size) {
 }
 
 // No party has gained more votes than the total has.
-proof fn gains_add_up(count: Count, later: Count, end: Size) {
+pub proof fn gains_add_up(count: Count, later: Count, end: Size) {
   require can_follow(count, later), end <= count.votes.size
   decreases end
   claim later.votes[..end].sum() >= count.votes[..end].sum()
@@ -406,6 +398,160 @@ proof fn winners_have_a_sure_member(rules: Rules, count: Count, side: [Bool], n:
   claim not have_won_for_good(rules, count, side, n)
 }
 
+proof fn line_holds_as_many(side: [Bool], held: [Seats], seats: [Seats], end: Size) {
+  require held.size == side.size, seats.size == side.size, end <= side.size
+  require every party in 0..side.size {
+    if side[party] { seats[party] <= held[party] }
+  }
+
+  decreases end
+  claim held_by(side, seats, end) <= held_by(side, held, end)
+
+  if end > 0 { line_holds_as_many(side, held, seats, end - 1) }
+}
+
+// Whether the `highest` quotients include one of the party's that's no higher than `target`.
+spec fn go_down_to(
+  rules: Rules,
+  count: Count,
+  highest: [Seats],
+  party: Size,
+  target: Quotient,
+) -> Bool {
+  highest_have_won(rules, count, highest)
+    and party < highest.size
+    and highest[party] > 0
+    and count.votes[party] * target.divisor
+      <= target.votes * nth_divisor(rules.method, highest[party])
+}
+
+proof fn rival_has_no_more(
+  rules: Rules,
+  count: Count,
+  highest: [Seats],
+  party: Size,
+  target: Quotient,
+  rival: Size,
+  share: Int,
+) {
+  require go_down_to(rules, count, highest, party, target), rival < highest.size
+  require reaches(rules, count, count.votes[rival], target.votes, target.divisor, share, 0)
+  claim share <= highest[rival]
+
+  if share > highest[rival] {
+    prove is_higher(
+      rules.method,
+      count.votes[party],
+      highest[party],
+      count.votes[rival],
+      highest[rival] + 1,
+    )
+  }
+}
+
+proof fn rivals_have_no_more(
+  rules: Rules,
+  count: Count,
+  side: [Bool],
+  highest: [Seats],
+  party: Size,
+  target: Quotient,
+  end: Size,
+) {
+  require go_down_to(rules, count, highest, party, target), end <= highest.size
+  decreases end
+  claim every to_fill: Int {
+    if can_fill(rules, count, side, target, end, to_fill, 0) {
+      to_fill <= highest[..end].sum() - held_by(side, highest, end)
+    }
+  }
+
+  if end == 0 { return }
+  rival = end - 1
+  rivals_have_no_more(rules, count, side, highest, party, target, rival)
+  prove every share: Int {
+    if reaches(rules, count, count.votes[rival], target.votes, target.divisor, share, 0) {
+      share <= highest[rival]
+    }
+  } by {
+    rival_has_no_more(rules, count, highest, party, target, rival, share)
+  }
+}
+
+// If the side has n of the `highest` quotients, its rivals have no others as high as its nth.
+proof fn highest_are_out_of_reach(
+  rules: Rules,
+  count: Count,
+  side: [Bool],
+  n: Int,
+  line: Line,
+  target: Quotient,
+  highest: [Seats],
+) {
+  require is_nth(rules, count, side, n, line, target), count.uncounted == 0
+  require highest_have_won(rules, count, highest), held_by(side, highest, side.size) >= n
+  require highest.sum() - held_by(side, highest, side.size) <= rules.seats - n
+  claim not can_fill(rules, count, side, target, side.size, rules.seats - n + 1, 0)
+
+  if can_fill(rules, count, side, target, side.size, rules.seats - n + 1, 0) {
+    prove every party in 0..side.size {
+      if side[party] { highest[party] <= line.held[party] }
+    } by {
+      if highest[party] > line.held[party] {
+        prove is_sure_member(rules, count, side, party)
+        rivals_have_no_more(rules, count, side, highest, party, target, side.size)
+      }
+    }
+
+    line_holds_as_many(side, line.held, highest, side.size)
+  }
+}
+
+spec fn are_claimed(final: Allocation, seats: [Seats]) -> Bool {
+  seats.size == final.won.size and every party, own in seats { own == claimed(final, party) }
+}
+
+proof fn claimed_are_highest(rules: Rules, count: Count, final: Allocation, seats: [Seats]) {
+  require is_lawful(rules, count, final), are_claimed(final, seats)
+  claim highest_have_won(rules, count, seats)
+}
+
+proof fn claimed_add_up(side: [Bool], final: Allocation, seats: [Seats], end: Size) {
+  require are_claimed(final, seats), final.is_tied.size == seats.size, end <= seats.size
+  decreases end
+  claim seats[..end].sum()
+    == final.won[..end].sum() + final.is_tied[..end].count(is_tied => is_tied)
+  claim seats[..end].sum() - held_by(side, seats, end) == claimed_by_rivals(final, side, end)
+
+  if end > 0 { claimed_add_up(side, final, seats, end - 1) }
+}
+
+proof fn share_is_out_of_reach(
+  rules: Rules,
+  count: Count,
+  side: [Bool],
+  n: Int,
+  line: Line,
+  target: Quotient,
+  final: Allocation,
+) {
+  require is_nth(rules, count, side, n, line, target), count.uncounted == 0
+  require is_lawful(rules, count, final), share_of(side, final) >= n
+  claim not can_fill(rules, count, side, target, side.size, rules.seats - n + 1, 0)
+
+  if held_by(side, final.won, side.size) >= n {
+    highest_are_out_of_reach(rules, count, side, n, line, target, final.won)
+  } else {
+    prove final.open > 0 and every won in final.won { won < rules.seats }
+    seats = range_list(0, side.size).map(party => Seats.of(claimed(final, party)) else 0)
+    prove are_claimed(final, seats)
+    claimed_are_highest(rules, count, final, seats)
+    claimed_add_up(side, final, seats, side.size)
+    claims_add_up(final, side, side.size)
+    highest_are_out_of_reach(rules, count, side, n, line, target, seats)
+  }
+}
+
 proof fn won_is_out_of_reach(
   rules: Rules,
   count: Count,
@@ -418,6 +564,25 @@ proof fn won_is_out_of_reach(
   claim if have_won_for_good(rules, count, side, n) {
     not can_fill(rules, count, side, target, side.size, rules.seats - n + 1, 0)
   }
+
+  prove every final: Allocation {
+    if count.uncounted == 0 and is_lawful(rules, count, final) and share_of(side, final) >= n {
+      not can_fill(rules, count, side, target, side.size, rules.seats - n + 1, 0)
+    }
+  } by {
+    share_is_out_of_reach(rules, count, side, n, line, target, final)
+  }
+}
+
+proof fn one_adds_up(side: [Bool], party: Size, final: Allocation, end: Size) {
+  require party < side.size, every other in 0..side.size { side[other] == (other == party) }
+  require final.won.size == side.size, final.is_tied.size == side.size, end <= side.size
+  decreases end
+  claim held_by(side, final.won, end) == if party < end { Int(final.won[party]) } else { 0 }
+  claim tied_outside(side, final.is_tied, end) + Int(party < end)
+    >= final.is_tied[..end].count(is_tied => is_tied)
+
+  if end > 0 { one_adds_up(side, party, final, end - 1) }
 }
 
 // A party alone never gets a tied seat for certain, since another is always tied for it.
@@ -429,5 +594,7 @@ proof fn side_of_one(rules: Rules, side: [Bool], party: Size) {
         share_of(side, final) == final.won[party]
       }
     }
+  } by {
+    one_adds_up(side, party, final, side.size)
   }
 }
