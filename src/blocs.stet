@@ -120,6 +120,10 @@ pub fn BlocResult.of(bloc: Bloc, majority: Int, take districts: List<Figures>) -
 // Returns the districts that aren't settled for the bloc, with the widest difference first. The
 // sort is stable, so those that are level stay in the election's order.
 pub fn BlocResult.open_districts(self) -> List<Figures> {
+  claim every figures: Figures {
+    result.has(figures) == (@districts.has(figures) and figures.safe < figures.at_most)
+  }
+
   @districts
     .filter(figures => figures.safe < figures.at_most)
     .sorted_by(figures => Int(figures.safe) - figures.at_most)

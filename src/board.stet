@@ -2,10 +2,16 @@
 part specs/board, proofs/board
 
 import json { Json }
-import ./blocs { BlocResult, Figures, are_figures_for, is_sum_for }
+import ./blocs {
+  BlocResult, Figures, are_figures_for, district_ends_within, is_sum_for, leads_to, seats_drawn,
+}
 import ./election { Bloc, Election, Party }
 import ./feed { Feed, is_feed_of }
-import ./results { DistrictResult, PartyResult, is_result_for, lists_each_party_once }
+import ./results {
+  DistrictResult, PartyResult, allocation_in, is_result_for, lists_each_party_once,
+}
+import ./rules { Seats }
+import ./sides { is_draw_of }
 
 pub type Board {
   pub readonly election: Election,

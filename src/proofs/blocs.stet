@@ -131,3 +131,28 @@ proof fn bounds_hold(rules: Rules, count: Count, side: [Bool], safe: Int, most: 
     share_is_drawn(side, final, drawn)
   }
 }
+
+pub proof fn district_ends_within(
+  bloc: Bloc,
+  district: District,
+  latest: Report?,
+  shown: DistrictResult,
+  figures: Figures,
+  last_report: Report?,
+  last: DistrictResult,
+  drawn: List<Seats>,
+) {
+  require are_figures_for(bloc, district, latest, shown, figures), leads_to(latest, last_report)
+  require is_result_for(district, last_report, last), is_draw_of(allocation_in(last), drawn)
+  claim figures.safe <= seats_drawn(bloc, district, drawn) <= figures.at_most
+
+  side = side_of(bloc, district)
+  if latest is none {
+    seats_are_split(side, side.map(is_member => not is_member), drawn, side.size)
+    prove drawn.sum() <= district.rules.seats
+    if not side.has(true) { no_member_has_a_seat(side, drawn, side.size) }
+  } else {
+    prove last_report is some(report)
+      and is_lawful(district.rules, report.count, allocation_in(last))
+  }
+}

@@ -33,3 +33,25 @@ spec fn are_added(
             + Int(is_tied_in(district, was.party) and results.any(own => own.party == was.party))
     }
 }
+
+proof fn endings_add_up(shown: Board, at: Size, last: Board, drawn: [List<Seats>], end: Size) {
+  require at < shown.blocs.size, can_end_as(shown, last, drawn), end <= drawn.size
+  decreases end
+  claim shown.blocs[at].districts[..end].sum(figures => Int(figures.safe))
+    <= seats_at_the_end(shown.election, shown.election.blocs[at], drawn, end)
+    <= shown.blocs[at].districts[..end].sum(figures => Int(figures.at_most))
+
+  if end == 0 { return }
+  place = end - 1
+  endings_add_up(shown, at, last, drawn, place)
+  district_ends_within(
+    shown.election.blocs[at],
+    shown.election.districts[place],
+    shown.feed.latest[place],
+    shown.districts[place],
+    shown.blocs[at].districts[place],
+    last.feed.latest[place],
+    last.districts[place],
+    drawn[place],
+  )
+}

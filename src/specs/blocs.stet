@@ -5,6 +5,17 @@ spec fn side_of(bloc: Bloc, district: District) -> [Bool] {
   district.ballot.map(code => bloc.parties.has(code))
 }
 
+// A bloc's seats in a district whose parties, in the ballot's order, end with `drawn`.
+pub spec fn seats_drawn(bloc: Bloc, district: District, drawn: [Seats]) -> Int {
+  held_by(side_of(bloc, district), drawn, district.ballot.size)
+}
+
+// Whether counting more ballots could lead from one report to the other.
+pub spec fn leads_to(earlier: Report?, later: Report?) -> Bool {
+  was = earlier else return true
+  later is some(now) and can_follow(was.count, now.count)
+}
+
 // Whether a side ends with `fewest` to `most` seats, however the uncounted ballots and lots fall.
 spec fn ends_within(rules: Rules, count: Count, side: [Bool], fewest: Int, most: Int) -> Bool {
   every later: Count {

@@ -76,3 +76,40 @@ spec fn is_bloc_of(
       are_figures_for(bloc, election.districts[at], feed.latest[at], districts[at], figures)
     }
 }
+
+// The seats that a bloc ends with in the first `end` districts. `drawn` has each district's seats
+// once lots have been drawn.
+spec fn seats_at_the_end(election: Election, bloc: Bloc, drawn: [List<Seats>], end: Int) -> Int {
+  decreases end
+
+  if end <= 0 or end > election.districts.size or end > drawn.size { return 0 }
+  seats_at_the_end(election, bloc, drawn, end - 1)
+    + seats_drawn(bloc, election.districts[end - 1], drawn[end - 1])
+}
+
+// Whether counting on from `shown`, with no correction, could give `last`, and its lots `drawn`.
+spec fn can_end_as(shown: Board, last: Board, drawn: [List<Seats>]) -> Bool {
+  last.election == shown.election
+    and drawn.size == last.districts.size
+    and drawn.size == last.feed.latest.size
+    and drawn.size == shown.feed.latest.size
+    and every at, seats in drawn {
+      leads_to(shown.feed.latest[at], last.feed.latest[at])
+        and is_draw_of(allocation_in(last.districts[at]), seats)
+    }
+}
+
+// A bloc never ends with fewer seats than were called safe, or with more than its at most.
+pub proof fn bloc_ends_within_its_totals(
+  shown: Board,
+  at: Size,
+  last: Board,
+  drawn: [List<Seats>],
+) {
+  require at < shown.blocs.size, can_end_as(shown, last, drawn)
+  claim shown.blocs[at].safe
+    <= seats_at_the_end(shown.election, shown.election.blocs[at], drawn, drawn.size)
+    <= shown.blocs[at].at_most
+
+  endings_add_up(shown, at, last, drawn, drawn.size)
+}
