@@ -5,14 +5,14 @@ import json { Json }
 import ./count { Count }
 import ./election { Bloc, District }
 import ./feed { Report }
-import ./law { can_follow, competes, qualifies }
+import ./law { can_follow, qualifies }
 import ./results { DistrictResult, allocation_in, is_result_for }
 import ./rules { Rules, Seats }
-import ./safety { are_sure_of, gains_add_up, safe_between }
+import ./safety { are_sure_of, safe_between }
 import ./seats { Allocation, is_lawful }
 import ./sides {
-  are_opposed, held_by, is_draw_of, is_on, largest_share_of, no_member_has_a_seat,
-  no_member_is_tied, seats_are_split, seats_between, share_is_drawn, share_of, ties_are_split,
+  are_opposed, held_by, is_draw_of, is_on, largest_share_of, no_member_has_a_seat, seats_are_split,
+  seats_between, share_is_drawn, share_of, ties_are_split,
 }
 
 // A bloc's figures in the district that has this name. `seats` includes tied seats that it gets
@@ -58,7 +58,6 @@ fn most_seats(rules: Rules, count: Count, side: [Bool], allocation: Allocation) 
     side[party] and votes + count.uncounted >= minimum
   }
 
-  prove can_compete == could_compete(rules, count, side)
   if not can_compete {
     proof shut_out_side_gets_nothing(rules, count, side, allocation)
     return 0

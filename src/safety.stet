@@ -87,6 +87,7 @@ pub fn safe_between(rules: Rules, count: Count, side: [Bool], won: Seats) -> Sea
 
   var safe: Seats = 0, at_most = won
   while safe < at_most {
+    // The search only rises to a number that's sure, and never falls below a finished count's.
     invariant are_sure_of(rules, count, side, safe)
     invariant if have_won_for_good(rules, count, side, won) { at_most == won }
 
@@ -156,12 +157,6 @@ fn next_member(rules: Rules, count: Count, side: [Bool], held: [Seats]) -> Size?
   minimum = rules.votes_to_compete(count.counted + count.uncounted)
   var next: Size? = none
   for party, votes in count.votes {
-    invariant if next is some(leader) {
-      is_next(rules, count, side, held, leader, party)
-    } else {
-      every other in 0..party { not is_sure_member(rules, count, side, other) }
-    }
-
     if not side[party] or votes < minimum { continue }
     if next is some(leader) {
       highest = rules.quotient(count.votes[leader], held[leader])

@@ -60,9 +60,6 @@ pub fn seats_between(side: [Bool], allocation: Allocation) -> Seats {
 
   var won = 0, tied_rivals = 0
   for party, is_member in side {
-    invariant won == held_by(side, allocation.won, party)
-    invariant tied_rivals == tied_outside(side, allocation.is_tied, party)
-
     if is_member {
       won += allocation.won[party]
     } else if allocation.is_tied[party] {

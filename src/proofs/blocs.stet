@@ -23,29 +23,11 @@ spec fn could_compete(rules: Rules, count: Count, side: [Bool]) -> Bool {
   }
 }
 
-proof fn never_competes(rules: Rules, count: Count, later: Count, party: Size) {
-  require can_follow(count, later), party < count.votes.size
-  require not qualifies(
-    rules,
-    count.votes[party] + count.uncounted,
-    count.counted + count.uncounted,
-  )
-  claim not competes(rules, later, party)
-
-  gains_add_up(count, later, count.votes.size)
-}
-
 proof fn is_shut_out(rules: Rules, count: Count, side: [Bool], later: Count, final: Allocation) {
   require side.size == count.votes.size, not could_compete(rules, count, side)
   require can_follow(count, later), is_lawful(rules, later, final)
   claim every party in 0..side.size {
     if side[party] { final.won[party] == 0 and not final.is_tied[party] }
-  }
-
-  prove every party in 0..side.size {
-    if side[party] { not competes(rules, later, party) }
-  } by {
-    never_competes(rules, count, later, party)
   }
 }
 
@@ -57,7 +39,6 @@ proof fn shut_out_side_gets_nothing(rules: Rules, count: Count, side: [Bool], no
 
   is_shut_out(rules, count, side, count, now)
   no_member_has_a_seat(side, now.won, side.size)
-  no_member_is_tied(side, now.is_tied, side.size)
   prove every later: Count {
     every final: Allocation {
       every drawn: List<Seats> {
@@ -70,7 +51,6 @@ proof fn shut_out_side_gets_nothing(rules: Rules, count: Count, side: [Bool], no
     }
   } by {
     is_shut_out(rules, count, side, later, final)
-    no_member_has_a_seat(side, drawn, side.size)
   }
 }
 
@@ -116,20 +96,6 @@ proof fn bounds_hold(rules: Rules, count: Count, side: [Bool], safe: Int, most: 
   require side.size == count.votes.size
   require are_sure_of(rules, count, side, safe), ends_with_at_most(rules, count, side, most)
   claim ends_within(rules, count, side, safe, most)
-
-  prove every later: Count {
-    every final: Allocation {
-      every drawn: List<Seats> {
-        if can_follow(count, later)
-            and is_lawful(rules, later, final)
-            and is_draw_of(final, drawn) {
-          safe <= held_by(side, drawn, side.size) <= most
-        }
-      }
-    }
-  } by {
-    share_is_drawn(side, final, drawn)
-  }
 }
 
 pub proof fn district_ends_within(
@@ -145,14 +111,4 @@ pub proof fn district_ends_within(
   require are_figures_for(bloc, district, latest, shown, figures), leads_to(latest, last_report)
   require is_result_for(district, last_report, last), is_draw_of(allocation_in(last), drawn)
   claim figures.safe <= seats_drawn(bloc, district, drawn) <= figures.at_most
-
-  side = side_of(bloc, district)
-  if latest is none {
-    seats_are_split(side, side.map(is_member => not is_member), drawn, side.size)
-    prove drawn.sum() <= district.rules.seats
-    if not side.has(true) { no_member_has_a_seat(side, drawn, side.size) }
-  } else {
-    prove last_report is some(report)
-      and is_lawful(district.rules, report.count, allocation_in(last))
-  }
 }

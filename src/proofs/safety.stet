@@ -187,18 +187,6 @@ proof fn claims_add_up(final: Allocation, side: [Bool], end: Size) {
   if end > 0 { claims_add_up(final, side, end - 1) }
 }
 
-// No party has gained more votes than the total has.
-pub proof fn gains_add_up(count: Count, later: Count, end: Size) {
-  require can_follow(count, later), end <= count.votes.size
-  decreases end
-  claim later.votes[..end].sum() >= count.votes[..end].sum()
-  claim every party in 0..end {
-    later.votes[party] - count.votes[party] <= later.votes[..end].sum() - count.votes[..end].sum()
-  }
-
-  if end > 0 { gains_add_up(count, later, end - 1) }
-}
-
 // Whether `final` is the outcome of a later count in which the party competes, and one of its
 // quotients that's now as high as `target` hasn't won.
 spec fn falls_short(
@@ -239,7 +227,6 @@ proof fn rival_reaches(
   )
 
   if share > 0 {
-    gains_add_up(count, later, count.votes.size)
     prove not is_higher(
       rules.method,
       later.votes[party],
@@ -398,18 +385,6 @@ proof fn winners_have_a_sure_member(rules: Rules, count: Count, side: [Bool], n:
   claim not have_won_for_good(rules, count, side, n)
 }
 
-proof fn line_holds_as_many(side: [Bool], held: [Seats], seats: [Seats], end: Size) {
-  require held.size == side.size, seats.size == side.size, end <= side.size
-  require every party in 0..side.size {
-    if side[party] { seats[party] <= held[party] }
-  }
-
-  decreases end
-  claim held_by(side, seats, end) <= held_by(side, held, end)
-
-  if end > 0 { line_holds_as_many(side, held, seats, end - 1) }
-}
-
 // Whether the `highest` quotients include one of the party's that's no higher than `target`.
 spec fn go_down_to(
   rules: Rules,
@@ -423,30 +398,6 @@ spec fn go_down_to(
     and highest[party] > 0
     and count.votes[party] * target.divisor
       <= target.votes * nth_divisor(rules.method, highest[party])
-}
-
-proof fn rival_has_no_more(
-  rules: Rules,
-  count: Count,
-  highest: [Seats],
-  party: Size,
-  target: Quotient,
-  rival: Size,
-  share: Int,
-) {
-  require go_down_to(rules, count, highest, party, target), rival < highest.size
-  require reaches(rules, count, count.votes[rival], target.votes, target.divisor, share, 0)
-  claim share <= highest[rival]
-
-  if share > highest[rival] {
-    prove is_higher(
-      rules.method,
-      count.votes[party],
-      highest[party],
-      count.votes[rival],
-      highest[rival] + 1,
-    )
-  }
 }
 
 proof fn rivals_have_no_more(
@@ -469,13 +420,6 @@ proof fn rivals_have_no_more(
   if end == 0 { return }
   rival = end - 1
   rivals_have_no_more(rules, count, side, highest, party, target, rival)
-  prove every share: Int {
-    if reaches(rules, count, count.votes[rival], target.votes, target.divisor, share, 0) {
-      share <= highest[rival]
-    }
-  } by {
-    rival_has_no_more(rules, count, highest, party, target, rival, share)
-  }
 }
 
 // If the side has n of the `highest` quotients, its rivals have no others as high as its nth.
@@ -498,12 +442,9 @@ proof fn highest_are_out_of_reach(
       if side[party] { highest[party] <= line.held[party] }
     } by {
       if highest[party] > line.held[party] {
-        prove is_sure_member(rules, count, side, party)
         rivals_have_no_more(rules, count, side, highest, party, target, side.size)
       }
     }
-
-    line_holds_as_many(side, line.held, highest, side.size)
   }
 }
 
@@ -544,7 +485,6 @@ proof fn share_is_out_of_reach(
   } else {
     prove final.open > 0 and every won in final.won { won < rules.seats }
     seats = range_list(0, side.size).map(party => Seats.of(claimed(final, party)) else 0)
-    prove are_claimed(final, seats)
     claimed_are_highest(rules, count, final, seats)
     claimed_add_up(side, final, seats, side.size)
     claims_add_up(final, side, side.size)

@@ -34,35 +34,8 @@ pub proof fn no_member_has_a_seat(side: [Bool], seats: [Seats], end: Size) {
   if end > 0 { no_member_has_a_seat(side, seats, end - 1) }
 }
 
-pub proof fn no_member_is_tied(side: [Bool], is_tied: [Bool], end: Size) {
-  require is_tied.size == side.size, end <= side.size
-  require every party in 0..side.size {
-    if side[party] { not is_tied[party] }
-  }
-
-  decreases end
-  claim tied_outside(side, is_tied, end) == is_tied[..end].count(tied => tied)
-
-  if end > 0 { no_member_is_tied(side, is_tied, end - 1) }
-}
-
-// A draw takes nothing from a side, and gives each of its tied rivals one seat at most.
-proof fn draw_adds_up(side: [Bool], allocation: Allocation, drawn: [Seats], end: Size) {
-  require is_draw_of(allocation, drawn), drawn.size == side.size, end <= side.size
-  decreases end
-  claim held_by(side, drawn, end) >= held_by(side, allocation.won, end)
-  claim drawn[..end].sum() - held_by(side, drawn, end)
-    <= allocation.won[..end].sum()
-      - held_by(side, allocation.won, end)
-      + tied_outside(side, allocation.is_tied, end)
-
-  if end > 0 { draw_adds_up(side, allocation, drawn, end - 1) }
-}
-
 // However lots are drawn, a side gets its share.
 pub proof fn share_is_drawn(side: [Bool], allocation: Allocation, drawn: [Seats]) {
   require is_draw_of(allocation, drawn), drawn.size == side.size
   claim held_by(side, drawn, side.size) >= share_of(side, allocation)
-
-  draw_adds_up(side, allocation, drawn, side.size)
 }
