@@ -1,9 +1,9 @@
 # Election Night Seat Watch
 
-A newsroom screen that turns partial vote counts into proportional seats, and sets safe seats apart from those that could still move. It follows a feed of district reports, shows each district's last seat, its nearest challenger and the votes between them, and saves snapshots for publication once editors have acknowledged the changes.
+A newsroom screen that turns partial vote counts into proportional seats, and sets safe seats apart from those that could still move. It follows a feed of district reports, shows each district's last seat, its nearest challenger and the votes between them, follows coalitions to a majority, and saves snapshots for publication once editors have acknowledged the changes.
 
 ## Try it
-This builds the program and plays an invented night, a report a second. Watch for the correction in Dunmere and the tie in Outer Skerries. The terminal should be at least 80 by 24.
+This builds the program and plays an invented night, a report a second. Watch for the correction in Dunmere and the tie in Outer Skerries, and press `b` to follow Left and Right. The terminal should be at least 80 by 24.
 
     stet release
     mkdir -p tmp/night && cp demo/election.json tmp/night/
@@ -14,6 +14,7 @@ This builds the program and plays an invented night, a report a second. Watch fo
 |-|-|
 | Up, Down, Page Up, Page Down, Home, End | Move through a list |
 | Enter | Show the district's votes and quotients |
+| b | List the blocs. There Enter lists the districts that are still open for one |
 | c | Review the changes. There `a` acknowledges one, and `A` all of them |
 | s | Save a snapshot, if no change is waiting |
 | Esc | Go back |
@@ -34,6 +35,9 @@ This builds the program and plays an invented night, a report a second. Watch fo
       "districts": [
         {"name": "Harbour", "seats": 5},
         {"name": "Hill", "seats": 3, "parties": ["ASH", "OAK"]}
+      ],
+      "blocs": [
+        {"name": "Left", "parties": ["ASH", "ELM"]}
       ]
     }
 
@@ -41,6 +45,7 @@ This builds the program and plays an invented night, a report a second. Watch fo
 - `threshold_percent` is optional, has up to two decimals and applies within each district.
 - The chart seats the parties from left to right in this order. The colors are red, orange, yellow, green, teal, blue, purple, pink, brown and gray.
 - Every party stands in a district, unless the district lists its own. A district can have up to 1,000 seats and a trillion ballots.
+- `blocs` is optional. Each has its own name, and one or more of the parties. Blocs may overlap.
 
 **reports.jsonl** is read twice a second, so it has to be a plain file in the folder, and not a pipe or a link that leads out of it. Add a line for each report:
 
@@ -48,12 +53,23 @@ This builds the program and plays an invented night, a report a second. Watch fo
 
 `votes` is the whole count so far, for every party on the ballot. `uncounted` is an upper limit on the ballots still to come. A report replaces the district's earlier one, so give an update or a correction a higher `number`.
 
-The program writes **acknowledged.json**, and a JSON file in **snapshots/** for each snapshot, named by its time in UTC. A snapshot has the totals, each district's result and report number, and the lines that were refused.
+The program writes **acknowledged.json**, and a JSON file in **snapshots/** for each snapshot, named by its time in UTC. A snapshot has the totals, each district's result and report number, and the lines that were refused. Its `blocs` has each bloc's `name`, `parties`, `seats`, `safe`, `at_most` and `verdict`, and under `districts` the `name`, `seats`, `safe` and `at_most` of every district.
+
+## Blocs
+A seat that can only pass between allies is safe for neither, but safe for the pair. So a bloc has three figures of its own in each district, and its totals are their sums.
+
+| Figure | What it is | In the bar |
+|-|-|-|
+| Seats | What its parties hold now, plus tied seats that they'd get between them however lots were drawn | ● and ○ |
+| Safe | What it's sure of, however the uncounted ballots and any lots fall | ● |
+| At most | What it can't exceed, however they fall | ●, ○ and · |
+
+The verdict is "safe majority" if safe reaches the majority, "majority for now" if seats does, "within reach" if at most does, and otherwise "out of reach". With a threshold, safe and at most may be cautious while ballots are left. A bloc whose totals or verdict have moved is a change, and has to be acknowledged before a snapshot.
 
 ## What's proved
 These hold for every input, in any call that returns. They're about the results and totals that the screen is drawn from, and that a snapshot holds. src/law.stet and src/specs/ have the terms that the claims use.
 
-- **The election.** No two parties share a code, and no two districts a name. A ballot lists known parties, each once, and each district has the election's method and threshold.
+- **The election.** No two parties share a code, and no two districts a name. A ballot lists known parties, each once, and each district has the election's method and threshold. No two blocs share a name, and each lists one or more known parties, each once.
 - **Reports.** A district's figures are those of one line of the feed, the first valid report with its highest number. A copy of an earlier line changes no district. Every line that isn't blank, accepted or an exact repeat of an accepted one is listed as refused, and no other is. The exception is a last line that isn't JSON yet, which may be waited for.
 - **Corrections.** A report is marked as one exactly when a party's votes fall, or the counted and uncounted ballots add up to more than in the district's accepted report before it in the feed. However many lines are added, a district's count is one that its safe seats allowed for, unless it shows a new correction.
 - **Seats.** Each party's votes and seats stand under its own code. In a district, each quotient that wins is strictly higher than each that doesn't, among the parties that meet the threshold. Won, tied and undecided seats add up to the district's. Seats are undecided only if no party qualifies. A party never has fewer seats than one with no more votes.
@@ -61,21 +77,25 @@ These hold for every input, in any call that returns. They're about the results 
 - **Safe seats.** However the uncounted ballots fall, a party wins its safe seats outright. That takes the latest report as true, so a correction can still withdraw one. Once no ballot is left, every seat that's won is safe.
 - **The last seat.** Its holders are just the parties with the lowest winning quotient. The gap is the fewest new votes, at least 1, with which any party would meet the threshold and pass that quotient, where it's another party's. The challengers are just the parties that it's enough for.
 - **Totals.** Each party's votes, seats, safe seats and ties are the sums over the districts, every seat is counted once, and a majority is the fewest seats that are more than half.
-- **Changes.** A district is waiting exactly when its seats, safe seats, tie or latest correction differ from what was acknowledged. A review opens with each such district as it stands, each refused line that isn't acknowledged, and nothing else.
-- **Acknowledgements.** One records the chosen changes as the review listed them, and no others. A district that the review didn't list as it now stands stays waiting. A refused line is acknowledged by its text and its place, so another bad line in that place waits too. An acknowledgement only counts once it's saved, and nothing in the feed acknowledges anything.
-- **Snapshots.** One can be made exactly when no change is waiting. `s` reads the feed first, and saves nothing if that fails, unless the feed doesn't exist and nothing has been read from it or acknowledged. The districts, totals and refused lines are all for what it read, and the file's JSON says the same. `s` only reports success once the file is saved.
+- **Blocs.** Unless a report is corrected, a bloc never ends with fewer seats than were called safe, or more than its at most, however ballots and lots fall. That holds in each district and in total. Its seats are its parties' seats, and the tied seats that are left if every other tied party gets one. Once no ballot is left, safe equals seats, and at most is its parties' seats and as many tied seats as they could take. Before a district reports, the figures are 0, 0 and all its seats, and where none of the parties stands they're always 0. The totals are the sums over the districts, and the verdict is the first that applies to them. Its open districts are just those where safe is below at most.
+- **Changes.** A district is waiting exactly when its seats, safe seats, tie or latest correction differ from what was acknowledged. A bloc is waiting exactly when its totals or verdict differ from what was last acknowledged under its name and parties, or if nothing was, from those before any report. A review opens with each such district and bloc as it stands, each refused line that isn't acknowledged, and nothing else.
+- **Acknowledgements.** One records the chosen changes as the review listed them, and no others. A district or bloc that the review didn't list as it now stands stays waiting. A refused line is acknowledged by its text and its place, so another bad line in that place waits too. An acknowledgement only counts once it's saved, and nothing in the feed acknowledges anything.
+- **Snapshots.** One can be made exactly when no change is waiting. `s` reads the feed first, and saves nothing if that fails, unless the feed doesn't exist and nothing has been read from it or acknowledged. The districts, blocs, totals and refused lines are all for what it read, each bloc's totals are the sums of its figures there, and the file's JSON says the same. `s` only reports success once the file is saved.
 - **Files.** The program writes in two places: one saves the acknowledgements, and the other saves a snapshot by a call that never replaces a file.
 
 The proofs take Stet's libraries on trust, including how JSON is read and how files are saved. They stop before the screen, and can't tell whether an editor read what a review listed.
 
 ## What's only tested
 - That the safe bound isn't too cautious while ballots are left. On small districts it's compared with every way that the count could finish, and matches exactly when there's no threshold. Another test checks that counting more ballots never lowers it.
+- The same for a bloc's safe and at most, over every finish and every draw of lots. On larger districts, tests check that they're no more cautious than the parties' own safe seats, and that counting more ballots never lowers safe or raises at most.
+- That blocs change no party's figures, and that each waiting bloc is listed only once.
 - That a last line which isn't JSON is waited for if it stops too soon, and refused if it has a mistake in it.
-- All that's drawn: the tables, the chart, a change's wording and the order of the changes. Generated nights compare the votes, seats, safe seats, ties, last seats and wording with the proved results.
+- All that's drawn: the tables, the chart, the blocs' bars, the overview's majority, a change's wording, and the order of the changes and of a bloc's open districts. Generated nights compare the votes, seats, safe seats, ties, last seats, blocs' figures and wording with the proved results.
 - What each key asks for, such as that `a` means the highlighted change. Generated nights of reports, reviews, snapshots and crashes run through the whole program and are compared with a model, and another test writes the feed while snapshots are saved.
 - That the election has election.json's values, that a valid one is accepted, and the reasons that are given for refusing a file or a line.
 - The files' names, reading the acknowledgements back, and keeping a second screen out.
 - That acknowledgements and snapshots are whole and outlast a crash, a failing disk or a power cut, on a simulated machine.
+- That a report shows within a second with ten blocs, 20 parties and 52 seven-seat districts, in the built program.
 
 ## What's checked at run time
 Ranges, indexes and `require` lines that aren't proved, such as that a count has a figure for each party on the ballot. Nothing proves that the program never panics.
