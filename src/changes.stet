@@ -63,7 +63,11 @@ pub data Acknowledged {
   blocs: Map<BlocKey, BlocCall> = Map(),
 }
 
-pub Acknowledged is Json { is_saved = true }
+// An empty list is left out, so that a build from before blocs can read a file that has none.
+pub Acknowledged is Json {
+  is_saved = true
+  omits_defaults = true
+}
 
 pub fn Acknowledged.call(self, district: Str) -> Call { @calls.get(district) else Call {} }
 

@@ -290,3 +290,7 @@ test "a bloc waits just when its totals or verdict have moved, and says if safe 
 
   expect waiting_on(after, seen: [before, after]).is_empty()
 }
+
+test "with no blocs, the saved acknowledgements don't mention them" {
+  expect not json.encode(all_acknowledged([first])).contains("blocs")
+}
