@@ -1,7 +1,10 @@
 # Notes
 
 ## Open questions
-None. The owner has accepted the nine earlier answers, which are under "Settled by the owner".
+The ticket on leaving out `uncounted` doesn't cover these. Each has the answer that the program gives today.
+1. What if a report with no figure has more votes than the district had ballots? It's refused and put before an editor, and the earlier report stays up. Nothing then says how many ballots are left, and taking it as 0 would call every won seat safe, against rule 3.
+2. What if a report with no figure has no accepted report before it? It's refused too, and stays refused when a figure comes later in the feed.
+3. What if a line that was refused in one of those ways is sent again? It's judged where it now stands, since refused lines play no part. So it's accepted if its votes now fit and its number is still higher than the district's. A copy with a lower number than a correction's never undoes it.
 
 ## Rules that must always hold
 1. Seats go to the highest quotients, compared exactly, and every seat is accounted for once.
@@ -33,6 +36,12 @@ None. The owner has accepted the nine earlier answers, which are under "Settled 
 - Only one screen can use a folder at a time.
 - A list of parties that doesn't fit its column ends in "…". The district's page names them all. If that page is too narrow, it's the quotients that are cut short.
 - Percentages and quotients on the screen are rounded down. If the chart has no room for a mark for each seat, it says "scaled".
+
+### Reports with no figure
+- A report may leave out `uncounted`. The district then has as many ballots in all as in its accepted report before this one in the feed, and the uncounted ones are those that this report hasn't counted. From there on it's treated as if it had given that figure.
+- An `uncounted` that's null, negative or not a whole number is refused. A misspelled one is an unknown field, so that report has no figure.
+- A line with an accepted report's number and votes, and no figure, is a repeat wherever it comes later. So is one that gives the figure that was worked out. One that gives another figure needs a higher number.
+- Figures are worked out afresh from what the feed holds now, so editing or removing a line can change or refuse the later reports that rest on it.
 
 ### Blocs
 - Blocs pool no votes, and change no party's figures. A blank or repeated name, no parties, or an unknown or repeated party stops the program from starting.
