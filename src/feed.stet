@@ -10,12 +10,10 @@ import ./rules { Votes, max_ballots }
 pub type ReportNumber = Int where it >= 1
 
 // A report gives a district's whole count so far, and not what's new since the one before.
-data Line is Json {
-  district: Text,
-  number: ReportNumber,
-  votes: Map<Text, Votes>,
-  uncounted: Votes,
-}
+data Line { district: Text, number: ReportNumber, votes: Map<Text, Votes>, uncounted: Votes? }
+
+// `uncounted` may be left out, but a null is refused.
+Line is Json { null_is_none = false }
 
 // `last_correction` is the number of the district's latest report that contradicted the one before.
 pub data Report { number: ReportNumber, count: Count, last_correction: ReportNumber? = none }
@@ -103,7 +101,10 @@ fn Reader.add(edit self, source: [u8], before: ProofOnly<[[u8]]>) {
 
   position = @positions.get(line.district)
     else fail BadReport { reason: "there's no district {line.district}" }
-  count = line.count(@election.districts[position])
+  votes = line.ballot_votes(@election.districts[position])
+  uncounted = line.uncounted else @work_out_uncounted(position, line, votes)
+  count = Count.of(votes, uncounted)
+    else fail line.refuse("it has over {max_ballots.with_commas()} ballots")
   if @accepted.get((position, line.number)) is some(earlier) {
     if earlier == count { return }
     fail line.refuse("it came before with other figures, and a correction needs a higher number")
@@ -117,15 +118,30 @@ fn Reader.add(edit self, source: [u8], before: ProofOnly<[[u8]]>) {
   @accepted[(position, line.number)] = count
 }
 
+// Returns the figure for a line that gives none. `votes` are the line's.
+fn Reader.work_out_uncounted(self, position: Size, line: Line, votes: [Votes]) -> Votes {
+  // A repeat is compared with its own report, since the district's ballots may have changed since.
+  if @accepted.get((position, line.number)) is some(earlier) { return earlier.uncounted }
+
+  latest = @latest[position]
+    else fail line.refuse("uncounted is missing, and there's no earlier report to work it out from")
+  ballots = latest.count.counted + latest.count.uncounted
+
+  // Nothing says how many are left after too many votes, and 0 would call every won seat safe.
+  Votes.of(ballots - votes.sum()) else fail line.refuse(
+    "uncounted is missing, and it has more votes than report {latest.number}'s "
+      + "{ballots.with_commas()} ballots"
+  )
+}
+
 fn Line.refuse(self, reason: Str) -> BadReport {
   BadReport { reason: "{@district}, report {@number}: {reason}" }
 }
 
-fn Line.count(self, district: District) -> Count {
-  claim succeeds == is_valid_for(district, self)
-  claim if succeeds {
-    result.votes == votes_on(district, self) and result.uncounted == @uncounted
-  }
+// Returns the votes in the order of the district's ballot.
+fn Line.ballot_votes(self, district: District) -> List<Votes> {
+  claim succeeds == names_the_ballot(district, self)
+  claim if succeeds { result == votes_on(district, self) }
 
   for code, _ in @votes {
     if not district.ballot.has(code) { fail @refuse("{code} isn't on the ballot") }
@@ -136,7 +152,7 @@ fn Line.count(self, district: District) -> Count {
     votes.push(@votes.get(code) else fail @refuse("{code} is missing"))
   }
 
-  Count.of(votes, @uncounted) else fail @refuse("it has over {max_ballots.with_commas()} ballots")
+  votes
 }
 
 // Replaces a district's report, and returns true, if this one has a higher number.

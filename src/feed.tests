@@ -1,7 +1,11 @@
 import ./model { count_of }
-import ./samples { isles, north, small_election }
+import ./samples { isles, north, small_election, without_figure }
 
 fn feed_of(lines: [Text]) -> Feed { Feed.parse(small_election(), lines.join("")) }
+
+fn short_north(number: Int, red: Int, green: Int, blue: Int) -> Text {
+  without_figure(north(number, red, green, blue, uncounted: 0))
+}
 
 const first = north(1, 50, 30, 20, uncounted: 100)
 
@@ -27,6 +31,34 @@ test "a second copy of an old report changes nothing" {
   expect feed_of([first, corrected, first, corrected]) == feed_of([first, corrected])
 }
 
+test "a report with no figure has the ballots that it hasn't counted, down to none" {
+  (red, left) = each((0, 150), (50, 100), (149, 1), (150, 0))
+  expect feed_of([first, short_north(2, 60, 30, 20), short_north(3, red, 30, 20)])
+    == feed_of([first, north(2, 60, 30, 20, uncounted: 90), north(3, red, 30, 20, left)])
+}
+
+test "a report with no figure can have the most ballots that a district may" {
+  feed = feed_of([north(1, 0, 0, 0, uncounted: max_ballots), short_north(2, 1, 0, 0)])
+  expect feed.latest[0]?.count == count_of([1, 0, 0], max_ballots - 1)
+}
+
+test "a repeat needs no figure, whatever ballots the district has by then" {
+  lines = [first, short_north(2, 60, 30, 20), north(3, 5, 5, 5, uncounted: each(0, 500))]
+  repeat = each(without_figure(first), lines[1], north(2, 60, 30, 20, uncounted: 90))
+  expect feed_of([lines.join(""), repeat]) == feed_of(lines)
+}
+
+test "a line that was refused for want of a figure counts if it's sent again in time" {
+  early = short_north(2, 60, 30, 20)
+  expect feed_of([early, first]).latest[0]?.number == 1
+  expect feed_of([early, first, early]).latest[0]?.count == count_of([60, 30, 20], 90)
+
+  corrected = north(3, 40, 30, 20, uncounted: 100)
+  late = feed_of([early, first, corrected, early])
+  expect late.latest == feed_of([first, corrected]).latest
+  expect late.refusals.map(refusal => refusal.line) == [1, 4]
+}
+
 test "a bad line is listed, and the rest still count" {
   second = north(2, 60, 30, 20, uncounted: 90)
   third = north(3, 70, 30, 20, uncounted: 80)
@@ -41,7 +73,23 @@ test "a bad line is listed, and the rest still count" {
     (third.replace("70", "-70"), `"votes.*": must be`),
     (third.replace("70", "70.5"), `"votes.*": must be`),
     (third.replace("70", "999999999999"), "it has over 1,000,000,000,000 ballots"),
-    (third.replace("uncounted", "left"), "uncounted"),
+    (third.replace("80", "null"), `"uncounted": is null`),
+    (third.replace("80", "-1"), `"uncounted": must be 0 to 1000000000000`),
+    (third.replace("80", "80.5"), `"uncounted": must be a whole number`),
+    (third.replace("80", `"80"`), `"uncounted": must be a whole number`),
+    (second.replace("60", "999999999999"), "it has over 1,000,000,000,000 ballots"),
+    (short_north(1, 50, 30, 20), "North, report 1: it came after a report with a higher number"),
+    (short_north(2, 61, 30, 20), "North, report 2: it came before with other figures"),
+    (short_north(2, 600, 30, 20), "North, report 2: it came before with other figures"),
+    (
+      short_north(3, 151, 30, 20),
+      "North, report 3: uncounted is missing, and it has more votes than report 2's 200 ballots",
+    ),
+    (short_north(3, max_ballots, max_ballots, 0), "more votes than report 2's 200 ballots"),
+    (
+      isles(1, 7, 9, uncounted: 4).replace("uncounted", "left"),
+      "Isles, report 1: uncounted is missing, and there's no earlier report to work it out from",
+    ),
     (Text("hello\n"), ""),
   )
   other = isles(1, 7, 9, uncounted: 4)

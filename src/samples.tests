@@ -33,6 +33,9 @@ pub fn isles(number: Int, red: Int, blue: Int, uncounted: Int) -> Text {
   "\{\"district\": \"Isles\", \"number\": {number}, \"votes\": {votes}, \"uncounted\": {uncounted}}\n"
 }
 
+// Returns a report's line with its `uncounted` left out.
+pub fn without_figure(line: Str) -> Text { "{line.cut_text(`, "uncounted"`).0}}\n" }
+
 pub fn board_after(lines: [Text]) -> Board { Board.new(small_election()).with_feed(lines.join("")) }
 
 pub type Tens = Int where 0 <= it <= 6

@@ -23,11 +23,13 @@ spec fn has_read(reader: Reader, lines: [[u8]]) -> Bool {
 
 proof fn last_accepted_is_highest(district: District, lines: [[u8]]) {
   claim if accepted_reports(district, lines).last() is some(last) {
-    any text in lines { report_on(district, text) == last }
+    any text in lines {
+      report_on(district, text) is some(written) and states(written, last)
+    }
   }
 
-  claim every text in lines {
-    if report_on(district, text) is some(sent) {
+  claim every index in 0..lines.size {
+    if report_at(district, lines, index) is some(sent) {
       sent.number <= (accepted_reports(district, lines).last()?.number else 0)
     }
   }

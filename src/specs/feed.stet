@@ -2,16 +2,21 @@
 part of feed
 
 // A report as a line gives it, with its votes in the order of the district's ballot.
+spec data Written { number: Int, votes: List<Votes>, uncounted: Votes? }
+
+// A report with its uncounted ballots, whether they were given or worked out.
 spec data Sent { number: Int, votes: List<Votes>, uncounted: Int }
 
 // Returns the report that a line of the feed has for a district, if it has a valid one.
-spec fn report_on(district: District, text: [u8]) -> Sent? {
-  claim if result is some(sent) { sent.number >= 1 and sent.votes.size == district.ballot.size }
+spec fn report_on(district: District, text: [u8]) -> Written? {
+  claim if result is some(written) {
+    written.number >= 1 and written.votes.size == district.ballot.size
+  }
 
   if text.size > Size.max_items() or text.trim().is_empty() { return none }
   if json.decode_strict<Line>(text, ignores_unknown_names: true) returns line {
     if line.district == district.name and is_valid_for(district, line) {
-      return Sent {
+      return Written {
         number: line.number,
         votes: votes_on(district, line),
         uncounted: line.uncounted,
@@ -26,10 +31,34 @@ spec fn votes_on(district: District, line: Line) -> List<Votes> {
   district.ballot.map(code => line.votes.get(code) else Votes(0))
 }
 
-spec fn is_valid_for(district: District, line: Line) -> Bool {
+spec fn names_the_ballot(district: District, line: Line) -> Bool {
   every code, _ in line.votes { district.ballot.has(code) }
     and every code in district.ballot { line.votes.has(code) }
-    and votes_on(district, line).sum() + line.uncounted <= max_ballots
+}
+
+spec fn is_valid_for(district: District, line: Line) -> Bool {
+  names_the_ballot(district, line)
+    and votes_on(district, line).sum() + (line.uncounted else 0) <= max_ballots
+}
+
+// Returns a report with the figure that it gives, or else with the ballots of the one `before` it
+// that it hasn't counted. It has none if there's no such report, or too few ballots for its votes.
+spec fn completed(written: Written, before: Sent?) -> Sent? {
+  if written.uncounted is some(given) {
+    return Sent { number: written.number, votes: written.votes, uncounted: given }
+  }
+
+  earlier = before else return none
+  left = earlier.votes.sum() + earlier.uncounted - written.votes.sum()
+  if left < 0 { return none }
+  Sent { number: written.number, votes: written.votes, uncounted: left }
+}
+
+// Whether a line has a report's number and votes, and either its figure or none.
+spec fn states(written: Written, sent: Sent) -> Bool {
+  written.number == sent.number
+    and written.votes == sent.votes
+    and if written.uncounted is some(given) { given == sent.uncounted }
 }
 
 // Returns a district's reports that had a higher number than any before them. The last one stands.
@@ -41,8 +70,16 @@ spec fn accepted_reports(district: District, lines: [[u8]]) -> [Sent] {
 
   text = lines.last() else return []
   before = accepted_reports(district, lines[..lines.size - 1])
-  sent = report_on(district, text) else return before
+  written = report_on(district, text) else return before
+  sent = completed(written, before.last()) else return before
   if sent.number > (before.last()?.number else 0) { before + [sent] } else { before }
+}
+
+// Returns the report that the line at `index` has for a district, given the lines before it.
+spec fn report_at(district: District, lines: [[u8]], index: Int) -> Sent? {
+  if index < 0 or index >= lines.size { return none }
+  written = report_on(district, lines[index]) else return none
+  completed(written, accepted_reports(district, lines[..index]).last())
 }
 
 // Whether a party has lost votes, or the district has more ballots than it allowed for.
@@ -69,11 +106,12 @@ spec fn is_last_of(reports: [Sent], latest: Report?) -> Bool {
     and report.last_correction == last_correction_in(reports)
 }
 
-// Whether the last line is blank, or is a report that was accepted, or is an exact repeat of one.
+// Whether the last line is blank, or is a report that was accepted, or is a repeat of one.
 spec fn ends_well(election: Election, lines: [[u8]]) -> Bool {
   text = lines.last() else return true
   text.trim().is_empty() or any district in election.districts {
-    report_on(district, text) is some(sent) and accepted_reports(district, lines).has(sent)
+    report_on(district, text) is some(written)
+      and any sent in accepted_reports(district, lines) { states(written, sent) }
   }
 }
 
@@ -114,17 +152,18 @@ pub spec fn is_feed_of(election: Election, lines: [[u8]], feed: Feed) -> Bool {
 }
 
 // A district's figures are those of one line, so nothing is ever added twice, and no line has a
-// valid report for it with a higher number.
+// valid report for it with a higher number, unless that had no figure and none could be worked out.
 pub proof fn highest_number_stands(election: Election, lines: [[u8]], feed: Feed, at: Size) {
   require is_feed_of(election, lines, feed), at < election.districts.size
   claim if feed.latest[at] is some(report) {
     any text in lines {
-      report_on(election.districts[at], text) == as_sent(report.number, report.count)
+      report_on(election.districts[at], text) is some(written)
+        and states(written, as_sent(report.number, report.count))
     }
   }
 
-  claim every text in lines {
-    if report_on(election.districts[at], text) is some(sent) {
+  claim every index in 0..lines.size {
+    if report_at(election.districts[at], lines, index) is some(sent) {
       feed.latest[at] is some(report) and report.number >= sent.number
     }
   }
@@ -132,23 +171,24 @@ pub proof fn highest_number_stands(election: Election, lines: [[u8]], feed: Feed
   last_accepted_is_highest(election.districts[at], lines)
 }
 
-// A copy of any earlier line changes no district's report, so it never undoes a correction.
+// A copy of an earlier line changes no district's report, so it never undoes a correction. The one
+// exception was refused for want of a figure, and has a higher number than the report that stands.
 pub proof fn late_copy_changes_nothing(
   election: Election,
   lines: [[u8]],
   feed: Feed,
-  repeat: [u8],
+  index: Size,
   after: Feed,
+  at: Size,
 ) {
-  require is_feed_of(election, lines, feed), lines.has(repeat)
-  require is_feed_of(election, lines + [repeat], after)
-  claim after.latest == feed.latest
+  require is_feed_of(election, lines, feed), index < lines.size
+  require is_feed_of(election, lines + [lines[index]], after), at < election.districts.size
+  claim after.latest[at] == feed.latest[at]
+    or (report_on(election.districts[at], lines[index]) is some(written)
+      and report_at(election.districts[at], lines, index) is none
+      and written.number > (feed.latest[at]?.number else 0))
 
-  prove every district in election.districts {
-    accepted_reports(district, lines + [repeat]) == accepted_reports(district, lines)
-  } by {
-    last_accepted_is_highest(district, lines)
-  }
+  last_accepted_is_highest(election.districts[at], lines)
 }
 
 // However many lines are added, a district's count is one that its safe seats allowed for, unless
