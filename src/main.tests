@@ -6,11 +6,13 @@ import server/scenarios {
   write_file,
 }
 import tasks
-import ./bloc_samples { Town, TownReport, harbour_report, town_lines, two_districts }
+import ./bloc_samples {
+  Town, TownReport, centre, harbour, harbour_report, town_lines, two_districts,
+}
 import ./blocs { BlocResult }
 import ./board { Board }
-import ./results { DistrictResult }
-import ./samples { AnyReport, board_after, election_json, north }
+import ./results { DistrictResult, Progress }
+import ./samples { AnyReport, board_after, election_json, north, without_figure }
 
 fn with_folder(scene: fn()) {
   scenarios.run(main, autostart: false, files: [("night/election.json", election_json)], scene)
@@ -449,5 +451,132 @@ test "over a whole night, a snapshot is saved just when an editor has seen its b
     }
 
     expect not published.is_empty()
+  })
+}
+
+fn short_report(number: Int, votes: [Int; 3]) -> Text {
+  without_figure(harbour_report(number, uncounted: 0, votes: votes))
+}
+
+// Starts with Harbour's first report acknowledged. It has 110 votes and 20 uncounted.
+fn start_harbour(town: Town = Town { blocs: [centre] }) -> HostProcess {
+  write_file(feed_path, harbour_report(1, uncounted: 20))
+  program = start_town(town)
+  press(program, "cA", "No changes waiting")
+  program
+}
+
+// Acknowledges everything, and returns the snapshot that's then saved.
+fn publish(program: HostProcess) -> SavedSnapshot {
+  _ = tasks.sleep(600ms)
+  press(program, "cAs", "Saved snapshots/")
+  saved_snapshots().last() else panic("it was saved")
+}
+
+fn seats_and_safe(district: DistrictResult) -> List<(Int, Int)> {
+  district.parties.map(own => (Int(own.seats), Int(own.safe)))
+}
+
+test "a report with no figure can move a bloc alone, and is saved with its figure" with scenarios {
+  with_folder(() => {
+    program = start_harbour()
+    io.append_lines(feed_path, short_report(2, [48, 32, 40]))
+    wait_for(program, "1 change waiting")
+    press(program, "\r", "Report 2: 120 counted, at most 10 uncounted.")
+    press(program, "c", "1 change to review")
+    expect screen(program).contains("Bloc Centre")
+
+    saved = publish(program)
+    expect saved.districts[0].report
+      == Progress { number: 2, last_correction: none, counted: 120, uncounted: 10 }
+    expect seats_and_safe(saved.districts[0]) == [(2, 2), (1, 1), (2, 1)]
+    expect outlooks(saved.blocs) == ["3/3/3 safe majority"]
+  })
+}
+
+test "reports with no figure finish a count, and a late copy of one is ignored" with scenarios {
+  with_folder(() => {
+    var program = start_harbour()
+    second = short_report(2, [48, 32, 40])
+    io.append_lines(feed_path, second)
+    wait_for(program, "1 change waiting")
+    press(program, "cA", "No changes waiting")
+
+    io.append_lines(feed_path, short_report(3, [52, 35, 43]))
+    wait_for(program, "100%")
+    wait_for(program, "● 5 safe")
+    press(program, "cA", "No changes waiting")
+
+    io.append_lines(feed_path, second)
+    if each(false, true) {
+      program.signal(:kill)
+      _ = program.wait_for_exit(1s)
+      program = start_town(Town { blocs: [centre] })
+    }
+
+    _ = tasks.sleep(1s)
+    expect screen(program).contains("No changes waiting")
+    expect publish(program).districts[0].report
+      == Progress { number: 3, last_correction: none, counted: 130, uncounted: 0 }
+  })
+}
+
+test "a figure that's given sets the ballots for the reports after it" with scenarios {
+  with_folder(() => {
+    program = start_harbour()
+    io.append_lines(feed_path, harbour_report(2, uncounted: 4, votes: [48, 30, 42]))
+    io.append_lines(feed_path, short_report(3, [49, 31, 43]))
+    expect publish(program).districts[0].report
+      == Progress { number: 3, last_correction: none, counted: 123, uncounted: 1 }
+  })
+}
+
+test "a correction with no figure can withdraw a safe seat" with scenarios {
+  with_folder(() => {
+    program = start_harbour()
+    io.append_lines(feed_path, short_report(2, [40, 29, 37]))
+    wait_for(program, "SAFE SEAT WITHDRAWN")
+    press(program, "c", "Harbour  SAFE SEAT WITHDRAWN")
+    expect screen(program).contains("corrected by report 2; ASH safe 2→1")
+
+    saved = publish(program)
+    expect saved.districts[0].report
+      == Progress { number: 2, last_correction: 2, counted: 106, uncounted: 24 }
+    expect outlooks(saved.blocs) == ["3/2/4 majority for now"]
+  })
+}
+
+test "other districts and refused lines play no part in a figure" with scenarios {
+  with_folder(() => {
+    program =
+      start_harbour(Town { districts: [harbour, `{"name": "Hill", "seats": 3}`], blocs: [centre] })
+    hill_report = harbour_report(1, uncounted: 500, votes: [10, 10, 5]).replace("Harbour", "Hill")
+    refused = harbour_report(2, uncounted: 0).replace("OAK", "FIR")
+    io.append_lines(feed_path, hill_report + refused + short_report(3, [48, 32, 40]))
+    wait_for(program, "2 of 2 districts")
+    press(program, "c", "Harbour, report 2: FIR isn't on the ballot")
+    expect publish(program).districts[0].report
+      == Progress { number: 3, last_correction: none, counted: 120, uncounted: 10 }
+  })
+}
+
+test "a bad figure, or too many votes with none, is refused and calls no seat" with scenarios {
+  with_folder(() => {
+    program = start_harbour()
+    for figure in ["null", "-1", `"10"`] {
+      line = harbour_report(2, uncounted: 10, votes: [48, 32, 40])
+      io.append_lines(feed_path, line.replace("10", figure))
+    }
+
+    io.append_lines(feed_path, short_report(2, [52, 35, 44]))
+    wait_for(program, "4 changes waiting")
+    press(program, "c", "4 changes to review")
+    expect screen(program).count("refused: ") == 4
+
+    saved = publish(program)
+    expect saved.districts[0].report
+      == Progress { number: 1, last_correction: none, counted: 110, uncounted: 20 }
+    expect seats_and_safe(saved.districts[0]) == [(2, 2), (1, 1), (2, 1)]
+    expect outlooks(saved.blocs) == ["3/2/3 majority for now"]
   })
 }
