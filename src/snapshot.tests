@@ -1,6 +1,6 @@
 import ./bloc_samples { TownReport, harbour_report, town_lines, two_districts }
-import ./changes { Acknowledged }
-import ./samples { AnyReport, board_after, isles }
+import ./changes { Acknowledged, pending }
+import ./samples { AnyReport, Tens, board_after, isles, without_figure }
 
 const evening = Moment.from_ms(1_799_355_845_060)
 
@@ -90,4 +90,55 @@ test "a bloc's saved totals are the sums of its saved districts" (reports: List<
         none => "out of reach"
       }
   }
+}
+
+// Few numbers and votes make repeats, conflicts and late reports common.
+type FewNumbers = Int where 1 <= it <= 6
+type FewTens = Int where 0 <= it <= 2
+
+data MixedReport { is_harbour: Bool, number: FewNumbers, votes: [FewTens; 2], uncounted: Tens? }
+
+fn MixedReport.counted(self) -> Int { 10 * (@votes[0] + @votes[1]) }
+
+fn MixedReport.line_with(self, uncounted: Int) -> Text {
+  line = harbour_report(@number, uncounted, [10 * @votes[0], 0, 10 * @votes[1]])
+  if @is_harbour { line } else { line.replace("Harbour", "Hill").replace(`"ELM": 0, `, "") }
+}
+
+// Does the desk's subtraction by hand. Where there's no figure to be had, it gives a negative one.
+fn figure_by_hand(report: MixedReport, accepted: [(MixedReport, Int)]) -> Int {
+  if report.uncounted is some(tens) { return 10 * tens }
+  own = accepted.filter(((was, _)) => was.is_harbour == report.is_harbour)
+  for (was, figure) in own {
+    if was.number == report.number and was.votes == report.votes { return figure }
+  }
+
+  (last, figure) = own.last() else return -1
+  last.counted() + figure - report.counted()
+}
+
+test "leaving figures out changes nothing from working them out by hand" (
+  reports: List<MixedReport>,
+) {
+  var accepted = List<(MixedReport, Int)>(), as_sent = List<Text>(), by_hand = List<Text>()
+  for report in reports {
+    figure = figure_by_hand(report, accepted)
+    line = report.line_with(figure)
+    by_hand.push(line)
+    as_sent.push(if report.uncounted is none { without_figure(line) } else { line })
+
+    is_newest =
+      accepted.all(((was, _)) => was.is_harbour != report.is_harbour or was.number < report.number)
+    if figure >= 0 and is_newest { accepted.push((report, figure)) }
+  }
+
+  (short, full) = (two_districts().board(as_sent), two_districts().board(by_hand))
+  expect pending(short, Acknowledged {}).filter(change => change is not :refusal(_))
+    == pending(full, Acknowledged {}).filter(change => change is not :refusal(_))
+
+  // The same lines are refused, though not always in the same words.
+  (saved, expected) = (snapshot_of(short), snapshot_of(full))
+  expect saved.refused_lines.map(refused => refused.line)
+    == expected.refused_lines.map(refused => refused.line)
+  expect Snapshot { ..saved, refused_lines: [] } == Snapshot { ..expected, refused_lines: [] }
 }
