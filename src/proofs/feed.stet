@@ -51,3 +51,13 @@ proof fn accepted_reports_grow(district: District, lines: [[u8]], added: [[u8]])
     accepted_reports_grow(district, lines, fewer)
   }
 }
+
+proof fn same_reports_go_on_alike(district: District, one: [[u8]], other: [[u8]], added: [[u8]]) {
+  require accepted_reports(district, one) == accepted_reports(district, other)
+  decreases added.size
+  claim accepted_reports(district, one + added) == accepted_reports(district, other + added)
+
+  if added.size > 0 {
+    same_reports_go_on_alike(district, one, other, added[..added.size - 1])
+  }
+}

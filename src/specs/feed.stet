@@ -210,3 +210,74 @@ pub proof fn no_correction_is_missed(
 
   accepted_reports_grow(election.districts[at], lines, added)
 }
+
+// A report with no figure is accepted just when it's newer and its votes fit the district's
+// ballots. It never makes a ballot vanish, which could call a seat safe too soon, and never adds
+// one.
+pub proof fn no_figure_keeps_the_ballots(
+  election: Election,
+  lines: [[u8]],
+  feed: Feed,
+  text: [u8],
+  after: Feed,
+  at: Size,
+) {
+  require is_feed_of(election, lines, feed), is_feed_of(election, lines + [text], after)
+  require at < election.districts.size
+  claim if report_on(election.districts[at], text) is some(written) and written.uncounted is none {
+    if feed.latest[at] is some(was)
+        and written.number > was.number
+        and written.votes.sum() <= was.count.counted + was.count.uncounted {
+      after.latest[at] is some(now)
+        and now.number == written.number
+        and now.count.votes == written.votes
+        and now.count.counted + now.count.uncounted == was.count.counted + was.count.uncounted
+    } else {
+      after.latest[at] == feed.latest[at]
+    }
+  }
+}
+
+// Whatever lines come `later`, a district's report is the same as if `short` had given the figure
+// that was worked out for it, as `full` does.
+pub proof fn worked_out_is_as_given(
+  election: Election,
+  before: [[u8]],
+  short: [u8],
+  full: [u8],
+  later: [[u8]],
+  feed: Feed,
+  given: Feed,
+  at: Size,
+) {
+  require is_feed_of(election, before + [short] + later, feed)
+  require is_feed_of(election, before + [full] + later, given), at < election.districts.size
+  require report_at(election.districts[at], before + [short], before.size) is some(sent)
+    and report_on(election.districts[at], full) is some(written)
+    and written.uncounted is not none
+    and states(written, sent)
+  claim feed.latest[at] == given.latest[at]
+
+  same_reports_go_on_alike(election.districts[at], before + [short], before + [full], later)
+}
+
+// A line with an accepted report's number and votes, and no figure, is ignored wherever it comes.
+pub proof fn repeat_needs_no_figure(
+  election: Election,
+  lines: [[u8]],
+  feed: Feed,
+  repeat: [u8],
+  after: Feed,
+  at: Size,
+) {
+  require is_feed_of(election, lines, feed), is_feed_of(election, lines + [repeat], after)
+  require at < election.districts.size
+  require report_on(election.districts[at], repeat) is some(written)
+    and written.uncounted is none
+    and any sent in accepted_reports(election.districts[at], lines) {
+      sent.number == written.number and sent.votes == written.votes
+    }
+
+  claim after.latest[at] == feed.latest[at]
+  claim unusable_lines(election, lines + [repeat]) == unusable_lines(election, lines)
+}
