@@ -83,14 +83,18 @@ fn save_election(party_count: Size, seats: [Int]) {
   )
 }
 
-// Returns 20 reports for each district.
-fn twenty_rounds(party_count: Size, district_count: Size) -> Text {
+// Returns 20 reports for each district. With an `only_figure`, just the first gives `uncounted`.
+fn twenty_rounds(party_count: Size, district_count: Size, only_figure: Int? = none) -> Text {
   var feed = ""
   for number in 1..=20 {
     votes = List
       .filled_by(party_count, party => "\"P{party}\":{number * (party + 1) * 29_000_003}")
       .join(",")
-    rest = "\"number\":{number},\"votes\":\{{votes}},\"uncounted\":250000000000"
+    var rest = "\"number\":{number},\"votes\":\{{votes}}"
+    if number == 1 or only_figure is none {
+      rest.add(",\"uncounted\":{only_figure else 250_000_000_000}")
+    }
+
     for at in 0..district_count { feed.add("\{\"district\":\"D{at}\",{rest}}\n") }
   }
 
@@ -121,6 +125,16 @@ fn play_large_election() {
   if running.publish() != 1000 + 499 * 20 { panic("the large snapshot is wrong") }
 }
 
+// The same election, with each figure after a district's first worked out from the one before.
+fn play_large_election_with_one_figure() {
+  save_election(50, List.filled_by(500, at => if at == 0 { 1000 } else { 20 }))
+  io.save("night/reports.jsonl", twenty_rounds(50, 500, only_figure: 950_000_000_000))
+  var running = start()
+  running.press("", "500 of 500 districts")
+  running.press("\r", "Report 20: 739,500,076,500 counted, at most 247,474,927,325 uncounted.")
+  if running.publish() != 1000 + 499 * 20 { panic("the snapshot with one figure is wrong") }
+}
+
 fn main() {
   io.make_folders("night")
   play_demo()
@@ -130,4 +144,7 @@ fn main() {
   io.remove_tree("night")
   io.make_folders("night")
   play_large_election()
+  io.remove_tree("night")
+  io.make_folders("night")
+  play_large_election_with_one_figure()
 }
