@@ -26,7 +26,7 @@ The ticket on leaving out `uncounted` doesn't cover these. Each has the answer t
 - A change is a difference from what was last acknowledged in a district's seats, safe seats, tie or latest correction, or in a bloc's totals or verdict. Votes that move none of those need no acknowledgement.
 - "SAFE SEAT WITHDRAWN" means that a party has fewer safe seats in a district than were acknowledged, or that a bloc has a lower safe total. Such changes are listed first. Otherwise districts come first, then blocs, then refused lines.
 - A review lists the changes as they were when it was opened. `A` acknowledges that whole list, including any part that's scrolled out of sight.
-- A line that can't be used is refused, and has to be acknowledged like a change. That includes a report that first arrives after a higher number. If the line's text, place or reason changes, it has to be acknowledged again. An exact repeat of an accepted report is ignored, and so are blank lines and a report's unknown fields.
+- A line that can't be used is refused, and has to be acknowledged like a change. That includes a report that first arrives after a higher number. If the line's text, place or reason changes, it has to be acknowledged again. A repeat of an accepted report is ignored, and so are blank lines and a report's unknown fields.
 - A last line with no newline is waited for if it's JSON that stops too soon. One that has a mistake in it is refused at once.
 - The screen shows what the feed holds now, so editing or removing a line takes effect. If the feed can't be read, or vanishes, the last figures stay up with a warning, and no snapshot can be saved.
 - A missing feed is only taken for one that's yet to come if this run has read nothing from it and nothing has ever been acknowledged. So after a rehearsal, remove acknowledged.json too.

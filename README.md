@@ -53,6 +53,12 @@ This builds the program and plays an invented night, a report a second. Watch fo
 
 `votes` is the whole count so far, for every party on the ballot. `uncounted` is an upper limit on the ballots still to come. A report replaces the district's earlier one, so give an update or a correction a higher `number`.
 
+Once a district has reported, its later reports can leave out `uncounted`:
+
+    {"district": "Hill", "number": 2, "votes": {"ASH": 4500, "OAK": 2000}}
+
+The district then has as many ballots in all as in its accepted report before this one, here 6,800, so 300 are uncounted. That figure is shown and saved like any other. The line is refused if there's no such report, or if it has more votes than that many ballots, so send it again with `uncounted`. A line with an accepted report's number and votes, and no figure, is a repeat and is ignored.
+
 The program writes **acknowledged.json**, and a JSON file in **snapshots/** for each snapshot, named by its time in UTC. A snapshot has the totals, each district's result and report number, and the lines that were refused. Its `blocs` has each bloc's `name`, `parties`, `seats`, `safe`, `at_most` and `verdict`, and under `districts` the `name`, `seats`, `safe` and `at_most` of every district.
 
 ## Blocs
@@ -70,7 +76,8 @@ The verdict is "safe majority" if safe reaches the majority, "majority for now" 
 These hold for every input, in any call that returns. They're about the results and totals that the screen is drawn from, and that a snapshot holds. src/law.stet and src/specs/ have the terms that the claims use.
 
 - **The election.** No two parties share a code, and no two districts a name. A ballot lists known parties, each once, and each district has the election's method and threshold. No two blocs share a name, and each lists one or more known parties, each once.
-- **Reports.** A district's figures are those of one line of the feed, the first valid report with its highest number. A copy of an earlier line changes no district. Every line that isn't blank, accepted or an exact repeat of an accepted one is listed as refused, and no other is. The exception is a last line that isn't JSON yet, which may be waited for.
+- **Reports.** A district's figures are those of one line of the feed, the first valid report with its highest number. A copy of an earlier line changes no district, unless that line had no figure, none could be worked out, and its number is still higher than the district's. Every line that isn't blank, accepted or a repeat of an accepted one is listed as refused, and no other is. The exception is a last line that isn't JSON yet, which may be waited for.
+- **Reports with no figure.** One that's otherwise valid is accepted exactly when it has a higher number than the district's accepted report before it, and no more votes than that report had ballots. The district then has just as many ballots as before. Whatever lines follow, the report that its results are worked out from is the same as if the line had given that figure. A line with an accepted report's number and votes, and no figure, changes nothing and isn't refused.
 - **Corrections.** A report is marked as one exactly when a party's votes fall, or the counted and uncounted ballots add up to more than in the district's accepted report before it in the feed. However many lines are added, a district's count is one that its safe seats allowed for, unless it shows a new correction.
 - **Seats.** Each party's votes and seats stand under its own code. In a district, each quotient that wins is strictly higher than each that doesn't, among the parties that meet the threshold. Won, tied and undecided seats add up to the district's. Seats are undecided only if no party qualifies. A party never has fewer seats than one with no more votes.
 - **Ties.** Seats are tied only if more parties are exactly level than there are seats for, and the tie names just those parties. Parties with equal votes have equal seats, and a tie names both or neither.
@@ -89,6 +96,7 @@ The proofs take Stet's libraries on trust, including how JSON is read and how fi
 - That the safe bound isn't too cautious while ballots are left. On small districts it's compared with every way that the count could finish, and matches exactly when there's no threshold. Another test checks that counting more ballots never lowers it.
 - The same for a bloc's safe and at most, over every finish and every draw of lots. On larger districts, tests check that they're no more cautious than the parties' own safe seats, and that counting more ballots never lowers safe or raises at most.
 - That blocs change no party's figures, and that each waiting bloc is listed only once.
+- That an `uncounted` that's null, negative or not a whole number is refused. Generated feeds also check that leaving figures out gives the same changes and snapshot as working them out by hand, apart from the reasons for refused lines.
 - That a last line which isn't JSON is waited for if it stops too soon, and refused if it has a mistake in it.
 - All that's drawn: the tables, the chart, the blocs' bars, the overview's majority, a change's wording, and the order of the changes and of a bloc's open districts. Generated nights compare the votes, seats, safe seats, ties, last seats, blocs' figures and wording with the proved results.
 - What each key asks for, such as that `a` means the highlighted change. Generated nights of reports, reviews, snapshots and crashes run through the whole program and are compared with a model, and another test writes the feed while snapshots are saved.
