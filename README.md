@@ -73,22 +73,23 @@ A seat that can only pass between allies is safe for neither, but safe for the p
 The verdict is "safe majority" if safe reaches the majority, "majority for now" if seats does, "within reach" if at most does, and otherwise "out of reach". With a threshold, safe and at most may be cautious while ballots are left. A bloc whose totals or verdict have moved is a change, and has to be acknowledged before a snapshot.
 
 ## What's proved
-These hold for every input, in any call that returns. They're about the results and totals that the screen is drawn from, and that a snapshot holds. src/law.stet and src/specs/ have the terms that the claims use.
+These hold for every input, in any call that returns. They're about the results and totals that the screen is drawn from, and that a snapshot holds, for the feed as it was last read. src/law.stet and src/specs/ have the terms that the claims use.
 
 - **The election.** No two parties share a code, and no two districts a name. A ballot lists known parties, each once, and each district has the election's method and threshold. No two blocs share a name, and each lists one or more known parties, each once.
-- **Reports.** A district's figures are those of one line of the feed, the first valid report with its highest number. A copy of an earlier line changes no district, unless that line had no figure, none could be worked out, and its number is still higher than the district's. Every line that isn't blank, accepted or a repeat of an accepted one is listed as refused, and no other is. The exception is a last line that isn't JSON yet, which may be waited for.
-- **Reports with no figure.** One that's otherwise valid is accepted exactly when it has a higher number than the district's accepted report before it, and no more votes than that report had ballots. The district then has just as many ballots as before. Whatever lines follow, the report that its results are worked out from is the same as if the line had given that figure. A line with an accepted report's number and votes, and no figure, changes nothing and isn't refused.
-- **Corrections.** A report is marked as one exactly when a party's votes fall, or the counted and uncounted ballots add up to more than in the district's accepted report before it in the feed. However many lines are added, a district's count is one that its safe seats allowed for, unless it shows a new correction.
+- **Reports.** A valid report that gives `uncounted` is accepted exactly when its number is higher than any accepted for that district before. A district's figures are those of its last accepted report alone. A copy of an earlier line changes no district, except that a line whose `uncounted` couldn't be worked out is judged again. Every line that isn't blank, accepted or a repeat of an accepted one is listed as refused, and no other is. Only a last line that isn't JSON yet may be waited for instead.
+- **Reports with no figure for `uncounted`.** One that's otherwise valid is accepted exactly when it has a higher number than the district's accepted report before it, and no more votes than that report had ballots. The district then has just as many ballots as before. Whatever lines follow, the district's count is the same as if the line had given that figure. A line with an accepted report's number and votes, and no figure, changes nothing and isn't refused.
+- **Corrections.** A report is marked as one exactly when a party's votes fall, or the counted and uncounted ballots add up to more than in the district's accepted report before it in the feed. However many whole lines are added, a district either shows a new correction, or has a count that its uncounted ballots could have led to.
 - **Seats.** Each party's votes and seats stand under its own code. In a district, each quotient that wins is strictly higher than each that doesn't, among the parties that meet the threshold. Won, tied and undecided seats add up to the district's. Seats are undecided only if no party qualifies. A party never has fewer seats than one with no more votes.
 - **Ties.** Seats are tied only if more parties are exactly level than there are seats for, and the tie names just those parties. Parties with equal votes have equal seats, and a tie names both or neither.
-- **Safe seats.** However the uncounted ballots fall, a party wins its safe seats outright. That takes the latest report as true, so a correction can still withdraw one. Once no ballot is left, every seat that's won is safe.
-- **The last seat.** Its holders are just the parties with the lowest winning quotient. The gap is the fewest new votes, at least 1, with which any party would meet the threshold and pass that quotient, where it's another party's. The challengers are just the parties that it's enough for.
+- **Safe seats.** However the uncounted ballots fall, a party wins its safe seats outright. That takes the last accepted report as true, with its `uncounted`, whether given or worked out. So a correction can still withdraw a safe seat, and a refused line doesn't, whatever it says. Once no ballot is left, every seat that's won is safe.
+- **The last seat.** Its holders are just the parties with the lowest winning quotient. The gap is the fewest new votes with which another party would meet the threshold and pass a holder's quotient, and is at least 1. The challengers are just the parties that the gap is enough for.
 - **Totals.** Each party's votes, seats, safe seats and ties are the sums over the districts, every seat is counted once, and a majority is the fewest seats that are more than half.
-- **Blocs.** Unless a report is corrected, a bloc never ends with fewer seats than were called safe, or more than its at most, however ballots and lots fall. That holds in each district and in total. Its seats are its parties' seats, and the tied seats that are left if every other tied party gets one. Once no ballot is left, safe equals seats, and at most is its parties' seats and as many tied seats as they could take. Before a district reports, the figures are 0, 0 and all its seats, and where none of the parties stands they're always 0. The totals are the sums over the districts, and the verdict is the first that applies to them. Its open districts are just those where safe is below at most.
+- **Blocs' limits.** Unless a report is corrected, a bloc never ends with fewer seats than were called safe, or more than its at most, however ballots and lots fall. That holds in each district and in total.
+- **Blocs' figures.** In a district, a bloc's seats are its parties' seats, and the tied seats that are left if every other tied party gets one. Once no ballot is left, safe equals seats, and at most is its parties' seats and as many tied seats as they could take. Before a district reports, the figures are 0, 0 and all its seats, and where none of the parties stands they're always 0. The totals are the sums over the districts, and the verdict is the first that applies to them. Its open districts are just those where safe is below at most.
 - **Changes.** A district is waiting exactly when its seats, safe seats, tie or latest correction differ from what was acknowledged. A bloc is waiting exactly when its totals or verdict differ from what was last acknowledged under its name and parties, or if nothing was, from those before any report. A review opens with each such district and bloc as it stands, each refused line that isn't acknowledged, and nothing else.
 - **Acknowledgements.** One records the chosen changes as the review listed them, and no others. A district or bloc that the review didn't list as it now stands stays waiting. A refused line is acknowledged by its text and its place, so another bad line in that place waits too. An acknowledgement only counts once it's saved, and nothing in the feed acknowledges anything.
-- **Snapshots.** One can be made exactly when no change is waiting. `s` reads the feed first, and saves nothing if that fails, unless the feed doesn't exist and nothing has been read from it or acknowledged. The districts, blocs, totals and refused lines are all for what it read, each bloc's totals are the sums of its figures there, and the file's JSON says the same. `s` only reports success once the file is saved.
-- **Files.** The program writes in two places: one saves the acknowledgements, and the other saves a snapshot by a call that never replaces a file.
+- **Snapshots.** None is saved while a change is waiting. `s` reads the feed first, and saves nothing if it can't. The exception is a missing feed when nothing has been acknowledged, which can give a snapshot with no reports. A snapshot's districts, blocs, totals and refused lines are all for what was read, each bloc's totals are the sums of its figures there, and the file's JSON says the same. `s` only reports success once the file is saved.
+- **Files.** The program saves only acknowledgements and snapshots, and saving a snapshot never replaces a file.
 
 The proofs take Stet's libraries on trust, including how JSON is read and how files are saved. They stop before the screen, and can't tell whether an editor read what a review listed.
 
@@ -96,11 +97,13 @@ The proofs take Stet's libraries on trust, including how JSON is read and how fi
 - That the safe bound isn't too cautious while ballots are left. On small districts it's compared with every way that the count could finish, and matches exactly when there's no threshold. Another test checks that counting more ballots never lowers it.
 - The same for a bloc's safe and at most, over every finish and every draw of lots. On larger districts, tests check that they're no more cautious than the parties' own safe seats, and that counting more ballots never lowers safe or raises at most.
 - That blocs change no party's figures, and that each waiting bloc is listed only once.
-- That an `uncounted` that's null, negative or not a whole number is refused. Generated feeds also check that leaving figures out gives the same changes and snapshot as working them out by hand, apart from the reasons for refused lines.
+- Which lines are well-formed reports. For example, unknown fields are ignored, and an `uncounted` that's null, negative or not a whole number is refused.
+- That leaving figures out gives the same changes and snapshot as working them out by hand, apart from the reasons for refused lines.
 - That a last line which isn't JSON is waited for if it stops too soon, and refused if it has a mistake in it.
 - All that's drawn: the tables, the chart, the blocs' bars, the overview's majority, a change's wording, and the order of the changes and of a bloc's open districts. Generated nights compare the votes, seats, safe seats, ties, last seats, blocs' figures and wording with the proved results.
-- What each key asks for, such as that `a` means the highlighted change. Generated nights of reports, reviews, snapshots and crashes run through the whole program and are compared with a model, and another test writes the feed while snapshots are saved.
+- What each key does, such as that `a` acknowledges the highlighted change, and that `s` does save when nothing is waiting. Generated nights of reports, reviews, snapshots and crashes run through the whole program and are compared with a model, and another test writes the feed while snapshots are saved.
 - That the election has election.json's values, that a valid one is accepted, and the reasons that are given for refusing a file or a line.
+- That a feed which goes missing gives a warning, if reports are showing but nothing has been acknowledged.
 - The files' names, reading the acknowledgements back, and keeping a second screen out.
 - That acknowledgements and snapshots are whole and outlast a crash, a failing disk or a power cut, on a simulated machine.
 - That a report shows within a second with ten blocs, 20 parties and 52 seven-seat districts, in the built program.
