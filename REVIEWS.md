@@ -34,3 +34,31 @@ These follow README.md and NOTES.md as they're written, but could hurt a desk. T
 5. **Should the screen notice that election.json has changed?** It's only read at the start. Change Harbour from 5 seats to 9 while the screen runs, or replace the whole folder, and snapshots are still saved with 5 seats and no warning.
 
 Open questions 2 and 3 behaved as NOTES.md says, and did no harm. So did these points that the owner has settled: a correction with the same number, a line edited in place, a half-written last line and the gap of 334.
+
+## 2027-01-07, second review, at 3e34c2e
+I found one small bug, in which a correction isn't put before an editor. I found no wrong figure on the screen or in a snapshot. The code hasn't changed since the review above, so its two bugs and five questions still stand.
+
+The cases use that review's election and report 1, with no bloc.
+
+### What I tried
+All of it was with the built program, in a terminal, and in places that the first review didn't look.
+- The rules that are only tested, on districts too large to try every finish: 40 random elections, counted in six stages, with up to 150 seats, 14 parties and a 51% threshold. In 6,000 district results, no safe figure fell, no at most rose, and each bloc kept within the limits that NOTES.md gives.
+- What's drawn. At each of those 240 stages, the districts' rows, the chart's marks (unless scaled) and each bloc's bar at the majority line agreed with the snapshot. I also read the pages with long, accented and Japanese names, a 37-way tie and 1,200 seats.
+- An upgrade from the build before reports could leave out `uncounted`, with 24 good and bad lines. Nothing was waiting afterwards, and the two builds' snapshots were the same but for their times.
+- A long night, with ten blocs, 20 parties and 52 districts, in the release build. A report showed within 0.7 s with 104,000 lines in the feed, and within 1.1 s with 312,000. Keys still answered while reports kept coming.
+- Signals, a closed terminal, no terminal, Ctrl-Z, Ctrl-S, Alt and function keys, a pasted report, `NO_COLOR` and another time zone.
+- Odd thresholds and misspelled fields in election.json, odd paths to the folder, and something else in the place of snapshots/ or acknowledged.json. Report numbers of 19 digits, and a last line that's cut inside a `\u` escape or an exponent.
+- Removing, replacing and editing lines that had been acknowledged.
+
+### Bugs
+**1. A new correction isn't put before an editor if it has the number of one that was taken out of the feed.**
+- Input: After report 1, add report 2 with votes of 44, 28 and 37, and 20 uncounted. Press `c` and `A` to acknowledge that correction. Remove its line, and see that one change is waiting, "a correction has left the feed". Leave that unacknowledged. Add a different report 2, with votes of 44, 29 and 35, and 20 uncounted. Press `s`.
+- Right answer: Harbour is waiting, and nothing is saved. NOTES.md says "every correction that's added to the feed is put before an editor". This line was added, not edited in place, and it takes two votes from OAK, which no editor has been told of.
+- What it did: The waiting change went away, and the screen said "No changes waiting". The snapshot has the new votes, with report 2 marked as a correction. The harm is small, since a correction that moves a seat or a safe seat does still wait.
+
+### For the owner to decide
+These follow README.md and NOTES.md as they're written, but could hurt a desk. The worst is first.
+
+1. **Should a district that goes back to an earlier report be a change?** After report 1, add report 2 with votes of 46, 31 and 38, and 15 uncounted. Acknowledge it and save. Then replace the feed with an older copy that has only report 1, as a restore or a half-finished download would. Nothing is waiting and there's no warning, so the next snapshot publishes 110 votes counted after one that had 115. The same fall in votes would be a correction if it came as a new report.
+2. **Should removing acknowledged.json take effect while the screen runs?** NOTES.md says to remove it after a rehearsal, but not to quit first. Rehearse with report 1 and a report for Hill, and acknowledge both. Remove that file and the feed, leave the screen running, and add report 1 as the real night's first line. Harbour isn't waiting, since the rehearsal's acknowledgement still counts. Hill is, for losing its rehearsal seats. The next acknowledgement writes Harbour's old one back to the file.
+3. **Should a district's page scroll when it's too tall?** Use 40 parties with codes like "Independent candidate 01", of which only one has votes so far. At 80 by 24 the list of challengers fills the page, and no party's row is drawn. It takes unusually long codes: a tie of 37 three-letter codes left room for 12 rows.
