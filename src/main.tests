@@ -12,7 +12,7 @@ import ./bloc_samples {
 import ./blocs { BlocResult }
 import ./board { Board }
 import ./results { DistrictResult, Progress }
-import ./samples { AnyReport, board_after, election_json, north, without_figure }
+import ./samples { AnyReport, board_after, election_json, north, with_field, without_figure }
 
 fn with_folder(scene: fn()) {
   scenarios.run(main, autostart: false, files: [("night/election.json", election_json)], scene)
@@ -578,5 +578,32 @@ test "a bad figure, or too many votes with none, is refused and calls no seat" w
       == Progress { number: 1, last_correction: none, counted: 110, uncounted: 20 }
     expect seats_and_safe(saved.districts[0]) == [(2, 2), (1, 1), (2, 1)]
     expect outlooks(saved.blocs) == ["3/2/3 majority for now"]
+  })
+}
+
+const plain_town = Town { districts: [harbour, `{"name": "Hill", "seats": 3}`], blocs: [] }
+
+fn expect_first_report(saved: SavedSnapshot) {
+  expect saved.districts[0].report
+    == Progress { number: 1, last_correction: none, counted: 110, uncounted: 20 }
+  expect seats_and_safe(saved.districts[0]) == [(2, 2), (1, 1), (2, 1)]
+}
+
+test "a line with no figure and an unknown field is refused, and calls no seat" with scenarios {
+  (name, value) = each(("uncouted", "500"), ("Uncounted", "500"), ("time", `"21:04"`))
+  with_folder(() => {
+    program = start_harbour(plain_town)
+    io.append_lines(feed_path, with_field(short_report(2, [52, 35, 43]), "\"{name}\": {value}"))
+    wait_for(program, "1 change waiting")
+    press(program, "c", "refused: Harbour, report 2")
+    expect screen(program).contains(name)
+    expect_first_report(publish(program))
+
+    full = harbour_report(2, uncounted: 500, votes: [52, 35, 43])
+    io.append_lines(feed_path, with_field(full, `"time": "21:04"`))
+    saved = publish(program)
+    expect saved.districts[0].report
+      == Progress { number: 2, last_correction: 2, counted: 130, uncounted: 500 }
+    expect saved.districts[0].safe() == 0
   })
 }

@@ -36,6 +36,9 @@ pub fn isles(number: Int, red: Int, blue: Int, uncounted: Int) -> Text {
 // Returns a report's line with its `uncounted` left out.
 pub fn without_figure(line: Str) -> Text { "{line.cut_text(`, "uncounted"`).0}}\n" }
 
+// Returns a report's line with another field at its end, such as `"time": "21:04"`.
+pub fn with_field(line: Str, field: Str) -> Text { "{line.trim().trim_suffix("}")}, {field}}\n" }
+
 pub fn board_after(lines: [Text]) -> Board { Board.new(small_election()).with_feed(lines.join("")) }
 
 pub type Tens = Int where 0 <= it <= 6
