@@ -1,5 +1,5 @@
 import ./model { count_of }
-import ./samples { isles, north, small_election, without_figure }
+import ./samples { Tens, isles, north, small_election, with_field, without_figure }
 
 fn feed_of(lines: [Text]) -> Feed { Feed.parse(small_election(), lines.join("")) }
 
@@ -154,4 +154,48 @@ test "a damaged line is never silently dropped" (position: u8, byte: u8) {
   expect feed.latest[0] is not none
     or not feed.refusals.is_empty()
     or feed.unfinished_line is not none
+}
+
+// What a district knows when it reports, and how it writes that down. It only means to leave out
+// `uncounted` if it has as many ballots as in its previous report.
+data TrueReport { red: Tens, has_more_ballots: Bool, figure: Figure, has_time: Bool }
+type Figure = given | left_out | misspelled(position: u8, letter: Letter)
+type Letter = u8 where it is 'A'..='Z'
+
+// Returns the line for each report, numbered from 1, and the count that the district meant by it.
+fn lines_and_counts(reports: [TrueReport]) -> List<(Text, Count)> {
+  var sent = List<(Text, Count)>(), ballots = 0
+  for at, report in reports {
+    needs_figure = at == 0 or report.has_more_ballots
+    if needs_figure { ballots += 100 }
+    (red, left) = (10 * report.red, ballots - 10 * report.red)
+    full = north(at + 1, red, 0, 0, uncounted: left)
+    line = match report.figure {
+      :left_out if not needs_figure => without_figure(full)
+      :given | :left_out => full
+      :misspelled(position, letter) => {
+        var name = copy "uncounted".bytes
+        name[Int(position) % name.size] = letter
+        full.replace("uncounted", name.utf8_lossy())
+      }
+    }
+
+    timed = if report.has_time { with_field(line, `"time": "21:04"`) } else { line }
+    sent.push((timed, count_of([red, 0, 0], left)))
+  }
+
+  sent
+}
+
+test "whatever slips a district makes, a report that stands has the ballots that it meant" (
+  reports: List<TrueReport>,
+) {
+  sent = lines_and_counts(reports)
+  var lines = List<Text>()
+  for at, (line, _) in sent {
+    lines.push(line)
+    latest = feed_of(lines).latest[0]
+    if latest is some(report) { expect report.count == sent[report.number - 1].1 }
+    if reports[at].figure is :given { expect latest?.number == at + 1 }
+  }
 }
