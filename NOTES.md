@@ -16,6 +16,7 @@ The ticket on leaving out `uncounted` doesn't cover these. Each has the answer t
 7. A saved snapshot is whole, and is never overwritten.
 8. Unless a report is corrected, a bloc never ends with fewer seats than were called safe, or more than its at most, however ballots and lots fall.
 9. No snapshot has a bloc's totals or verdict that an editor hasn't acknowledged, and those totals are the sums of its district figures in that snapshot. Its figures before any report need no acknowledgement.
+10. A figure is never worked out for a line with an unknown field.
 
 ## Other rules
 - Exactly the threshold is enough. A party with no votes never gets a seat, and seats are "undecided" until some party qualifies.
@@ -26,7 +27,7 @@ The ticket on leaving out `uncounted` doesn't cover these. Each has the answer t
 - A change is a difference from what was last acknowledged in a district's seats, safe seats, tie or latest correction, or in a bloc's totals or verdict. Votes that move none of those need no acknowledgement.
 - "SAFE SEAT WITHDRAWN" means that a party has fewer safe seats in a district than were acknowledged, or that a bloc has a lower safe total. Such changes are listed first. Otherwise districts come first, then blocs, then refused lines.
 - A review lists the changes as they were when it was opened. `A` acknowledges that whole list, including any part that's scrolled out of sight.
-- A line that can't be used is refused, and has to be acknowledged like a change. That includes a report that first arrives after a higher number. If the line's text, place or reason changes, it has to be acknowledged again. A repeat of an accepted report is ignored, and so are blank lines and a report's unknown fields.
+- A line that can't be used is refused, and has to be acknowledged like a change. That includes a report that first arrives after a higher number. If the line's text, place or reason changes, it has to be acknowledged again. A repeat of an accepted report is ignored, and so are blank lines, and the unknown fields of a line that gives `uncounted`.
 - A last line with no newline is waited for if it's JSON that stops too soon. One that has a mistake in it is refused at once.
 - The screen shows what the feed holds now, so editing or removing a line takes effect. If the feed can't be read, or vanishes, the last figures stay up with a warning, and no snapshot can be saved.
 - A missing feed is only taken for one that's yet to come if this run has read nothing from it and nothing has ever been acknowledged. So after a rehearsal, remove acknowledged.json too.
@@ -39,8 +40,9 @@ The ticket on leaving out `uncounted` doesn't cover these. Each has the answer t
 
 ### Reports with no figure
 - A report may leave out `uncounted`. The district then has as many ballots in all as in its accepted report before this one in the feed, and the uncounted ones are those that this report hasn't counted. From there on it's treated as if it had given that figure.
-- An `uncounted` that's null, negative or not a whole number is refused. A misspelled one is an unknown field, so that report has no figure.
-- A line with an accepted report's number and votes, and no figure, is a repeat wherever it comes later. So is one that gives the figure that was worked out. One that gives another figure needs a higher number.
+- An `uncounted` that's null, negative or not a whole number is refused.
+- A line with no `uncounted` and any unknown field is refused, since that field may be a misspelling of it. The reason names each such field. That goes even for a line that would otherwise be a repeat.
+- Any other line with an accepted report's number and votes, and no figure, is a repeat wherever it comes later. So is one that gives the figure that was worked out. One that gives another figure needs a higher number.
 - Figures are worked out afresh from what the feed holds now, so editing or removing a line can change or refuse the later reports that rest on it.
 
 ### Blocs

@@ -99,6 +99,9 @@ fn Reader.add(edit self, source: [u8], before: ProofOnly<[[u8]]>) {
     fail BadReport { reason: "{e}" }
   }
 
+  // An unknown field may be a misspelled `uncounted`, so it only does no harm beside a real one.
+  if line.uncounted is none { line.deny_unknown_fields(source) }
+
   position = @positions.get(line.district)
     else fail BadReport { reason: "there's no district {line.district}" }
   votes = line.ballot_votes(@election.districts[position])
@@ -136,6 +139,23 @@ fn Reader.work_out_uncounted(self, position: Size, line: Line, votes: [Votes]) -
 
 fn Line.refuse(self, reason: Str) -> BadReport {
   BadReport { reason: "{@district}, report {@number}: {reason}" }
+}
+
+const field_names: [Str] = ["district", "number", "votes", "uncounted"]
+
+// As when a line is decoded, an unknown field may be repeated, and may hold anything.
+const any_fields = json.Options { allow_duplicates: true, keep_deeper_raw: true }
+
+// `source` is what the line was decoded from.
+fn Line.deny_unknown_fields(self, source: [u8]) {
+  claim succeeds == has_only_known_fields(source)
+
+  fields = json.parse_with(source, any_fields) catch e { fail @refuse("{e}") }
+  fields.deny_unknown_names(field_names) catch _ {
+    names = (fields.root().as_object() else json.no_members).map(field => field.name)
+    unknown = names.filter(name => not field_names.has(name)).map(name => json.quote(name))
+    fail @refuse("uncounted is missing, and there's no field {unknown.join(" or ")}")
+  }
 }
 
 // Returns the votes in the order of the district's ballot.

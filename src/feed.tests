@@ -87,9 +87,17 @@ test "a bad line is listed, and the rest still count" {
     ),
     (short_north(3, max_ballots, max_ballots, 0), "more votes than report 2's 200 ballots"),
     (
-      isles(1, 7, 9, uncounted: 4).replace("uncounted", "left"),
+      without_figure(isles(1, 7, 9, uncounted: 4)),
       "Isles, report 1: uncounted is missing, and there's no earlier report to work it out from",
     ),
+    (
+      isles(1, 7, 9, uncounted: 4).replace("uncounted", "left"),
+      `Isles, report 1: uncounted is missing, and there's no field "left"`,
+    ),
+    (with_field(third.replace("uncounted", "left"), `"at": 9`), `no field "left" or "at"`),
+    (with_field(short_north(3, 70, 30, 20), `"at": 9, "at": 9`), `no field "at"`),
+    (with_field(short_north(3, 70, 30, 20), `"": null`), `no field ""`),
+    (second.replace("uncounted", "uncounted "), `no field "uncounted "`),
     (Text("hello\n"), ""),
   )
   other = isles(1, 7, 9, uncounted: 4)
@@ -137,6 +145,22 @@ test "a line is waited for wherever it's cut, even inside a character, a word or
 test "CR LF, a byte-order mark, extra fields and a missing last newline are accepted" {
   line = each(first.replace("\n", "\r\n"), "\u{feff}{first}", first.replace("}\n", ", \"at\": 9}"))
   expect feed_of([line]) == feed_of([first])
+}
+
+test "a report with no figure may be written in any way that JSON allows" {
+  short = short_north(2, 60, 30, 20)
+  line = each(
+    short.replace("\n", "\r\n"),
+    "\u{feff} {short}",
+    short.replace("60", "60.0"),
+    short.replace("number", `n\u0075mber`),
+  )
+  expect feed_of([first, line]) == feed_of([first, north(2, 60, 30, 20, uncounted: 90)])
+}
+
+test "beside a figure, an unknown field is ignored, whatever it holds" {
+  field = each(`"uncouted": 500`, `"at": 1, "at": 2`, `"by": {"a": 1, "a": 2}`)
+  expect feed_of([with_field(first, field)]) == feed_of([first])
 }
 
 type FewReports = Int where 1 <= it <= 5

@@ -469,7 +469,11 @@ fn start_harbour(town: Town = Town { blocs: [centre] }) -> HostProcess {
 // Acknowledges everything, and returns the snapshot that's then saved.
 fn publish(program: HostProcess) -> SavedSnapshot {
   _ = tasks.sleep(600ms)
+  earlier = saved_snapshots().size
   press(program, "cAs", "Saved snapshots/")
+
+  // That notice may be an earlier snapshot's.
+  expect becomes_true(1s, () => saved_snapshots().size == earlier + 1)
   saved_snapshots().last() else panic("it was saved")
 }
 

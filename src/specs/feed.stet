@@ -15,7 +15,9 @@ spec fn report_on(district: District, text: [u8]) -> Written? {
 
   if text.size > Size.max_items() or text.trim().is_empty() { return none }
   if json.decode_strict<Line>(text, ignores_unknown_names: true) returns line {
-    if line.district == district.name and is_valid_for(district, line) {
+    if line.district == district.name
+        and is_valid_for(district, line)
+        and (line.uncounted is not none or has_only_known_fields(text)) {
       return Written {
         number: line.number,
         votes: votes_on(district, line),
@@ -25,6 +27,17 @@ spec fn report_on(district: District, text: [u8]) -> Written? {
   }
 
   none
+}
+
+spec fn has_only_known_fields(text: [u8]) -> Bool {
+  opaque
+
+  if text.size > Size.max_items() { return false }
+  if json.parse_with(text, any_fields) returns fields {
+    return fields.deny_unknown_names(["district", "number", "votes", "uncounted"]) returns _
+  }
+
+  false
 }
 
 spec fn votes_on(district: District, line: Line) -> List<Votes> {
