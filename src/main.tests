@@ -227,7 +227,15 @@ fn calls_in(districts: [DistrictResult]) -> List<Text> {
   })
 }
 
-data SavedSnapshot is json.Json { districts: List<DistrictResult>, blocs: List<BlocResult> }
+data SavedRefusal { line: Int }
+
+data SavedSnapshot is json.Json {
+  districts: List<DistrictResult>,
+  blocs: List<BlocResult>,
+  refused_lines: List<SavedRefusal>,
+}
+
+fn SavedSnapshot.refused_numbers(self) -> List<Int> { @refused_lines.map(refused => refused.line) }
 
 // Returns the snapshots, the oldest first.
 fn saved_snapshots() -> List<SavedSnapshot> {
@@ -609,5 +617,49 @@ test "a line with no figure and an unknown field is refused, and calls no seat" 
     expect saved.districts[0].report
       == Progress { number: 2, last_correction: 2, counted: 130, uncounted: 500 }
     expect saved.districts[0].safe() == 0
+  })
+}
+
+test "no figure is worked out across a missing report, until that has come" with scenarios {
+  with_folder(() => {
+    program = start_harbour(plain_town)
+    third = short_report(3, [52, 35, 43])
+    io.append_lines(feed_path, third)
+    wait_for(program, "1 change waiting")
+    press(program, "c", "refused: Harbour, report 3: it needs uncounted")
+    expect_first_report(publish(program))
+
+    io.append_lines(feed_path, harbour_report(2, uncounted: 500, votes: [48, 32, 40]))
+    expect publish(program).districts[0].report
+      == Progress { number: 2, last_correction: 2, counted: 120, uncounted: 500 }
+
+    io.append_lines(feed_path, third)
+    saved = publish(program)
+    expect saved.districts[0].report
+      == Progress { number: 3, last_correction: 2, counted: 130, uncounted: 490 }
+    expect saved.districts[0].safe() == 0 and saved.refused_numbers() == [2]
+  })
+}
+
+test "after a refused report the next needs a figure, though a repeat never does" with scenarios {
+  with_folder(() => {
+    program = start_harbour(plain_town)
+    refused = harbour_report(2, uncounted: 0).replace("OAK", "FIR")
+    io.append_lines(feed_path, refused + short_report(3, [48, 32, 40]))
+    expect_first_report(publish(program))
+
+    io.append_lines(feed_path, harbour_report(7, uncounted: 10, votes: [48, 32, 40]))
+    expect publish(program).districts[0].report?.number == 7
+
+    eighth = short_report(8, [52, 35, 43])
+    io.append_lines(feed_path, eighth)
+    saved = publish(program)
+    expect saved.districts[0].report
+      == Progress { number: 8, last_correction: none, counted: 130, uncounted: 0 }
+    expect saved.districts[0].safe() == 5 and saved.refused_numbers() == [2, 3]
+
+    io.append_lines(feed_path, short_report(1, [44, 29, 37]) + eighth)
+    _ = tasks.sleep(1s)
+    expect screen(program).contains("No changes waiting") and publish(program) == saved
   })
 }
