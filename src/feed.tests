@@ -223,3 +223,18 @@ test "whatever slips a district makes, a report that stands has the ballots that
     if reports[at].figure is :given { expect latest?.number == at + 1 }
   }
 }
+
+test "however reports are lost, delayed or repeated, one that stands has the ballots it meant" {
+  sent = lines_and_counts(List.filled_by(4, at => TrueReport {
+    red: at,
+    has_more_ballots: at == 0 or each(false, true),
+    figure: :left_out,
+    has_time: false,
+  }))
+
+  var lines = List<Text>()
+  for _ in 0..4 {
+    lines.push(sent[each(0..4)].0)
+    if feed_of(lines).latest[0] is some(report) { expect report.count == sent[report.number - 1].1 }
+  }
+}
