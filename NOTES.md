@@ -1,10 +1,7 @@
 # Notes
 
 ## Open questions
-The ticket on leaving out `uncounted` doesn't cover these. Each has the answer that the program gives today.
-1. What if a report with no figure has more votes than the district had ballots? It's refused and put before an editor, and the earlier report stays up. Nothing then says how many ballots are left, and taking it as 0 would call every won seat safe, against rule 3.
-2. What if a report with no figure has no accepted report before it? It's refused too, and stays refused when a figure comes later in the feed.
-3. What if a line that was refused in one of those ways is sent again? It's judged where it now stands, since refused lines play no part. So it's accepted if its votes now fit and its number is still higher than the district's. A copy with a lower number than a correction's never undoes it.
+There are none.
 
 ## Rules that must always hold
 1. Seats go to the highest quotients, compared exactly, and every seat is accounted for once.
@@ -16,7 +13,7 @@ The ticket on leaving out `uncounted` doesn't cover these. Each has the answer t
 7. A saved snapshot is whole, and is never overwritten.
 8. Unless a report is corrected, a bloc never ends with fewer seats than were called safe, or more than its at most, however ballots and lots fall.
 9. No snapshot has a bloc's totals or verdict that an editor hasn't acknowledged, and those totals are the sums of its district figures in that snapshot. Its figures before any report need no acknowledgement.
-10. A figure is never worked out for a line with an unknown field.
+10. A figure is never worked out for a line with an unknown field, or across a gap in a district's report numbers.
 
 ## Other rules
 - Exactly the threshold is enough. A party with no votes never gets a seat, and seats are "undecided" until some party qualifies.
@@ -39,10 +36,13 @@ The ticket on leaving out `uncounted` doesn't cover these. Each has the answer t
 - Percentages and quotients on the screen are rounded down. If the chart has no room for a mark for each seat, it says "scaled".
 
 ### Reports with no figure
-- A report may leave out `uncounted`. The district then has as many ballots in all as in its accepted report before this one in the feed, and the uncounted ones are those that this report hasn't counted. From there on it's treated as if it had given that figure.
+- A report may leave out `uncounted` if its number is exactly one more than that of the district's accepted report before it in the feed. The district then has as many ballots in all as in that one, and the uncounted ones are those that this report hasn't counted. From there on it's treated as if it had given that figure.
+- If it skips a number, comes late or has no accepted report before it, it's refused for want of `uncounted`. It stays refused when the missing report comes later in the feed.
+- If it has more votes than the district had ballots, it's refused, and the earlier report stays up. Nothing then says how many ballots are left, and taking it as 0 would call every won seat safe, against rule 3.
+- A refused line that's sent again is judged where it now stands, since refused lines play no part. So it's accepted if it now has the next number and its votes fit.
 - An `uncounted` that's null, negative or not a whole number is refused.
 - A line with no `uncounted` and any unknown field is refused, since that field may be a misspelling of it. The reason names each such field. That goes even for a line that would otherwise be a repeat.
-- Any other line with an accepted report's number and votes, and no figure, is a repeat wherever it comes later. So is one that gives the figure that was worked out. One that gives another figure needs a higher number.
+- Any other line with an accepted report's number and votes, and no figure, is a repeat wherever it comes later. So is one that gives the figure that was worked out. One that gives other votes or another figure needs a higher number, and its reason says that.
 - Figures are worked out afresh from what the feed holds now, so editing or removing a line can change or refuse the later reports that rest on it.
 
 ### Blocs

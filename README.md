@@ -53,11 +53,21 @@ This builds the program and plays an invented night, a report a second. Watch fo
 
 `votes` is the whole count so far, for every party on the ballot. `uncounted` is an upper limit on the ballots still to come. A report replaces the district's earlier one, so give an update or a correction a higher `number`.
 
-Once a district has reported, its later reports can leave out `uncounted`:
+Once a district has reported, the report with the very next number can leave out `uncounted`:
 
     {"district": "Hill", "number": 2, "votes": {"ASH": 4500, "OAK": 2000}}
 
-The district then has as many ballots in all as in its accepted report before this one, here 6,800, so 300 are uncounted. That figure is shown and saved like any other. The line is refused if there's no such report, or if it has more votes than that many ballots, so send it again with `uncounted`. A line with an accepted report's number and votes, and no figure, is a repeat and is ignored.
+The district then has as many ballots in all as in its accepted report before this one, here 6,800, so 300 are uncounted. That figure is shown and saved like any other. A line with no figure is refused, and has to be sent again with `uncounted`, if:
+- It has any field but `district`, `number` and `votes`, since that may be `uncounted` misspelled. So a line with a field of your own, such as `time`, always has to give the figure.
+- Its number isn't exactly one more than that of the district's accepted report before it, since a missing or refused report may have changed the ballots. So a district that numbers its reports 10, 20, 30 always has to give the figure. If the missing report comes, the line can be sent again as it was.
+- It has more votes than the district had ballots.
+
+A line with an accepted report's number and votes, and no other field, is a repeat and is ignored.
+
+Those rules have limits, and in each of these cases seats can be called safe too soon:
+- A line that should have raised the ballots, and simply leaves `uncounted` out, looks like any other.
+- A line that gives `uncounted` is taken at its word, whatever number it skips to. Its unknown fields are ignored, even `"uncouted": 500` beside `"uncounted": 0`.
+- Only a gap in the numbers shows that a report was missed. If a lost or refused report shares its number with one that's accepted, such as a correction that wasn't given a higher number, figures are worked out without it.
 
 The program writes **acknowledged.json**, and a JSON file in **snapshots/** for each snapshot, named by its time in UTC. A snapshot has the totals, each district's result and report number, and the lines that were refused. Its `blocs` has each bloc's `name`, `parties`, `seats`, `safe`, `at_most` and `verdict`, and under `districts` the `name`, `seats`, `safe` and `at_most` of every district.
 
@@ -77,7 +87,7 @@ These hold for every input, in any call that returns. They're about the results 
 
 - **The election.** No two parties share a code, and no two districts a name. A ballot lists known parties, each once, and each district has the election's method and threshold. No two blocs share a name, and each lists one or more known parties, each once.
 - **Reports.** A valid report that gives `uncounted` is accepted exactly when its number is higher than any accepted for that district before. A district's figures are those of its last accepted report alone. A copy of an earlier line changes no district, except that a line whose `uncounted` couldn't be worked out is judged again. Every line that isn't blank, accepted or a repeat of an accepted one is listed as refused, and no other is. Only a last line that isn't JSON yet may be waited for instead.
-- **Reports with no figure for `uncounted`.** One that's otherwise valid is accepted exactly when it has a higher number than the district's accepted report before it, and no more votes than that report had ballots. The district then has just as many ballots as before. Whatever lines follow, the district's count is the same as if the line had given that figure. A line with an accepted report's number and votes, and no figure, changes nothing and isn't refused.
+- **Reports with no figure for `uncounted`.** One that has an unknown field is refused. One that's otherwise valid is accepted exactly when its number is one more than that of the district's accepted report before it, and it has no more votes than that report had ballots. The district then has just as many ballots as before. Whatever lines follow, the district's count is the same as if the line had given that figure. A line with an accepted report's number and votes, and no other field, changes nothing and isn't refused.
 - **Corrections.** A report is marked as one exactly when a party's votes fall, or the counted and uncounted ballots add up to more than in the district's accepted report before it in the feed. However many whole lines are added, a district either shows a new correction, or has a count that its uncounted ballots could have led to.
 - **Seats.** Each party's votes and seats stand under its own code. In a district, each quotient that wins is strictly higher than each that doesn't, among the parties that meet the threshold. Won, tied and undecided seats add up to the district's. Seats are undecided only if no party qualifies. A party never has fewer seats than one with no more votes.
 - **Ties.** Seats are tied only if more parties are exactly level than there are seats for, and the tie names just those parties. Parties with equal votes have equal seats, and a tie names both or neither.
@@ -97,7 +107,8 @@ The proofs take Stet's libraries on trust, including how JSON is read and how fi
 - That the safe bound isn't too cautious while ballots are left. On small districts it's compared with every way that the count could finish, and matches exactly when there's no threshold. Another test checks that counting more ballots never lowers it.
 - The same for a bloc's safe and at most, over every finish and every draw of lots. On larger districts, tests check that they're no more cautious than the parties' own safe seats, and that counting more ballots never lowers safe or raises at most.
 - That blocs change no party's figures, and that each waiting bloc is listed only once.
-- Which lines are well-formed reports. For example, unknown fields are ignored, and an `uncounted` that's null, negative or not a whole number is refused.
+- Which lines are well-formed reports. For example, unknown fields are ignored beside `uncounted`, and an `uncounted` that's null, negative or not a whole number is refused.
+- That a report which stands has the ballots that its district meant, when figures are misspelled and reports are lost, delayed or repeated.
 - That leaving figures out gives the same changes and snapshot as working them out by hand, apart from the reasons for refused lines.
 - That a last line which isn't JSON is waited for if it stops too soon, and refused if it has a mistake in it.
 - All that's drawn: the tables, the chart, the blocs' bars, the overview's majority, a change's wording, and the order of the changes and of a bloc's open districts. Generated nights compare the votes, seats, safe seats, ties, last seats, blocs' figures and wording with the proved results.

@@ -128,6 +128,15 @@ fn Reader.work_out_uncounted(self, position: Size, line: Line, votes: [Votes]) -
 
   latest = @latest[position]
     else fail line.refuse("uncounted is missing, and there's no earlier report to work it out from")
+  if line.number < latest.number {
+    fail line.refuse("it came after a report with a higher number, and it needs uncounted")
+  }
+
+  // A report in between may have changed the district's ballots.
+  if line.number - 1 != latest.number {
+    fail line.refuse("it needs uncounted, since report {line.number - 1} hasn't been accepted")
+  }
+
   ballots = latest.count.counted + latest.count.uncounted
 
   // Nothing says how many are left after too many votes, and 0 would call every won seat safe.

@@ -78,7 +78,15 @@ test "a bad line is listed, and the rest still count" {
     (third.replace("80", "80.5"), `"uncounted": must be a whole number`),
     (third.replace("80", `"80"`), `"uncounted": must be a whole number`),
     (second.replace("60", "999999999999"), "it has over 1,000,000,000,000 ballots"),
-    (short_north(1, 50, 30, 20), "North, report 1: it came after a report with a higher number"),
+    (
+      short_north(1, 50, 30, 20),
+      "North, report 1: it came after a report with a higher number, and it needs uncounted",
+    ),
+    (
+      short_north(4, 70, 30, 20),
+      "North, report 4: it needs uncounted, since report 3 hasn't been accepted",
+    ),
+    (short_north(Int.max_value(), 70, 30, 20), "it needs uncounted"),
     (short_north(2, 61, 30, 20), "North, report 2: it came before with other figures"),
     (short_north(2, 600, 30, 20), "North, report 2: it came before with other figures"),
     (

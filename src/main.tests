@@ -560,15 +560,14 @@ test "a correction with no figure can withdraw a safe seat" with scenarios {
 
 test "other districts and refused lines play no part in a figure" with scenarios {
   with_folder(() => {
-    program =
-      start_harbour(Town { districts: [harbour, `{"name": "Hill", "seats": 3}`], blocs: [centre] })
+    program = start_harbour(Town { ..plain_town, blocs: [centre] })
     hill_report = harbour_report(1, uncounted: 500, votes: [10, 10, 5]).replace("Harbour", "Hill")
     refused = harbour_report(2, uncounted: 0).replace("OAK", "FIR")
-    io.append_lines(feed_path, hill_report + refused + short_report(3, [48, 32, 40]))
+    io.append_lines(feed_path, hill_report + refused + short_report(2, [48, 32, 40]))
     wait_for(program, "2 of 2 districts")
     press(program, "c", "Harbour, report 2: FIR isn't on the ballot")
     expect publish(program).districts[0].report
-      == Progress { number: 3, last_correction: none, counted: 120, uncounted: 10 }
+      == Progress { number: 2, last_correction: none, counted: 120, uncounted: 10 }
   })
 }
 

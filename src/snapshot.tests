@@ -114,6 +114,7 @@ fn figure_by_hand(report: MixedReport, accepted: [(MixedReport, Int)]) -> Int {
   }
 
   (last, figure) = own.last() else return -1
+  if report.number != last.number + 1 { return -1 }
   last.counted() + figure - report.counted()
 }
 

@@ -55,7 +55,8 @@ spec fn is_valid_for(district: District, line: Line) -> Bool {
 }
 
 // Returns a report with the figure that it gives, or else with the ballots of the one `before` it
-// that it hasn't counted. It has none if there's no such report, or too few ballots for its votes.
+// that it hasn't counted. It has none unless that report's number is exactly one lower, and it has
+// enough ballots for these votes.
 spec fn completed(written: Written, before: Sent?) -> Sent? {
   if written.uncounted is some(given) {
     return Sent { number: written.number, votes: written.votes, uncounted: given }
@@ -63,7 +64,7 @@ spec fn completed(written: Written, before: Sent?) -> Sent? {
 
   earlier = before else return none
   left = earlier.votes.sum() + earlier.uncounted - written.votes.sum()
-  if left < 0 { return none }
+  if written.number != earlier.number + 1 or left < 0 { return none }
   Sent { number: written.number, votes: written.votes, uncounted: left }
 }
 
@@ -224,9 +225,9 @@ pub proof fn no_correction_is_missed(
   accepted_reports_grow(election.districts[at], lines, added)
 }
 
-// A report with no figure is accepted just when it's newer and its votes fit the district's
-// ballots. It never makes a ballot vanish, which could call a seat safe too soon, and never adds
-// one.
+// A report with no figure is accepted just when it has the very next number and its votes fit the
+// district's ballots. It never makes a ballot vanish, which could call a seat safe too soon, and
+// never adds one.
 pub proof fn no_figure_keeps_the_ballots(
   election: Election,
   lines: [[u8]],
@@ -239,7 +240,7 @@ pub proof fn no_figure_keeps_the_ballots(
   require at < election.districts.size
   claim if report_on(election.districts[at], text) is some(written) and written.uncounted is none {
     if feed.latest[at] is some(was)
-        and written.number > was.number
+        and written.number == was.number + 1
         and written.votes.sum() <= was.count.counted + was.count.uncounted {
       after.latest[at] is some(now)
         and now.number == written.number
