@@ -14,8 +14,10 @@ import ./board { Board }
 import ./results { DistrictResult, Progress }
 import ./samples { AnyReport, board_after, election_json, north, with_field, without_figure }
 
+const election_path = "night/election.json"
+
 fn with_folder(scene: fn()) {
-  scenarios.run(main, autostart: false, files: [("night/election.json", election_json)], scene)
+  scenarios.run(main, autostart: false, files: [(election_path, election_json)], scene)
 }
 
 fn screen(program: HostProcess) -> Text {
@@ -49,7 +51,7 @@ test "it says why it can't start" with scenarios {
     expect run_command("night").stderr.contains("can't use the terminal")
     expect run_command("day").stderr.contains("no such file or folder")
 
-    write_file("night/election.json", election_json.replace("GRN", "RED"))
+    write_file(election_path, election_json.replace("GRN", "RED"))
     expect run_command("night") == CommandResult {
       exit_code: 1,
       stderr: "seatwatch: election.json: parties: RED is there twice\n",
@@ -325,13 +327,13 @@ test "while reports pour in, each snapshot shows one moment of the feed" with sc
 }
 
 fn start_town(town: Town = Town {}) -> HostProcess {
-  write_file("night/election.json", town.json())
+  write_file(election_path, town.json())
   start("Town Council")
 }
 
 test "a bloc that's wrong stops the program from starting" with scenarios {
   with_folder(() => {
-    write_file("night/election.json", Town {}.json().replace(`["ASH", "ELM"]`, `["ASH", "FIR"]`))
+    write_file(election_path, Town {}.json().replace(`["ASH", "ELM"]`, `["ASH", "FIR"]`))
     expect run_command("night") == CommandResult {
       exit_code: 1,
       stderr: "seatwatch: election.json: the parties of bloc Left: there's no party FIR\n",
@@ -660,5 +662,33 @@ test "after a refused report the next needs a figure, though a repeat never does
     io.append_lines(feed_path, short_report(1, [44, 29, 37]) + eighth)
     _ = tasks.sleep(1s)
     expect screen(program).contains("No changes waiting") and publish(program) == saved
+  })
+}
+
+const restart_warning = "needs restarting"
+
+fn restart(program: HostProcess) -> HostProcess {
+  program.signal(:kill)
+  _ = program.wait_for_exit(1s)
+  start("Town Council")
+}
+
+test "while election.json is changed, the screen warns and saves no snapshot" with scenarios {
+  with_folder(() => {
+    program = start_harbour(plain_town)
+    mended = plain_town.json().replace(`"seats": 5`, `"seats": 9`)
+    write_file(election_path, mended)
+    press(program, "s", "Not saved")
+    expect screen(program).contains(restart_warning) and saved_snapshots().is_empty()
+
+    write_file(election_path, plain_town.json())
+    expect becomes_true(1s, () => not screen(program).contains(restart_warning))
+    press(program, "s", "Saved snapshots/")
+
+    write_file(election_path, mended)
+    restarted = restart(program)
+    press(restarted, "c", "1 change to review")
+    expect screen(restarted).contains("Harbour")
+    expect publish(restarted).districts[0].parties.map(own => own.seats) == [4, 2, 3]
   })
 }
