@@ -692,3 +692,58 @@ test "while election.json is changed, the screen warns and saves no snapshot" wi
     expect publish(restarted).districts[0].parties.map(own => own.seats) == [4, 2, 3]
   })
 }
+
+// Some of these mean the same election, or are as long as its text, but each has other text.
+type ElectionFile = original | other_seats | extra_newline | half_written | missing | denied
+
+fn ElectionFile.put_in_place(self) {
+  main_host().edit_disk(disk => disk.denied = [])
+  text = plain_town.json()
+  match self {
+    :original => write_file(election_path, text)
+    :other_seats => write_file(election_path, text.replace(`"seats": 5`, `"seats": 9`))
+    :extra_newline => write_file(election_path, "{text}\n")
+    :half_written => write_file(election_path, text.first_bytes(text.size / 2))
+    :missing => io.remove(election_path)
+    :denied => main_host().edit_disk(disk => disk.denied = [election_path])
+  }
+}
+
+type ElectionStep = put(ElectionFile) | report | wait | save | restart
+type ElectionSteps = List<ElectionStep> where it.size <= 10
+
+test "a snapshot is saved just when election.json is as it was at the start" (steps: ElectionSteps)
+    with scenarios {
+  with_folder(() => {
+    var program = start_harbour(plain_town), reports = 1, published = List<Int>()
+    var on_disk: ElectionFile = :original, at_start: ElectionFile = :original
+    for step in steps + [:save, :wait] {
+      match step {
+        :put(file) => {
+          file.put_in_place()
+          on_disk = file
+        }
+        :report => {
+          reports += 1
+          io.append_lines(feed_path, harbour_report(reports, uncounted: 20))
+        }
+        :wait => {
+          _ = tasks.sleep(600ms)
+          expect screen(program).contains(restart_warning) == (on_disk != at_start)
+          press(program, "\r", "Report {reports}:")
+        }
+        :save => {
+          program.type_text("s")
+          if on_disk == at_start { published.push(reports) }
+        }
+        :restart => if on_disk is :original | :other_seats | :extra_newline {
+          (program, at_start) = (restart(program), on_disk)
+          press(program, "cA", "No changes waiting")
+        }
+      }
+
+      _ = tasks.sleep(10ms)
+      expect snapshot_districts().map(districts => districts[0].report?.number else 0) == published
+    }
+  })
+}
