@@ -14,6 +14,7 @@ There are none.
 8. Unless a report is corrected, a bloc never ends with fewer seats than were called safe, or more than its at most, however ballots and lots fall.
 9. No snapshot has a bloc's totals or verdict that an editor hasn't acknowledged, and those totals are the sums of its district figures in that snapshot. Its figures before any report need no acknowledgement.
 10. A figure is never worked out for a line with an unknown field, or across a gap in a district's report numbers.
+11. No snapshot is saved while election.json differs from what the screen started with.
 
 ## Other rules
 - Exactly the threshold is enough. A party with no votes never gets a seat, and seats are "undecided" until some party qualifies.
@@ -28,7 +29,8 @@ There are none.
 - A last line with no newline is waited for if it's JSON that stops too soon. One that has a mistake in it is refused at once.
 - The screen shows what the feed holds now, so editing or removing a line takes effect. If the feed can't be read, or vanishes, the last figures stay up with a warning, and no snapshot can be saved.
 - A missing feed is only taken for one that's yet to come if this run has read nothing from it and nothing has ever been acknowledged. So after a rehearsal, remove acknowledged.json too.
-- `s` reads the feed once more before it saves.
+- While election.json can't be read, or its text differs in any way from what was read at the start, the screen warns that it needs restarting and saves no snapshot. It goes on following the feed by the election that it started with, and changes can still be acknowledged. If the old text is put back, the warning goes.
+- `s` reads the feed and election.json once more before it saves.
 - An acknowledgement that can't be saved doesn't count. A damaged acknowledged.json stops the program from starting.
 - The answer to a key, such as "Not saved", stays up for ten seconds.
 - Only one screen can use a folder at a time.

@@ -23,6 +23,8 @@ pub data App {
   desk: Desk,
   // Why the feed can't be read, in which case the board may be out of date.
   feed_trouble: Text? = none,
+  // Why the screen has to be restarted before it can save a snapshot.
+  restart_reason: Text? = none,
   notice: Notice? = none,
   // How many commands keys have asked for, which tells a notice from an earlier one like it.
   commands: Int = 0,

@@ -12,8 +12,9 @@ import ./snapshot { Snapshot, is_file_of, is_snapshot_of }
 
 pub data Failure { message: LogLine }
 
-// `feed_bytes` is what the app's board was made from.
-pub type Folder { path: Path, feed_bytes: Frozen<List<u8>> }
+// The bytes are what the app's board was made from.
+pub type Folder { path: Path, election_bytes: Frozen<List<u8>>, feed_bytes: Frozen<List<u8>> }
+  claim every method except [load] { @election_bytes.value == old @election_bytes.value }
 
 // Whether the app's board is for the bytes that were last read from the feed.
 pub spec fn is_in_step(files: Folder, state: App) -> Bool {
@@ -21,7 +22,11 @@ pub spec fn is_in_step(files: Folder, state: App) -> Bool {
   is_feed_of(board.election, files.feed_bytes.value.parts('\n'), board.feed)
 }
 
-pub fn Folder.new(take path: Path) -> Folder { Folder { path, feed_bytes: Frozen.of(List<u8>()) } }
+pub fn Folder.new(take path: Path) -> Folder {
+  Folder { path, election_bytes: Frozen.of(List<u8>()), feed_bytes: Frozen.of(List<u8>()) }
+}
+
+fn Folder.election_path(self) -> Path { "{@path}/election.json" }
 
 // Two screens on one folder would overwrite each other's acknowledgements.
 pub fn Folder.lock(self) -> io.Lock {
@@ -37,12 +42,18 @@ pub fn Folder.lock(self) -> io.Lock {
 pub fn Folder.load(edit self) -> App {
   proved require @feed_bytes.value.is_empty()
   claim if succeeds { is_in_step(self, result) }
+  claim if succeeds {
+    any Election.parse(source) returned parsed {
+      source == @election_bytes.value and parsed == result.desk.board.election
+    }
+  }
 
-  source = io.read("{@path}/election.json") catch e { fail Failure { message: "{e}" } }
+  source = io.read(@election_path()) catch e { fail Failure { message: "{e}" } }
   parsed = Election.parse(source) catch e {
     fail Failure { message: "election.json: {system.unquoted_line(e.reason)}" }
   }
 
+  @election_bytes = Frozen.of(source)
   var loaded = App { desk: Desk.new(Board.new(parsed), @read_acknowledged()) }
   @read_feed(edit loaded)
   loaded
@@ -59,9 +70,24 @@ fn Folder.read_acknowledged(self) -> Acknowledged {
   }
 }
 
+// Brings the screen up to date with the folder.
+pub fn Folder.refresh(edit self, edit state: App) {
+  proved require is_in_step(self, state)
+  claim is_in_step(self, state)
+
+  @read_feed(edit state)
+  state.restart_reason = @restart_reason()
+}
+
+fn Folder.restart_reason(self) -> Text? {
+  source = io.read(@election_path()) catch e { return "can't read {e.unquoted()}" }
+  if source != @election_bytes.value { return "election.json has changed." }
+  none
+}
+
 // Reads the whole feed each time, so that a line that's mended in place is noticed too. If it can't
 // be read, the last figures stay up.
-pub fn Folder.read_feed(edit self, edit state: App) {
+fn Folder.read_feed(edit self, edit state: App) {
   proved require is_in_step(self, state)
   claim is_in_step(self, state)
   claim identical(state.desk.acknowledged.value, old state.desk.acknowledged.value)
@@ -98,6 +124,14 @@ pub fn Folder.carry_out(edit self, command: Command, edit state: App) {
   proved require is_in_step(self, state)
   claim is_in_step(self, state)
   claim before Folder.try_snapshot(_, _) { Folder.read_feed called }
+
+  // The last thing that's read before a snapshot is election.json, and it's as it was at the start.
+  claim before Folder.save_snapshot(_, _) {
+    last io.read(from, _) returned source
+      and from == (old self).election_path()
+      and source == old @election_bytes.value
+  }
+
   claim if command is :save_snapshot {
     Folder.try_snapshot called
   } else {
@@ -115,8 +149,8 @@ pub fn Folder.carry_out(edit self, command: Command, edit state: App) {
       }
     }
     :save_snapshot => {
-      // A correction may have come since the last read.
-      @read_feed(edit state)
+      // A correction may have come, or the election been mended, since the last read.
+      @refresh(edit state)
       state.notice = @try_snapshot(state)
     }
   }
@@ -143,6 +177,7 @@ fn Folder.try_snapshot(self, state: App) -> Notice {
 
   claim (result is :done(_)) == (Folder.save_snapshot returned _)
 
+  if state.restart_reason is not none { return :failed("Not saved: this screen is out of date.") }
   if state.feed_trouble is not none { return :failed("Not saved: the feed can't be read.") }
   taken = Snapshot.of(state.desk, Clock.now())
     else return :failed("Not saved: changes are waiting. Press c to review them.")

@@ -35,7 +35,7 @@ claim never uses Desk.acknowledge except [App.acknowledge]
 claim never uses Desk.new except [Folder.load]
 
 fn run_view(edit state: State) {
-  if ui.every("feed", time_between_reads) { state.folder.read_feed(edit state.app) }
+  if ui.every("feed", time_between_reads) { state.folder.refresh(edit state.app) }
   if view.show(edit state.app) is some(command) { state.folder.carry_out(command, edit state.app) }
 }
 

@@ -742,7 +742,7 @@ test "a snapshot is saved just when election.json is as it was at the start" (st
         }
       }
 
-      _ = tasks.sleep(10ms)
+      _ = tasks.sleep(100ms)
       expect snapshot_districts().map(districts => districts[0].report?.number else 0) == published
     }
   })

@@ -60,6 +60,10 @@ pub fn show(edit app: App) -> Command? {
   if ui.is_pressed(:char('q'), help: "quit") { ui.quit() }
   if command is not none { app.commands += 1 }
 
+  if app.restart_reason is some(reason) {
+    ui.text("This screen needs restarting: {reason}", style: styles.alarm)
+  }
+
   feed_status(app)
   notice(edit app)
   ui.key_help()
