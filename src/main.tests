@@ -747,3 +747,32 @@ test "a snapshot is saved just when election.json is as it was at the start" (st
     }
   })
 }
+
+// Makes the folder afresh, with a change waiting in Harbour and another in Hill.
+fn make_town_folder() {
+  hill_report = harbour_report(1, uncounted: 500, votes: [10, 10, 5]).replace("Harbour", "Hill")
+  io.make_folders("night")
+  write_file(election_path, plain_town.json())
+  write_file(feed_path, harbour_report(1, uncounted: 20) + hill_report)
+}
+
+test "a screen whose folder has been replaced says so, and saves nothing there" with scenarios {
+  with_folder(() => {
+    write_file(feed_path, harbour_report(1, uncounted: 20))
+    first = start_town(plain_town)
+    io.remove_tree("night")
+    make_town_folder()
+    second = start("Town Council")
+    press(second, "ca", "Acknowledged 1 change.")
+
+    wait_for(first, "2 changes waiting")
+    press(first, "c\x1b[Ba", "Not acknowledged")
+    expect screen(first).contains(restart_warning)
+    press(first, "s", "Not saved")
+
+    first.signal(:kill)
+    restarted = restart(second)
+    press(restarted, "c", "1 change to review")
+    expect screen(restarted).contains("Hill") and saved_snapshots().is_empty()
+  })
+}
