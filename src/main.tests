@@ -5,12 +5,14 @@ import server/scenarios {
   CommandResult, HostProcess, becomes_true, main_host, read_file, run_command, start_command,
   write_file,
 }
+import sim
 import tasks
 import ./bloc_samples {
   Town, TownReport, centre, harbour, harbour_report, town_lines, two_districts,
 }
 import ./blocs { BlocResult }
 import ./board { Board }
+import ./changes { Acknowledged }
 import ./results { DistrictResult, Progress }
 import ./samples { AnyReport, board_after, election_json, north, with_field, without_figure }
 
@@ -774,5 +776,50 @@ test "a screen whose folder has been replaced says so, and saves nothing there" 
     restarted = restart(second)
     press(restarted, "c", "1 change to review")
     expect screen(restarted).contains("Hill") and saved_snapshots().is_empty()
+  })
+}
+
+fn acknowledged_districts() -> List<Text> {
+  saved = read_file("night/acknowledged.json") else return []
+  json.decode_saved<Acknowledged>(saved).calls.keys()
+}
+
+test "whenever and however its folder is replaced, a screen erases no other's acknowledgement"
+    with scenarios {
+  (is_moved, operation) = (each(false, true), each(1..=40))
+  with_folder(() => {
+    make_town_folder()
+    first = start("Town Council")
+    press(first, "c\x1b[B", "2 changes to review")
+    (_, second) = sim.pause_at_file_operation(
+      operation,
+      1m,
+      () => {
+        first.type_text("a")
+        _ = becomes_true(10s, () => screen(first).lower_ascii().contains("acknowledged"))
+      },
+      _ => {
+        if is_moved { io.rename("night", "rehearsal") } else { io.remove_tree("night") }
+        make_town_folder()
+        press(start("Town Council"), "ca", "Acknowledged 1 change.")
+      },
+    )
+
+    if operation == 40 { expect second is none }  // So no operation was left out.
+    _ = tasks.sleep(1s)
+    expect acknowledged_districts() == [if second is none { "Hill" } else { "Harbour" }]
+  })
+}
+
+test "a screen whose folder has been replaced saves no snapshot, though nothing is waiting"
+    with scenarios {
+  with_folder(() => {
+    make_town_folder()
+    program = start("Town Council")
+    press(program, "cA", "No changes waiting")
+    if each(false, true) { io.rename("night", "rehearsal") } else { io.remove_tree("night") }
+    make_town_folder()
+    press(program, "s", "Not saved")
+    expect screen(program).contains(restart_warning) and saved_snapshots().is_empty()
   })
 }
