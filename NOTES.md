@@ -15,6 +15,7 @@ There are none.
 9. No snapshot has a bloc's totals or verdict that an editor hasn't acknowledged, and those totals are the sums of its district figures in that snapshot. Its figures before any report need no acknowledgement.
 10. A figure is never worked out for a line with an unknown field, or across a gap in a district's report numbers.
 11. No snapshot is saved while election.json differs from what the screen started with.
+12. One screen never erases another's saved acknowledgements.
 
 ## Other rules
 - Exactly the threshold is enough. A party with no votes never gets a seat, and seats are "undecided" until some party qualifies.
@@ -33,7 +34,8 @@ There are none.
 - `s` reads the feed and election.json once more before it saves.
 - An acknowledgement that can't be saved doesn't count. A damaged acknowledged.json stops the program from starting.
 - The answer to a key, such as "Not saved", stays up for ten seconds.
-- Only one screen can use a folder at a time.
+- Only one screen can use a folder at a time, and a second is refused. If a screen's folder is removed, or another takes its name, the screen warns that it needs restarting, and saves no acknowledgement or snapshot. It goes on following the feed that has that name, and a new screen can use the new folder. If its own folder is moved back, the warning goes.
+- acknowledged.json has to be a plain file, and not a link, so that it's always the one in the folder that the screen has locked.
 - A list of parties that doesn't fit its column ends in "…". The district's page names them all. If that page is too narrow, it's the quotients that are cut short.
 - Percentages and quotients on the screen are rounded down. If the chart has no room for a mark for each seat, it says "scaled".
 

@@ -69,6 +69,8 @@ Those rules have limits, and in each of these cases seats can be called safe too
 - A line that gives `uncounted` is taken at its word, whatever number it skips to. Its unknown fields are ignored, even `"uncouted": 500` beside `"uncounted": 0`.
 - Only a gap in the numbers shows that a report was missed. If a lost or refused report shares its number with one that's accepted, such as a correction that wasn't given a higher number, figures are worked out without it.
 
+Only one screen can use a folder. If the folder is removed or replaced under a running screen, that screen says that it needs restarting, and saves nothing more.
+
 The program writes **acknowledged.json**, and a JSON file in **snapshots/** for each snapshot, named by its time in UTC. A snapshot has the totals, each district's result and report number, and the lines that were refused. Its `blocs` has each bloc's `name`, `parties`, `seats`, `safe`, `at_most` and `verdict`, and under `districts` the `name`, `seats`, `safe` and `at_most` of every district.
 
 ## Blocs
@@ -117,6 +119,7 @@ The proofs take Stet's libraries on trust, including how JSON is read and how fi
 - That a changed election.json gives a warning, which goes when its text is put back, and that the feed is still followed.
 - That a feed which goes missing gives a warning, if reports are showing but nothing has been acknowledged.
 - The files' names, reading the acknowledgements back, and keeping a second screen out.
+- That a screen whose folder has been replaced says so and saves nothing, and erases no other screen's acknowledgements, even if that happens in the middle of a save.
 - That acknowledgements and snapshots are whole and outlast a crash, a failing disk or a power cut, on a simulated machine.
 - That a report shows within a second with ten blocs, 20 parties and 52 seven-seat districts, in the built program.
 

@@ -28,9 +28,17 @@ pub fn Folder.new(take path: Path) -> Folder {
 
 fn Folder.election_path(self) -> Path { "{@path}/election.json" }
 
-// Two screens on one folder would overwrite each other's acknowledgements.
-pub fn Folder.lock(self) -> io.Lock {
-  io.lock("{@path}/", wait: 0s) catch e {
+// Two screens on one folder would overwrite each other's acknowledgements. Another folder can take
+// this one's name, with another screen on it, so they're only read and saved through `folder`.
+pub type Lock { folder: io.Folder, held: io.Lock }
+
+pub fn Folder.lock(self) -> Lock {
+  claim never uses files except [io.Folder.open_to_edit, io.Folder.lock]
+
+  {
+    folder = io.Folder.open_to_edit("{@path}/")
+    Lock { held: folder.lock(wait: 0s), folder }
+  } catch e {
     if e.reason is :busy {
       fail Failure { message: "another seatwatch is using that folder" }
     }
@@ -39,7 +47,13 @@ pub fn Folder.lock(self) -> io.Lock {
   }
 }
 
-pub fn Folder.load(edit self) -> App {
+// Whether the folder that has this name now isn't the one that was locked.
+fn Folder.is_replaced(self, lock: Lock) -> Bool {
+  (some(named), some(locked)) = (io.stat(@path), lock.folder.stat()) else return true
+  not named.is_same_file(locked)
+}
+
+pub fn Folder.load(edit self, lock: Lock) -> App {
   proved require @feed_bytes.value.is_empty()
   claim if succeeds { is_in_step(self, result) }
   claim if succeeds {
@@ -54,13 +68,13 @@ pub fn Folder.load(edit self) -> App {
   }
 
   @election_bytes = Frozen.of(source)
-  var loaded = App { desk: Desk.new(Board.new(parsed), @read_acknowledged()) }
+  var loaded = App { desk: Desk.new(Board.new(parsed), lock.read_acknowledged()) }
   @read_feed(edit loaded)
   loaded
 }
 
-fn Folder.read_acknowledged(self) -> Acknowledged {
-  source = io.read("{@path}/acknowledged.json") catch e {
+fn Lock.read_acknowledged(self) -> Acknowledged {
+  source = @folder.read("acknowledged.json") catch e {
     if e.reason is :missing { return Acknowledged {} }
     fail Failure { message: "{e}" }
   }
@@ -71,17 +85,22 @@ fn Folder.read_acknowledged(self) -> Acknowledged {
 }
 
 // Brings the screen up to date with the folder.
-pub fn Folder.refresh(edit self, edit state: App) {
+pub fn Folder.refresh(edit self, lock: Lock, edit state: App) {
   proved require is_in_step(self, state)
   claim is_in_step(self, state)
 
   @read_feed(edit state)
-  state.restart_reason = @restart_reason()
+  state.restart_reason = @restart_reason(lock)
 }
 
-fn Folder.restart_reason(self) -> Text? {
-  source = io.read(@election_path()) catch e { return "can't read {e.unquoted()}" }
-  if source != @election_bytes.value { return "election.json has changed." }
+fn Folder.restart_reason(self, lock: Lock) -> Text? {
+  {
+    if @is_replaced(lock) { return "its folder has been removed or replaced." }
+    if io.read(@election_path()) != @election_bytes.value { return "election.json has changed." }
+  } catch e {
+    return "can't read {e.unquoted()}"
+  }
+
   none
 }
 
@@ -120,7 +139,7 @@ fn Folder.read_feed(edit self, edit state: App) {
   @feed_bytes = Frozen.of(source)
 }
 
-pub fn Folder.carry_out(edit self, command: Command, edit state: App) {
+pub fn Folder.carry_out(edit self, lock: Lock, command: Command, edit state: App) {
   proved require is_in_step(self, state)
   claim is_in_step(self, state)
   claim before Folder.try_snapshot(_, _) { Folder.read_feed called }
@@ -132,6 +151,7 @@ pub fn Folder.carry_out(edit self, command: Command, edit state: App) {
       and source == old @election_bytes.value
   }
 
+  claim before Folder.save_snapshot(_, _) { last Folder.is_replaced returned false }
   claim if command is :save_snapshot {
     Folder.try_snapshot called
   } else {
@@ -140,31 +160,38 @@ pub fn Folder.carry_out(edit self, command: Command, edit state: App) {
 
   // An acknowledgement only counts once it's saved.
   claim identical(state.desk.acknowledged.value, old state.desk.acknowledged.value)
-    or any Folder.save_acknowledged(_, saved) returned _ { identical(saved, state.desk) }
+    or any Folder.save_acknowledged(_, _, saved) returned _ { identical(saved, state.desk) }
 
   match command {
     :acknowledge(first, end) => {
-      state.acknowledge(first, end, after => @save_acknowledged(after)) catch e {
-        state.notice = :failed("Not acknowledged: {e.unquoted()}")
+      state.acknowledge(first, end, after => @save_acknowledged(lock, after)) catch e {
+        state.notice = :failed(match e {
+          Replaced(_) => "Not acknowledged: this screen needs restarting."
+          io.Error(failure) => "Not acknowledged: {failure.unquoted()}"
+        })
       }
     }
     :save_snapshot => {
       // A correction may have come, or the election been mended, since the last read.
-      @refresh(edit state)
+      @refresh(lock, edit state)
       state.notice = @try_snapshot(state)
     }
   }
 }
 
-fn Folder.save_acknowledged(self, desk: Desk) {
-  claim never uses files except [io.save]
-  claim before io.save(_, text, is_durable) {
+data Replaced {}
+
+fn Folder.save_acknowledged(self, lock: Lock, desk: Desk) {
+  claim never uses files except [files.read, io.Folder.save]
+  claim before io.Folder.save(_, _, text, _, is_durable) {
     json.spells(text, desk.acknowledged.value) and is_durable
   }
 
-  claim if succeeds { io.save returned _ }
+  claim if succeeds { io.Folder.save returned _ }
 
-  io.save("{@path}/acknowledged.json", json.encode(desk.acknowledged.value))
+  // A folder that has been moved away could still be saved in, but a restart wouldn't look there.
+  if @is_replaced(lock) { fail Replaced {} }
+  lock.folder.save("acknowledged.json", json.encode(desk.acknowledged.value))
 }
 
 fn Folder.try_snapshot(self, state: App) -> Notice {

@@ -1,3 +1,4 @@
+import file_details
 import system { FakeDisk }
 import ./samples { election_json, north }
 
@@ -10,72 +11,84 @@ fn disk_with_feed() -> FakeDisk {
 
 with Fs, Disk, FileInfo, FileControl = disk_with_feed()
 
-fn opened() -> (Folder, App) {
+type Running { files: Folder, lock: Lock, state: App }
+
+fn start() -> Running {
   var files = Folder.new("night")
-  state = files.load()
-  (files, state)
+  lock = files.lock()
+  Running { state: files.load(lock), files, lock }
 }
 
-fn acknowledge_all(edit files: Folder, edit state: App) {
-  state.open_review()
-  files.carry_out(:acknowledge(0, state.desk.changes.value.size), edit state)
+fn Running.carry_out(edit self, command: Command) { @files.carry_out(@lock, command, edit @state) }
+
+fn Running.acknowledge_all(edit self) {
+  @state.open_review()
+  @carry_out(:acknowledge(0, @state.desk.changes.value.size))
 }
 
 test "a line that's mended in place is noticed, even if the feed's size is the same" {
-  var (files, state) = opened()
+  var screen = start()
   io.save("night/reports.jsonl", north(1, 300, 700, 0, uncounted: 100))
-  files.read_feed(edit state)
-  expect state.desk.board.districts[0].parties.map(own => own.seats) == [1, 4, 0]
+  screen.files.read_feed(edit screen.state)
+  expect screen.state.desk.board.districts[0].parties.map(own => own.seats) == [1, 4, 0]
 }
 
 test "a feed that can't be read at the start isn't taken for one that's yet to come" {
   Fs.denied = ["night/reports.jsonl"]
-  var (files, state) = opened()
-  files.carry_out(:save_snapshot, edit state)
-  expect state.notice == :failed("Not saved: the feed can't be read.")
+  var screen = start()
+  screen.carry_out(:save_snapshot)
+  expect screen.state.notice == :failed("Not saved: the feed can't be read.")
 }
 
 test "a feed that has vanished isn't taken for one that's yet to come, even after a restart" {
-  var (files, state) = opened()
-  acknowledge_all(edit files, edit state)
+  var screen = start()
+  screen.acknowledge_all()
   io.remove("night/reports.jsonl")
 
-  (files, state) = opened()
-  expect state.feed_trouble is not none
-  acknowledge_all(edit files, edit state)
-  files.carry_out(:save_snapshot, edit state)
-  expect state.notice == :failed("Not saved: the feed can't be read.")
+  _ = take screen
+  screen = start()
+  expect screen.state.feed_trouble is not none
+  screen.acknowledge_all()
+  screen.carry_out(:save_snapshot)
+  expect screen.state.notice == :failed("Not saved: the feed can't be read.")
 }
 
 test "acknowledgements that can't be read aren't taken for none" {
   Fs.files["night/acknowledged.json"] = copy "\{}".bytes
   Fs.denied = ["night/acknowledged.json"]
-  expect opened() fails Failure { .. }
+  expect start() fails Failure { .. }
+}
+
+test "a folder that can't be written in can still be watched" {
+  file_details.chmod("night", 0x16d)  // r-xr-xr-x
+  var screen = start()
+  screen.acknowledge_all()
+  expect screen.state.notice is some(:failed(_)) and screen.state.restart_reason is none
 }
 
 test "a second snapshot with the same name leaves the first as it was" {
-  var (files, state) = opened()
-  acknowledge_all(edit files, edit state)
-  first = Snapshot.of(state.desk, Moment.epoch()) else panic("everything was acknowledged")
-  files.save_snapshot(first)
+  var screen = start()
+  screen.acknowledge_all()
+  first = Snapshot.of(screen.state.desk, Moment.epoch()) else panic("everything was acknowledged")
+  screen.files.save_snapshot(first)
 
-  state.desk.read_feed(north(1, 701, 300, 0, uncounted: 99))
-  second = Snapshot.of(state.desk, Moment.epoch()) else panic("no seat has moved")
-  expect files.save_snapshot(second) fails io.Error { reason: :exists, .. }
+  screen.state.desk.read_feed(north(1, 701, 300, 0, uncounted: 99))
+  second = Snapshot.of(screen.state.desk, Moment.epoch()) else panic("no seat has moved")
+  expect screen.files.save_snapshot(second) fails io.Error { reason: :exists, .. }
   expect io.read_text("night/snapshots/{first.file_name()}") == first.file_text()
 }
 
 test "whenever the power fails, what the screen said was saved is there, and whole" {
-  var (files, state) = opened()
+  var screen = start()
   Disk.power_loss_after = each(0..20)
-  acknowledge_all(edit files, edit state)
-  was_acknowledged = state.notice is some(:done(_))
-  files.carry_out(:save_snapshot, edit state)
-  was_saved = state.notice is some(:done(_))
+  screen.acknowledge_all()
+  was_acknowledged = screen.state.notice is some(:done(_))
+  screen.carry_out(:save_snapshot)
+  was_saved = screen.state.notice is some(:done(_))
 
   Disk.restart(each(0..10))
-  (_, restarted) = opened()
-  if was_acknowledged { expect restarted.desk.changes.value.is_empty() }
+  restarted = start()
+  if was_acknowledged { expect restarted.state.desk.changes.value.is_empty() }
 
   names = io.list_names("night/snapshots") catch io.Error { reason: :missing, .. } { List<Text>() }
   saved = names.filter(name => not name.starts_with("."))

@@ -1,5 +1,6 @@
-// Types into the built program, PROGRAM, on a terminal of its own: for the demo's night, for a busy
-// one that has to keep up, and for an election that's larger than any real one.
+// Types into the built program, PROGRAM, on a terminal of its own: for the demo's night, for a
+// folder that's replaced, for a busy night that it has to keep up with, and for an election that's
+// larger than any real one.
 import exec
 import io
 import json
@@ -64,6 +65,25 @@ fn play_demo() {
   running.press("\r", "1 district still open")
   running.press("", "Outer Skerries")
   if running.publish() != 101 { panic("the demo's snapshot is wrong") }
+}
+
+// A real disk can give a new folder the number of one that was removed, unless that's still open.
+fn play_replaced_folder() {
+  io.save("night/election.json", demo_election)
+  var first = start()
+  first.press("", "0 of 12 districts")
+
+  io.remove_tree("night")
+  io.make_folders("night")
+  io.save("night/election.json", demo_election)
+  io.save("night/reports.jsonl", demo_night)
+  first.press("", "12 of 12 districts")
+  first.press("cA", "Not acknowledged: this screen needs restarting")
+  first.press("s", "Not saved: this screen is out of date")
+
+  var second = start()
+  second.press("", "12 of 12 districts")
+  if second.publish() != 101 { panic("the second screen's snapshot is wrong") }
 }
 
 // It has a district for each item of `seats`, and ten blocs that overlap.
@@ -138,6 +158,9 @@ fn play_large_election_with_one_figure() {
 fn main() {
   io.make_folders("night")
   play_demo()
+  io.remove_tree("night")
+  io.make_folders("night")
+  play_replaced_folder()
   io.remove_tree("night")
   io.make_folders("night")
   play_busy_night()
