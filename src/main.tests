@@ -823,3 +823,26 @@ test "a screen whose folder has been replaced saves no snapshot, though nothing 
     expect screen(program).contains(restart_warning) and saved_snapshots().is_empty()
   })
 }
+
+test "a correction isn't covered by the acknowledgement of another with its number" with scenarios {
+  with_folder(() => {
+    var program = start_harbour(plain_town)
+    first = harbour_report(1, uncounted: 20)
+    io.append_lines(feed_path, harbour_report(2, uncounted: 20, votes: [44, 28, 37]))
+    wait_for(program, "1 change waiting")
+    press(program, "cA", "No changes waiting")
+
+    write_file(feed_path, first)
+    wait_for(program, "1 change waiting")
+    io.append_lines(feed_path, harbour_report(2, uncounted: 20, votes: [44, 29, 35]))
+    for _ in 0..2 {
+      press(program, "s", "Not saved: changes are waiting")
+      press(program, "c", "corrected by report 2")
+      expect saved_snapshots().is_empty()
+      program = restart(program)
+    }
+
+    expect publish(program).districts[0].report?.counted == 108
+    wait_for(restart(program), "No changes waiting")
+  })
+}
