@@ -294,3 +294,41 @@ test "a bloc waits just when its totals or verdict have moved, and says if safe 
 test "with no blocs, the saved acknowledgements don't mention them" {
   expect not json.encode(all_acknowledged([first])).contains("blocs")
 }
+
+// Small differences, which move none of RED's five seats, so that only a correction is news.
+type Slight = Int where 0 <= it <= 1
+
+data NearReport { skips_number: Bool, green: Slight, blue: Slight, uncounted: Slight }
+
+fn near_lines(reports: [NearReport]) -> List<Text> {
+  var lines: List<Text> = [north(1, 900, 1, 1, uncounted: 0)], number = 1
+  for report in reports {
+    number += 1 + Int(report.skips_number)
+    lines.push(north(number, 900, report.green, report.blue, report.uncounted))
+  }
+
+  lines
+}
+
+// A line has just a report's number, votes and uncounted ballots, so it can stand for them.
+fn correcting_line(lines: [Text]) -> Text? {
+  number = try board_after(lines).districts[0].report?.last_correction
+  copy try lines.first_where(line => line.contains("\"number\": {number},"))
+}
+
+test "however the feed is rewritten, a correction waits unless that very one was acknowledged" (
+  seen: List<NearReport>,
+  other: NearReport,
+  later: List<NearReport>,
+) {
+  was = near_lines(seen.first_items(4))
+  saved = json.decode_saved<Acknowledged>(json.encode(all_acknowledged(was)))
+  for at in 0..was.size - 1 {
+    edited = seen[..at] + [other] + seen[at + 1..was.size - 1]
+    for now in [near_lines(edited), near_lines(edited + later.first_items(2))] {
+      changes = pending(board_after(now), saved)
+      expect changes.size == Int(correcting_line(now) != correcting_line(was))
+      expect changes.all(change => not change.description().is_empty())
+    }
+  }
+}
