@@ -14,7 +14,7 @@ There are none.
 8. Unless a report is corrected, a bloc never ends with fewer seats than were called safe, or more than its at most, however ballots and lots fall.
 9. No snapshot has a bloc's totals or verdict that an editor hasn't acknowledged, and those totals are the sums of its district figures in that snapshot. Its figures before any report need no acknowledgement.
 10. A figure is never worked out for a line with an unknown field, or across a gap in a district's report numbers.
-11. No snapshot is saved while election.json differs from what the screen started with.
+11. No snapshot is saved while election.json differs from what the screen started with, or while a district's latest correction is unacknowledged.
 12. One screen never erases another's saved acknowledgements.
 
 ## Other rules
@@ -24,6 +24,7 @@ There are none.
 - The gap is shown even if fewer ballots than that are left.
 - A report is a correction if any party's votes fall, or if its counted and uncounted ballots add up to more than the earlier report's did.
 - A change is a difference from what was last acknowledged in a district's seats, safe seats, tie or latest correction, or in a bloc's totals or verdict. Votes that move none of those need no acknowledgement.
+- An acknowledged correction covers only its own number, votes and uncounted ballots, whether that figure was given or worked out. If the district's latest correction differs in any of them it waits, even if its line was edited in place or later reports have followed it. So does one that an older build acknowledged by its number alone.
 - "SAFE SEAT WITHDRAWN" means that a party has fewer safe seats in a district than were acknowledged, or that a bloc has a lower safe total. Such changes are listed first. Otherwise districts come first, then blocs, then refused lines.
 - A review lists the changes as they were when it was opened. `A` acknowledges that whole list, including any part that's scrolled out of sight.
 - A line that can't be used is refused, and has to be acknowledged like a change. That includes a report that first arrives after a higher number. If the line's text, place or reason changes, it has to be acknowledged again. A repeat of an accepted report is ignored, and so are blank lines, and the unknown fields of a line that gives `uncounted`.
@@ -67,7 +68,7 @@ There are none.
 - An election's seat rules are a series of divisors, an optional threshold within each district, and each district's number of seats. There are no national thresholds or levelling seats.
 - A correction can take a safe seat. "Safe" is about the uncounted ballots, and takes the latest report as true, so every correction that's added to the feed is put before an editor.
 - A correction with the same number as the report that it corrects is refused and put before an editor. The earlier figures and their safe seats stay up until a higher number comes, or the line is mended, and once the refusal is acknowledged a snapshot publishes them.
-- A line that's edited in place isn't a correction. Its new figures are used, but a report is only compared with the one before it in the feed. So lowering a party's votes that way needs no acknowledgement unless it makes a change as defined above.
+- Editing a line in place doesn't itself make a correction. Its new figures are used, but a report is only compared with the one before it in the feed. So lowering a party's votes that way needs no acknowledgement unless it makes a change as defined above, as any edit to the figures of the district's latest correction does.
 - A half-written last line doesn't hold up a snapshot. One that's never finished is only a warning on the screen, and snapshots don't mention it.
 - An editor has been shown a change when it's in the review that they opened. `A` covers rows that they haven't scrolled to, and keys can be typed before the list is drawn. No key scrolls within a change that's taller than the list.
 - The gap is the votes that pass the last seat's quotient, and doesn't allow for a third party falling below the threshold. With 20 seats, D'Hondt, a 5% threshold and votes of 5,900, 3,600 and 500, the gap is 334, though one more vote for either large party would cost the third its seat. That seat isn't called safe.

@@ -98,7 +98,7 @@ These hold for every input, in any call that returns. They're about the results 
 - **Totals.** Each party's votes, seats, safe seats and ties are the sums over the districts, every seat is counted once, and a majority is the fewest seats that are more than half.
 - **Blocs' limits.** Unless a report is corrected, a bloc never ends with fewer seats than were called safe, or more than its at most, however ballots and lots fall. That holds in each district and in total.
 - **Blocs' figures.** In a district, a bloc's seats are its parties' seats, and the tied seats that are left if every other tied party gets one. Once no ballot is left, safe equals seats, and at most is its parties' seats and as many tied seats as they could take. Before a district reports, the figures are 0, 0 and all its seats, and where none of the parties stands they're always 0. The totals are the sums over the districts, and the verdict is the first that applies to them. Its open districts are just those where safe is below at most.
-- **Changes.** A district is waiting exactly when its seats, safe seats, tie or latest correction differ from what was acknowledged. A bloc is waiting exactly when its totals or verdict differ from what was last acknowledged under its name and parties, or if nothing was, from those before any report. A review opens with each such district and bloc as it stands, each refused line that isn't acknowledged, and nothing else.
+- **Changes.** A district is waiting exactly when its seats, safe seats, tie or latest correction differ from what was acknowledged. A correction is only the same if its number, votes and uncounted ballots all are. A bloc is waiting exactly when its totals or verdict differ from what was last acknowledged under its name and parties, or if nothing was, from those before any report. A review opens with each such district and bloc as it stands, each refused line that isn't acknowledged, and nothing else.
 - **Acknowledgements.** One records the chosen changes as the review listed them, and no others. A district or bloc that the review didn't list as it now stands stays waiting. A refused line is acknowledged by its text and its place, so another bad line in that place waits too. An acknowledgement only counts once it's saved, and nothing in the feed acknowledges anything.
 - **Snapshots.** None is saved while a change is waiting. `s` reads the feed first, and saves nothing if it can't. The exception is a missing feed when nothing has been acknowledged, which can give a snapshot with no reports. It then reads election.json, and saves nothing unless that has the very text that the screen's election came from. A snapshot's districts, blocs, totals and refused lines are all for what was read, each bloc's totals are the sums of its figures there, and the file's JSON says the same. `s` only reports success once the file is saved.
 - **Files.** The program saves only acknowledgements and snapshots, and saving a snapshot never replaces a file.
@@ -118,7 +118,7 @@ The proofs take Stet's libraries on trust, including how JSON is read and how fi
 - That the election has election.json's values, that a valid one is accepted, and the reasons that are given for refusing a file or a line.
 - That a changed election.json gives a warning, which goes when its text is put back, and that the feed is still followed.
 - That a feed which goes missing gives a warning, if reports are showing but nothing has been acknowledged.
-- The files' names, reading the acknowledgements back, and keeping a second screen out.
+- The files' names, reading the acknowledgements back, including an older build's, and keeping a second screen out.
 - That a screen whose folder has been replaced says so and saves nothing, and erases no other screen's acknowledgements, even if that happens in the middle of a save.
 - That acknowledgements and snapshots are whole and outlast a crash, a failing disk or a power cut, on a simulated machine.
 - That a report shows within a second with ten blocs, 20 parties and 52 seven-seat districts, in the built program.

@@ -4,12 +4,28 @@ part specs/changes
 import json { Json }
 import ./blocs { BlocResult, Figures, Verdict, is_verdict_for }
 import ./board { Board, majority_in }
+import ./count { Count }
 import ./election { Bloc, District, Election }
 import ./feed { Refusal, Report, ReportNumber }
 import ./results { DistrictResult, Tie, is_result_for, lists_each_party_once }
-import ./rules { Seats }
+import ./rules { Seats, Votes }
 
 pub data PartyCall { seats: Seats = 0, safe: Seats = 0 }
+
+// The votes are by party, since a ballot's order can be edited.
+pub data CorrectedCount { votes: Map<Text, Votes>, uncounted: Votes }
+
+fn CorrectedCount.of(district: DistrictResult, count: Count) -> CorrectedCount {
+  require count.votes.size == district.parties.size
+  claim if lists_each_party_once(district) {
+    is_count_of(result, district, count)
+      and every other: CorrectedCount { (other == result) == is_count_of(other, district, count) }
+  }
+
+  var votes = Map<Text, Votes>()
+  for at, own in district.parties { votes[own.party] = count.votes[at] }
+  CorrectedCount { votes, uncounted: count.uncounted }
+}
 
 // The part of a district's result that an editor answers for. `parties` has those with seats. A
 // report that only adds votes leaves it as it was.
@@ -17,12 +33,15 @@ pub data Call {
   parties: Map<Text, PartyCall> = Map(),
   tie: Tie? = none,
   last_correction: ReportNumber? = none,
+  // That correction's own figures. Older acknowledgements have none, and so match no correction.
+  corrected_count: CorrectedCount? = none,
 }
 
-pub fn Call.of(district: DistrictResult) -> Call {
+// `latest` is the report that the result is for.
+pub fn Call.of(district: DistrictResult, latest: Report?) -> Call {
   claim if lists_each_party_once(district) {
-    is_call_of(result, district)
-      and every call: Call { (call == result) == is_call_of(call, district) }
+    is_call_of(result, district, latest)
+      and every call: Call { (call == result) == is_call_of(call, district, latest) }
   }
 
   var parties = Map<Text, PartyCall>()
@@ -32,7 +51,12 @@ pub fn Call.of(district: DistrictResult) -> Call {
     }
   }
 
-  Call { parties, tie: district.tie, last_correction: district.report?.last_correction }
+  Call {
+    parties,
+    tie: district.tie,
+    last_correction: district.report?.last_correction,
+    corrected_count: latest?.last_correction.map(made => CorrectedCount.of(district, made.count)),
+  }
 }
 
 fn Call.of_party(self, code: Str) -> PartyCall { @parties.get(code) else PartyCall {} }
@@ -96,12 +120,13 @@ pub fn pending(board: Board, acknowledged: Acknowledged) -> List<Change> {
   claim are_changes_of(board, acknowledged, result)
 
   var changes = List<Change>()
-  for district in board.districts {
+  for at, district in board.districts {
     invariant every change in changes { is_waiting(board, acknowledged, change) }
+    invariant has_waiting_districts(board, acknowledged, changes, at)
 
     prove lists_each_party_once(district)
 
-    (before, after) = (acknowledged.call(district.name), Call.of(district))
+    (before, after) = (acknowledged.call(district.name), Call.of(district, board.feed.latest[at]))
     if before != after {
       changes.push(:call(CallChange { district: district.name, before, after }))
     }
@@ -111,11 +136,7 @@ pub fn pending(board: Board, acknowledged: Acknowledged) -> List<Change> {
 
   for at, refusal in board.feed.refusals {
     invariant every change in changes { is_waiting(board, acknowledged, change) }
-    invariant every district in board.districts {
-      is_acknowledged(district, acknowledged)
-        or any change in changes { presents(change, district) }
-    }
-
+    invariant has_waiting_districts(board, acknowledged, changes, board.districts.size)
     invariant has_waiting_blocs(board, acknowledged, changes, board.blocs.size)
     invariant every done in board.feed.refusals[..at] {
       acknowledged.refusals.has(done) or changes.has(:refusal(done))
@@ -194,9 +215,10 @@ fn old_and_new(was: Str, now: Str) -> Text {
 
 fn differences(before: Call, after: Call) -> List<Text> {
   var found = List<Text>()
-  if after.last_correction != before.last_correction {
+  if after.last_correction != before.last_correction
+      or after.corrected_count != before.corrected_count {
     found.push(match after.last_correction {
-      some(number) if number > (before.last_correction else 0) => "corrected by report {number}"
+      some(number) if number >= (before.last_correction else 0) => "corrected by report {number}"
       some(number) => "a correction has left the feed, and the latest is now report {number}"
       none => "a correction has left the feed"
     })

@@ -57,6 +57,28 @@ test "a correction is a change even if the seats end up as they were" {
     == ["North: corrected by report 3"]
 }
 
+test "a correction that's edited in place waits again, even behind a later report" {
+  (second, third) = (north(2, 699, 299, 0, uncounted: 100), north(3, 700, 300, 0, uncounted: 90))
+  seen = all_acknowledged([first, second, third])
+  edited = each(second.replace("699", "698"), second.replace("100", "101"))
+  expect pending(board_after([first, edited, third]), seen).map(change => change.description())
+    == ["corrected by report 2"]
+}
+
+test "reports that follow an acknowledged correction don't bring it back" {
+  seen = [first, north(2, 699, 300, 0, uncounted: 100)]
+  expect described(seen, [north(3, 701, 301, 0, uncounted: 97)]).is_empty()
+}
+
+test "a correction that was acknowledged without its figures loads, and waits once more" {
+  saved = json.decode_saved<Acknowledged>(
+    `{"calls":{"North":{"parties":{"RED":{"seats":4,"safe":3},"GRN":{"seats":1,"safe":1}},`
+      + `"last_correction":2}}}`
+  )
+  now = board_after([first, north(2, 699, 300, 0, uncounted: 100)])
+  expect pending(now, saved).map(change => change.description()) == ["corrected by report 2"]
+}
+
 test "each refused line is a change of its own" {
   unknown = first.replace("North", "South")
   expect described([unknown], [unknown])
@@ -262,6 +284,12 @@ test "a bloc's acknowledgement outlasts a reordering, or a spell with other part
 
   smaller = Town { blocs: [left.replace(`, "ELM"`, "")] }
   expect waiting_on(harbour_after(1), seen: [harbour_after(1), harbour_after(1, smaller)])
+    .is_empty()
+}
+
+test "a correction's acknowledgement outlasts a reordering of the ballot" {
+  district = `{"name": "Harbour", "seats": 5, "parties": ["OAK", "ELM", "ASH"]}`
+  expect waiting_on(harbour_after(3, Town { districts: [district] }), seen: [harbour_after(3)])
     .is_empty()
 }
 

@@ -5,7 +5,6 @@ import ./changes {
   pending, records,
 }
 import ./feed { is_feed_of }
-import ./results { DistrictResult }
 
 // The screen copies its state for each key, so the parts are shared and not copied.
 pub type Desk {
@@ -31,12 +30,14 @@ fn Desk.of(take board: Frozen<Board>, take acknowledged: Frozen<Acknowledged>) -
   Desk { changes: Frozen.of(pending(board.value, acknowledged.value)), board, acknowledged }
 }
 
-pub fn Desk.has_changed(self, district: DistrictResult) -> Bool {
-  claim if @board.districts.has(district) {
-    result == not is_acknowledged(district, @acknowledged.value)
-  }
+// A district is given by its position in the election's list.
+pub fn Desk.has_changed(self, at: Size) -> Bool {
+  require at < @board.districts.size
+  claim result
+    == not is_acknowledged(@board.districts[at], @board.feed.latest[at], @acknowledged.value)
 
-  @acknowledged.call(district.name) != Call.of(district)
+  district = @board.districts[at]
+  @acknowledged.call(district.name) != Call.of(district, @board.feed.latest[at])
 }
 
 pub fn Desk.read_feed(edit self, source: [u8]) {

@@ -2,7 +2,7 @@
 import extra/term_ui as ui
 import extra/tui { Run, Style }
 import ./desk { Desk }
-import ./results { DistrictResult, Progress }
+import ./results { Progress }
 import ./styles
 
 table Column | title: Str    | width: ui.Length | align: ui.Align {
@@ -26,14 +26,15 @@ pub fn show(desk: Desk, selected: Size) -> Size {
 
   ui.table_list("districts", columns, board.districts.size, selected, (row, at) => {
     column = Column.all[at]
-    ui.styled_text(cell(desk, board.districts[row], column), wraps: false, align: column.align)
+    ui.styled_text(cell(desk, row, column), wraps: false, align: column.align)
   })
 }
 
-fn cell(desk: Desk, district: DistrictResult, column: Column) -> List<Run> {
+fn cell(desk: Desk, row: Size, column: Column) -> List<Run> {
   election = desk.board.election
+  district = desk.board.districts[row]
   match column {
-    :changed => if desk.has_changed(district) { run("!", styles.attention) } else { [] }
+    :changed => if desk.has_changed(row) { run("!", styles.attention) } else { [] }
     :name => run(district.name)
     :counted => if district.report is some(report) {
       run(share_counted(report))

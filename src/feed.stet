@@ -15,8 +15,11 @@ data Line { district: Text, number: ReportNumber, votes: Map<Text, Votes>, uncou
 // `uncounted` may be left out, but a null is refused.
 Line is Json { null_is_none = false }
 
-// `last_correction` is the number of the district's latest report that contradicted the one before.
-pub data Report { number: ReportNumber, count: Count, last_correction: ReportNumber? = none }
+// A report that contradicted the one before it.
+pub data Correction { number: ReportNumber, count: Count }
+
+// `last_correction` is the district's latest, which may be this report or an earlier one.
+pub data Report { number: ReportNumber, count: Count, last_correction: Correction? = none }
 
 // `text` is the line itself, so that acknowledging it doesn't cover another that takes its place.
 // Older acknowledgements have none, and so match no line.
@@ -195,14 +198,14 @@ fn receive(edit latest: Report?, number: ReportNumber, take count: Count) -> Boo
 
   // A count that the earlier report's safe seats didn't allow for is marked as a correction.
   claim if result and old latest is some(earlier) and not can_follow(earlier.count, count) {
-    latest?.last_correction == number
+    latest?.last_correction == Correction { number, count }
   }
 
   // So is one that raises the limit on the ballots, and no other.
   claim if result and latest is some(now) {
     if old latest is some(earlier) {
       if corrects(as_sent(earlier.number, earlier.count), as_sent(number, count)) {
-        now.last_correction == number
+        now.last_correction == Correction { number, count }
       } else {
         now.last_correction == earlier.last_correction
       }
@@ -211,10 +214,14 @@ fn receive(edit latest: Report?, number: ReportNumber, take count: Count) -> Boo
     }
   }
 
-  var last_correction: ReportNumber? = none
+  var last_correction: Correction? = none
   if latest is some(earlier) {
     if number <= earlier.number { return false }
-    last_correction = if continues(earlier.count, count) { earlier.last_correction } else { number }
+    last_correction = if continues(earlier.count, count) {
+      earlier.last_correction
+    } else {
+      Correction { number, count }
+    }
   }
 
   latest = Report { number, count, last_correction }

@@ -21,9 +21,10 @@ test "a later report replaces the earlier one" {
 
 test "fewer votes or more ballots make a correction, which later reports remember" {
   corrected = each(north(2, 49, 31, 20, uncounted: 100), north(2, 50, 30, 20, uncounted: 101))
-  expect feed_of([first, corrected]).latest[0]?.last_correction == 2
+  report = feed_of([first, corrected]).latest[0] else panic("it was accepted")
+  expect report.last_correction == Correction { number: 2, count: report.count }
   expect feed_of([first, corrected, north(3, 60, 40, 20, uncounted: 0)]).latest[0]?.last_correction
-    == 2
+    == report.last_correction
 }
 
 test "a second copy of an old report changes nothing" {

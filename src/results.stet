@@ -62,7 +62,7 @@ pub fn DistrictResult.of(district: District, latest: Report?) -> DistrictResult 
     seats: district.rules.seats,
     report: latest.map(report => Progress {
       number: report.number,
-      last_correction: report.last_correction,
+      last_correction: report.last_correction?.number,
       counted: count.counted,
       uncounted: count.uncounted,
     }),

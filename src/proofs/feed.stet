@@ -43,7 +43,7 @@ proof fn accepted_reports_grow(district: District, lines: [[u8]], added: [[u8]])
     reports = accepted_reports(district, lines + added)
     reports.last() is some(now)
       and now.number >= was.number
-      and (not corrects(was, now) or (last_correction_in(reports) else 0) > was.number)
+      and (not corrects(was, now) or (last_correction_in(reports)?.number else 0) > was.number)
   }
 
   if added.size > 0 {

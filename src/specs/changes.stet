@@ -1,10 +1,24 @@
 // What counts as a change. It calls none of the code that looks for one.
 part of changes
 
-// Whether a call has a district's seats, safe seats, tie and latest correction, and nothing else.
-pub spec fn is_call_of(call: Call, district: DistrictResult) -> Bool {
+// Whether `corrected` has a count's uncounted ballots and each party's votes, and nothing else.
+spec fn is_count_of(corrected: CorrectedCount, district: DistrictResult, count: Count) -> Bool {
+  corrected.uncounted == count.uncounted
+    and count.votes.size == district.parties.size
+    and every at, own in district.parties { corrected.votes.get(own.party) == count.votes[at] }
+    and every code, _ in corrected.votes { district.parties.any(own => own.party == code) }
+}
+
+// Whether a call has a district's seats, safe seats and tie, its latest correction's number and
+// count, and nothing else.
+pub spec fn is_call_of(call: Call, district: DistrictResult, latest: Report?) -> Bool {
   call.tie == district.tie
     and call.last_correction == district.report?.last_correction
+    and if latest?.last_correction is some(made) {
+      call.corrected_count is some(corrected) and is_count_of(corrected, district, made.count)
+    } else {
+      call.corrected_count is none
+    }
     and every own in district.parties {
       if call.parties.get(own.party) is some(called) {
         own.seats > 0 and called.seats == own.seats and called.safe == own.safe
@@ -19,8 +33,12 @@ spec fn last_call(acknowledged: Acknowledged, name: Text) -> Call {
   acknowledged.calls.get(name) else Call {}
 }
 
-pub spec fn is_acknowledged(district: DistrictResult, acknowledged: Acknowledged) -> Bool {
-  is_call_of(last_call(acknowledged, district.name), district)
+pub spec fn is_acknowledged(
+  district: DistrictResult,
+  latest: Report?,
+  acknowledged: Acknowledged,
+) -> Bool {
+  is_call_of(last_call(acknowledged, district.name), district, latest)
 }
 
 spec fn key_of(bloc: Bloc) -> BlocKey {
@@ -67,23 +85,26 @@ spec fn presents_bloc(change: Change, board: Board, at: Int) -> Bool {
 }
 
 pub spec fn is_all_acknowledged(board: Board, acknowledged: Acknowledged) -> Bool {
-  board.districts.all(district => is_acknowledged(district, acknowledged))
+  every at, district in board.districts {
+    is_acknowledged(district, board.feed.latest[at], acknowledged)
+  }
     and every at in 0..board.blocs.size { is_bloc_acknowledged(board, at, acknowledged) }
     and board.feed.refusals.all(refusal => acknowledged.refusals.has(refusal))
 }
 
 // Whether a change puts a district before an editor just as it stands.
-pub spec fn presents(change: Change, district: DistrictResult) -> Bool {
+pub spec fn presents(change: Change, district: DistrictResult, latest: Report?) -> Bool {
   change is :call(changed)
     and changed.district == district.name
-    and is_call_of(changed.after, district)
+    and is_call_of(changed.after, district, latest)
 }
 
 spec fn is_waiting(board: Board, acknowledged: Acknowledged, change: Change) -> Bool {
   match change {
     :call(changed) => changed.before == last_call(acknowledged, changed.district)
-      and any district in board.districts {
-        presents(change, district) and not is_acknowledged(district, acknowledged)
+      and any at, district in board.districts {
+        presents(change, district, board.feed.latest[at])
+          and not is_acknowledged(district, board.feed.latest[at], acknowledged)
       }
     :bloc(changed) => any at, bloc in board.election.blocs {
       presents_bloc(change, board, at)
@@ -91,6 +112,20 @@ spec fn is_waiting(board: Board, acknowledged: Acknowledged, change: Change) -> 
         and not is_bloc_acknowledged(board, at, acknowledged)
     }
     :refusal(refusal) => board.feed.refusals.has(refusal) and not acknowledged.refusals.has(refusal)
+  }
+}
+
+// Whether `changes` has each of the first `end` districts that isn't acknowledged.
+spec fn has_waiting_districts(
+  board: Board,
+  acknowledged: Acknowledged,
+  changes: [Change],
+  end: Int,
+) -> Bool {
+  every at, district in board.districts {
+    at >= end
+      or is_acknowledged(district, board.feed.latest[at], acknowledged)
+      or any change in changes { presents(change, district, board.feed.latest[at]) }
   }
 }
 
@@ -111,10 +146,7 @@ spec fn has_waiting_blocs(
 // else.
 pub spec fn are_changes_of(board: Board, acknowledged: Acknowledged, changes: [Change]) -> Bool {
   every change in changes { is_waiting(board, acknowledged, change) }
-    and every district in board.districts {
-      is_acknowledged(district, acknowledged)
-        or any change in changes { presents(change, district) }
-    }
+    and has_waiting_districts(board, acknowledged, changes, board.districts.size)
     and has_waiting_blocs(board, acknowledged, changes, board.blocs.size)
     and every refusal in board.feed.refusals {
       acknowledged.refusals.has(refusal) or changes.has(:refusal(refusal))
@@ -169,10 +201,12 @@ pub proof fn unseen_result_stays_waiting(
   shown: [Change],
   after: Acknowledged,
   district: DistrictResult,
+  latest: Report?,
 ) {
   require adds_only(before, shown, after)
-  require not is_acknowledged(district, before), not shown.any(change => presents(change, district))
-  claim not is_acknowledged(district, after)
+  require not is_acknowledged(district, latest, before)
+  require not shown.any(change => presents(change, district, latest))
+  claim not is_acknowledged(district, latest, after)
 }
 
 // Nor does a bloc.
@@ -189,7 +223,7 @@ pub proof fn unseen_bloc_stays_waiting(
 }
 
 // Once a result is acknowledged, another is a change exactly when it differs in some party's seats
-// or safe seats, in its tie or in its latest correction.
+// or safe seats, in its tie, or in its latest correction's number, votes or uncounted ballots.
 pub proof fn every_move_is_a_change(
   district: District,
   acknowledged: Acknowledged,
@@ -199,8 +233,8 @@ pub proof fn every_move_is_a_change(
   now: DistrictResult,
 ) {
   require is_result_for(district, seen_report, seen), is_result_for(district, report, now)
-  require is_acknowledged(seen, acknowledged)
-  claim is_acknowledged(now, acknowledged)
+  require is_acknowledged(seen, seen_report, acknowledged)
+  claim is_acknowledged(now, report, acknowledged)
     == (now.tie == seen.tie
       and report?.last_correction == seen_report?.last_correction
       and every at, own in now.parties {

@@ -103,10 +103,10 @@ spec fn corrects(earlier: Sent, later: Sent) -> Bool {
     or any party in 0..later.votes.size { later.votes[party] < earlier.votes[party] }
 }
 
-spec fn last_correction_in(reports: [Sent]) -> Int? {
+spec fn last_correction_in(reports: [Sent]) -> Sent? {
   if reports.size < 2 { return none }
   last = reports[reports.size - 1]
-  if corrects(reports[reports.size - 2], last) { return last.number }
+  if corrects(reports[reports.size - 2], last) { return last }
   last_correction_in(reports[..reports.size - 1])
 }
 
@@ -117,7 +117,8 @@ spec fn as_sent(number: Int, count: Count) -> Sent {
 spec fn is_last_of(reports: [Sent], latest: Report?) -> Bool {
   report = latest else return reports.is_empty()
   reports.last() == as_sent(report.number, report.count)
-    and report.last_correction == last_correction_in(reports)
+    and report.last_correction.map(made => as_sent(made.number, made.count))
+      == last_correction_in(reports)
 }
 
 // Whether the last line is blank, or is a report that was accepted, or is a repeat of one.
@@ -219,7 +220,7 @@ pub proof fn no_correction_is_missed(
   require at < election.districts.size
   claim if feed.latest[at] is some(was) {
     after.latest[at] is some(now)
-      and (can_follow(was.count, now.count) or (now.last_correction else 0) > was.number)
+      and (can_follow(was.count, now.count) or (now.last_correction?.number else 0) > was.number)
   }
 
   accepted_reports_grow(election.districts[at], lines, added)

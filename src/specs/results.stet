@@ -34,7 +34,7 @@ pub spec fn lists_each_party_once(result: DistrictResult) -> Bool {
 spec fn shows_progress(report: Report, result: DistrictResult) -> Bool {
   result.report is some(progress)
     and progress.number == report.number
-    and progress.last_correction == report.last_correction
+    and progress.last_correction == report.last_correction?.number
     and progress.counted == report.count.counted
     and progress.uncounted == report.count.uncounted
     and result.parties.size == report.count.votes.size
