@@ -30,7 +30,10 @@ There are none.
 - A line that can't be used is refused, and has to be acknowledged like a change. That includes a report that first arrives after a higher number. If the line's text, place or reason changes, it has to be acknowledged again. A repeat of an accepted report is ignored, and so are blank lines, and the unknown fields of a line that gives `uncounted`.
 - A last line with no newline is waited for if it's JSON that stops too soon. One that has a mistake in it is refused at once.
 - The screen shows what the feed holds now, so editing or removing a line takes effect. If the feed can't be read, or vanishes, the last figures stay up with a warning, and no snapshot can be saved.
-- A missing feed is only taken for one that's yet to come if this run has read nothing from it and nothing has ever been acknowledged. So after a rehearsal, remove acknowledged.json too.
+- A feed that goes back to an earlier report, as when it's replaced by an older copy, is a change only by the usual rule. If no seat, safe seat, tie, correction or bloc moves, a snapshot has the earlier votes with no warning.
+- A missing feed is only taken for one that's yet to come if nothing has ever been acknowledged, and this run hasn't read it or last found it empty. So one that's emptied and then removed, with nothing acknowledged, gives no warning, and a snapshot with no reports can be saved.
+- After a rehearsal, quit the screen and then remove acknowledged.json too. A screen that's still running keeps its acknowledgements, and writes them back with the next one.
+- A pipe isn't supported as a feed. It isn't refused either, and can freeze the screen.
 - While election.json can't be read, or its text differs in any way from what was read at the start, the screen warns that it needs restarting and saves no snapshot. It goes on following the feed by the election that it started with, and changes can still be acknowledged. If the old text is put back, the warning goes.
 - `s` reads the feed and election.json once more before it saves.
 - An acknowledgement that can't be saved doesn't count. A damaged acknowledged.json stops the program from starting.
@@ -38,6 +41,7 @@ There are none.
 - Only one screen can use a folder at a time, and a second is refused. If a screen's folder is removed, or another takes its name, the screen warns that it needs restarting, and saves no acknowledgement or snapshot. It goes on following the feed that has that name, and a new screen can use the new folder. If its own folder is moved back, the warning goes.
 - acknowledged.json has to be a plain file, and not a link, so that it's always the one in the folder that the screen has locked.
 - A list of parties that doesn't fit its column ends in "…". The district's page names them all. If that page is too narrow, it's the quotients that are cut short.
+- A district's page doesn't scroll above its table. So a very long list of level parties can leave no room for the table.
 - Percentages and quotients on the screen are rounded down. If the chart has no room for a mark for each seat, it says "scaled".
 
 ### Reports with no figure
