@@ -140,7 +140,15 @@ test "a report that's written to its end means the same with or without its newl
 
   var line = copy first.trim().bytes
   line.insert(Int(position) % (line.size + 1), slip)
+
+  // So may one that opens a list, which the next test has.
+  if line.starts_with("[") { return }
   expect Feed.parse(small_election(), line) == Feed.parse(small_election(), concat([line, "\n"]))
+}
+
+test "a report after an opening bracket is JSON that stops too soon, until its line ends" {
+  expect feed_of(["[{first.trim()}"]) == Feed { latest: [none, none], unfinished_line: 1 }
+  expect feed_of(["[{first}"]).refusals.map(refusal => refusal.line) == [1]
 }
 
 test "a line is waited for wherever it's cut, even inside a character, a word or a number" {
