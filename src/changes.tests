@@ -1,93 +1,104 @@
-import ./bloc_samples { Town, TownReport, harbour_report, left, oak, town_lines, two_districts }
-import ./samples { AnyReport, board_after, isles, north }
+import ./samples {
+  AnyReport, Town, bloc_town, harbour_report, isles_report, left, numbered, oak_alone,
+  threshold_town,
+}
 
 fn all_acknowledged(lines: [Text]) -> Acknowledged {
   var acknowledged = Acknowledged {}
-  for change in pending(board_after(lines), Acknowledged {}) { acknowledged.add(change) }
+  for change in pending(threshold_town.board(lines), Acknowledged {}) { acknowledged.add(change) }
   acknowledged
 }
 
 // Describes what's pending if `seen` was acknowledged and then `later` came.
 fn described(seen: [Text], later: [Text]) -> List<Text> {
-  pending(board_after(seen + later), all_acknowledged(seen))
+  pending(threshold_town.board(seen + later), all_acknowledged(seen))
     .map(change => "{change.subject()}: {change.description()}")
 }
 
-const first = north(1, 700, 300, 0, uncounted: 100)
+const first = harbour_report(1, [700, 300, 0], uncounted: 100)
 
 test "a change says how the seats have moved since they were acknowledged" {
   expect described([], []).is_empty()
-  expect described([], [first]) == ["North: RED seats 0→4, safe 0→3; GRN seats 0→1, safe 0→1"]
-  expect described([first], [north(2, 700, 350, 0, uncounted: 50)])
-    == ["North: RED seats 4→3; RED=GRN tied for 1"]
-  expect described([north(1, 700, 350, 0, uncounted: 50)], [north(2, 700, 400, 0, uncounted: 0)])
-    == ["North: GRN seats 1→2, safe 1→2; the tie is over"]
+  expect described([], [first]) == ["Harbour: ASH seats 0→4, safe 0→3; ELM seats 0→1, safe 0→1"]
+  expect described([first], [harbour_report(2, [700, 350, 0], uncounted: 50)])
+    == ["Harbour: ASH seats 4→3; ASH=ELM tied for 1"]
+  expect described(
+    [harbour_report(1, [700, 350, 0], uncounted: 50)],
+    [harbour_report(2, [700, 400, 0], uncounted: 0)],
+  ) == ["Harbour: ELM seats 1→2, safe 1→2; the tie is over"]
 }
 
 test "a change names a party that has lost its last seat" {
-  expect described([first], [north(2, 790, 100, 0, uncounted: 0)])
-    == ["North: corrected by report 2; RED seats 4→5, safe 3→5; GRN seats 1→0, safe 1→0"]
+  expect described([first], [harbour_report(2, [790, 100, 0], uncounted: 0)])
+    == ["Harbour: corrected by report 2; ASH seats 4→5, safe 3→5; ELM seats 1→0, safe 1→0"]
 }
 
 test "a change spells out a tie that has gained a party" {
-  expect described([north(1, 400, 200, 99, uncounted: 1)], [north(2, 400, 200, 100, uncounted: 0)])
-    == ["North: RED=GRN=BLU tied for 1"]
+  expect described(
+    [harbour_report(1, [400, 200, 99], uncounted: 1)],
+    [harbour_report(2, [400, 200, 100], uncounted: 0)],
+  ) == ["Harbour: ASH=ELM=OAK tied for 1"]
 }
 
 test "a correction that's taken out of the feed is a change" {
-  seen = all_acknowledged([first, north(2, 699, 300, 0, uncounted: 100)])
-  expect pending(board_after([first]), seen).map(change => change.description())
+  seen = all_acknowledged([first, harbour_report(2, [699, 300, 0], uncounted: 100)])
+  expect pending(threshold_town.board([first]), seen).map(change => change.description())
     == ["a correction has left the feed"]
 }
 
 test "a correction that's taken out isn't announced as the one before it" {
-  older = [first, north(2, 699, 300, 0, uncounted: 100)]
-  seen = all_acknowledged(older + [north(3, 698, 300, 0, uncounted: 100)])
-  expect pending(board_after(older), seen).map(change => change.description())
+  older = [first, harbour_report(2, [699, 300, 0], uncounted: 100)]
+  seen = all_acknowledged(older + [harbour_report(3, [698, 300, 0], uncounted: 100)])
+  expect pending(threshold_town.board(older), seen).map(change => change.description())
     == ["a correction has left the feed, and the latest is now report 2"]
 }
 
 test "votes that move no seat need no acknowledgement" {
-  expect described([first], [north(2, 701, 301, 0, uncounted: 98)]).is_empty()
+  expect described([first], [harbour_report(2, [701, 301, 0], uncounted: 98)]).is_empty()
 }
 
 test "a correction is a change even if the seats end up as they were" {
-  wrong = north(2, 700, 0, 300, uncounted: 100)
-  expect described([first], [wrong, north(3, 700, 300, 0, uncounted: 100)])
-    == ["North: corrected by report 3"]
+  wrong = harbour_report(2, [700, 0, 300], uncounted: 100)
+  expect described([first], [wrong, harbour_report(3, [700, 300, 0], uncounted: 100)])
+    == ["Harbour: corrected by report 3"]
 }
 
 test "a correction that's edited in place waits again, even behind a later report" {
-  (second, third) = (north(2, 699, 299, 0, uncounted: 100), north(3, 700, 300, 0, uncounted: 90))
+  (second, third) = (
+    harbour_report(2, [699, 299, 0], uncounted: 100),
+    harbour_report(3, [700, 300, 0], uncounted: 90),
+  )
   seen = all_acknowledged([first, second, third])
   edited = each(second.replace("699", "698"), second.replace("100", "101"))
-  expect pending(board_after([first, edited, third]), seen).map(change => change.description())
+  expect pending(threshold_town.board([first, edited, third]), seen)
+      .map(change => change.description())
     == ["corrected by report 2"]
 }
 
 test "reports that follow an acknowledged correction don't bring it back" {
-  seen = [first, north(2, 699, 300, 0, uncounted: 100)]
-  expect described(seen, [north(3, 701, 301, 0, uncounted: 97)]).is_empty()
+  seen = [first, harbour_report(2, [699, 300, 0], uncounted: 100)]
+  expect described(seen, [harbour_report(3, [701, 301, 0], uncounted: 97)]).is_empty()
 }
 
 test "a correction that was acknowledged without its figures loads, and waits once more" {
   saved = json.decode_saved<Acknowledged>(
-    `{"calls":{"North":{"parties":{"RED":{"seats":4,"safe":3},"GRN":{"seats":1,"safe":1}},`
+    `{"calls":{"Harbour":{"parties":{"ASH":{"seats":4,"safe":3},"ELM":{"seats":1,"safe":1}},`
       + `"last_correction":2}}}`
   )
-  now = board_after([first, north(2, 699, 300, 0, uncounted: 100)])
+  now = threshold_town.board([first, harbour_report(2, [699, 300, 0], uncounted: 100)])
   expect pending(now, saved).map(change => change.description()) == ["corrected by report 2"]
 }
 
 test "each refused line is a change of its own" {
-  unknown = first.replace("North", "South")
+  unknown = first.replace("Harbour", "South")
   expect described([unknown], [unknown])
     == ["Line 2 of the feed: refused: there's no district South"]
 }
 
 test "a bad line isn't covered by the acknowledgement of one that stood in its place" {
-  seen = all_acknowledged([first, isles(1, red: -1, blue: 2, uncounted: 0)])
-  changes = pending(board_after([first, north(2, 300, 700, -1, uncounted: 100)]), seen)
+  seen = all_acknowledged([first, isles_report(1, ash: -1, oak: 2, uncounted: 0)])
+  changes =
+    pending(threshold_town.board([first, harbour_report(2, [300, 700, -1], uncounted: 100)]), seen)
   expect changes.map(change => change.subject()) == ["Line 2 of the feed"]
 }
 
@@ -95,7 +106,7 @@ test "an acknowledgement that was saved without its line's text is asked for aga
   saved = json.decode_saved<Acknowledged>(
     `{"calls":{},"refusals":[{"line":1,"reason":"there's no district South"}]}`
   )
-  expect pending(board_after([first.replace("North", "South")]), saved).size == 1
+  expect pending(threshold_town.board([first.replace("Harbour", "South")]), saved).size == 1
 }
 
 type Slip = negative_votes | no_uncounted | not_json | unknown_party
@@ -105,10 +116,10 @@ data BadLine { report: AnyReport, slip: Slip }
 fn BadLine.text(self) -> Text {
   line = @report.line(1)
   match @slip {
-    :negative_votes => line.replace(`"RED": `, `"RED": -1`)
+    :negative_votes => line.replace(`"ASH": `, `"ASH": -1`)
     :no_uncounted => line.replace("uncounted", "left")
     :not_json => "x{line}"
-    :unknown_party => line.replace("RED", "TAN")
+    :unknown_party => line.replace("ASH", "TAN")
   }
 }
 
@@ -120,36 +131,37 @@ test "however the feed is rewritten, a bad line waits unless that very line was 
   was = seen.map(line => line.text())
   now = was.first_items(kept % 4) + later.map(line => line.text())
   saved = json.decode_saved<Acknowledged>(json.encode(all_acknowledged(was)))
-  waiting = pending(board_after(now), saved).map(change => change.subject())
+  waiting = pending(threshold_town.board(now), saved).map(change => change.subject())
   for at, line in now {
     expect waiting.has("Line {at + 1} of the feed") == (at >= was.size or was[at] != line)
   }
 }
 
 test "a withdrawn safe seat comes first" {
-  seen = AnyReport { is_north: false, red: 6, green: 0, blue: 0, uncounted: 0 }
+  seen = AnyReport { is_harbour: false, votes: [6, 0, 0], uncounted: 0 }
   changes = pending(
-    board_after([seen.line(1), first, AnyReport { ..seen, blue: 4 }.line(2)]),
+    threshold_town.board([seen.line(1), first, AnyReport { ..seen, votes: [6, 0, 4] }.line(2)]),
     all_acknowledged([seen.line(1)]),
   )
   expect changes.map(change => (change.subject(), change.withdraws_safe_seat()))
-    == [("Isles", true), ("North", false)]
+    == [("Isles", true), ("Harbour", false)]
 }
 
 test "every change has something to say, and acknowledging them all leaves none" (
   seen: List<AnyReport>,
   later: List<AnyReport>,
 ) {
-  reports = seen + later
-  lines = List.filled_by(reports.size, index => reports[index].line(index + 1))
+  lines = numbered(seen + later)
   var acknowledged = all_acknowledged(lines[..seen.size])
-  for change in pending(board_after(lines), copy acknowledged) {
+  for change in pending(threshold_town.board(lines), copy acknowledged) {
     expect not change.description().is_empty()
     acknowledged.add(change)
   }
 
-  expect pending(board_after(lines), json.decode_saved<Acknowledged>(json.encode(acknowledged)))
-    .is_empty()
+  expect pending(
+    threshold_town.board(lines),
+    json.decode_saved<Acknowledged>(json.encode(acknowledged)),
+  ).is_empty()
 }
 
 // Returns what an editor has to be told about a district, worked out from its two results.
@@ -183,9 +195,8 @@ test "a description has every move and no other, and says if a safe seat has gon
   seen: List<AnyReport>,
   later: List<AnyReport>,
 ) {
-  reports = seen + later
-  lines = List.filled_by(reports.size, index => reports[index].line(index + 1))
-  (before, after) = (board_after(lines[..seen.size]), board_after(lines))
+  lines = numbered(seen + later)
+  (before, after) = (threshold_town.board(lines[..seen.size]), threshold_town.board(lines))
   changes = pending(after, all_acknowledged(lines[..seen.size]))
   for at, now in after.districts {
     was = before.districts[at]
@@ -205,10 +216,9 @@ test "when lines are lost from the end of the feed, no district is said to have 
   kept: List<AnyReport>,
   lost: List<AnyReport>,
 ) {
-  reports = kept + lost
-  lines = List.filled_by(reports.size, index => reports[index].line(index + 1))
-  changes = pending(board_after(lines[..kept.size]), all_acknowledged(lines))
-  for was in board_after(lines).districts {
+  lines = numbered(kept + lost)
+  changes = pending(threshold_town.board(lines[..kept.size]), all_acknowledged(lines))
+  for was in threshold_town.board(lines).districts {
     text = changes.first_where(change => change.subject() == was.name)?.description() else ""
     has_lost_correction = (was.report?.last_correction else 0) > kept.size
     expect text.contains("a correction has left the feed") == has_lost_correction
@@ -246,7 +256,7 @@ fn harbour_after(reports: Size, town: Town = Town {}) -> Board {
 }
 
 test "a bloc is first compared with its figures before any report" {
-  expect waiting_on(two_districts().board([]), seen: []).is_empty()
+  expect waiting_on(bloc_town.board([]), seen: []).is_empty()
   expect waiting_on(harbour_after(1), seen: []) == [
     "Harbour: ASH seats 0→2, safe 0→2; ELM seats 0→1, safe 0→1; OAK seats 0→2, safe 0→1",
     "Bloc Left: seats 0→3, safe 0→3, at most 5→4; within reach→safe majority",
@@ -279,7 +289,7 @@ test "a bloc with a new name or new parties starts afresh, and a removed one isn
 }
 
 test "a bloc's acknowledgement outlasts a reordering, or a spell with other parties" {
-  reordered = Town { blocs: [oak, left.replace(`"ASH", "ELM"`, `"ELM", "ASH"`)] }
+  reordered = Town { blocs: [oak_alone, left.replace(`"ASH", "ELM"`, `"ELM", "ASH"`)] }
   expect waiting_on(harbour_after(1, reordered), seen: [harbour_after(1)]).is_empty()
 
   smaller = Town { blocs: [left.replace(`, "ELM"`, "")] }
@@ -302,10 +312,10 @@ test "a verdict that moves with the majority is a change, though the totals stan
 }
 
 test "a bloc waits just when its totals or verdict have moved, and says if safe has fallen" (
-  seen: List<TownReport>,
-  later: List<TownReport>,
+  seen: List<AnyReport>,
+  later: List<AnyReport>,
 ) {
-  (town, lines) = (two_districts(), town_lines(seen + later))
+  (town, lines) = (bloc_town, numbered(seen + later))
   (before, after) = (town.board(lines[..seen.size]), town.board(lines))
   changes = pending(after, acknowledged_on([before]))
   for at, now in after.blocs {
@@ -323,16 +333,16 @@ test "with no blocs, the saved acknowledgements don't mention them" {
   expect not json.encode(all_acknowledged([first])).contains("blocs")
 }
 
-// Small differences, which move none of RED's five seats, so that only a correction is news.
+// Small differences, which move none of ASH's five seats, so that only a correction is news.
 type Slight = Int where 0 <= it <= 1
 
-data NearReport { skips_number: Bool, green: Slight, blue: Slight, uncounted: Slight }
+data NearReport { skips_number: Bool, elm: Slight, oak: Slight, uncounted: Slight }
 
 fn near_lines(reports: [NearReport]) -> List<Text> {
-  var lines: List<Text> = [north(1, 900, 1, 1, uncounted: 0)], number = 1
+  var lines: List<Text> = [harbour_report(1, [900, 1, 1], uncounted: 0)], number = 1
   for report in reports {
     number += 1 + Int(report.skips_number)
-    lines.push(north(number, 900, report.green, report.blue, report.uncounted))
+    lines.push(harbour_report(number, [900, report.elm, report.oak], report.uncounted))
   }
 
   lines
@@ -340,7 +350,7 @@ fn near_lines(reports: [NearReport]) -> List<Text> {
 
 // A line has just a report's number, votes and uncounted ballots, so it can stand for them.
 fn correcting_line(lines: [Text]) -> Text? {
-  number = try board_after(lines).districts[0].report?.last_correction
+  number = try threshold_town.board(lines).districts[0].report?.last_correction
   copy try lines.first_where(line => line.contains("\"number\": {number},"))
 }
 
@@ -354,7 +364,7 @@ test "however the feed is rewritten, a correction waits unless that very one was
   for at in 0..was.size - 1 {
     edited = seen[..at] + [other] + seen[at + 1..was.size - 1]
     for now in [near_lines(edited), near_lines(edited + later.first_items(2))] {
-      changes = pending(board_after(now), saved)
+      changes = pending(threshold_town.board(now), saved)
       expect changes.size == Int(correcting_line(now) != correcting_line(was))
       expect changes.all(change => not change.description().is_empty())
     }

@@ -1,48 +1,50 @@
-import ./bloc_samples { Town, centre, left }
-import ./samples { election_json, small_election }
+import ./samples { Town, centre, left, threshold_town }
 
 // Returns why the sample is refused after one edit.
 fn refusal(original: Str, replacement: Str) -> Text {
-  _ = Election.parse(election_json.replace(original, replacement)) catch e { return e.reason }
+  _ = Election.parse(threshold_town.json().replace(original, replacement)) catch e {
+    return e.reason
+  }
+
   "accepted"
 }
 
 test "every party stands in a district, unless the district lists its own" {
-  small = small_election()
-  expect small.districts.map(district => district.ballot.join(" ")) == ["RED GRN BLU", "BLU RED"]
+  small = threshold_town.election()
+  expect small.districts.map(district => district.ballot.join(" ")) == ["ASH ELM OAK", "OAK ASH"]
   expect small.districts[1].rules == Rules { method: :dhondt, threshold: 5, seats: 3 }
   expect small.seats() == 8
 }
 
 fn with_threshold(percent: Str) -> Election {
-  Election.parse(election_json.replace(`percent": 5`, "percent\": {percent}"))
+  Election.parse(threshold_town.json().replace(`percent": 5`, "percent\": {percent}"))
 }
 
 test "the rules are described in words" {
-  expect small_election().rules_text() == "D'Hondt, 5% district threshold"
+  expect threshold_town.election().rules_text() == "D'Hondt, 5% district threshold"
   expect with_threshold("3.25").rules_text().contains(" 3.25% ")
   expect with_threshold("0").rules_text() == "D'Hondt"
 }
 
 test "names and colors are the file's" {
-  parsed = Election.parse(election_json.replace("Test Assembly", "Town Council"))
-  expect parsed.name == "Town Council"
-  expect parsed.parties[1] == Party { code: "GRN", name: "Green Party", color: :green }
+  parsed = Election.parse(threshold_town.json().replace("Town Council", "City Hall"))
+  expect parsed.name == "City Hall"
+  expect parsed.parties[1] == Party { code: "ELM", name: "Elm Party", color: :green }
 }
 
 test "each district gets the election's method and threshold" {
   method = each(Method.all)
-  parsed = Election.parse(election_json.replace("dhondt", method.name))
+  parsed = Election.parse(threshold_town.json().replace("dhondt", method.name))
   expect parsed.districts.map(district => district.rules)
     == [Rules { method, threshold: 5, seats: 5 }, Rules { method, threshold: 5, seats: 3 }]
 }
 
 test "names that a report couldn't tell apart are refused" {
-  expect refusal("GRN", "RED") == "parties: RED is there twice"
-  expect refusal("Isles", "North") == "districts: North is there twice"
-  expect refusal(`["BLU", "RED"]`, `["BLU", "BLU"]`) == "the parties of Isles: BLU is there twice"
-  expect refusal(`["BLU", "RED"]`, `["TAN"]`) == "the parties of Isles: there's no party TAN"
-  expect refusal(`["BLU", "RED"]`, "[]") == "the parties of Isles: the list is empty"
+  expect refusal("ELM", "ASH") == "parties: ASH is there twice"
+  expect refusal("Isles", "Harbour") == "districts: Harbour is there twice"
+  expect refusal(`["OAK", "ASH"]`, `["OAK", "OAK"]`) == "the parties of Isles: OAK is there twice"
+  expect refusal(`["OAK", "ASH"]`, `["TAN"]`) == "the parties of Isles: there's no party TAN"
+  expect refusal(`["OAK", "ASH"]`, "[]") == "the parties of Isles: the list is empty"
   expect refusal("Isles", " ").contains("can't be blank")
 }
 
@@ -55,7 +57,8 @@ test "a rule that's misspelled or out of range is refused, and never ignored" {
 }
 
 test "blocs are optional, keep their order, and may overlap or have one party" {
-  expect small_election().blocs.is_empty() and Town { blocs: [] }.election().blocs.is_empty()
+  empty_list = threshold_town.json().replace(`"method"`, `"blocs": [], "method"`)
+  expect threshold_town.election().blocs.is_empty() and Election.parse(empty_list).blocs.is_empty()
   expect Town {}.election().blocs == [
     Bloc { name: "Left", parties: ["ASH", "ELM"] },
     Bloc { name: "Centre", parties: ["ELM", "OAK"] },

@@ -1,11 +1,11 @@
 import file_details
 import system { FakeDisk }
-import ./samples { election_json, north }
+import ./samples { harbour_report, threshold_town }
 
 fn disk_with_feed() -> FakeDisk {
   var disk = FakeDisk.new()
-  disk.files["night/election.json"] = copy election_json.bytes
-  disk.files["night/reports.jsonl"] = north(1, 700, 300, 0, uncounted: 100).into_bytes()
+  disk.files["night/election.json"] = copy threshold_town.json().bytes
+  disk.files["night/reports.jsonl"] = harbour_report(1, [700, 300, 0], uncounted: 100).into_bytes()
   disk
 }
 
@@ -28,7 +28,7 @@ fn Running.acknowledge_all(edit self) {
 
 test "a line that's mended in place is noticed, even if the feed's size is the same" {
   var screen = start()
-  io.save("night/reports.jsonl", north(1, 300, 700, 0, uncounted: 100))
+  io.save("night/reports.jsonl", harbour_report(1, [300, 700, 0], uncounted: 100))
   screen.files.read_feed(edit screen.state)
   expect screen.state.desk.board.districts[0].parties.map(own => own.seats) == [1, 4, 0]
 }
@@ -72,7 +72,7 @@ test "a second snapshot with the same name leaves the first as it was" {
   first = Snapshot.of(screen.state.desk, Moment.epoch()) else panic("everything was acknowledged")
   screen.files.save_snapshot(first)
 
-  screen.state.desk.read_feed(north(1, 701, 300, 0, uncounted: 99))
+  screen.state.desk.read_feed(harbour_report(1, [701, 300, 0], uncounted: 99))
   second = Snapshot.of(screen.state.desk, Moment.epoch()) else panic("no seat has moved")
   expect screen.files.save_snapshot(second) fails io.Error { reason: :exists, .. }
   expect io.read_text("night/snapshots/{first.file_name()}") == first.file_text()

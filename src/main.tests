@@ -7,19 +7,19 @@ import server/scenarios {
 }
 import sim
 import tasks
-import ./bloc_samples {
-  Town, TownReport, centre, harbour, harbour_report, town_lines, two_districts,
-}
 import ./blocs { BlocResult }
 import ./board { Board }
 import ./changes { Acknowledged }
 import ./results { DistrictResult, Progress }
-import ./samples { AnyReport, board_after, election_json, north, with_field, without_figure }
+import ./samples {
+  AnyReport, Town, bloc_town, centre, full_report, harbour_report, numbered, outlooks, plain_town,
+  threshold_town, with_field,
+}
 
 const election_path = "night/election.json"
 
 fn with_folder(scene: fn()) {
-  scenarios.run(main, autostart: false, files: [(election_path, election_json)], scene)
+  scenarios.run(main, autostart: false, files: [(election_path, threshold_town.json())], scene)
 }
 
 fn screen(program: HostProcess) -> Text {
@@ -33,9 +33,9 @@ fn wait_for(program: HostProcess, text: Str) {
   expect screen(program).contains(text)
 }
 
-fn start(title: Str = "Test Assembly") -> HostProcess {
+fn start() -> HostProcess {
   program = start_command("night", has_terminal: true)
-  wait_for(program, title)
+  wait_for(program, "Town Council")
   program
 }
 
@@ -53,10 +53,10 @@ test "it says why it can't start" with scenarios {
     expect run_command("night").stderr.contains("can't use the terminal")
     expect run_command("day").stderr.contains("no such file or folder")
 
-    write_file(election_path, election_json.replace("GRN", "RED"))
+    write_file(election_path, threshold_town.json().replace("ELM", "ASH"))
     expect run_command("night") == CommandResult {
       exit_code: 1,
-      stderr: "seatwatch: election.json: parties: RED is there twice\n",
+      stderr: "seatwatch: election.json: parties: ASH is there twice\n",
     }
   })
 }
@@ -68,23 +68,23 @@ test "the screen follows the feed, through a correction" with scenarios {
     program = start()
     wait_for(program, "0 of 2 districts")
 
-    first = north(1, 900, 0, 0, uncounted: 100)
+    first = harbour_report(1, [900, 0, 0], uncounted: 100)
     write_file(feed_path, first)
     wait_for(program, "90%")
-    write_file(feed_path, first + north(2, 300, 0, 0, uncounted: 100))
+    write_file(feed_path, first + harbour_report(2, [300, 0, 0], uncounted: 100))
     wait_for(program, "75%")
   })
 }
 
 test "if the feed goes missing, the figures stay up with a warning" with scenarios {
   with_folder(() => {
-    write_file(feed_path, north(1, 900, 0, 0, uncounted: 100))
+    write_file(feed_path, harbour_report(1, [900, 0, 0], uncounted: 100))
     program = start()
     main_host().edit_disk(disk => _ = disk.files.swap_remove(feed_path))
     wait_for(program, "Can't read the feed")
     expect screen(program).contains("90%")
 
-    write_file(feed_path, north(1, 900, 0, 0, uncounted: 100))
+    write_file(feed_path, harbour_report(1, [900, 0, 0], uncounted: 100))
     expect becomes_true(1s, () => not screen(program).contains("Can't read the feed"))
   })
 }
@@ -96,7 +96,7 @@ fn press(program: HostProcess, keys: Str, expected: Str) {
 
 test "acknowledgements outlast a crash" with scenarios {
   with_folder(() => {
-    write_file(feed_path, north(1, 700, 300, 0, uncounted: 100) + "hello\n")
+    write_file(feed_path, harbour_report(1, [700, 300, 0], uncounted: 100) + "hello\n")
     first = start()
     press(first, "cA", "Acknowledged 2 changes.")
     first.signal(:kill)
@@ -107,7 +107,7 @@ test "acknowledgements outlast a crash" with scenarios {
 
 test "an acknowledgement that can't be saved doesn't count" with scenarios {
   with_folder(() => {
-    write_file(feed_path, north(1, 700, 300, 0, uncounted: 100))
+    write_file(feed_path, harbour_report(1, [700, 300, 0], uncounted: 100))
     program = start()
     main_host().edit_disk(disk => disk.free_bytes = 0)
     press(program, "cA", "Not acknowledged")
@@ -149,7 +149,7 @@ fn snapshot_seats() -> List<Int> {
 
 test "a snapshot waits for acknowledgement, and a later one leaves it alone" with scenarios {
   with_folder(() => {
-    first = north(1, 700, 300, 0, uncounted: 100)
+    first = harbour_report(1, [700, 300, 0], uncounted: 100)
     write_file(feed_path, first)
     program = start()
     press(program, "s", "Not saved: changes are waiting")
@@ -157,7 +157,7 @@ test "a snapshot waits for acknowledgement, and a later one leaves it alone" wit
     press(program, "cAs", "Saved snapshots/")
 
     // The screen hasn't read this correction yet when s is pressed.
-    write_file(feed_path, first + north(2, 300, 700, 0, uncounted: 100))
+    write_file(feed_path, first + harbour_report(2, [300, 700, 0], uncounted: 100))
     press(program, "s", "Not saved: changes are waiting")
     press(program, "cAs", "Saved snapshots/")
     expect snapshot_seats() == [4, 1]
@@ -167,7 +167,7 @@ test "a snapshot waits for acknowledgement, and a later one leaves it alone" wit
 test "a snapshot that's refused again is said to be, even as the first notice runs out"
     with scenarios {
   with_folder(() => {
-    write_file(feed_path, north(1, 700, 300, 0, uncounted: 100))
+    write_file(feed_path, harbour_report(1, [700, 300, 0], uncounted: 100))
     program = start()
     press(program, "s", "Not saved")
     _ = tasks.sleep(9500ms)
@@ -197,7 +197,7 @@ test "the answer to a key is up for ten seconds, whatever came before it" with s
 
 test "there's no snapshot without the feed, or room on the disk" with scenarios {
   with_folder(() => {
-    write_file(feed_path, north(1, 700, 300, 0, uncounted: 100))
+    write_file(feed_path, harbour_report(1, [700, 300, 0], uncounted: 100))
     program = start()
     press(program, "cA", "Acknowledged")
     main_host().edit_disk(disk => disk.free_bytes = 0)
@@ -210,7 +210,7 @@ test "there's no snapshot without the feed, or room on the disk" with scenarios 
 
 test "whatever fails, a snapshot is whole, and is there if the screen said so" with scenarios {
   with_folder(() => {
-    write_file(feed_path, north(1, 700, 300, 0, uncounted: 100))
+    write_file(feed_path, harbour_report(1, [700, 300, 0], uncounted: 100))
     program = start()
     simulate(() => {
       program.type_text("cAs")
@@ -259,9 +259,9 @@ test "over a whole night, a snapshot is saved just when an editor has seen what'
 ) with scenarios {
   with_folder(() => {
     var program = start(), lines = List<Text>(), published = List<List<DistrictResult>>()
-    var acknowledged = calls_in(board_after([]).districts), in_review: List<Text>? = none
+    var acknowledged = calls_in(threshold_town.board([]).districts), in_review: List<Text>? = none
     for step in steps + [:acknowledge, :save, :review, :acknowledge, :save] {
-      districts = board_after(lines).districts
+      districts = threshold_town.board(lines).districts
       match step {
         :report(report) => {
           lines.push(report.line(lines.size + 1))
@@ -296,11 +296,11 @@ test "over a whole night, a snapshot is saved just when an editor has seen what'
 
 test "while reports pour in, each snapshot shows one moment of the feed" with scenarios {
   with_folder(() => {
-    lines = List.filled_by(4, at => {
-      AnyReport { is_north: at % 2 == 0, red: 6 - at, green: 2, blue: at, uncounted: 1 }.line(
-        at + 1
-      )
-    })
+    lines = numbered(List.filled_by(4, at => AnyReport {
+      is_harbour: at % 2 == 0,
+      votes: [6 - at, 2, at],
+      uncounted: 1,
+    }))
 
     program = start()
     simulate(
@@ -322,7 +322,7 @@ test "while reports pour in, each snapshot shows one moment of the feed" with sc
     program.type_text("cAs")
     _ = tasks.sleep(1s)
 
-    moments = List.filled_by(lines.size + 1, size => board_after(lines[..size]).districts)
+    moments = List.filled_by(lines.size + 1, size => threshold_town.board(lines[..size]).districts)
     saved = snapshot_districts()
     expect saved.all(districts => moments.has(districts)) and saved.last() == moments.last()
   })
@@ -330,7 +330,7 @@ test "while reports pour in, each snapshot shows one moment of the feed" with sc
 
 fn start_town(town: Town = Town {}) -> HostProcess {
   write_file(election_path, town.json())
-  start("Town Council")
+  start()
 }
 
 test "a bloc that's wrong stops the program from starting" with scenarios {
@@ -386,10 +386,6 @@ test "a bloc that moves during a review isn't acknowledged by it" with scenarios
   })
 }
 
-fn outlooks(totals: [BlocResult]) -> List<Text> {
-  totals.map(bloc => "{bloc.seats}/{bloc.safe}/{bloc.at_most} {bloc.verdict.title}")
-}
-
 test "a bloc alone holds up a snapshot, and its acknowledgement outlasts a restart" with scenarios {
   with_folder(() => {
     write_file(feed_path, harbour_report(1, uncounted: 20))
@@ -404,7 +400,7 @@ test "a bloc alone holds up a snapshot, and its acknowledgement outlasts a resta
 
     press(program, "as", "Saved snapshots/")
     expect saved_snapshots().map(saved => outlooks(saved.blocs))
-      == [["3/3/4 safe majority", "3/3/3 safe majority", "2/1/2 out of reach"]]
+      == [["Left 3/3/4 safe majority", "Centre 3/3/3 safe majority", "Oak 2/1/2 out of reach"]]
 
     program.signal(:kill)
     _ = program.wait_for_exit(1s)
@@ -413,7 +409,7 @@ test "a bloc alone holds up a snapshot, and its acknowledgement outlasts a resta
 }
 
 // Counting on keeps the district's votes, and only lowers the limit. That can move a bloc alone.
-type TownStep = report(TownReport) | count_on | review | acknowledge | save | crash
+type TownStep = report(AnyReport) | count_on | review | acknowledge | save | crash
 type TownSteps = List<TownStep> where it.size <= 10
 
 fn all_calls(shown: Board) -> List<Text> { calls_in(shown.districts) + outlooks(shown.blocs) }
@@ -422,22 +418,20 @@ test "over a whole night, a snapshot is saved just when an editor has seen its b
   steps: TownSteps,
 ) with scenarios {
   with_folder(() => {
-    town = two_districts()
+    town = bloc_town
     var program = start_town(town), published = List<List<BlocResult>>()
-    var reports: List<TownReport> = [
-      TownReport { is_harbour: true, votes: [4, 3, 4], uncounted: 2 },
-    ]
+    var reports: List<AnyReport> = [AnyReport { is_harbour: true, votes: [4, 3, 4], uncounted: 2 }]
     var acknowledged = all_calls(town.board([])), in_review: List<Text>? = none
     for step in steps + [:acknowledge, :save, :review, :acknowledge, :save] {
-      write_file(feed_path, town_lines(reports).join(""))
+      write_file(feed_path, numbered(reports).join(""))
       _ = tasks.sleep(600ms)
 
-      now = town.board(town_lines(reports))
+      now = town.board(numbered(reports))
       match step {
         :report(report) => reports.push(report)
         :count_on => {
           last = reports[reports.size - 1]
-          reports.push(TownReport { ..last, uncounted: last.uncounted / 2 })
+          reports.push(AnyReport { ..last, uncounted: last.uncounted / 2 })
         }
         :review => {
           program.type_text("c")
@@ -466,10 +460,6 @@ test "over a whole night, a snapshot is saved just when an editor has seen its b
   })
 }
 
-fn short_report(number: Int, votes: [Int; 3]) -> Text {
-  without_figure(harbour_report(number, uncounted: 0, votes: votes))
-}
-
 // Starts with Harbour's first report acknowledged. It has 110 votes and 20 uncounted.
 fn start_harbour(town: Town = Town { blocs: [centre] }) -> HostProcess {
   write_file(feed_path, harbour_report(1, uncounted: 20))
@@ -496,7 +486,7 @@ fn seats_and_safe(district: DistrictResult) -> List<(Int, Int)> {
 test "a report with no figure can move a bloc alone, and is saved with its figure" with scenarios {
   with_folder(() => {
     program = start_harbour()
-    io.append_lines(feed_path, short_report(2, [48, 32, 40]))
+    io.append_lines(feed_path, harbour_report(2, [48, 32, 40], uncounted: none))
     wait_for(program, "1 change waiting")
     press(program, "\r", "Report 2: 120 counted, at most 10 uncounted.")
     press(program, "c", "1 change to review")
@@ -506,19 +496,19 @@ test "a report with no figure can move a bloc alone, and is saved with its figur
     expect saved.districts[0].report
       == Progress { number: 2, last_correction: none, counted: 120, uncounted: 10 }
     expect seats_and_safe(saved.districts[0]) == [(2, 2), (1, 1), (2, 1)]
-    expect outlooks(saved.blocs) == ["3/3/3 safe majority"]
+    expect outlooks(saved.blocs) == ["Centre 3/3/3 safe majority"]
   })
 }
 
 test "reports with no figure finish a count, and a late copy of one is ignored" with scenarios {
   with_folder(() => {
     var program = start_harbour()
-    second = short_report(2, [48, 32, 40])
+    second = harbour_report(2, [48, 32, 40], uncounted: none)
     io.append_lines(feed_path, second)
     wait_for(program, "1 change waiting")
     press(program, "cA", "No changes waiting")
 
-    io.append_lines(feed_path, short_report(3, [52, 35, 43]))
+    io.append_lines(feed_path, harbour_report(3, [52, 35, 43], uncounted: none))
     wait_for(program, "100%")
     wait_for(program, "● 5 safe")
     press(program, "cA", "No changes waiting")
@@ -540,8 +530,8 @@ test "reports with no figure finish a count, and a late copy of one is ignored" 
 test "a figure that's given sets the ballots for the reports after it" with scenarios {
   with_folder(() => {
     program = start_harbour()
-    io.append_lines(feed_path, harbour_report(2, uncounted: 4, votes: [48, 30, 42]))
-    io.append_lines(feed_path, short_report(3, [49, 31, 43]))
+    io.append_lines(feed_path, harbour_report(2, [48, 30, 42], uncounted: 4))
+    io.append_lines(feed_path, harbour_report(3, [49, 31, 43], uncounted: none))
     expect publish(program).districts[0].report
       == Progress { number: 3, last_correction: none, counted: 123, uncounted: 1 }
   })
@@ -550,7 +540,7 @@ test "a figure that's given sets the ballots for the reports after it" with scen
 test "a correction with no figure can withdraw a safe seat" with scenarios {
   with_folder(() => {
     program = start_harbour()
-    io.append_lines(feed_path, short_report(2, [40, 29, 37]))
+    io.append_lines(feed_path, harbour_report(2, [40, 29, 37], uncounted: none))
     wait_for(program, "SAFE SEAT WITHDRAWN")
     press(program, "c", "Harbour  SAFE SEAT WITHDRAWN")
     expect screen(program).contains("corrected by report 2; ASH safe 2→1")
@@ -558,16 +548,19 @@ test "a correction with no figure can withdraw a safe seat" with scenarios {
     saved = publish(program)
     expect saved.districts[0].report
       == Progress { number: 2, last_correction: 2, counted: 106, uncounted: 24 }
-    expect outlooks(saved.blocs) == ["3/2/4 majority for now"]
+    expect outlooks(saved.blocs) == ["Centre 3/2/4 majority for now"]
   })
 }
 
 test "other districts and refused lines play no part in a figure" with scenarios {
   with_folder(() => {
     program = start_harbour(Town { ..plain_town, blocs: [centre] })
-    hill_report = harbour_report(1, uncounted: 500, votes: [10, 10, 5]).replace("Harbour", "Hill")
+    hill_report = full_report("Hill", 1, [10, 10, 5], uncounted: 500)
     refused = harbour_report(2, uncounted: 0).replace("OAK", "FIR")
-    io.append_lines(feed_path, hill_report + refused + short_report(2, [48, 32, 40]))
+    io.append_lines(
+      feed_path,
+      hill_report + refused + harbour_report(2, [48, 32, 40], uncounted: none),
+    )
     wait_for(program, "2 of 2 districts")
     press(program, "c", "Harbour, report 2: FIR isn't on the ballot")
     expect publish(program).districts[0].report
@@ -579,11 +572,11 @@ test "a bad figure, or too many votes with none, is refused and calls no seat" w
   with_folder(() => {
     program = start_harbour()
     for figure in ["null", "-1", `"10"`] {
-      line = harbour_report(2, uncounted: 10, votes: [48, 32, 40])
+      line = harbour_report(2, [48, 32, 40], uncounted: 10)
       io.append_lines(feed_path, line.replace("10", figure))
     }
 
-    io.append_lines(feed_path, short_report(2, [52, 35, 44]))
+    io.append_lines(feed_path, harbour_report(2, [52, 35, 44], uncounted: none))
     wait_for(program, "4 changes waiting")
     press(program, "c", "4 changes to review")
     expect screen(program).count("refused: ") == 4
@@ -592,11 +585,9 @@ test "a bad figure, or too many votes with none, is refused and calls no seat" w
     expect saved.districts[0].report
       == Progress { number: 1, last_correction: none, counted: 110, uncounted: 20 }
     expect seats_and_safe(saved.districts[0]) == [(2, 2), (1, 1), (2, 1)]
-    expect outlooks(saved.blocs) == ["3/2/3 majority for now"]
+    expect outlooks(saved.blocs) == ["Centre 3/2/3 majority for now"]
   })
 }
-
-const plain_town = Town { districts: [harbour, `{"name": "Hill", "seats": 3}`], blocs: [] }
 
 fn expect_first_report(saved: SavedSnapshot) {
   expect saved.districts[0].report
@@ -608,13 +599,16 @@ test "a line with no figure and an unknown field is refused, and calls no seat" 
   (name, value) = each(("uncouted", "500"), ("Uncounted", "500"), ("time", `"21:04"`))
   with_folder(() => {
     program = start_harbour(plain_town)
-    io.append_lines(feed_path, with_field(short_report(2, [52, 35, 43]), "\"{name}\": {value}"))
+    io.append_lines(
+      feed_path,
+      with_field(harbour_report(2, [52, 35, 43], uncounted: none), "\"{name}\": {value}"),
+    )
     wait_for(program, "1 change waiting")
     press(program, "c", "refused: Harbour, report 2")
     expect screen(program).contains(name)
     expect_first_report(publish(program))
 
-    full = harbour_report(2, uncounted: 500, votes: [52, 35, 43])
+    full = harbour_report(2, [52, 35, 43], uncounted: 500)
     io.append_lines(feed_path, with_field(full, `"time": "21:04"`))
     saved = publish(program)
     expect saved.districts[0].report
@@ -626,13 +620,13 @@ test "a line with no figure and an unknown field is refused, and calls no seat" 
 test "no figure is worked out across a missing report, until that has come" with scenarios {
   with_folder(() => {
     program = start_harbour(plain_town)
-    third = short_report(3, [52, 35, 43])
+    third = harbour_report(3, [52, 35, 43], uncounted: none)
     io.append_lines(feed_path, third)
     wait_for(program, "1 change waiting")
     press(program, "c", "refused: Harbour, report 3: it needs uncounted")
     expect_first_report(publish(program))
 
-    io.append_lines(feed_path, harbour_report(2, uncounted: 500, votes: [48, 32, 40]))
+    io.append_lines(feed_path, harbour_report(2, [48, 32, 40], uncounted: 500))
     expect publish(program).districts[0].report
       == Progress { number: 2, last_correction: 2, counted: 120, uncounted: 500 }
 
@@ -648,20 +642,20 @@ test "after a refused report the next needs a figure, though a repeat never does
   with_folder(() => {
     program = start_harbour(plain_town)
     refused = harbour_report(2, uncounted: 0).replace("OAK", "FIR")
-    io.append_lines(feed_path, refused + short_report(3, [48, 32, 40]))
+    io.append_lines(feed_path, refused + harbour_report(3, [48, 32, 40], uncounted: none))
     expect_first_report(publish(program))
 
-    io.append_lines(feed_path, harbour_report(7, uncounted: 10, votes: [48, 32, 40]))
+    io.append_lines(feed_path, harbour_report(7, [48, 32, 40], uncounted: 10))
     expect publish(program).districts[0].report?.number == 7
 
-    eighth = short_report(8, [52, 35, 43])
+    eighth = harbour_report(8, [52, 35, 43], uncounted: none)
     io.append_lines(feed_path, eighth)
     saved = publish(program)
     expect saved.districts[0].report
       == Progress { number: 8, last_correction: none, counted: 130, uncounted: 0 }
     expect saved.districts[0].safe() == 5 and saved.refused_numbers() == [2, 3]
 
-    io.append_lines(feed_path, short_report(1, [44, 29, 37]) + eighth)
+    io.append_lines(feed_path, harbour_report(1, [44, 29, 37], uncounted: none) + eighth)
     _ = tasks.sleep(1s)
     expect screen(program).contains("No changes waiting") and publish(program) == saved
   })
@@ -672,7 +666,7 @@ const restart_warning = "needs restarting"
 fn restart(program: HostProcess) -> HostProcess {
   program.signal(:kill)
   _ = program.wait_for_exit(1s)
-  start("Town Council")
+  start()
 }
 
 test "while election.json is changed, the screen warns and saves no snapshot" with scenarios {
@@ -752,7 +746,7 @@ test "a snapshot is saved just when election.json is as it was at the start" (st
 
 // Makes the folder afresh, with a change waiting in Harbour and another in Hill.
 fn make_town_folder() {
-  hill_report = harbour_report(1, uncounted: 500, votes: [10, 10, 5]).replace("Harbour", "Hill")
+  hill_report = full_report("Hill", 1, [10, 10, 5], uncounted: 500)
   io.make_folders("night")
   write_file(election_path, plain_town.json())
   write_file(feed_path, harbour_report(1, uncounted: 20) + hill_report)
@@ -764,7 +758,7 @@ test "a screen whose folder has been replaced says so, and saves nothing there" 
     first = start_town(plain_town)
     io.remove_tree("night")
     make_town_folder()
-    second = start("Town Council")
+    second = start()
     press(second, "ca", "Acknowledged 1 change.")
 
     wait_for(first, "2 changes waiting")
@@ -789,7 +783,7 @@ test "whenever and however its folder is replaced, a screen erases no other's ac
   (is_moved, operation) = (each(false, true), each(1..=40))
   with_folder(() => {
     make_town_folder()
-    first = start("Town Council")
+    first = start()
     press(first, "c\x1b[B", "2 changes to review")
     (_, second) = sim.pause_at_file_operation(
       operation,
@@ -801,7 +795,7 @@ test "whenever and however its folder is replaced, a screen erases no other's ac
       _ => {
         if is_moved { io.rename("night", "rehearsal") } else { io.remove_tree("night") }
         make_town_folder()
-        press(start("Town Council"), "ca", "Acknowledged 1 change.")
+        press(start(), "ca", "Acknowledged 1 change.")
       },
     )
 
@@ -815,7 +809,7 @@ test "a screen whose folder has been replaced saves no snapshot, though nothing 
     with scenarios {
   with_folder(() => {
     make_town_folder()
-    program = start("Town Council")
+    program = start()
     press(program, "cA", "No changes waiting")
     if each(false, true) { io.rename("night", "rehearsal") } else { io.remove_tree("night") }
     make_town_folder()
@@ -828,13 +822,13 @@ test "a correction isn't covered by the acknowledgement of another with its numb
   with_folder(() => {
     var program = start_harbour(plain_town)
     first = harbour_report(1, uncounted: 20)
-    io.append_lines(feed_path, harbour_report(2, uncounted: 20, votes: [44, 28, 37]))
+    io.append_lines(feed_path, harbour_report(2, [44, 28, 37], uncounted: 20))
     wait_for(program, "1 change waiting")
     press(program, "cA", "No changes waiting")
 
     write_file(feed_path, first)
     wait_for(program, "1 change waiting")
-    io.append_lines(feed_path, harbour_report(2, uncounted: 20, votes: [44, 29, 35]))
+    io.append_lines(feed_path, harbour_report(2, [44, 29, 35], uncounted: 20))
     for _ in 0..2 {
       press(program, "s", "Not saved: changes are waiting")
       press(program, "c", "corrected by report 2")

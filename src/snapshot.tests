@@ -1,10 +1,11 @@
-import ./bloc_samples { TownReport, harbour_report, town_lines, two_districts }
 import ./changes { Acknowledged, pending }
-import ./samples { AnyReport, Tens, board_after, isles, without_figure }
+import ./samples {
+  AnyReport, Tens, bloc_town, harbour_report, isles_report, numbered, threshold_town,
+}
 
 const evening = Moment.from_ms(1_799_355_845_060)
 
-fn acknowledged_snapshot(lines: [Text]) -> Snapshot { snapshot_of(board_after(lines)) }
+fn acknowledged_snapshot(lines: [Text]) -> Snapshot { snapshot_of(threshold_town.board(lines)) }
 
 fn snapshot_of(shown: Board) -> Snapshot {
   var desk = Desk.new(shown, Acknowledged {})
@@ -13,12 +14,12 @@ fn snapshot_of(shown: Board) -> Snapshot {
 }
 
 test "there's no snapshot while a change or a refused line is waiting" {
-  line = each(isles(1, red: 100, blue: 40, uncounted: 20), Text("hello\n"))
-  expect Snapshot.of(Desk.new(board_after([line]), Acknowledged {}), evening) is none
+  line = each(isles_report(1, ash: 100, oak: 40, uncounted: 20), Text("hello\n"))
+  expect Snapshot.of(Desk.new(threshold_town.board([line]), Acknowledged {}), evening) is none
 }
 
 test "the file's name and contents" {
-  snapshot = acknowledged_snapshot([isles(1, red: 50, blue: 50, uncounted: 9)])
+  snapshot = acknowledged_snapshot([isles_report(1, ash: 50, oak: 50, uncounted: 9)])
   expect snapshot.file_name() == "2027-01-07T210405.060Z.json"
 
   saved = json.parse(snapshot.file_text())
@@ -28,20 +29,20 @@ test "the file's name and contents" {
     == [
       `{"name":"Isles","seats":3,`,
       `"report":{"number":1,"last_correction":null,"counted":100,"uncounted":9},`,
-      `"parties":[{"party":"BLU","votes":50,"seats":1,"safe":1},`,
-      `{"party":"RED","votes":50,"seats":1,"safe":1}],`,
-      `"tie":{"seats":1,"parties":["BLU","RED"]},"undecided":0,"last_seat":null}`,
+      `"parties":[{"party":"OAK","votes":50,"seats":1,"safe":1},`,
+      `{"party":"ASH","votes":50,"seats":1,"safe":1}],`,
+      `"tie":{"seats":1,"parties":["OAK","ASH"]},"undecided":0,"last_seat":null}`,
     ].join("")
 }
 
 test "a snapshot lists the lines that were refused" {
-  unknown = isles(1, red: 50, blue: 50, uncounted: 9).replace("Isles", "South")
+  unknown = isles_report(1, ash: 50, oak: 50, uncounted: 9).replace("Isles", "South")
   saved = json.parse(acknowledged_snapshot(["\n", unknown]).file_text())
   expect saved.at("refused_lines").json() == `[{"line":2,"reason":"there's no district South"}]`
 }
 
 test "the saved totals are the sums of the saved districts" (reports: List<AnyReport>) {
-  lines = List.filled_by(reports.size, index => reports[index].line(index + 1))
+  lines = numbered(reports)
   saved = json.decode<Snapshot>(acknowledged_snapshot(lines).file_text())
   for total in saved.totals.parties {
     own = saved.districts.flat_map(
@@ -62,19 +63,19 @@ test "with no blocs, a snapshot's list of them is empty" {
 }
 
 test "a snapshot has each bloc, with its figures in every district" {
-  taken = snapshot_of(two_districts().board([harbour_report(1, uncounted: 20)]))
+  taken = snapshot_of(bloc_town.board([harbour_report(1, uncounted: 20)]))
   expect taken.blocs.map(bloc => bloc.name) == ["Left", "Centre", "Oak", "Elm"]
   expect json.encode(taken).contains(
     [
       `{"name":"Elm","parties":["ELM"],"seats":1,"safe":1,"at_most":2,"verdict":"out of reach",`,
       `"districts":[{"name":"Harbour","seats":1,"safe":1,"at_most":2},`,
-      `{"name":"Hill","seats":0,"safe":0,"at_most":0}]}`,
+      `{"name":"Isles","seats":0,"safe":0,"at_most":0}]}`,
     ].join("")
   )
 }
 
-test "a bloc's saved totals are the sums of its saved districts" (reports: List<TownReport>) {
-  saved = json.parse(snapshot_of(two_districts().board(town_lines(reports))).file_text())
+test "a bloc's saved totals are the sums of its saved districts" (reports: List<AnyReport>) {
+  saved = json.parse(snapshot_of(bloc_town.board(numbered(reports))).file_text())
   for bloc in saved.at("blocs").items() {
     for figure in ["seats", "safe", "at_most"] {
       var sum = 0
@@ -100,9 +101,10 @@ data MixedReport { is_harbour: Bool, number: FewNumbers, votes: [FewTens; 2], un
 
 fn MixedReport.counted(self) -> Int { 10 * (@votes[0] + @votes[1]) }
 
-fn MixedReport.line_with(self, uncounted: Int) -> Text {
-  line = harbour_report(@number, uncounted, [10 * @votes[0], 0, 10 * @votes[1]])
-  if @is_harbour { line } else { line.replace("Harbour", "Hill").replace(`"ELM": 0, `, "") }
+fn MixedReport.line_with(self, uncounted: Int?) -> Text {
+  (ash, oak) = (10 * @votes[0], 10 * @votes[1])
+  if @is_harbour { return harbour_report(@number, [ash, 0, oak], uncounted) }
+  isles_report(@number, ash, oak, uncounted)
 }
 
 // Does the desk's subtraction by hand. Where there's no figure to be had, it gives a negative one.
@@ -126,14 +128,14 @@ test "leaving figures out changes nothing from working them out by hand" (
     figure = figure_by_hand(report, accepted)
     line = report.line_with(figure)
     by_hand.push(line)
-    as_sent.push(if report.uncounted is none { without_figure(line) } else { line })
+    as_sent.push(if report.uncounted is none { report.line_with(none) } else { line })
 
     is_newest =
       accepted.all(((was, _)) => was.is_harbour != report.is_harbour or was.number < report.number)
     if figure >= 0 and is_newest { accepted.push((report, figure)) }
   }
 
-  (short, full) = (two_districts().board(as_sent), two_districts().board(by_hand))
+  (short, full) = (bloc_town.board(as_sent), bloc_town.board(by_hand))
   expect pending(short, Acknowledged {}).filter(change => change is not :refusal(_))
     == pending(full, Acknowledged {}).filter(change => change is not :refusal(_))
 

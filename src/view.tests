@@ -1,17 +1,17 @@
 // A Session runs the view with no terminal.
 import extra/tui { Frame }
-import ./bloc_samples {
-  Town, TownReport, centre, elm, harbour, harbour_report, left, town_lines, two_districts,
-}
 import ./board { Board }
 import ./changes { Acknowledged }
 import ./election { Color }
-import ./samples { AnyReport, board_after, isles, north }
+import ./samples {
+  AnyReport, Town, bloc_town, centre, elm_alone, harbour, harbour_report, isles_report, left,
+  numbered, threshold_town,
+}
 
 type Screen { app: App, session: ui.Session }
 
 fn Screen.of(lines: [Text], size: (Int, Int) = (80, 24)) -> Screen {
-  Screen.of_board(board_after(lines), size)
+  Screen.of_board(threshold_town.board(lines), size)
 }
 
 fn Screen.of_board(take board: Board, size: (Int, Int) = (80, 24)) -> Screen {
@@ -41,25 +41,25 @@ fn shown(lines: [Text], keys: Str = "") -> Text {
 test "the screen names the election, its rules and the districts that it's waiting for" {
   expect shown([]).contains(
     each(
-      "Test Assembly 0 of 2 districts reporting",
+      "Town Council 0 of 2 districts reporting",
       "D'Hondt, 5% district threshold",
-      "North waiting 0 of 5\n",
+      "Harbour waiting 0 of 5\n",
     )
   )
 }
 
 test "a district's row has its last seat, the challenger and the votes between them" {
-  expect shown([isles(1, red: 10_000, blue: 4000, uncounted: 2000)])
-    .contains("Isles 87% 2 of 3 BLU RED 2,001\n")
+  expect shown([isles_report(1, ash: 10_000, oak: 4000, uncounted: 2000)])
+    .contains("Isles 87% 2 of 3 OAK ASH 2,001\n")
 }
 
 test "a tie is shown with every party that's in it" {
-  expect shown([north(1, 300, 200, 100, uncounted: 0)])
-    .contains("North 100% 3 of 5 TIE for 2 RED=GRN=BLU tied\n")
+  expect shown([harbour_report(1, [300, 200, 100], uncounted: 0)])
+    .contains("Harbour 100% 3 of 5 TIE for 2 ASH=ELM=OAK tied\n")
 }
 
 test "a district isn't 100% counted while a ballot is left" {
-  expect shown([north(1, 99_999, 0, 0, uncounted: 1)]).contains("North 99% ")
+  expect shown([harbour_report(1, [99_999, 0, 0], uncounted: 1)]).contains("Harbour 99% ")
 }
 
 test "a line that's never finished doesn't go unnoticed" {
@@ -67,22 +67,24 @@ test "a line that's never finished doesn't go unnoticed" {
 }
 
 test "the parliament sets safe seats apart from those that could move" {
-  screen =
-    shown([north(1, 300, 200, 100, uncounted: 0), isles(1, red: 100, blue: 40, uncounted: 20)])
+  screen = shown([
+    harbour_report(1, [300, 200, 100], uncounted: 0),
+    isles_report(1, ash: 100, oak: 40, uncounted: 20),
+  ])
   expect screen.contains("● 5 safe ○ 1 could move ? 2 tied · 0 undecided Majority: 5 of 8")
-  expect screen.contains(each("RED Red Party 4 4 1 54.0%", "BLU Blue Party 1 0 1 18.9%"))
+  expect screen.contains(each("ASH Ash Party 4 4 1 54.0%", "OAK Oak Party 1 0 1 18.9%"))
 
   // The legend has one of each mark too.
   expect (screen.count("●"), screen.count("○"), screen.count("?")) == (6, 2, 3)
 }
 
 test "a majority is called only when its seats are safe" {
-  expect shown([north(1, 900, 0, 0, uncounted: 180)]).contains("Majority: 5 of 8")
-  expect shown([north(1, 900, 0, 0, uncounted: 179)]).contains("Safe majority: RED")
+  expect shown([harbour_report(1, [900, 0, 0], uncounted: 180)]).contains("Majority: 5 of 8")
+  expect shown([harbour_report(1, [900, 0, 0], uncounted: 179)]).contains("Safe majority: ASH")
 }
 
 test "parties that don't fit are added up in one row" {
-  var screen = Screen.of([north(1, 310, 210, 90, uncounted: 0)], size: (80, 10))
+  var screen = Screen.of([harbour_report(1, [310, 210, 90], uncounted: 0)], size: (80, 10))
   expect screen.press("").contains("2 others 2 2 49.1%")
 }
 
@@ -90,15 +92,17 @@ const down = "\x1b[B"
 const escape = "\x1b"
 
 test "Enter shows how a district's seats were worked out, and Esc goes back" {
-  var screen =
-    Screen.of([north(1, 7000, 3000, 400, uncounted: 0), north(2, 7000, 2900, 400, uncounted: 150)])
+  var screen = Screen.of([
+    harbour_report(1, [7000, 3000, 400], uncounted: 0),
+    harbour_report(2, [7000, 2900, 400], uncounted: 150),
+  ])
   expect screen.press("\r").contains(
     each(
-      "North, 5 seats",
+      "Harbour, 5 seats",
       "Report 2: 10,300 counted, at most 150 uncounted. Report 2 was a correction.",
-      "RED has the last seat. GRN would pass with 601 more votes.",
-      "RED 7,000 67.9% 4 4 1,750.00 (÷4) 1,400.00 (÷5)",
-      "BLU 400 3.8% 0 0 below threshold",
+      "ASH has the last seat. ELM would pass with 601 more votes.",
+      "ASH 7,000 67.9% 4 4 1,750.00 (÷4) 1,400.00 (÷5)",
+      "OAK 400 3.8% 0 0 below threshold",
     )
   )
 
@@ -107,23 +111,21 @@ test "Enter shows how a district's seats were worked out, and Esc goes back" {
 }
 
 test "a district's page names its parties, even with nearly the most ballots" {
-  page = shown([north(1, 500_000_000_000, 400_000_000_000, 0, uncounted: 0)], "\r")
-  expect page.contains("\nRED 500,000,000,000 55.5% 3 3 ")
+  page = shown([harbour_report(1, [500_000_000_000, 400_000_000_000, 0], uncounted: 0)], "\r")
+  expect page.contains("\nASH 500,000,000,000 55.5% 3 3 ")
 }
 
 test "at 80 columns, a party's code, votes and seats are whole for a count of any size" (
   report: AnyReport,
 ) {
   scale: Int = Int(10).pow(each(0..=10))
-  line = north(
+  line = harbour_report(
     1,
-    report.red * scale,
-    report.green * scale,
-    report.blue * scale,
+    [report.votes[0] * scale, report.votes[1] * scale, report.votes[2] * scale],
     report.uncounted * scale,
   )
   page = shown([line], "\r")
-  for own in board_after([line]).districts[0].parties {
+  for own in threshold_town.board([line]).districts[0].parties {
     row = page.lines().last_where(row => row.starts_with("{own.party} ")) else ""
     words = row.words().filter(word => not word.ends_with("%"))
     expect words.first_items(4).join(" ")
@@ -132,32 +134,33 @@ test "at 80 columns, a party's code, votes and seats are whole for a count of an
 }
 
 test "a district's page spells out its tie" {
-  expect shown([north(1, 300, 200, 100, uncounted: 0)], "\r")
-    .contains("RED and GRN and BLU are tied for 2 seats.")
+  expect shown([harbour_report(1, [300, 200, 100], uncounted: 0)], "\r")
+    .contains("ASH and ELM and OAK are tied for 2 seats.")
 }
 
 test "a district's page names every party that's level" {
-  expect shown([isles(1, red: 200, blue: 100, uncounted: 0)], "{down}\r").contains(
-    "BLU and RED won the last seats with equal quotients. BLU or RED would pass with\n101 more"
+  expect shown([isles_report(1, ash: 200, oak: 100, uncounted: 0)], "{down}\r").contains(
+    "OAK and ASH won the last seats with equal quotients. OAK or ASH would pass with\n101 more"
   )
-  expect shown([north(1, 500, 90, 90, uncounted: 0)], "\r")
-    .contains("RED has the last seat. GRN or BLU would pass with 11 more votes.")
+  expect shown([harbour_report(1, [500, 90, 90], uncounted: 0)], "\r")
+    .contains("ASH has the last seat. ELM or OAK would pass with 11 more votes.")
 }
 
 test "a list of parties that doesn't fit is marked as cut short, and is whole on the page" {
-  level = north(1, 40, 40, 20, uncounted: 0)
-  expect shown([level]).contains("North 100% 5 of 5 RED=GRN=B… RED=GRN=BLU 21\n")
-  expect shown([level], "\r").contains("RED and GRN and BLU won the last seats")
+  level = harbour_report(1, [40, 40, 20], uncounted: 0)
+  expect shown([level]).contains("Harbour 100% 5 of 5 ASH=ELM=O… ASH=ELM=OAK 21\n")
+  expect shown([level], "\r").contains("ASH and ELM and OAK won the last seats")
 }
 
 test "a party that's exactly at the threshold isn't shown below it" {
-  expect shown([north(1, 950, 50, 0, uncounted: 0)], "\r").contains("GRN 50 5.0% 0 0 50.00 (÷1)")
-  expect shown([north(1, 951, 50, 0, uncounted: 0)], "\r")
-    .contains("GRN 50 4.9% 0 0 below threshold")
+  expect shown([harbour_report(1, [950, 50, 0], uncounted: 0)], "\r")
+    .contains("ELM 50 5.0% 0 0 50.00 (÷1)")
+  expect shown([harbour_report(1, [951, 50, 0], uncounted: 0)], "\r")
+    .contains("ELM 50 4.9% 0 0 below threshold")
 }
 
 test "each figure on the screen is the board's, beside the right name" (reports: List<AnyReport>) {
-  lines = List.filled_by(reports.size, index => reports[index].line(index + 1))
+  lines = numbered(reports)
   var screen = Screen.of(lines, size: (100, 24))  // No column is cut short at this width.
   board = copy screen.app.desk.board.value
   rows = screen.press("").lines().map(line => Text(line))
@@ -193,29 +196,32 @@ test "each figure on the screen is the board's, beside the right name" (reports:
 }
 
 test "a party's seats and its code are drawn in its color" {
-  var screen = Screen.of([north(1, 310, 210, 90, uncounted: 0), isles(1, 0, blue: 9, uncounted: 0)])
+  var screen = Screen.of([
+    harbour_report(1, [310, 210, 90], uncounted: 0),
+    isles_report(1, 0, oak: 9, uncounted: 0),
+  ])
   runs = screen.frame_after("").runs().flatten()
   (code, color, seats) =
-    each(("RED", Color.red, 3), ("GRN", Color.green, 2), ("BLU", Color.blue, 3))
+    each(("ASH", Color.red, 3), ("ELM", Color.green, 2), ("OAK", Color.blue, 3))
   colored = runs.filter(run => run.style.color == styles.of_color(color).color)
   expect colored.sum(run => run.text.count("●")) == seats
   expect colored.any(run => run.text.starts_with("{code} "))
 }
 
 const first_reports: List<Text> = [
-  north(1, 700, 300, 0, uncounted: 100),
-  isles(1, red: 100, blue: 40, uncounted: 20),
+  harbour_report(1, [700, 300, 0], uncounted: 100),
+  isles_report(1, ash: 100, oak: 40, uncounted: 20),
 ]
 
 test "changes are acknowledged one by one, or all at once" {
   var screen = Screen.of(first_reports)
-  expect screen.press("").contains(each("2 changes waiting", "! North", "! Isles"))
+  expect screen.press("").contains(each("2 changes waiting", "! Harbour", "! Isles"))
   expect screen.press("c")
-    .contains("North\nRED seats 0→4, safe 0→3; GRN seats 0→1, safe 0→1\nIsles\n")
-  expect screen.press("{down}a").contains("1 change to review\nNorth\n")
+    .contains("Harbour\nASH seats 0→4, safe 0→3; ELM seats 0→1, safe 0→1\nIsles\n")
+  expect screen.press("{down}a").contains("1 change to review\nHarbour\n")
 
   between = screen.press(escape)
-  expect between.contains("! North") and not between.contains("! Isles")
+  expect between.contains("! Harbour") and not between.contains("! Isles")
   expect screen.press("ca").contains("No changes waiting")
   expect shown(first_reports, "cA").contains("No changes waiting")
 }
@@ -223,18 +229,22 @@ test "changes are acknowledged one by one, or all at once" {
 test "a report that comes during a review isn't acknowledged by it" {
   var screen = Screen.of(first_reports)
   _ = screen.press("c")
-  screen.app.desk.read_feed(first_reports.join("") + north(2, 300, 700, 0, uncounted: 100))
+  screen.app.desk.read_feed(
+    first_reports.join("") + harbour_report(2, [300, 700, 0], uncounted: 100)
+  )
   expect screen.press("").contains("Newer changes have come in")
   expect screen.press("A").contains("SAFE SEAT WITHDRAWN 1 change waiting")
   expect screen.press("c")
-    .contains("North SAFE SEAT WITHDRAWN\ncorrected by report 2; RED seats 4→1, safe 3→1;")
+    .contains("Harbour SAFE SEAT WITHDRAWN\ncorrected by report 2; ASH seats 4→1, safe 3→1;")
 }
 
 test "a withdrawn safe seat is flagged among other changes, and only then" {
   var screen = Screen.of(first_reports[..1])
   expect not screen.press("").contains("WITHDRAWN") and not screen.press("c").contains("WITHDRAWN")
   _ = screen.press("A")
-  screen.app.desk.read_feed(first_reports.join("") + north(2, 300, 700, 0, uncounted: 100))
+  screen.app.desk.read_feed(
+    first_reports.join("") + harbour_report(2, [300, 700, 0], uncounted: 100)
+  )
   expect screen.press("").contains("SAFE SEAT WITHDRAWN 2 changes waiting")
 }
 
@@ -255,7 +265,7 @@ test "no keys crash the screen, at any size" (
   reports: List<AnyReport>,
   choices: List<u8>,
 ) {
-  lines = List.filled_by(reports.size, index => reports[index].line(index + 1))
+  lines = numbered(reports)
   var screen = Screen.of(lines[..lines.size / 2], (columns, rows))
   screen.wander(choices, lines)
 }
@@ -308,10 +318,10 @@ test "each of many blocs can be reached, and a long name is whole" {
 }
 
 test "Enter lists a bloc's open districts, and Esc goes back a page at a time" {
-  town = Town { ..two_districts(), blocs: [left, elm] }
+  town = Town { ..bloc_town, blocs: [left, elm_alone] }
   var screen = Screen.of_board(town.board([harbour_report(1, uncounted: 0)]))
   expect screen.press("b\r")
-    .contains("1 district still open\nDistrict Seats Safe At most\nHill 0 0 3\n\n")
+    .contains("1 district still open\nDistrict Seats Safe At most\nIsles 0 0 3\n\n")
   expect screen.press(escape).contains("Elm seats 1 safe 1 at most 1 out of reach")
   expect screen.press("{down}\r").contains("No district is still open for Elm.")
   expect ui.highlighted_text(screen.frame_after(escape)).contains("Elm")
@@ -328,9 +338,9 @@ test "the widest difference comes first, and then the election's order" {
 }
 
 test "each bloc's figures on the screen are the board's, beside the right name" (
-  reports: List<TownReport>,
+  reports: List<AnyReport>,
 ) {
-  board = two_districts().board(town_lines(reports))
+  board = bloc_town.board(numbered(reports))
   var screen = Screen.of_board(board)
   list = screen.press("b")
   for bloc in board.blocs {
@@ -352,11 +362,11 @@ test "each bloc's figures on the screen are the board's, beside the right name" 
 test "no keys crash the blocs' pages, at any size" (
   columns: Side,
   rows: Side,
-  reports: List<TownReport>,
+  reports: List<AnyReport>,
   choices: List<u8>,
 ) {
-  lines = town_lines(reports)
-  var screen = Screen.of_board(two_districts().board(lines[..lines.size / 2]), (columns, rows))
+  lines = numbered(reports)
+  var screen = Screen.of_board(bloc_town.board(lines[..lines.size / 2]), (columns, rows))
   _ = screen.press(each("b", "b\r"))
   screen.wander(choices, lines)
 }
@@ -369,11 +379,12 @@ test "the overview names the first bloc with a safe majority, and counts the oth
     .contains("\nSafe majority: Left and 1 other bloc\n")
 
   everyone = `{"name": "All", "parties": ["ASH", "ELM", "OAK"]}`
-  expect shown_for(Town { blocs: [elm, centre, everyone, left] }, [harbour_report(1, uncounted: 0)])
-    .contains("\nSafe majority: Centre and 2 other blocs\n")
+  expect shown_for(Town { blocs: [elm_alone, centre, everyone, left] }, [
+    harbour_report(1, uncounted: 0),
+  ]).contains("\nSafe majority: Centre and 2 other blocs\n")
 }
 
 test "a party's safe majority is named in place of any bloc's" {
-  screen = shown_for(Town {}, [harbour_report(1, uncounted: 0, votes: [90, 5, 5])])
+  screen = shown_for(Town {}, [harbour_report(1, [90, 5, 5], uncounted: 0)])
   expect screen.contains("Safe majority: ASH\n") and not screen.contains("Left")
 }
