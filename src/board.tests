@@ -49,9 +49,9 @@ test "totals add up by party, whatever order each ballot has, and keep ties apar
 test "report by report, every seat is counted once, and only a correction takes a safe one" (
   reports: List<AnyReport>,
 ) {
-  var board = Board.new(threshold_town.election()), source = ""
-  for index, report in reports {
-    source.add(report.line(index + 1))
+  var board = threshold_town.board([]), source = ""
+  for index, line in numbered(reports) {
+    source.add(line)
     next = board.with_feed(source)
     expect next.districts == threshold_town.board([source]).districts
 
@@ -100,12 +100,12 @@ test "a district that hasn't reported is open to the blocs that stand there" {
 test "report by report, blocs change no party's figures, and only a correction widens their own" (
   reports: List<AnyReport>,
 ) {
-  (town, lines) = (bloc_town, numbered(reports.first_items(8)))
-  var board = town.board([])
+  lines = numbered(reports.first_items(8))
+  var board = bloc_town.board([])
   for end in 1..=lines.size {
     next = board.with_feed(lines[..end].join(""))
-    expect next.blocs == town.board(lines[..end]).blocs
-    expect next.districts == Town { ..town, blocs: [] }.board(lines[..end]).districts
+    expect next.blocs == bloc_town.board(lines[..end]).blocs
+    expect next.districts == Town { ..bloc_town, blocs: [] }.board(lines[..end]).districts
 
     if not next.districts.any(district => district.report?.last_correction == end) {
       for at, was in board.blocs {

@@ -3,63 +3,77 @@ import ./samples {
   threshold_town,
 }
 
-fn all_acknowledged(lines: [Text]) -> Acknowledged {
+// Returns what's read back after acknowledging all that's waiting on each board in turn.
+fn acknowledged_on(boards: [Board]) -> Acknowledged {
   var acknowledged = Acknowledged {}
-  for change in pending(threshold_town.board(lines), Acknowledged {}) { acknowledged.add(change) }
-  acknowledged
+  for seen in boards {
+    for change in pending(seen, copy acknowledged) { acknowledged.add(change) }
+  }
+
+  json.decode_saved<Acknowledged>(json.encode(acknowledged)) catch e {
+    panic("it's unreadable: {e}")
+  }
 }
 
-// Describes what's pending if `seen` was acknowledged and then `later` came.
-fn described(seen: [Text], later: [Text]) -> List<Text> {
-  pending(threshold_town.board(seen + later), all_acknowledged(seen))
-    .map(change => "{change.subject()}: {change.description()}")
+// Describes what's waiting `now`, once each of the boards that were `seen` has been acknowledged.
+fn waiting_on(now: Board, seen: [Board]) -> List<Text> {
+  pending(now, acknowledged_on(seen)).map(change => {
+    alarm = if change.withdraws_safe_seat() { " (withdrawn)" } else { "" }
+    "{change.subject()}{alarm}: {change.description()}"
+  })
 }
 
 const first = harbour_report(1, [700, 300, 0], uncounted: 100)
 
 test "a change says how the seats have moved since they were acknowledged" {
-  expect described([], []).is_empty()
-  expect described([], [first]) == ["Harbour: ASH seats 0→4, safe 0→3; ELM seats 0→1, safe 0→1"]
-  expect described([first], [harbour_report(2, [700, 350, 0], uncounted: 50)])
-    == ["Harbour: ASH seats 4→3; ASH=ELM tied for 1"]
-  expect described(
-    [harbour_report(1, [700, 350, 0], uncounted: 50)],
-    [harbour_report(2, [700, 400, 0], uncounted: 0)],
-  ) == ["Harbour: ELM seats 1→2, safe 1→2; the tie is over"]
+  (empty, early) = (threshold_town.board([]), threshold_town.board([first]))
+  tied = threshold_town.board([first, harbour_report(2, [700, 350, 0], uncounted: 50)])
+  final = threshold_town.board([first, harbour_report(3, [700, 400, 0], uncounted: 0)])
+  expect waiting_on(empty, seen: [empty]).is_empty()
+  expect waiting_on(early, seen: [empty])
+    == ["Harbour: ASH seats 0→4, safe 0→3; ELM seats 0→1, safe 0→1"]
+  expect waiting_on(tied, seen: [early]) == ["Harbour: ASH seats 4→3; ASH=ELM tied for 1"]
+  expect waiting_on(final, seen: [tied]) == ["Harbour: ELM seats 1→2, safe 1→2; the tie is over"]
 }
 
 test "a change names a party that has lost its last seat" {
-  expect described([first], [harbour_report(2, [790, 100, 0], uncounted: 0)])
-    == ["Harbour: corrected by report 2; ASH seats 4→5, safe 3→5; ELM seats 1→0, safe 1→0"]
+  now = threshold_town.board([first, harbour_report(2, [790, 100, 0], uncounted: 0)])
+  expect waiting_on(now, seen: [threshold_town.board([first])]) == [
+    "Harbour (withdrawn): corrected by report 2; ASH seats 4→5, safe 3→5; ELM seats 1→0, safe 1→0",
+  ]
 }
 
 test "a change spells out a tie that has gained a party" {
-  expect described(
-    [harbour_report(1, [400, 200, 99], uncounted: 1)],
-    [harbour_report(2, [400, 200, 100], uncounted: 0)],
-  ) == ["Harbour: ASH=ELM=OAK tied for 1"]
+  lines = [
+    harbour_report(1, [400, 200, 99], uncounted: 1),
+    harbour_report(2, [400, 200, 100], uncounted: 0),
+  ]
+  expect waiting_on(threshold_town.board(lines), seen: [threshold_town.board(lines[..1])])
+    == ["Harbour: ASH=ELM=OAK tied for 1"]
 }
 
 test "a correction that's taken out of the feed is a change" {
-  seen = all_acknowledged([first, harbour_report(2, [699, 300, 0], uncounted: 100)])
-  expect pending(threshold_town.board([first]), seen).map(change => change.description())
-    == ["a correction has left the feed"]
+  corrected = threshold_town.board([first, harbour_report(2, [699, 300, 0], uncounted: 100)])
+  expect waiting_on(threshold_town.board([first]), seen: [corrected])
+    == ["Harbour: a correction has left the feed"]
 }
 
 test "a correction that's taken out isn't announced as the one before it" {
   older = [first, harbour_report(2, [699, 300, 0], uncounted: 100)]
-  seen = all_acknowledged(older + [harbour_report(3, [698, 300, 0], uncounted: 100)])
-  expect pending(threshold_town.board(older), seen).map(change => change.description())
-    == ["a correction has left the feed, and the latest is now report 2"]
+  newer = older[..] + [harbour_report(3, [698, 300, 0], uncounted: 100)]
+  expect waiting_on(threshold_town.board(older), seen: [threshold_town.board(newer)])
+    == ["Harbour: a correction has left the feed, and the latest is now report 2"]
 }
 
 test "votes that move no seat need no acknowledgement" {
-  expect described([first], [harbour_report(2, [701, 301, 0], uncounted: 98)]).is_empty()
+  now = threshold_town.board([first, harbour_report(2, [701, 301, 0], uncounted: 98)])
+  expect waiting_on(now, seen: [threshold_town.board([first])]).is_empty()
 }
 
 test "a correction is a change even if the seats end up as they were" {
   wrong = harbour_report(2, [700, 0, 300], uncounted: 100)
-  expect described([first], [wrong, harbour_report(3, [700, 300, 0], uncounted: 100)])
+  now = threshold_town.board([first, wrong, harbour_report(3, [700, 300, 0], uncounted: 100)])
+  expect waiting_on(now, seen: [threshold_town.board([first])])
     == ["Harbour: corrected by report 3"]
 }
 
@@ -68,7 +82,7 @@ test "a correction that's edited in place waits again, even behind a later repor
     harbour_report(2, [699, 299, 0], uncounted: 100),
     harbour_report(3, [700, 300, 0], uncounted: 90),
   )
-  seen = all_acknowledged([first, second, third])
+  seen = acknowledged_on([threshold_town.board([first, second, third])])
   edited = each(second.replace("699", "698"), second.replace("100", "101"))
   expect pending(threshold_town.board([first, edited, third]), seen)
       .map(change => change.description())
@@ -76,8 +90,9 @@ test "a correction that's edited in place waits again, even behind a later repor
 }
 
 test "reports that follow an acknowledged correction don't bring it back" {
-  seen = [first, harbour_report(2, [699, 300, 0], uncounted: 100)]
-  expect described(seen, [harbour_report(3, [701, 301, 0], uncounted: 97)]).is_empty()
+  corrected = [first, harbour_report(2, [699, 300, 0], uncounted: 100)]
+  now = threshold_town.board(corrected[..] + [harbour_report(3, [701, 301, 0], uncounted: 97)])
+  expect waiting_on(now, seen: [threshold_town.board(corrected)]).is_empty()
 }
 
 test "a correction that was acknowledged without its figures loads, and waits once more" {
@@ -91,12 +106,14 @@ test "a correction that was acknowledged without its figures loads, and waits on
 
 test "each refused line is a change of its own" {
   unknown = first.replace("Harbour", "South")
-  expect described([unknown], [unknown])
-    == ["Line 2 of the feed: refused: there's no district South"]
+  expect waiting_on(threshold_town.board([unknown, unknown]), seen: [
+    threshold_town.board([unknown]),
+  ]) == ["Line 2 of the feed: refused: there's no district South"]
 }
 
 test "a bad line isn't covered by the acknowledgement of one that stood in its place" {
-  seen = all_acknowledged([first, isles_report(1, ash: -1, oak: 2, uncounted: 0)])
+  seen =
+    acknowledged_on([threshold_town.board([first, isles_report(1, ash: -1, oak: 2, uncounted: 0)])])
   changes =
     pending(threshold_town.board([first, harbour_report(2, [300, 700, -1], uncounted: 100)]), seen)
   expect changes.map(change => change.subject()) == ["Line 2 of the feed"]
@@ -130,7 +147,7 @@ test "however the feed is rewritten, a bad line waits unless that very line was 
 ) {
   was = seen.map(line => line.text())
   now = was.first_items(kept % 4) + later.map(line => line.text())
-  saved = json.decode_saved<Acknowledged>(json.encode(all_acknowledged(was)))
+  saved = acknowledged_on([threshold_town.board(was)])
   waiting = pending(threshold_town.board(now), saved).map(change => change.subject())
   for at, line in now {
     expect waiting.has("Line {at + 1} of the feed") == (at >= was.size or was[at] != line)
@@ -141,7 +158,7 @@ test "a withdrawn safe seat comes first" {
   seen = AnyReport { is_harbour: false, votes: [6, 0, 0], uncounted: 0 }
   changes = pending(
     threshold_town.board([seen.line(1), first, AnyReport { ..seen, votes: [6, 0, 4] }.line(2)]),
-    all_acknowledged([seen.line(1)]),
+    acknowledged_on([threshold_town.board([seen.line(1)])]),
   )
   expect changes.map(change => (change.subject(), change.withdraws_safe_seat()))
     == [("Isles", true), ("Harbour", false)]
@@ -152,16 +169,10 @@ test "every change has something to say, and acknowledging them all leaves none"
   later: List<AnyReport>,
 ) {
   lines = numbered(seen + later)
-  var acknowledged = all_acknowledged(lines[..seen.size])
-  for change in pending(threshold_town.board(lines), copy acknowledged) {
-    expect not change.description().is_empty()
-    acknowledged.add(change)
-  }
-
-  expect pending(
-    threshold_town.board(lines),
-    json.decode_saved<Acknowledged>(json.encode(acknowledged)),
-  ).is_empty()
+  (before, after) = (threshold_town.board(lines[..seen.size]), threshold_town.board(lines))
+  expect pending(after, acknowledged_on([before]))
+    .all(change => not change.description().is_empty())
+  expect waiting_on(after, seen: [before, after]).is_empty()
 }
 
 // Returns what an editor has to be told about a district, worked out from its two results.
@@ -197,7 +208,7 @@ test "a description has every move and no other, and says if a safe seat has gon
 ) {
   lines = numbered(seen + later)
   (before, after) = (threshold_town.board(lines[..seen.size]), threshold_town.board(lines))
-  changes = pending(after, all_acknowledged(lines[..seen.size]))
+  changes = pending(after, acknowledged_on([before]))
   for at, now in after.districts {
     was = before.districts[at]
     change = changes.first_where(change => change.subject() == now.name) else {
@@ -217,32 +228,16 @@ test "when lines are lost from the end of the feed, no district is said to have 
   lost: List<AnyReport>,
 ) {
   lines = numbered(kept + lost)
-  changes = pending(threshold_town.board(lines[..kept.size]), all_acknowledged(lines))
+  changes = pending(
+    threshold_town.board(lines[..kept.size]),
+    acknowledged_on([threshold_town.board(lines)]),
+  )
   for was in threshold_town.board(lines).districts {
     text = changes.first_where(change => change.subject() == was.name)?.description() else ""
     has_lost_correction = (was.report?.last_correction else 0) > kept.size
     expect text.contains("a correction has left the feed") == has_lost_correction
     expect not text.contains("corrected by")
   }
-}
-
-// Returns what's read back after acknowledging all that's waiting on each board in turn.
-fn acknowledged_on(boards: [Board]) -> Acknowledged {
-  var acknowledged = Acknowledged {}
-  for seen in boards {
-    for change in pending(seen, copy acknowledged) { acknowledged.add(change) }
-  }
-
-  json.decode_saved<Acknowledged>(json.encode(acknowledged)) catch e {
-    panic("it's unreadable: {e}")
-  }
-}
-
-fn waiting_on(now: Board, seen: [Board]) -> List<Text> {
-  pending(now, acknowledged_on(seen)).map(change => {
-    alarm = if change.withdraws_safe_seat() { " (withdrawn)" } else { "" }
-    "{change.subject()}{alarm}: {change.description()}"
-  })
 }
 
 const harbour_night: List<Text> = [
@@ -315,8 +310,8 @@ test "a bloc waits just when its totals or verdict have moved, and says if safe 
   seen: List<AnyReport>,
   later: List<AnyReport>,
 ) {
-  (town, lines) = (bloc_town, numbered(seen + later))
-  (before, after) = (town.board(lines[..seen.size]), town.board(lines))
+  lines = numbered(seen + later)
+  (before, after) = (bloc_town.board(lines[..seen.size]), bloc_town.board(lines))
   changes = pending(after, acknowledged_on([before]))
   for at, now in after.blocs {
     was = before.blocs[at]
@@ -330,7 +325,7 @@ test "a bloc waits just when its totals or verdict have moved, and says if safe 
 }
 
 test "with no blocs, the saved acknowledgements don't mention them" {
-  expect not json.encode(all_acknowledged([first])).contains("blocs")
+  expect not json.encode(acknowledged_on([threshold_town.board([first])])).contains("blocs")
 }
 
 // Small differences, which move none of ASH's five seats, so that only a correction is news.
@@ -360,7 +355,7 @@ test "however the feed is rewritten, a correction waits unless that very one was
   later: List<NearReport>,
 ) {
   was = near_lines(seen.first_items(4))
-  saved = json.decode_saved<Acknowledged>(json.encode(all_acknowledged(was)))
+  saved = acknowledged_on([threshold_town.board(was)])
   for at in 0..was.size - 1 {
     edited = seen[..at] + [other] + seen[at + 1..was.size - 1]
     for now in [near_lines(edited), near_lines(edited + later.first_items(2))] {

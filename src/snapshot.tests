@@ -5,8 +5,6 @@ import ./samples {
 
 const evening = Moment.from_ms(1_799_355_845_060)
 
-fn acknowledged_snapshot(lines: [Text]) -> Snapshot { snapshot_of(threshold_town.board(lines)) }
-
 fn snapshot_of(shown: Board) -> Snapshot {
   var desk = Desk.new(shown, Acknowledged {})
   desk.acknowledge(desk.changes.value)
@@ -19,7 +17,7 @@ test "there's no snapshot while a change or a refused line is waiting" {
 }
 
 test "the file's name and contents" {
-  snapshot = acknowledged_snapshot([isles_report(1, ash: 50, oak: 50, uncounted: 9)])
+  snapshot = snapshot_of(threshold_town.board([isles_report(1, ash: 50, oak: 50, uncounted: 9)]))
   expect snapshot.file_name() == "2027-01-07T210405.060Z.json"
 
   saved = json.parse(snapshot.file_text())
@@ -37,13 +35,13 @@ test "the file's name and contents" {
 
 test "a snapshot lists the lines that were refused" {
   unknown = isles_report(1, ash: 50, oak: 50, uncounted: 9).replace("Isles", "South")
-  saved = json.parse(acknowledged_snapshot(["\n", unknown]).file_text())
+  saved = json.parse(snapshot_of(threshold_town.board(["\n", unknown])).file_text())
   expect saved.at("refused_lines").json() == `[{"line":2,"reason":"there's no district South"}]`
 }
 
 test "the saved totals are the sums of the saved districts" (reports: List<AnyReport>) {
   lines = numbered(reports)
-  saved = json.decode<Snapshot>(acknowledged_snapshot(lines).file_text())
+  saved = json.decode<Snapshot>(snapshot_of(threshold_town.board(lines)).file_text())
   for total in saved.totals.parties {
     own = saved.districts.flat_map(
       district => district.parties.filter(result => result.party == total.party)
@@ -59,7 +57,7 @@ test "the saved totals are the sums of the saved districts" (reports: List<AnyRe
 }
 
 test "with no blocs, a snapshot's list of them is empty" {
-  expect json.parse(acknowledged_snapshot([]).file_text()).at("blocs").json() == "[]"
+  expect json.parse(snapshot_of(threshold_town.board([])).file_text()).at("blocs").json() == "[]"
 }
 
 test "a snapshot has each bloc, with its figures in every district" {

@@ -10,11 +10,7 @@ import ./samples {
 
 type Screen { app: App, session: ui.Session }
 
-fn Screen.of(lines: [Text], size: (Int, Int) = (80, 24)) -> Screen {
-  Screen.of_board(threshold_town.board(lines), size)
-}
-
-fn Screen.of_board(take board: Board, size: (Int, Int) = (80, 24)) -> Screen {
+fn Screen.of(take board: Board, size: (Int, Int) = (80, 24)) -> Screen {
   app = App { desk: Desk.new(board, Acknowledged {}) }
   Screen { app, session: ui.Session.new(size) }
 }
@@ -33,13 +29,13 @@ fn Screen.press(edit self, keys: Str) -> Text {
   @frame_after(keys).text().lines().map(line => line.words().list().join(" ")).join("\n")
 }
 
-fn shown(lines: [Text], keys: Str = "") -> Text {
-  var screen = Screen.of(lines)
+fn shown(town: Town, lines: [Text], keys: Str = "") -> Text {
+  var screen = Screen.of(town.board(lines))
   screen.press(keys)
 }
 
 test "the screen names the election, its rules and the districts that it's waiting for" {
-  expect shown([]).contains(
+  expect shown(threshold_town, []).contains(
     each(
       "Town Council 0 of 2 districts reporting",
       "D'Hondt, 5% district threshold",
@@ -49,25 +45,26 @@ test "the screen names the election, its rules and the districts that it's waiti
 }
 
 test "a district's row has its last seat, the challenger and the votes between them" {
-  expect shown([isles_report(1, ash: 10_000, oak: 4000, uncounted: 2000)])
+  expect shown(threshold_town, [isles_report(1, ash: 10_000, oak: 4000, uncounted: 2000)])
     .contains("Isles 87% 2 of 3 OAK ASH 2,001\n")
 }
 
 test "a tie is shown with every party that's in it" {
-  expect shown([harbour_report(1, [300, 200, 100], uncounted: 0)])
+  expect shown(threshold_town, [harbour_report(1, [300, 200, 100], uncounted: 0)])
     .contains("Harbour 100% 3 of 5 TIE for 2 ASH=ELM=OAK tied\n")
 }
 
 test "a district isn't 100% counted while a ballot is left" {
-  expect shown([harbour_report(1, [99_999, 0, 0], uncounted: 1)]).contains("Harbour 99% ")
+  expect shown(threshold_town, [harbour_report(1, [99_999, 0, 0], uncounted: 1)])
+    .contains("Harbour 99% ")
 }
 
 test "a line that's never finished doesn't go unnoticed" {
-  expect shown(["\{\"district\": "]).contains("Waiting for the rest of line 1")
+  expect shown(threshold_town, ["\{\"district\": "]).contains("Waiting for the rest of line 1")
 }
 
 test "the parliament sets safe seats apart from those that could move" {
-  screen = shown([
+  screen = shown(threshold_town, [
     harbour_report(1, [300, 200, 100], uncounted: 0),
     isles_report(1, ash: 100, oak: 40, uncounted: 20),
   ])
@@ -79,12 +76,17 @@ test "the parliament sets safe seats apart from those that could move" {
 }
 
 test "a majority is called only when its seats are safe" {
-  expect shown([harbour_report(1, [900, 0, 0], uncounted: 180)]).contains("Majority: 5 of 8")
-  expect shown([harbour_report(1, [900, 0, 0], uncounted: 179)]).contains("Safe majority: ASH")
+  expect shown(threshold_town, [harbour_report(1, [900, 0, 0], uncounted: 180)])
+    .contains("Majority: 5 of 8")
+  expect shown(threshold_town, [harbour_report(1, [900, 0, 0], uncounted: 179)])
+    .contains("Safe majority: ASH")
 }
 
 test "parties that don't fit are added up in one row" {
-  var screen = Screen.of([harbour_report(1, [310, 210, 90], uncounted: 0)], size: (80, 10))
+  var screen = Screen.of(
+    threshold_town.board([harbour_report(1, [310, 210, 90], uncounted: 0)]),
+    size: (80, 10),
+  )
   expect screen.press("").contains("2 others 2 2 49.1%")
 }
 
@@ -92,10 +94,10 @@ const down = "\x1b[B"
 const escape = "\x1b"
 
 test "Enter shows how a district's seats were worked out, and Esc goes back" {
-  var screen = Screen.of([
+  var screen = Screen.of(threshold_town.board([
     harbour_report(1, [7000, 3000, 400], uncounted: 0),
     harbour_report(2, [7000, 2900, 400], uncounted: 150),
-  ])
+  ]))
   expect screen.press("\r").contains(
     each(
       "Harbour, 5 seats",
@@ -111,7 +113,11 @@ test "Enter shows how a district's seats were worked out, and Esc goes back" {
 }
 
 test "a district's page names its parties, even with nearly the most ballots" {
-  page = shown([harbour_report(1, [500_000_000_000, 400_000_000_000, 0], uncounted: 0)], "\r")
+  page = shown(
+    threshold_town,
+    [harbour_report(1, [500_000_000_000, 400_000_000_000, 0], uncounted: 0)],
+    "\r",
+  )
   expect page.contains("\nASH 500,000,000,000 55.5% 3 3 ")
 }
 
@@ -124,7 +130,7 @@ test "at 80 columns, a party's code, votes and seats are whole for a count of an
     [report.votes[0] * scale, report.votes[1] * scale, report.votes[2] * scale],
     report.uncounted * scale,
   )
-  page = shown([line], "\r")
+  page = shown(threshold_town, [line], "\r")
   for own in threshold_town.board([line]).districts[0].parties {
     row = page.lines().last_where(row => row.starts_with("{own.party} ")) else ""
     words = row.words().filter(word => not word.ends_with("%"))
@@ -134,34 +140,37 @@ test "at 80 columns, a party's code, votes and seats are whole for a count of an
 }
 
 test "a district's page spells out its tie" {
-  expect shown([harbour_report(1, [300, 200, 100], uncounted: 0)], "\r")
+  expect shown(threshold_town, [harbour_report(1, [300, 200, 100], uncounted: 0)], "\r")
     .contains("ASH and ELM and OAK are tied for 2 seats.")
 }
 
 test "a district's page names every party that's level" {
-  expect shown([isles_report(1, ash: 200, oak: 100, uncounted: 0)], "{down}\r").contains(
-    "OAK and ASH won the last seats with equal quotients. OAK or ASH would pass with\n101 more"
-  )
-  expect shown([harbour_report(1, [500, 90, 90], uncounted: 0)], "\r")
+  expect shown(threshold_town, [isles_report(1, ash: 200, oak: 100, uncounted: 0)], "{down}\r")
+    .contains(
+      "OAK and ASH won the last seats with equal quotients. OAK or ASH would pass with\n101 more"
+    )
+  expect shown(threshold_town, [harbour_report(1, [500, 90, 90], uncounted: 0)], "\r")
     .contains("ASH has the last seat. ELM or OAK would pass with 11 more votes.")
 }
 
 test "a list of parties that doesn't fit is marked as cut short, and is whole on the page" {
   level = harbour_report(1, [40, 40, 20], uncounted: 0)
-  expect shown([level]).contains("Harbour 100% 5 of 5 ASH=ELM=O… ASH=ELM=OAK 21\n")
-  expect shown([level], "\r").contains("ASH and ELM and OAK won the last seats")
+  expect shown(threshold_town, [level]).contains("Harbour 100% 5 of 5 ASH=ELM=O… ASH=ELM=OAK 21\n")
+  expect shown(threshold_town, [level], "\r").contains("ASH and ELM and OAK won the last seats")
 }
 
 test "a party that's exactly at the threshold isn't shown below it" {
-  expect shown([harbour_report(1, [950, 50, 0], uncounted: 0)], "\r")
+  expect shown(threshold_town, [harbour_report(1, [950, 50, 0], uncounted: 0)], "\r")
     .contains("ELM 50 5.0% 0 0 50.00 (÷1)")
-  expect shown([harbour_report(1, [951, 50, 0], uncounted: 0)], "\r")
+  expect shown(threshold_town, [harbour_report(1, [951, 50, 0], uncounted: 0)], "\r")
     .contains("ELM 50 4.9% 0 0 below threshold")
 }
 
 test "each figure on the screen is the board's, beside the right name" (reports: List<AnyReport>) {
   lines = numbered(reports)
-  var screen = Screen.of(lines, size: (100, 24))  // No column is cut short at this width.
+
+  // No column is cut short at this width.
+  var screen = Screen.of(threshold_town.board(lines), size: (100, 24))
   board = copy screen.app.desk.board.value
   rows = screen.press("").lines().map(line => Text(line))
   for total in board.totals().parties {
@@ -196,10 +205,10 @@ test "each figure on the screen is the board's, beside the right name" (reports:
 }
 
 test "a party's seats and its code are drawn in its color" {
-  var screen = Screen.of([
+  var screen = Screen.of(threshold_town.board([
     harbour_report(1, [310, 210, 90], uncounted: 0),
     isles_report(1, 0, oak: 9, uncounted: 0),
-  ])
+  ]))
   runs = screen.frame_after("").runs().flatten()
   (code, color, seats) =
     each(("ASH", Color.red, 3), ("ELM", Color.green, 2), ("OAK", Color.blue, 3))
@@ -214,7 +223,7 @@ const first_reports: List<Text> = [
 ]
 
 test "changes are acknowledged one by one, or all at once" {
-  var screen = Screen.of(first_reports)
+  var screen = Screen.of(threshold_town.board(first_reports))
   expect screen.press("").contains(each("2 changes waiting", "! Harbour", "! Isles"))
   expect screen.press("c")
     .contains("Harbour\nASH seats 0→4, safe 0→3; ELM seats 0→1, safe 0→1\nIsles\n")
@@ -223,11 +232,11 @@ test "changes are acknowledged one by one, or all at once" {
   between = screen.press(escape)
   expect between.contains("! Harbour") and not between.contains("! Isles")
   expect screen.press("ca").contains("No changes waiting")
-  expect shown(first_reports, "cA").contains("No changes waiting")
+  expect shown(threshold_town, first_reports, "cA").contains("No changes waiting")
 }
 
 test "a report that comes during a review isn't acknowledged by it" {
-  var screen = Screen.of(first_reports)
+  var screen = Screen.of(threshold_town.board(first_reports))
   _ = screen.press("c")
   screen.app.desk.read_feed(
     first_reports.join("") + harbour_report(2, [300, 700, 0], uncounted: 100)
@@ -239,7 +248,7 @@ test "a report that comes during a review isn't acknowledged by it" {
 }
 
 test "a withdrawn safe seat is flagged among other changes, and only then" {
-  var screen = Screen.of(first_reports[..1])
+  var screen = Screen.of(threshold_town.board(first_reports[..1]))
   expect not screen.press("").contains("WITHDRAWN") and not screen.press("c").contains("WITHDRAWN")
   _ = screen.press("A")
   screen.app.desk.read_feed(
@@ -249,7 +258,7 @@ test "a withdrawn safe seat is flagged among other changes, and only then" {
 }
 
 test "a acknowledges the change that's highlighted, however far the list has scrolled" {
-  var screen = Screen.of(List.filled(30, Text("hello\n")))
+  var screen = Screen.of(threshold_town.board(List.filled(30, Text("hello\n"))))
   steps = each(0, 1, 12, 29)
   highlighted = ui.highlighted_text(screen.frame_after("c" + down.repeat(steps)))
   expect highlighted.contains("Line {steps + 1} of the feed")
@@ -266,7 +275,7 @@ test "no keys crash the screen, at any size" (
   choices: List<u8>,
 ) {
   lines = numbered(reports)
-  var screen = Screen.of(lines[..lines.size / 2], (columns, rows))
+  var screen = Screen.of(threshold_town.board(lines[..lines.size / 2]), (columns, rows))
   screen.wander(choices, lines)
 }
 
@@ -281,14 +290,9 @@ fn Screen.wander(edit self, choices: [u8], lines: [Text]) {
   }
 }
 
-fn shown_for(town: Town, lines: [Text], keys: Str = "") -> Text {
-  var screen = Screen.of_board(town.board(lines))
-  screen.press(keys)
-}
-
 test "b lists the blocs in order, each with its parties, totals, verdict and bar" {
   (safe, for_now, at_most) = ("●".repeat(8), "○".repeat(8), "·".repeat(8))
-  expect shown_for(Town {}, [harbour_report(1, uncounted: 20)], "b").contains("""
+  expect shown(Town {}, [harbour_report(1, uncounted: 20)], "b").contains("""
     Blocs ● safe ○ for now · at most | majority: 3 of 5
     Left seats 3 safe 3 at most 4 safe majority
     ASH, ELM {safe}{safe}●●●●|●●●●{at_most}
@@ -300,26 +304,27 @@ test "b lists the blocs in order, each with its parties, totals, verdict and bar
 }
 
 test "with no blocs, b says so, and isn't offered" {
-  expect shown([], each("b", "b\r")).contains("There are no blocs in this election.")
-  expect not shown([]).contains("blocs") and shown_for(Town {}, []).contains("b blocs")
+  expect shown(threshold_town, [], each("b", "b\r"))
+    .contains("There are no blocs in this election.")
+  expect not shown(threshold_town, []).contains("blocs") and shown(Town {}, []).contains("b blocs")
 }
 
 test "a review still has its keys on one row" {
-  expect shown_for(Town {}, [harbour_report(1, uncounted: 20)], "c")
+  expect shown(Town {}, [harbour_report(1, uncounted: 20)], "c")
     .contains("a acknowledge shift+a all escape back c changes s save snapshot q quit")
 }
 
 test "each of many blocs can be reached, and a long name is whole" {
   name = "The Grand Alliance for Harbours, Hills and Everything Between"
   many = List.filled_by(12, at => "\{\"name\": \"{name} {at}\", \"parties\": [\"OAK\", \"ASH\"]}")
-  var screen = Screen.of_board(Town { blocs: many }.board([]))
+  var screen = Screen.of(Town { blocs: many }.board([]))
   expect ui.highlighted_text(screen.frame_after("b" + down.repeat(11)))
     .contains(each("The Grand Alliance", "Between 11", "OAK, ASH", "at most 5", "within reach"))
 }
 
 test "Enter lists a bloc's open districts, and Esc goes back a page at a time" {
   town = Town { ..bloc_town, blocs: [left, elm_alone] }
-  var screen = Screen.of_board(town.board([harbour_report(1, uncounted: 0)]))
+  var screen = Screen.of(town.board([harbour_report(1, uncounted: 0)]))
   expect screen.press("b\r")
     .contains("1 district still open\nDistrict Seats Safe At most\nIsles 0 0 3\n\n")
   expect screen.press(escape).contains("Elm seats 1 safe 1 at most 1 out of reach")
@@ -333,7 +338,7 @@ test "the widest difference comes first, and then the election's order" {
     ((name, seats)) => "\{\"name\": \"{name}\", \"seats\": {seats}}"
   )
   town = Town { districts: [Text(harbour)] + others }
-  expect shown_for(town, [harbour_report(1, uncounted: 20)], "b\r")
+  expect shown(town, [harbour_report(1, uncounted: 20)], "b\r")
     .contains("Mill 0 0 4\nWeir 0 0 2\nDale 0 0 2\nHarbour 3 3 4\n")
 }
 
@@ -341,7 +346,7 @@ test "each bloc's figures on the screen are the board's, beside the right name" 
   reports: List<AnyReport>,
 ) {
   board = bloc_town.board(numbered(reports))
-  var screen = Screen.of_board(board)
+  var screen = Screen.of(board)
   list = screen.press("b")
   for bloc in board.blocs {
     row =
@@ -366,25 +371,25 @@ test "no keys crash the blocs' pages, at any size" (
   choices: List<u8>,
 ) {
   lines = numbered(reports)
-  var screen = Screen.of_board(bloc_town.board(lines[..lines.size / 2]), (columns, rows))
+  var screen = Screen.of(bloc_town.board(lines[..lines.size / 2]), (columns, rows))
   _ = screen.press(each("b", "b\r"))
   screen.wander(choices, lines)
 }
 
 test "the overview names the first bloc with a safe majority, and counts the others" {
-  expect not shown_for(Town {}, [harbour_report(1, uncounted: 90)]).contains("Safe majority")
-  expect shown_for(Town {}, [harbour_report(1, uncounted: 20)])
+  expect not shown(Town {}, [harbour_report(1, uncounted: 90)]).contains("Safe majority")
+  expect shown(Town {}, [harbour_report(1, uncounted: 20)])
     .contains("Majority: 3 of 5\nSafe majority: Left\n")
-  expect shown_for(Town {}, [harbour_report(1, uncounted: 10)])
+  expect shown(Town {}, [harbour_report(1, uncounted: 10)])
     .contains("\nSafe majority: Left and 1 other bloc\n")
 
   everyone = `{"name": "All", "parties": ["ASH", "ELM", "OAK"]}`
-  expect shown_for(Town { blocs: [elm_alone, centre, everyone, left] }, [
+  expect shown(Town { blocs: [elm_alone, centre, everyone, left] }, [
     harbour_report(1, uncounted: 0),
   ]).contains("\nSafe majority: Centre and 2 other blocs\n")
 }
 
 test "a party's safe majority is named in place of any bloc's" {
-  screen = shown_for(Town {}, [harbour_report(1, [90, 5, 5], uncounted: 0)])
+  screen = shown(Town {}, [harbour_report(1, [90, 5, 5], uncounted: 0)])
   expect screen.contains("Safe majority: ASH\n") and not screen.contains("Left")
 }
