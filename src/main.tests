@@ -8,18 +8,23 @@ import server/scenarios {
 import sim
 import tasks
 import ./blocs { BlocResult }
-import ./board { Board }
+import ./board { Board, Totals }
 import ./changes { Acknowledged }
 import ./results { DistrictResult, Progress }
 import ./samples {
-  AnyReport, Town, bloc_town, centre, full_report, harbour_report, numbered, outlooks, plain_town,
-  threshold_town, with_field,
+  AnyReport, Town, bloc_town, centre, full_report, harbour_report, left, numbered, outlooks,
+  plain_town, threshold_town, with_field,
 }
 
 const election_path = "night/election.json"
+const feed_path = "night/reports.jsonl"
+const acknowledged_path = "night/acknowledged.json"
 
-fn with_folder(scene: fn()) {
-  scenarios.run(main, autostart: false, files: [(election_path, threshold_town.json())], scene)
+const restart_warning = "needs restarting"
+
+// Plays a scene on a machine whose folder, night, has just the town's election.json.
+fn with_folder(town: Town, scene: fn()) {
+  scenarios.run(main, autostart: false, files: [(election_path, town.json())], scene)
 }
 
 fn screen(program: HostProcess) -> Text {
@@ -33,15 +38,76 @@ fn wait_for(program: HostProcess, text: Str) {
   expect screen(program).contains(text)
 }
 
+fn press(program: HostProcess, keys: Str, expected: Str) {
+  program.type_text(keys)
+  wait_for(program, expected)
+}
+
+// The next two are for when the screen may have nothing new to show, so there's no text to wait
+// for.
+const time_to_answer = 100ms
+
+// Waits until the screen has answered the keys that were typed.
+fn wait_for_answer() { _ = tasks.sleep(time_to_answer) }
+
+// Waits until the screen has read the folder again, and has drawn what it found.
+fn wait_for_next_read() { _ = tasks.sleep(time_between_reads + time_to_answer) }
+
 fn start() -> HostProcess {
   program = start_command("night", has_terminal: true)
   wait_for(program, "Town Council")
   program
 }
 
+// Starts with Harbour's first report acknowledged. It has 110 votes and 20 uncounted.
+fn start_harbour() -> HostProcess {
+  write_file(feed_path, harbour_report(1, uncounted: 20))
+  program = start()
+  press(program, "cA", "No changes waiting")
+  program
+}
+
+// Kills the program, as a crash would, and starts it again.
+fn restart(program: HostProcess) -> HostProcess {
+  program.signal(:kill)
+  _ = program.wait_for_exit(1s)
+  start()
+}
+
+data SavedRefusal { line: Int }
+
+// The parts of a snapshot's file that the tests look at.
+data SavedSnapshot is json.Json {
+  totals: Totals,
+  districts: List<DistrictResult>,
+  blocs: List<BlocResult>,
+  refused_lines: List<SavedRefusal>,
+}
+
+fn SavedSnapshot.refused_numbers(self) -> List<Int> { @refused_lines.map(refused => refused.line) }
+
+// Returns the snapshots, the oldest first. Only a save that's cut short may leave a hidden file.
+fn saved_snapshots(skips_hidden: Bool = false) -> List<SavedSnapshot> {
+  names = io.list_names("night/snapshots") catch io.Error { reason: :missing, .. } { List<Text>() }
+  names
+    .filter(name => not (skips_hidden and name.starts_with(".")))
+    .map(name => json.decode<SavedSnapshot>(io.read("night/snapshots/{name}")))
+}
+
+// Acknowledges everything in the feed, and returns the snapshot that's then saved.
+fn publish(program: HostProcess) -> SavedSnapshot {
+  wait_for_next_read()
+  earlier = saved_snapshots().size
+  press(program, "cAs", "Saved snapshots/")
+
+  // That notice may be an earlier snapshot's.
+  expect becomes_true(1s, () => saved_snapshots().size == earlier + 1)
+  saved_snapshots().last() else panic("it was saved")
+}
+
 test "q quits, and Ctrl-C isn't a success" with scenarios {
   (key, exit_code) = each(("q", 0), ("\x03", 130))
-  with_folder(() => {
+  with_folder(threshold_town, () => {
     program = start()
     program.type_text(key)
     expect program.wait_for_exit(1s) == exit_code
@@ -49,7 +115,7 @@ test "q quits, and Ctrl-C isn't a success" with scenarios {
 }
 
 test "it says why it can't start" with scenarios {
-  with_folder(() => {
+  with_folder(threshold_town, () => {
     expect run_command("night").stderr.contains("can't use the terminal")
     expect run_command("day").stderr.contains("no such file or folder")
 
@@ -61,10 +127,8 @@ test "it says why it can't start" with scenarios {
   })
 }
 
-const feed_path = "night/reports.jsonl"
-
 test "the screen follows the feed, through a correction" with scenarios {
-  with_folder(() => {
+  with_folder(threshold_town, () => {
     program = start()
     wait_for(program, "0 of 2 districts")
 
@@ -77,7 +141,7 @@ test "the screen follows the feed, through a correction" with scenarios {
 }
 
 test "if the feed goes missing, the figures stay up with a warning" with scenarios {
-  with_folder(() => {
+  with_folder(threshold_town, () => {
     write_file(feed_path, harbour_report(1, [900, 0, 0], uncounted: 100))
     program = start()
     main_host().edit_disk(disk => _ = disk.files.swap_remove(feed_path))
@@ -89,24 +153,17 @@ test "if the feed goes missing, the figures stay up with a warning" with scenari
   })
 }
 
-fn press(program: HostProcess, keys: Str, expected: Str) {
-  program.type_text(keys)
-  wait_for(program, expected)
-}
-
 test "acknowledgements outlast a crash" with scenarios {
-  with_folder(() => {
+  with_folder(threshold_town, () => {
     write_file(feed_path, harbour_report(1, [700, 300, 0], uncounted: 100) + "hello\n")
     first = start()
     press(first, "cA", "Acknowledged 2 changes.")
-    first.signal(:kill)
-    _ = first.wait_for_exit(1s)
-    wait_for(start(), "No changes waiting")
+    wait_for(restart(first), "No changes waiting")
   })
 }
 
 test "an acknowledgement that can't be saved doesn't count" with scenarios {
-  with_folder(() => {
+  with_folder(threshold_town, () => {
     write_file(feed_path, harbour_report(1, [700, 300, 0], uncounted: 100))
     program = start()
     main_host().edit_disk(disk => disk.free_bytes = 0)
@@ -116,15 +173,15 @@ test "an acknowledgement that can't be saved doesn't count" with scenarios {
 }
 
 test "damaged acknowledgements aren't taken for none" with scenarios {
-  with_folder(() => {
-    write_file("night/acknowledged.json", "\{")
+  with_folder(threshold_town, () => {
+    write_file(acknowledged_path, "\{")
     result = run_command("night")
     expect result.exit_code == 1 and result.stderr.contains("acknowledged.json")
   })
 }
 
 test "a second screen on the same folder is refused" with scenarios {
-  with_folder(() => {
+  with_folder(threshold_town, () => {
     _ = start()
     expect run_command("night") == CommandResult {
       exit_code: 1,
@@ -133,40 +190,26 @@ test "a second screen on the same folder is refused" with scenarios {
   })
 }
 
-// Returns the first party's seats in each snapshot, the oldest first.
-fn snapshot_seats() -> List<Int> {
-  names = io.list_names("night/snapshots") catch io.Error { reason: :missing, .. } { List<Text>() }
-  var seats = List<Int>()
-  for name in names {
-    // A save that's cut short may leave a hidden file of its own.
-    if name.starts_with(".") { continue }
-    saved = json.parse(read_file("night/snapshots/{name}") else panic("it was listed"))
-    seats.push(saved.at("totals").at("parties").item(0).at("seats").int())
-  }
-
-  seats
-}
-
 test "a snapshot waits for acknowledgement, and a later one leaves it alone" with scenarios {
-  with_folder(() => {
+  with_folder(threshold_town, () => {
     first = harbour_report(1, [700, 300, 0], uncounted: 100)
     write_file(feed_path, first)
     program = start()
     press(program, "s", "Not saved: changes are waiting")
-    expect snapshot_seats().is_empty()
+    expect saved_snapshots().is_empty()
     press(program, "cAs", "Saved snapshots/")
 
     // The screen hasn't read this correction yet when s is pressed.
     write_file(feed_path, first + harbour_report(2, [300, 700, 0], uncounted: 100))
     press(program, "s", "Not saved: changes are waiting")
     press(program, "cAs", "Saved snapshots/")
-    expect snapshot_seats() == [4, 1]
+    expect saved_snapshots().map(saved => saved.totals.parties[0].seats) == [4, 1]
   })
 }
 
 test "a snapshot that's refused again is said to be, even as the first notice runs out"
     with scenarios {
-  with_folder(() => {
+  with_folder(threshold_town, () => {
     write_file(feed_path, harbour_report(1, [700, 300, 0], uncounted: 100))
     program = start()
     press(program, "s", "Not saved")
@@ -180,7 +223,7 @@ test "a snapshot that's refused again is said to be, even as the first notice ru
 test "the answer to a key is up for ten seconds, whatever came before it" with scenarios {
   pause = each(0s, 2s, 9s, 11s)
   (first_acknowledges, second_acknowledges) = (each(false, true), each(false, true))
-  with_folder(() => {
+  with_folder(threshold_town, () => {
     write_file(feed_path, "hello\n".repeat(3))
     program = start()
     program.type_text(if first_acknowledges { "ca" } else { "s" })
@@ -196,7 +239,7 @@ test "the answer to a key is up for ten seconds, whatever came before it" with s
 }
 
 test "there's no snapshot without the feed, or room on the disk" with scenarios {
-  with_folder(() => {
+  with_folder(threshold_town, () => {
     write_file(feed_path, harbour_report(1, [700, 300, 0], uncounted: 100))
     program = start()
     press(program, "cA", "Acknowledged")
@@ -204,12 +247,12 @@ test "there's no snapshot without the feed, or room on the disk" with scenarios 
     press(program, "s", "Not saved")
     main_host().edit_disk(disk => _ = disk.files.swap_remove(feed_path))
     press(program, "s", "Not saved: the feed can't be read.")
-    expect snapshot_seats().is_empty()
+    expect saved_snapshots().is_empty()
   })
 }
 
 test "whatever fails, a snapshot is whole, and is there if the screen said so" with scenarios {
-  with_folder(() => {
+  with_folder(threshold_town, () => {
     write_file(feed_path, harbour_report(1, [700, 300, 0], uncounted: 100))
     program = start()
     simulate(() => {
@@ -217,7 +260,7 @@ test "whatever fails, a snapshot is whole, and is there if the screen said so" w
       _ = becomes_true(3s, () => screen(program).contains("Saved"))
     })
 
-    seats = snapshot_seats()
+    seats = saved_snapshots(skips_hidden: true).map(saved => saved.totals.parties[0].seats)
     expect seats == [4] or (seats.is_empty() and not screen(program).contains("Saved"))
   })
 }
@@ -231,33 +274,13 @@ fn calls_in(districts: [DistrictResult]) -> List<Text> {
   })
 }
 
-data SavedRefusal { line: Int }
-
-data SavedSnapshot is json.Json {
-  districts: List<DistrictResult>,
-  blocs: List<BlocResult>,
-  refused_lines: List<SavedRefusal>,
-}
-
-fn SavedSnapshot.refused_numbers(self) -> List<Int> { @refused_lines.map(refused => refused.line) }
-
-// Returns the snapshots, the oldest first.
-fn saved_snapshots() -> List<SavedSnapshot> {
-  names = io.list_names("night/snapshots") catch io.Error { reason: :missing, .. } { List<Text>() }
-  names.map(name => json.decode<SavedSnapshot>(io.read("night/snapshots/{name}")))
-}
-
-fn snapshot_districts() -> List<List<DistrictResult>> {
-  saved_snapshots().map(saved => saved.districts)
-}
-
 type Step = report(AnyReport) | review | acknowledge | save | crash
 type Steps = List<Step> where it.size <= 12
 
 test "over a whole night, a snapshot is saved just when an editor has seen what's in it" (
   steps: Steps,
 ) with scenarios {
-  with_folder(() => {
+  with_folder(threshold_town, () => {
     var program = start(), lines = List<Text>(), published = List<List<DistrictResult>>()
     var acknowledged = calls_in(threshold_town.board([]).districts), in_review: List<Text>? = none
     for step in steps + [:acknowledge, :save, :review, :acknowledge, :save] {
@@ -279,15 +302,11 @@ test "over a whole night, a snapshot is saved just when an editor has seen what'
           program.type_text("s")
           if calls_in(districts) == acknowledged { published.push(districts) }
         }
-        :crash => {
-          program.signal(:kill)
-          _ = program.wait_for_exit(1s)
-          (program, in_review) = (start(), none)
-        }
+        :crash => (program, in_review) = (restart(program), none)
       }
 
-      _ = tasks.sleep(600ms)
-      expect snapshot_districts() == published
+      wait_for_next_read()
+      expect saved_snapshots().map(saved => saved.districts) == published
     }
 
     expect not published.is_empty()
@@ -295,7 +314,7 @@ test "over a whole night, a snapshot is saved just when an editor has seen what'
 }
 
 test "while reports pour in, each snapshot shows one moment of the feed" with scenarios {
-  with_folder(() => {
+  with_folder(threshold_town, () => {
     lines = numbered(List.filled_by(4, at => AnyReport {
       is_harbour: at % 2 == 0,
       votes: [6 - at, 2, at],
@@ -323,19 +342,13 @@ test "while reports pour in, each snapshot shows one moment of the feed" with sc
     _ = tasks.sleep(1s)
 
     moments = List.filled_by(lines.size + 1, size => threshold_town.board(lines[..size]).districts)
-    saved = snapshot_districts()
+    saved = saved_snapshots().map(taken => taken.districts)
     expect saved.all(districts => moments.has(districts)) and saved.last() == moments.last()
   })
 }
 
-fn start_town(town: Town = Town {}) -> HostProcess {
-  write_file(election_path, town.json())
-  start()
-}
-
 test "a bloc that's wrong stops the program from starting" with scenarios {
-  with_folder(() => {
-    write_file(election_path, Town {}.json().replace(`["ASH", "ELM"]`, `["ASH", "FIR"]`))
+  with_folder(Town { blocs: [left.replace("ELM", "FIR")] }, () => {
     expect run_command("night") == CommandResult {
       exit_code: 1,
       stderr: "seatwatch: election.json: the parties of bloc Left: there's no party FIR\n",
@@ -344,24 +357,24 @@ test "a bloc that's wrong stops the program from starting" with scenarios {
 }
 
 test "acknowledgements from before there were blocs load, and just the blocs wait" with scenarios {
-  with_folder(() => {
+  with_folder(Town {}, () => {
     write_file(feed_path, harbour_report(1, uncounted: 20))
     write_file(
-      "night/acknowledged.json",
+      acknowledged_path,
       `{"calls":{"Harbour":{"parties":{"ASH":{"seats":2,"safe":2},"ELM":{"seats":1,"safe":1},`
         + `"OAK":{"seats":2,"safe":1}}}},"refusals":[]}`,
     )
 
-    program = start_town()
+    program = start()
     press(program, "c", "3 changes to review")
     expect ["Left", "Centre", "Oak"].all(name => screen(program).contains("Bloc {name}"))
   })
 }
 
 test "a bloc that moves during a review isn't acknowledged by it" with scenarios {
-  with_folder(() => {
+  with_folder(Town {}, () => {
     write_file(feed_path, harbour_report(1, uncounted: 20) + harbour_report(2, uncounted: 10))
-    program = start_town()
+    program = start()
     press(program, "cA", "No changes waiting")
 
     io.append_lines(feed_path, harbour_report(3, uncounted: 20))
@@ -387,9 +400,9 @@ test "a bloc that moves during a review isn't acknowledged by it" with scenarios
 }
 
 test "a bloc alone holds up a snapshot, and its acknowledgement outlasts a restart" with scenarios {
-  with_folder(() => {
+  with_folder(Town {}, () => {
     write_file(feed_path, harbour_report(1, uncounted: 20))
-    program = start_town()
+    program = start()
     press(program, "cA", "Acknowledged 4 changes.")
 
     // The screen hasn't read this report yet when s is pressed.
@@ -402,9 +415,7 @@ test "a bloc alone holds up a snapshot, and its acknowledgement outlasts a resta
     expect saved_snapshots().map(saved => outlooks(saved.blocs))
       == [["Left 3/3/4 safe majority", "Centre 3/3/3 safe majority", "Oak 2/1/2 out of reach"]]
 
-    program.signal(:kill)
-    _ = program.wait_for_exit(1s)
-    wait_for(start_town(), "No changes waiting")
+    wait_for(restart(program), "No changes waiting")
   })
 }
 
@@ -417,16 +428,15 @@ fn all_calls(shown: Board) -> List<Text> { calls_in(shown.districts) + outlooks(
 test "over a whole night, a snapshot is saved just when an editor has seen its blocs too" (
   steps: TownSteps,
 ) with scenarios {
-  with_folder(() => {
-    town = bloc_town
-    var program = start_town(town), published = List<List<BlocResult>>()
+  with_folder(bloc_town, () => {
+    var program = start(), published = List<List<BlocResult>>()
     var reports: List<AnyReport> = [AnyReport { is_harbour: true, votes: [4, 3, 4], uncounted: 2 }]
-    var acknowledged = all_calls(town.board([])), in_review: List<Text>? = none
+    var acknowledged = all_calls(bloc_town.board([])), in_review: List<Text>? = none
     for step in steps + [:acknowledge, :save, :review, :acknowledge, :save] {
       write_file(feed_path, numbered(reports).join(""))
-      _ = tasks.sleep(600ms)
+      wait_for_next_read()
 
-      now = town.board(numbered(reports))
+      now = bloc_town.board(numbered(reports))
       match step {
         :report(report) => reports.push(report)
         :count_on => {
@@ -445,14 +455,10 @@ test "over a whole night, a snapshot is saved just when an editor has seen its b
           program.type_text("s")
           if all_calls(now) == acknowledged { published.push(now.blocs) }
         }
-        :crash => {
-          program.signal(:kill)
-          _ = program.wait_for_exit(1s)
-          (program, in_review) = (start_town(town), none)
-        }
+        :crash => (program, in_review) = (restart(program), none)
       }
 
-      _ = tasks.sleep(100ms)
+      wait_for_answer()
       expect saved_snapshots().map(saved => saved.blocs) == published
     }
 
@@ -460,31 +466,14 @@ test "over a whole night, a snapshot is saved just when an editor has seen its b
   })
 }
 
-// Starts with Harbour's first report acknowledged. It has 110 votes and 20 uncounted.
-fn start_harbour(town: Town = Town { blocs: [centre] }) -> HostProcess {
-  write_file(feed_path, harbour_report(1, uncounted: 20))
-  program = start_town(town)
-  press(program, "cA", "No changes waiting")
-  program
-}
-
-// Acknowledges everything, and returns the snapshot that's then saved.
-fn publish(program: HostProcess) -> SavedSnapshot {
-  _ = tasks.sleep(600ms)
-  earlier = saved_snapshots().size
-  press(program, "cAs", "Saved snapshots/")
-
-  // That notice may be an earlier snapshot's.
-  expect becomes_true(1s, () => saved_snapshots().size == earlier + 1)
-  saved_snapshots().last() else panic("it was saved")
-}
+const centre_town = Town { blocs: [centre] }
 
 fn seats_and_safe(district: DistrictResult) -> List<(Int, Int)> {
   district.parties.map(own => (Int(own.seats), Int(own.safe)))
 }
 
 test "a report with no figure can move a bloc alone, and is saved with its figure" with scenarios {
-  with_folder(() => {
+  with_folder(centre_town, () => {
     program = start_harbour()
     io.append_lines(feed_path, harbour_report(2, [48, 32, 40], uncounted: none))
     wait_for(program, "1 change waiting")
@@ -501,7 +490,7 @@ test "a report with no figure can move a bloc alone, and is saved with its figur
 }
 
 test "reports with no figure finish a count, and a late copy of one is ignored" with scenarios {
-  with_folder(() => {
+  with_folder(centre_town, () => {
     var program = start_harbour()
     second = harbour_report(2, [48, 32, 40], uncounted: none)
     io.append_lines(feed_path, second)
@@ -514,13 +503,9 @@ test "reports with no figure finish a count, and a late copy of one is ignored" 
     press(program, "cA", "No changes waiting")
 
     io.append_lines(feed_path, second)
-    if each(false, true) {
-      program.signal(:kill)
-      _ = program.wait_for_exit(1s)
-      program = start_town(Town { blocs: [centre] })
-    }
+    if each(false, true) { program = restart(program) }
 
-    _ = tasks.sleep(1s)
+    wait_for_next_read()
     expect screen(program).contains("No changes waiting")
     expect publish(program).districts[0].report
       == Progress { number: 3, last_correction: none, counted: 130, uncounted: 0 }
@@ -528,7 +513,7 @@ test "reports with no figure finish a count, and a late copy of one is ignored" 
 }
 
 test "a figure that's given sets the ballots for the reports after it" with scenarios {
-  with_folder(() => {
+  with_folder(centre_town, () => {
     program = start_harbour()
     io.append_lines(feed_path, harbour_report(2, [48, 30, 42], uncounted: 4))
     io.append_lines(feed_path, harbour_report(3, [49, 31, 43], uncounted: none))
@@ -538,7 +523,7 @@ test "a figure that's given sets the ballots for the reports after it" with scen
 }
 
 test "a correction with no figure can withdraw a safe seat" with scenarios {
-  with_folder(() => {
+  with_folder(centre_town, () => {
     program = start_harbour()
     io.append_lines(feed_path, harbour_report(2, [40, 29, 37], uncounted: none))
     wait_for(program, "SAFE SEAT WITHDRAWN")
@@ -553,8 +538,8 @@ test "a correction with no figure can withdraw a safe seat" with scenarios {
 }
 
 test "other districts and refused lines play no part in a figure" with scenarios {
-  with_folder(() => {
-    program = start_harbour(Town { ..plain_town, blocs: [centre] })
+  with_folder(Town { ..plain_town, blocs: [centre] }, () => {
+    program = start_harbour()
     hill_report = full_report("Hill", 1, [10, 10, 5], uncounted: 500)
     refused = harbour_report(2, uncounted: 0).replace("OAK", "FIR")
     io.append_lines(
@@ -569,7 +554,7 @@ test "other districts and refused lines play no part in a figure" with scenarios
 }
 
 test "a bad figure, or too many votes with none, is refused and calls no seat" with scenarios {
-  with_folder(() => {
+  with_folder(centre_town, () => {
     program = start_harbour()
     for figure in ["null", "-1", `"10"`] {
       line = harbour_report(2, [48, 32, 40], uncounted: 10)
@@ -582,9 +567,7 @@ test "a bad figure, or too many votes with none, is refused and calls no seat" w
     expect screen(program).count("refused: ") == 4
 
     saved = publish(program)
-    expect saved.districts[0].report
-      == Progress { number: 1, last_correction: none, counted: 110, uncounted: 20 }
-    expect seats_and_safe(saved.districts[0]) == [(2, 2), (1, 1), (2, 1)]
+    expect_first_report(saved)
     expect outlooks(saved.blocs) == ["Centre 3/2/3 majority for now"]
   })
 }
@@ -597,8 +580,8 @@ fn expect_first_report(saved: SavedSnapshot) {
 
 test "a line with no figure and an unknown field is refused, and calls no seat" with scenarios {
   (name, value) = each(("uncouted", "500"), ("Uncounted", "500"), ("time", `"21:04"`))
-  with_folder(() => {
-    program = start_harbour(plain_town)
+  with_folder(plain_town, () => {
+    program = start_harbour()
     io.append_lines(
       feed_path,
       with_field(harbour_report(2, [52, 35, 43], uncounted: none), "\"{name}\": {value}"),
@@ -618,8 +601,8 @@ test "a line with no figure and an unknown field is refused, and calls no seat" 
 }
 
 test "no figure is worked out across a missing report, until that has come" with scenarios {
-  with_folder(() => {
-    program = start_harbour(plain_town)
+  with_folder(plain_town, () => {
+    program = start_harbour()
     third = harbour_report(3, [52, 35, 43], uncounted: none)
     io.append_lines(feed_path, third)
     wait_for(program, "1 change waiting")
@@ -639,8 +622,8 @@ test "no figure is worked out across a missing report, until that has come" with
 }
 
 test "after a refused report the next needs a figure, though a repeat never does" with scenarios {
-  with_folder(() => {
-    program = start_harbour(plain_town)
+  with_folder(plain_town, () => {
+    program = start_harbour()
     refused = harbour_report(2, uncounted: 0).replace("OAK", "FIR")
     io.append_lines(feed_path, refused + harbour_report(3, [48, 32, 40], uncounted: none))
     expect_first_report(publish(program))
@@ -656,22 +639,14 @@ test "after a refused report the next needs a figure, though a repeat never does
     expect saved.districts[0].safe() == 5 and saved.refused_numbers() == [2, 3]
 
     io.append_lines(feed_path, harbour_report(1, [44, 29, 37], uncounted: none) + eighth)
-    _ = tasks.sleep(1s)
+    wait_for_next_read()
     expect screen(program).contains("No changes waiting") and publish(program) == saved
   })
 }
 
-const restart_warning = "needs restarting"
-
-fn restart(program: HostProcess) -> HostProcess {
-  program.signal(:kill)
-  _ = program.wait_for_exit(1s)
-  start()
-}
-
 test "while election.json is changed, the screen warns and saves no snapshot" with scenarios {
-  with_folder(() => {
-    program = start_harbour(plain_town)
+  with_folder(plain_town, () => {
+    program = start_harbour()
     mended = plain_town.json().replace(`"seats": 5`, `"seats": 9`)
     write_file(election_path, mended)
     press(program, "s", "Not saved")
@@ -710,8 +685,8 @@ type ElectionSteps = List<ElectionStep> where it.size <= 10
 
 test "a snapshot is saved just when election.json is as it was at the start" (steps: ElectionSteps)
     with scenarios {
-  with_folder(() => {
-    var program = start_harbour(plain_town), reports = 1, published = List<Int>()
+  with_folder(plain_town, () => {
+    var program = start_harbour(), reports = 1, published = List<Int>()
     var on_disk: ElectionFile = :original, at_start: ElectionFile = :original
     for step in steps + [:save, :wait] {
       match step {
@@ -724,7 +699,7 @@ test "a snapshot is saved just when election.json is as it was at the start" (st
           io.append_lines(feed_path, harbour_report(reports, uncounted: 20))
         }
         :wait => {
-          _ = tasks.sleep(600ms)
+          wait_for_next_read()
           expect screen(program).contains(restart_warning) == (on_disk != at_start)
           press(program, "\r", "Report {reports}:")
         }
@@ -738,8 +713,8 @@ test "a snapshot is saved just when election.json is as it was at the start" (st
         }
       }
 
-      _ = tasks.sleep(100ms)
-      expect snapshot_districts().map(districts => districts[0].report?.number else 0) == published
+      wait_for_answer()
+      expect saved_snapshots().map(saved => saved.districts[0].report?.number else 0) == published
     }
   })
 }
@@ -753,9 +728,9 @@ fn make_town_folder() {
 }
 
 test "a screen whose folder has been replaced says so, and saves nothing there" with scenarios {
-  with_folder(() => {
+  with_folder(plain_town, () => {
     write_file(feed_path, harbour_report(1, uncounted: 20))
-    first = start_town(plain_town)
+    first = start()
     io.remove_tree("night")
     make_town_folder()
     second = start()
@@ -774,14 +749,14 @@ test "a screen whose folder has been replaced says so, and saves nothing there" 
 }
 
 fn acknowledged_districts() -> List<Text> {
-  saved = read_file("night/acknowledged.json") else return []
+  saved = read_file(acknowledged_path) else return []
   json.decode_saved<Acknowledged>(saved).calls.keys()
 }
 
 test "whenever and however its folder is replaced, a screen erases no other's acknowledgement"
     with scenarios {
   (is_moved, operation) = (each(false, true), each(1..=40))
-  with_folder(() => {
+  with_folder(plain_town, () => {
     make_town_folder()
     first = start()
     press(first, "c\x1b[B", "2 changes to review")
@@ -807,7 +782,7 @@ test "whenever and however its folder is replaced, a screen erases no other's ac
 
 test "a screen whose folder has been replaced saves no snapshot, though nothing is waiting"
     with scenarios {
-  with_folder(() => {
+  with_folder(plain_town, () => {
     make_town_folder()
     program = start()
     press(program, "cA", "No changes waiting")
@@ -819,8 +794,8 @@ test "a screen whose folder has been replaced saves no snapshot, though nothing 
 }
 
 test "a correction isn't covered by the acknowledgement of another with its number" with scenarios {
-  with_folder(() => {
-    var program = start_harbour(plain_town)
+  with_folder(plain_town, () => {
+    var program = start_harbour()
     first = harbour_report(1, uncounted: 20)
     io.append_lines(feed_path, harbour_report(2, [44, 28, 37], uncounted: 20))
     wait_for(program, "1 change waiting")
