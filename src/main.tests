@@ -265,34 +265,43 @@ test "whatever fails, a snapshot is whole, and is there if the screen said so" w
   })
 }
 
-// All that an editor answers for in each district, or in a snapshot's.
-fn calls_in(districts: [DistrictResult]) -> List<Text> {
-  districts.map(district => {
+// All that an editor answers for, in each district and each bloc.
+fn calls_on(shown: Board) -> List<Text> {
+  districts = shown.districts.map(district => {
     parties = district.parties.map(own => "{own.party} {own.seats} {own.safe}").join(", ")
     tie = district.tie.map(tie => "{tie.parties} {tie.seats}") else "no tie"
     "{parties}; {tie}; {district.report?.last_correction else 0}"
   })
+
+  districts + outlooks(shown.blocs)
 }
 
-type Step = report(AnyReport) | review | acknowledge | save | crash
+// Counting on keeps the last report's votes, and only lowers its limit. That can move a bloc alone.
+type Step = report(AnyReport) | count_on | review | acknowledge | save | crash
 type Steps = List<Step> where it.size <= 12
 
-test "over a whole night, a snapshot is saved just when an editor has seen what's in it" (
-  steps: Steps,
-) with scenarios {
-  with_folder(threshold_town, () => {
-    var program = start(), lines = List<Text>(), published = List<List<DistrictResult>>()
-    var acknowledged = calls_in(threshold_town.board([]).districts), in_review: List<Text>? = none
+// Adds a report to those in the feed, and waits until the screen has read it.
+fn send(edit reports: List<AnyReport>, report: AnyReport) {
+  reports.push(report)
+  write_file(feed_path, numbered(reports).join(""))
+  wait_for_next_read()
+}
+
+// Takes the steps, and after each compares the snapshots with those that a simple model would save.
+fn play_night(town: Town, steps: [Step]) {
+  with_folder(town, () => {
+    var program = start(), reports = List<AnyReport>(), published = List<Board>()
+    var acknowledged = calls_on(town.board([])), in_review: List<Text>? = none
     for step in steps + [:acknowledge, :save, :review, :acknowledge, :save] {
-      districts = threshold_town.board(lines).districts
+      now = town.board(numbered(reports))
       match step {
-        :report(report) => {
-          lines.push(report.line(lines.size + 1))
-          write_file(feed_path, lines.join(""))
+        :report(report) => send(edit reports, report)
+        :count_on => if reports.last() is some(last) {
+          send(edit reports, AnyReport { ..last, uncounted: last.uncounted / 2 })
         }
         :review => {
           program.type_text("c")
-          in_review = calls_in(districts)
+          in_review = calls_on(now)
         }
         :acknowledge => {
           program.type_text("A")
@@ -300,17 +309,31 @@ test "over a whole night, a snapshot is saved just when an editor has seen what'
         }
         :save => {
           program.type_text("s")
-          if calls_in(districts) == acknowledged { published.push(districts) }
+          if calls_on(now) == acknowledged { published.push(now) }
         }
         :crash => (program, in_review) = (restart(program), none)
       }
 
-      wait_for_next_read()
-      expect saved_snapshots().map(saved => saved.districts) == published
+      wait_for_answer()
+      expect saved_snapshots().map(saved => (saved.districts, saved.blocs))
+        == published.map(shown => (shown.districts, shown.blocs))
     }
 
     expect not published.is_empty()
   })
+}
+
+test "over a whole night, a snapshot is saved just when an editor has seen what's in it" (
+  steps: Steps,
+) with scenarios {
+  play_night(threshold_town, steps)
+}
+
+test "over a whole night, a snapshot is saved just when an editor has seen its blocs too" (
+  steps: Steps,
+) with scenarios {
+  close = AnyReport { is_harbour: true, votes: [4, 3, 4], uncounted: 2 }
+  play_night(bloc_town, [Step.report(close)] + steps)
 }
 
 test "while reports pour in, each snapshot shows one moment of the feed" with scenarios {
@@ -416,53 +439,6 @@ test "a bloc alone holds up a snapshot, and its acknowledgement outlasts a resta
       == [["Left 3/3/4 safe majority", "Centre 3/3/3 safe majority", "Oak 2/1/2 out of reach"]]
 
     wait_for(restart(program), "No changes waiting")
-  })
-}
-
-// Counting on keeps the district's votes, and only lowers the limit. That can move a bloc alone.
-type TownStep = report(AnyReport) | count_on | review | acknowledge | save | crash
-type TownSteps = List<TownStep> where it.size <= 10
-
-fn all_calls(shown: Board) -> List<Text> { calls_in(shown.districts) + outlooks(shown.blocs) }
-
-test "over a whole night, a snapshot is saved just when an editor has seen its blocs too" (
-  steps: TownSteps,
-) with scenarios {
-  with_folder(bloc_town, () => {
-    var program = start(), published = List<List<BlocResult>>()
-    var reports: List<AnyReport> = [AnyReport { is_harbour: true, votes: [4, 3, 4], uncounted: 2 }]
-    var acknowledged = all_calls(bloc_town.board([])), in_review: List<Text>? = none
-    for step in steps + [:acknowledge, :save, :review, :acknowledge, :save] {
-      write_file(feed_path, numbered(reports).join(""))
-      wait_for_next_read()
-
-      now = bloc_town.board(numbered(reports))
-      match step {
-        :report(report) => reports.push(report)
-        :count_on => {
-          last = reports[reports.size - 1]
-          reports.push(AnyReport { ..last, uncounted: last.uncounted / 2 })
-        }
-        :review => {
-          program.type_text("c")
-          in_review = all_calls(now)
-        }
-        :acknowledge => {
-          program.type_text("A")
-          acknowledged = in_review.take() else acknowledged
-        }
-        :save => {
-          program.type_text("s")
-          if all_calls(now) == acknowledged { published.push(now.blocs) }
-        }
-        :crash => (program, in_review) = (restart(program), none)
-      }
-
-      wait_for_answer()
-      expect saved_snapshots().map(saved => saved.blocs) == published
-    }
-
-    expect not published.is_empty()
   })
 }
 
