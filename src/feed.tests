@@ -1,5 +1,7 @@
 import ./model { count_of }
-import ./samples { Tens, harbour_report, isles_report, threshold_town, with_field }
+import ./samples {
+  Tens, full_report, harbour_report, isles_report, plain_town, threshold_town, with_field,
+}
 
 fn feed_of(lines: [Text]) -> Feed { Feed.parse(threshold_town.election(), lines.join("")) }
 
@@ -147,6 +149,38 @@ test "a bad line is listed, and the rest still count" {
   expect feed.latest == feed_of([second, other]).latest
   expect feed.refusals.size == 1 and feed.refusals[0].line == 3
   expect feed.refusals[0].reason.contains(reason)
+}
+
+fn reasons_after_first_report(lines: [Text]) -> List<Text> {
+  source = harbour_report(1, uncounted: 20) + lines.join("")
+  Feed.parse(plain_town.election(), source).refusals.map(refusal => refusal.reason)
+}
+
+test "a line that's wrong in several ways is refused for the first of them" {
+  expect reasons_after_first_report([
+    with_field(full_report("South", 2, [48, 32, 40], uncounted: none), `"time": "21:04"`),
+    harbour_report(3, [48, 32, 40], uncounted: none).replace("OAK", "FIR"),
+    harbour_report(3, [900, 32, 40], uncounted: none),
+  ])
+    == [
+      `South, report 2: uncounted is missing, and there's no field "time"`,
+      "Harbour, report 3: FIR isn't on the ballot",
+      "Harbour, report 3: it needs uncounted, since report 2 hasn't been accepted",
+    ]
+}
+
+test "too many ballots come before a wrong number, unless the line is late and has no figure" {
+  expect reasons_after_first_report([
+    harbour_report(3, uncounted: 20),
+    harbour_report(2, [max_ballots, 0, 0], uncounted: 1),
+    harbour_report(1, [max_ballots, 0, 0], uncounted: none),
+    harbour_report(2, [max_ballots, 1, 0], uncounted: none),
+  ])
+    == [
+      "Harbour, report 2: it has over 1,000,000,000,000 ballots",
+      "Harbour, report 1: it has over 1,000,000,000,000 ballots",
+      "Harbour, report 2: it came after a report with a higher number, and it needs uncounted",
+    ]
 }
 
 test "a line that's half written is waited for" {

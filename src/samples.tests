@@ -3,6 +3,7 @@ import arrays
 import ./blocs { BlocResult }
 import ./board { Board }
 import ./election { Election }
+import ./rules { Method }
 
 pub const harbour = `{"name": "Harbour", "seats": 5}`
 pub const hill = `{"name": "Hill", "seats": 3}`
@@ -17,6 +18,7 @@ pub const elm_alone = `{"name": "Elm", "parties": ["ELM"]}`
 
 // What a test may vary. Each district and bloc is given as its JSON.
 pub data Town {
+  method: Method = :dhondt,
   threshold: Int = 0,
   districts: List<Text> = [harbour],
   blocs: List<Text> = [left, centre, oak_alone],
@@ -36,7 +38,7 @@ pub fn Town.json(self) -> Text {
   """
     \{
       "name": "Town Council",
-      "method": "dhondt",
+      "method": "{@method.name}",
       "threshold_percent": {@threshold},
       "parties": [
         \{"code": "ASH", "name": "Ash Party", "color": "red"},

@@ -5,7 +5,7 @@ import ./changes { Acknowledged }
 import ./election { Color }
 import ./samples {
   AnyReport, Town, bloc_town, centre, elm_alone, harbour, harbour_report, isles_report, left,
-  numbered, threshold_town,
+  numbered, plain_town, threshold_town,
 }
 
 type Screen { app: App, session: ui.Session }
@@ -110,6 +110,18 @@ test "Enter shows how a district's seats were worked out, and Esc goes back" {
 
   expect screen.press(escape).contains("Votes apart")
   expect screen.press("{down}\r").contains("Isles, 3 seats\nNo report has come yet.")
+}
+
+test "a district's page gives the modified method's divisors as they're known" {
+  town = Town { ..plain_town, method: :modified_sainte_lague }
+  expect shown(town, [harbour_report(1, uncounted: 20)], "\r").contains(
+    each(
+      "OAK has the last seat. ELM would pass with 9 more votes.",
+      "ASH 44 40.0% 2 2 14.66 (÷3) 8.80 (÷5)",
+      "ELM 29 26.3% 1 1 20.71 (÷1.4) 9.66 (÷3)",
+      "OAK 37 33.6% 2 1 12.33 (÷3) 7.40 (÷5)",
+    )
+  )
 }
 
 test "a district's page names its parties, even with nearly the most ballots" {

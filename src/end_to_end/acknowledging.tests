@@ -1,9 +1,9 @@
 // What an acknowledgement covers, and that it lasts.
 import io
-import server/scenarios { main_host, write_file }
+import server/scenarios { main_host, read_file, write_file }
 import ../main {
   acknowledged_path, feed_path, press, publish, restart, saved_snapshots, screen, start,
-  start_harbour, wait_for, with_folder,
+  start_harbour, wait_for, wait_for_next_read, with_folder,
 }
 import ../samples { Town, harbour_report, outlooks, plain_town, threshold_town }
 
@@ -25,6 +25,49 @@ test "an acknowledgement that can't be saved doesn't count" {
     main_host().edit_disk(disk => disk.free_bytes = 0)
     press(program, "cA", "Not acknowledged")
     wait_for(program, "1 change waiting")
+  })
+}
+
+const corrected_feed =
+  harbour_report(1, uncounted: 20) + harbour_report(2, [44, 28, 37], uncounted: 20)
+
+const correction_as_saved = `{"calls":{"Harbour":{"parties":{"ASH":{"seats":2,"safe":2},`
+  + `"ELM":{"seats":1,"safe":1},"OAK":{"seats":2,"safe":1}},"last_correction":2,`
+  + `"corrected_count":{"votes":{"ASH":44,"ELM":28,"OAK":37},"uncounted":20}}}}`
+
+test "an acknowledged correction is saved with its number and figures" {
+  with_folder(plain_town, () => {
+    write_file(feed_path, corrected_feed)
+    press(start(), "cA", "No changes waiting")
+    expect read_file(acknowledged_path) == correction_as_saved
+  })
+}
+
+test "a correction that an earlier run acknowledged isn't waiting" {
+  with_folder(plain_town, () => {
+    write_file(feed_path, corrected_feed)
+    write_file(acknowledged_path, correction_as_saved)
+    expect screen(start()).contains(each("1 of 2 districts", "No changes waiting"))
+  })
+}
+
+test "a correction is the same whether its figure was worked out or given" {
+  with_folder(plain_town, () => {
+    first = harbour_report(1, uncounted: 20)
+    write_file(feed_path, first + harbour_report(2, [44, 28, 37], uncounted: none))
+    program = start()
+    press(program, "\r", "109 counted, at most 21 uncounted")
+    press(program, "cA", "No changes waiting")
+
+    write_file(feed_path, first + harbour_report(2, [44, 28, 37], uncounted: 21))
+    wait_for_next_read()
+    expect screen(program).contains("No changes waiting")
+
+    write_file(feed_path, first + harbour_report(2, [44, 28, 37], uncounted: 20))
+    wait_for(program, "1 change waiting")
+    press(program, "c", "1 change to review")
+    expect screen(program).lines().map(line => Text(line.trim()))[4..7]
+      == ["Harbour", "corrected by report 2", ""]
   })
 }
 

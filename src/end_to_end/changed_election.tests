@@ -3,7 +3,7 @@ import io
 import server/scenarios { becomes_true, main_host, write_file }
 import ../main {
   election_path, feed_path, press, publish, restart, restart_warning, saved_snapshots, screen,
-  start_harbour, wait_for_answer, wait_for_next_read, with_folder,
+  start, start_harbour, wait_for, wait_for_answer, wait_for_next_read, with_folder,
 }
 import ../samples { harbour_report, plain_town }
 
@@ -42,6 +42,31 @@ test "while election.json is changed, the screen warns and saves no snapshot" {
     press(restarted, "c", "1 change to review")
     expect screen(restarted).contains("Harbour")
     expect publish(restarted).districts[0].parties.map(own => own.seats) == [4, 2, 3]
+  })
+}
+
+test "while election.json is changed, a change can still be acknowledged" {
+  with_folder(plain_town, () => {
+    write_file(feed_path, harbour_report(1, uncounted: 20))
+    program = start()
+    ElectionFile.extra_newline.put_in_place()
+    wait_for(program, "This screen needs restarting: election.json has changed.")
+    press(program, "cA", "Acknowledged 1 change.")
+    press(program, "s", "Not saved: this screen is out of date.")
+    expect saved_snapshots().is_empty()
+
+    restarted = restart(program)
+    expect screen(restarted).contains("No changes waiting")
+    press(restarted, "s", "Saved snapshots/")
+    expect saved_snapshots().size == 1
+  })
+}
+
+test "if election.json can't be read, the warning says why" {
+  with_folder(plain_town, () => {
+    program = start()
+    ElectionFile.missing.put_in_place()
+    wait_for(program, "This screen needs restarting: can't read night/election.json: no such file")
   })
 }
 

@@ -1,7 +1,7 @@
 // What the screen shows as the feed changes.
 import server/scenarios { becomes_true, main_host, write_file }
-import ../main { feed_path, screen, start, wait_for, with_folder }
-import ../samples { harbour_report, threshold_town }
+import ../main { feed_path, press, saved_snapshots, screen, start, wait_for, with_folder }
+import ../samples { harbour_report, plain_town, threshold_town }
 
 with scenarios
 
@@ -28,5 +28,21 @@ test "if the feed goes missing, the figures stay up with a warning" {
 
     write_file(feed_path, harbour_report(1, [900, 0, 0], uncounted: 100))
     expect becomes_true(1s, () => not screen(program).contains("Can't read the feed"))
+  })
+}
+
+test "a feed that goes back, and ends in half a line, needn't hold up a snapshot" {
+  with_folder(plain_town, () => {
+    first = harbour_report(1, uncounted: 20)
+    write_file(feed_path, first + harbour_report(2, [46, 31, 38], uncounted: 15))
+    program = start()
+    press(program, "cA", "No changes waiting")
+
+    write_file(feed_path, first + `{"district": "Hi`)
+    wait_for(program, "Waiting for the rest of line 2 of the feed.")
+    expect screen(program).contains("No changes waiting")
+    press(program, "s", "Saved snapshots/")
+    expect saved_snapshots().map(saved => (saved.districts[0].report?.counted, saved.refused_lines))
+      == [(110, [])]
   })
 }

@@ -7,7 +7,7 @@ import server/scenarios { becomes_true, read_file, write_file }
 import ../changes { Acknowledged }
 import ../main {
   acknowledged_path, election_path, feed_path, press, restart, restart_warning, saved_snapshots,
-  screen, start, wait_for, with_folder,
+  screen, start, start_harbour, wait_for, with_folder,
 }
 import ../samples { full_report, harbour_report, plain_town }
 
@@ -56,6 +56,21 @@ test "a screen whose folder has been replaced saves no snapshot, though nothing 
     make_town_folder()
     press(program, "s", "Not saved")
     expect screen(program).contains(restart_warning) and saved_snapshots().is_empty()
+  })
+}
+
+test "a screen whose own folder is moved back can save again" {
+  with_folder(plain_town, () => {
+    program = start_harbour()
+    io.rename("night", "rehearsal")
+    wait_for(program, "This screen needs restarting: its folder has been removed or replaced.")
+    press(program, "s", "Not saved: this screen is out of date.")
+
+    io.rename("rehearsal", "night")
+    expect saved_snapshots().is_empty()
+    expect becomes_true(1s, () => not screen(program).contains(restart_warning))
+    press(program, "s", "Saved snapshots/")
+    expect saved_snapshots().size == 1
   })
 }
 

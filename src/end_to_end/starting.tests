@@ -1,7 +1,9 @@
 // Starting and quitting, and what stops the program from starting.
+import file_details
+import io
 import server/scenarios { CommandResult, run_command, write_file }
 import ../main { acknowledged_path, election_path, start, with_folder }
-import ../samples { Town, left, threshold_town }
+import ../samples { Town, left, plain_town, threshold_town }
 
 with scenarios
 
@@ -39,6 +41,17 @@ test "a bloc that's wrong stops the program from starting" {
 test "damaged acknowledgements aren't taken for none" {
   with_folder(threshold_town, () => {
     write_file(acknowledged_path, "\{")
+    result = run_command("night")
+    expect result.exit_code == 1 and result.stderr.contains("acknowledged.json")
+  })
+}
+
+test "acknowledgements can't be a link, even to a file in the folder" {
+  with_folder(plain_town, () => {
+    write_file("night/other.json", "\{}")
+    file_details.make_symlink("other.json", acknowledged_path)
+    expect io.read_text(acknowledged_path) == "\{}"
+
     result = run_command("night")
     expect result.exit_code == 1 and result.stderr.contains("acknowledged.json")
   })
