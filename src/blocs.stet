@@ -8,7 +8,7 @@ import ./feed { Report }
 import ./law { can_follow, qualifies }
 import ./results { DistrictResult, allocation_in, is_result_for }
 import ./rules { Rules, Seats }
-import ./safety { are_sure_of, safe_between }
+import ./safety { side_is_sure_of, safe_between }
 import ./seats { Allocation, is_lawful }
 import ./sides {
   are_opposed, held_by, is_draw_of, is_on, largest_share_of, no_member_has_a_seat, seats_are_split,

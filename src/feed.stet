@@ -10,10 +10,10 @@ import ./rules { Votes, max_ballots }
 pub type ReportNumber = Int where it >= 1
 
 // A report gives a district's whole count so far, and not what's new since the one before.
-data Line { district: Text, number: ReportNumber, votes: Map<Text, Votes>, uncounted: Votes? }
+data ReportLine { district: Text, number: ReportNumber, votes: Map<Text, Votes>, uncounted: Votes? }
 
 // `uncounted` may be left out, but a null is refused.
-Line is Json { null_is_none = false }
+ReportLine is Json { null_is_none = false }
 
 // A report that contradicted the one before it.
 pub data Correction { number: ReportNumber, count: Count }
@@ -98,7 +98,7 @@ fn Reader.add(edit self, source: [u8], before: ProofOnly<[[u8]]>) {
   claim succeeds == ends_well(@election, before + [source])
 
   if source.trim().is_empty() { return }
-  line = json.decode_strict<Line>(source, ignores_unknown_names: true) catch e {
+  line = json.decode_strict<ReportLine>(source, ignores_unknown_names: true) catch e {
     fail BadReport { reason: "{e}" }
   }
 
@@ -125,7 +125,7 @@ fn Reader.add(edit self, source: [u8], before: ProofOnly<[[u8]]>) {
 }
 
 // Returns the figure for a line that gives none. `votes` are the line's.
-fn Reader.work_out_uncounted(self, position: Size, line: Line, votes: [Votes]) -> Votes {
+fn Reader.work_out_uncounted(self, position: Size, line: ReportLine, votes: [Votes]) -> Votes {
   // A repeat is compared with its own report, since the district's ballots may have changed since.
   if @accepted.get((position, line.number)) is some(earlier) { return earlier.uncounted }
 
@@ -149,7 +149,7 @@ fn Reader.work_out_uncounted(self, position: Size, line: Line, votes: [Votes]) -
   )
 }
 
-fn Line.refuse(self, reason: Str) -> BadReport {
+fn ReportLine.refuse(self, reason: Str) -> BadReport {
   BadReport { reason: "{@district}, report {@number}: {reason}" }
 }
 
@@ -159,7 +159,7 @@ const field_names: [Str] = ["district", "number", "votes", "uncounted"]
 const any_fields = json.Options { allow_duplicates: true, keep_deeper_raw: true }
 
 // `source` is what the line was decoded from.
-fn Line.deny_unknown_fields(self, source: [u8]) {
+fn ReportLine.deny_unknown_fields(self, source: [u8]) {
   claim succeeds == has_only_known_fields(source)
 
   fields = json.parse_with(source, any_fields) catch e { fail @refuse("{e}") }
@@ -171,7 +171,7 @@ fn Line.deny_unknown_fields(self, source: [u8]) {
 }
 
 // Returns the votes in the order of the district's ballot.
-fn Line.ballot_votes(self, district: District) -> List<Votes> {
+fn ReportLine.ballot_votes(self, district: District) -> List<Votes> {
   claim succeeds == names_the_ballot(district, self)
   claim if succeeds { result == votes_on(district, self) }
 

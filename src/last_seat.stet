@@ -6,7 +6,7 @@ import ./seats { highest_have_won }
 
 // Parties are given by their positions on the ballot. Several are listed if they're exactly level.
 // `challengers` is empty, and `gap` is none, only if no other party stands.
-pub data LastSeat { holders: List<Size>, challengers: List<Size>, gap: Int? }
+pub data Contenders { holders: List<Size>, challengers: List<Size>, gap: Int? }
 
 // Whether a party has a seat, and no seat was won with a lower quotient than its last.
 pub spec fn holds_last_seat(rules: Rules, count: Count, won: [Seats], party: Int) -> Bool {
@@ -40,7 +40,7 @@ pub spec fn none_is_nearer(rules: Rules, count: Count, won: [Seats], gap: Int) -
 }
 
 // `won` has to be what `award` gave for this count, with no seat left open.
-pub fn find(rules: Rules, count: Count, won: [Seats]) -> LastSeat {
+pub fn find(rules: Rules, count: Count, won: [Seats]) -> Contenders {
   proved require highest_have_won(rules, count, won)
   claim not result.holders.is_empty()
   claim every party: Size {
@@ -85,7 +85,7 @@ pub fn find(rules: Rules, count: Count, won: [Seats]) -> LastSeat {
     challengers.push(party)
   }
 
-  LastSeat { holders, challengers, gap }
+  Contenders { holders, challengers, gap }
 }
 
 // Returns the fewest new votes with which a party would pass.

@@ -13,7 +13,7 @@ const table_columns = 44
 pub fn show(
   election: Election,
   totals: Totals,
-  coalitions: [BlocResult],
+  bloc_results: [BlocResult],
   columns: Size,
   rows: Size,
 ) {
@@ -35,7 +35,7 @@ pub fn show(
   })
 
   // The legend leaves too little room for a bloc's name, so this has a row of its own.
-  if party_with_majority(totals) is none and bloc_majority_text(coalitions) is some(text) {
+  if party_with_majority(totals) is none and bloc_majority_text(bloc_results) is some(text) {
     ui.text(text, style: styles.strong, align: :right)
   }
 }
@@ -49,9 +49,9 @@ fn majority_text(totals: Totals) -> Text {
   "Safe majority: {winner}"
 }
 
-fn bloc_majority_text(coalitions: [BlocResult]) -> Text? {
-  first = try coalitions.first_where(bloc => bloc.verdict is :safe_majority)
-  others = coalitions.count(bloc => bloc.verdict is :safe_majority) - 1
+fn bloc_majority_text(bloc_results: [BlocResult]) -> Text? {
+  first = try bloc_results.first_where(bloc => bloc.verdict is :safe_majority)
+  others = bloc_results.count(bloc => bloc.verdict is :safe_majority) - 1
   if others == 0 { return "Safe majority: {first.name}" }
   "Safe majority: {first.name} and {others.with_noun("other bloc", "other blocs")}"
 }

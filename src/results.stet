@@ -8,7 +8,7 @@ import ./feed { Report, ReportNumber }
 import ./last_seat { holds_last_seat, none_is_nearer, would_pass }
 import ./law { can_follow }
 import ./rules { SeatCount, Seats, Votes }
-import ./safety { is_sure_of, safe_seats }
+import ./safety { party_is_sure_of, safe_seats }
 import ./seats { Allocation, award, highest_have_won, is_lawful }
 
 // `seats` includes the safe ones, but none that the party is tied for.
@@ -83,7 +83,7 @@ fn party_results(district: District, count: Count, allocation: Allocation) -> Li
       and allocation.won.get(at) == own.seats
       and own.safe <= own.seats
       and own.safe == safe_seats(district.rules, count, at, own.seats)
-      and is_sure_of(district.rules, count, at, own.safe)
+      and party_is_sure_of(district.rules, count, at, own.safe)
       and if count.uncounted == 0 { own.safe == own.seats }
   }
 

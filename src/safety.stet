@@ -31,7 +31,7 @@ pub proof fn safe_seats_are_kept(
 }
 
 // Whether a party wins at least so many seats outright, however the uncounted ballots fall.
-pub spec fn is_sure_of(rules: Rules, count: Count, party: Int, seats: Int) -> Bool {
+pub spec fn party_is_sure_of(rules: Rules, count: Count, party: Int, seats: Int) -> Bool {
   0 <= party < count.votes.size and every later: Count {
     every final: Allocation {
       if can_follow(count, later) and is_lawful(rules, later, final) { final.won[party] >= seats }
@@ -40,14 +40,14 @@ pub spec fn is_sure_of(rules: Rules, count: Count, party: Int, seats: Int) -> Bo
 }
 
 // Whether the count is over, and gives a party at least so many seats.
-pub spec fn has_won_for_good(rules: Rules, count: Count, party: Int, seats: Int) -> Bool {
+pub spec fn party_has_won_for_good(rules: Rules, count: Count, party: Int, seats: Int) -> Bool {
   count.uncounted == 0
     and 0 <= party < count.votes.size
     and any final: Allocation { is_lawful(rules, count, final) and final.won[party] >= seats }
 }
 
 // Whether a side has at least so many seats, however the uncounted ballots and any lots fall.
-pub spec fn are_sure_of(rules: Rules, count: Count, side: [Bool], seats: Int) -> Bool {
+pub spec fn side_is_sure_of(rules: Rules, count: Count, side: [Bool], seats: Int) -> Bool {
   every later: Count {
     every final: Allocation {
       if can_follow(count, later) and is_lawful(rules, later, final) {
@@ -58,7 +58,7 @@ pub spec fn are_sure_of(rules: Rules, count: Count, side: [Bool], seats: Int) ->
 }
 
 // Whether the count is over, and gives a side at least so many seats.
-pub spec fn have_won_for_good(rules: Rules, count: Count, side: [Bool], seats: Int) -> Bool {
+pub spec fn side_has_won_for_good(rules: Rules, count: Count, side: [Bool], seats: Int) -> Bool {
   count.uncounted == 0 and any final: Allocation {
     is_lawful(rules, count, final) and share_of(side, final) >= seats
   }
@@ -68,10 +68,10 @@ pub spec fn have_won_for_good(rules: Rules, count: Count, side: [Bool], seats: I
 pub fn safe_seats(rules: Rules, count: Count, party: Size, won: Seats) -> Seats {
   require party < count.votes.size and won <= rules.seats
   claim result <= won
-  claim is_sure_of(rules, count, party, result)
+  claim party_is_sure_of(rules, count, party, result)
 
   // Once no ballot is left, every seat that's won is safe.
-  claim if has_won_for_good(rules, count, party, won) { result == won }
+  claim if party_has_won_for_good(rules, count, party, won) { result == won }
 
   side = List.filled_by(count.votes.size, other => other == party)
   proof side_of_one(rules, side, party)
@@ -82,14 +82,14 @@ pub fn safe_seats(rules: Rules, count: Count, party: Size, won: Seats) -> Seats 
 pub fn safe_between(rules: Rules, count: Count, side: [Bool], won: Seats) -> Seats {
   require side.size == count.votes.size and won <= rules.seats
   claim result <= won
-  claim are_sure_of(rules, count, side, result)
-  claim if have_won_for_good(rules, count, side, won) { result == won }
+  claim side_is_sure_of(rules, count, side, result)
+  claim if side_has_won_for_good(rules, count, side, won) { result == won }
 
   var safe: Seats = 0, at_most = won
   while safe < at_most {
     // The search only rises to a number that's sure, and never falls below a finished count's.
-    invariant are_sure_of(rules, count, side, safe)
-    invariant if have_won_for_good(rules, count, side, won) { at_most == won }
+    invariant side_is_sure_of(rules, count, side, safe)
+    invariant if side_has_won_for_good(rules, count, side, won) { at_most == won }
 
     middle = (safe + at_most + 1) / 2
     if is_safe(rules, count, side, middle) { safe = middle } else { at_most = middle - 1 }
@@ -101,31 +101,31 @@ pub fn safe_between(rules: Rules, count: Count, side: [Bool], won: Seats) -> Sea
 // Returns true only if the side is sure of at least `seats` seats.
 fn is_safe(rules: Rules, count: Count, side: [Bool], seats: Seats) -> Bool {
   require side.size == count.votes.size and 1 <= seats <= rules.seats
-  claim if result { are_sure_of(rules, count, side, seats) }
-  claim if have_won_for_good(rules, count, side, seats) { result }
+  claim if result { side_is_sure_of(rules, count, side, seats) }
+  claim if side_has_won_for_good(rules, count, side, seats) { result }
 
-  line = line_up(rules, count, side, seats - 1) else {
+  lineup = line_up(rules, count, side, seats - 1) else {
     proof winners_have_a_sure_member(rules, count, side, seats)
     return false
   }
 
-  target = rules.quotient(count.votes[line.next], line.held[line.next])
+  target = rules.quotient(count.votes[lineup.next], lineup.held[lineup.next])
   to_fill = rules.seats - seats + 1
   is_kept = not rivals_can_fill(rules, count, side, target, to_fill)
-  proof out_of_reach_is_sure(rules, count, side, seats, line, target)
-  proof won_is_out_of_reach(rules, count, side, seats, line, target)
+  proof out_of_reach_is_sure(rules, count, side, seats, lineup, target)
+  proof won_is_out_of_reach(rules, count, side, seats, lineup, target)
   is_kept
 }
 
 // How a side's highest quotients are spread over its members, and who has the one after those.
-data Line { held: List<Seats>, next: Size }
+data Lineup { held: List<Seats>, next: Size }
 
 // Picks a side's `taken` highest quotients. It leaves out any member that could end below the
 // threshold, and returns none if they all could.
-fn line_up(rules: Rules, count: Count, side: [Bool], taken: Seats) -> Line? {
+fn line_up(rules: Rules, count: Count, side: [Bool], taken: Seats) -> Lineup? {
   require side.size == count.votes.size
-  claim if result is some(line) {
-    is_line_of(rules, count, side, taken, line)
+  claim if result is some(lineup) {
+    is_lineup_of(rules, count, side, taken, lineup)
   } else {
     every party in 0..side.size { not is_sure_member(rules, count, side, party) }
   }
@@ -134,7 +134,7 @@ fn line_up(rules: Rules, count: Count, side: [Bool], taken: Seats) -> Line? {
   proof no_member_has_a_seat(side, held, side.size)
   var next = try next_member(rules, count, side, held)
   for done in 0..taken {
-    invariant is_line_of(rules, count, side, done, Line { held, next })
+    invariant is_lineup_of(rules, count, side, done, Lineup { held, next })
 
     spec before = held
     held[next] += 1
@@ -142,7 +142,7 @@ fn line_up(rules: Rules, count: Count, side: [Bool], taken: Seats) -> Line? {
     next = try next_member(rules, count, side, held)
   }
 
-  Line { held, next }
+  Lineup { held, next }
 }
 
 fn next_member(rules: Rules, count: Count, side: [Bool], held: [Seats]) -> Size? {

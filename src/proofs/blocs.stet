@@ -73,7 +73,7 @@ proof fn rivals_keep_their_seats(
   safe: Int,
 ) {
   require side.size == count.votes.size, are_opposed(side, rivals)
-  require are_sure_of(rules, count, rivals, safe)
+  require side_is_sure_of(rules, count, rivals, safe)
   claim ends_with_at_most(rules, count, side, rules.seats - safe)
 
   prove every later: Count {
@@ -94,7 +94,7 @@ proof fn rivals_keep_their_seats(
 
 proof fn bounds_hold(rules: Rules, count: Count, side: [Bool], safe: Int, most: Int) {
   require side.size == count.votes.size
-  require are_sure_of(rules, count, side, safe), ends_with_at_most(rules, count, side, most)
+  require side_is_sure_of(rules, count, side, safe), ends_with_at_most(rules, count, side, most)
   claim ends_within(rules, count, side, safe, most)
 }
 

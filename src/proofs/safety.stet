@@ -117,17 +117,17 @@ spec fn is_next(
 }
 
 // Whether sure members hold `taken` quotients, none of them lower than the one that's next.
-spec fn is_line_of(rules: Rules, count: Count, side: [Bool], taken: Int, line: Line) -> Bool {
+spec fn is_lineup_of(rules: Rules, count: Count, side: [Bool], taken: Int, lineup: Lineup) -> Bool {
   side.size == count.votes.size
-    and is_next(rules, count, side, line.held, line.next, side.size)
-    and held_by(side, line.held, side.size) == taken
-    and every holder, seats in line.held {
+    and is_next(rules, count, side, lineup.held, lineup.next, side.size)
+    and held_by(side, lineup.held, side.size) == taken
+    and every holder, seats in lineup.held {
       if seats > 0 {
         is_sure_member(rules, count, side, holder)
           and not is_higher(
             rules.method,
-            count.votes[line.next],
-            line.held[line.next] + 1,
+            count.votes[lineup.next],
+            lineup.held[lineup.next] + 1,
             count.votes[holder],
             seats,
           )
@@ -135,19 +135,19 @@ spec fn is_line_of(rules: Rules, count: Count, side: [Bool], taken: Int, line: L
     }
 }
 
-// Whether `target` is the side's nth highest quotient, as `line` shows.
+// Whether `target` is the side's nth highest quotient, as `lineup` shows.
 spec fn is_nth(
   rules: Rules,
   count: Count,
   side: [Bool],
   n: Int,
-  line: Line,
+  lineup: Lineup,
   target: Quotient,
 ) -> Bool {
   1 <= n <= rules.seats
-    and is_line_of(rules, count, side, n - 1, line)
-    and target.votes == count.votes[line.next]
-    and target.divisor == nth_divisor(rules.method, line.held[line.next] + 1)
+    and is_lineup_of(rules, count, side, n - 1, lineup)
+    and target.votes == count.votes[lineup.next]
+    and target.divisor == nth_divisor(rules.method, lineup.held[lineup.next] + 1)
 }
 
 proof fn one_more_is_held(side: [Bool], before: [Seats], after: [Seats], member: Size, end: Size) {
@@ -267,16 +267,19 @@ proof fn rivals_fill(
   }
 }
 
-// If every member has won all that it holds in the line, and the next has won more, so has the
+// If every member has won all that it holds in the lineup, and the next has won more, so has the
 // side.
-proof fn line_is_won(side: [Bool], line: Line, won: [Seats], end: Size) {
-  require won.size == side.size, line.held.size == side.size, end <= side.size
-  require is_on(side, line.next)
-  require every party in 0..side.size { won[party] >= line.held[party] + Int(party == line.next) }
-  decreases end
-  claim held_by(side, won, end) >= held_by(side, line.held, end) + Int(line.next < end)
+proof fn lineup_is_won(side: [Bool], lineup: Lineup, won: [Seats], end: Size) {
+  require won.size == side.size, lineup.held.size == side.size, end <= side.size
+  require is_on(side, lineup.next)
+  require every party in 0..side.size {
+    won[party] >= lineup.held[party] + Int(party == lineup.next)
+  }
 
-  if end > 0 { line_is_won(side, line, won, end - 1) }
+  decreases end
+  claim held_by(side, won, end) >= held_by(side, lineup.held, end) + Int(lineup.next < end)
+
+  if end > 0 { lineup_is_won(side, lineup, won, end - 1) }
 }
 
 proof fn out_of_reach_is_kept(
@@ -284,25 +287,25 @@ proof fn out_of_reach_is_kept(
   count: Count,
   side: [Bool],
   n: Int,
-  line: Line,
+  lineup: Lineup,
   target: Quotient,
   later: Count,
   final: Allocation,
 ) {
-  require is_nth(rules, count, side, n, line, target)
+  require is_nth(rules, count, side, n, lineup, target)
   require not can_fill(rules, count, side, target, side.size, rules.seats - n + 1, count.uncounted)
   require can_follow(count, later), is_lawful(rules, later, final)
   claim share_of(side, final) >= n
 
   if share_of(side, final) < n {
-    prove competes(rules, later, line.next)
+    prove competes(rules, later, lineup.next)
     claims_add_up(final, side, side.size)
     to_fill = rules.seats - n + 1
     prove to_fill <= claimed_by_rivals(final, side, side.size)
     prove every party in 0..side.size {
-      final.won[party] >= line.held[party] + Int(party == line.next)
+      final.won[party] >= lineup.held[party] + Int(party == lineup.next)
     } by {
-      if final.won[party] < line.held[party] + Int(party == line.next) {
+      if final.won[party] < lineup.held[party] + Int(party == lineup.next) {
         prove competes(rules, later, party)
         rivals_fill(
           rules, count, side, party, target, later, final, side.size, to_fill, count.uncounted,
@@ -310,7 +313,7 @@ proof fn out_of_reach_is_kept(
       }
     }
 
-    line_is_won(side, line, final.won, side.size)
+    lineup_is_won(side, lineup, final.won, side.size)
   }
 }
 
@@ -319,12 +322,12 @@ proof fn out_of_reach_is_sure(
   count: Count,
   side: [Bool],
   n: Int,
-  line: Line,
+  lineup: Lineup,
   target: Quotient,
 ) {
-  require is_nth(rules, count, side, n, line, target)
+  require is_nth(rules, count, side, n, lineup, target)
   claim can_fill(rules, count, side, target, side.size, rules.seats - n + 1, count.uncounted)
-    or are_sure_of(rules, count, side, n)
+    or side_is_sure_of(rules, count, side, n)
 
   if not can_fill(rules, count, side, target, side.size, rules.seats - n + 1, count.uncounted) {
     prove every later: Count {
@@ -334,7 +337,7 @@ proof fn out_of_reach_is_sure(
         }
       }
     } by {
-      out_of_reach_is_kept(rules, count, side, n, line, target, later, final)
+      out_of_reach_is_kept(rules, count, side, n, lineup, target, later, final)
     }
   }
 }
@@ -382,7 +385,7 @@ spec fn are_free_seats_filled(
 proof fn winners_have_a_sure_member(rules: Rules, count: Count, side: [Bool], n: Int) {
   require side.size == count.votes.size, n >= 1
   require every party in 0..side.size { not is_sure_member(rules, count, side, party) }
-  claim not have_won_for_good(rules, count, side, n)
+  claim not side_has_won_for_good(rules, count, side, n)
 }
 
 // Whether the `highest` quotients include one of the party's that's no higher than `target`.
@@ -428,20 +431,20 @@ proof fn highest_are_out_of_reach(
   count: Count,
   side: [Bool],
   n: Int,
-  line: Line,
+  lineup: Lineup,
   target: Quotient,
   highest: [Seats],
 ) {
-  require is_nth(rules, count, side, n, line, target), count.uncounted == 0
+  require is_nth(rules, count, side, n, lineup, target), count.uncounted == 0
   require highest_have_won(rules, count, highest), held_by(side, highest, side.size) >= n
   require highest.sum() - held_by(side, highest, side.size) <= rules.seats - n
   claim not can_fill(rules, count, side, target, side.size, rules.seats - n + 1, 0)
 
   if can_fill(rules, count, side, target, side.size, rules.seats - n + 1, 0) {
     prove every party in 0..side.size {
-      if side[party] { highest[party] <= line.held[party] }
+      if side[party] { highest[party] <= lineup.held[party] }
     } by {
-      if highest[party] > line.held[party] {
+      if highest[party] > lineup.held[party] {
         rivals_have_no_more(rules, count, side, highest, party, target, side.size)
       }
     }
@@ -472,23 +475,23 @@ proof fn share_is_out_of_reach(
   count: Count,
   side: [Bool],
   n: Int,
-  line: Line,
+  lineup: Lineup,
   target: Quotient,
   final: Allocation,
 ) {
-  require is_nth(rules, count, side, n, line, target), count.uncounted == 0
+  require is_nth(rules, count, side, n, lineup, target), count.uncounted == 0
   require is_lawful(rules, count, final), share_of(side, final) >= n
   claim not can_fill(rules, count, side, target, side.size, rules.seats - n + 1, 0)
 
   if held_by(side, final.won, side.size) >= n {
-    highest_are_out_of_reach(rules, count, side, n, line, target, final.won)
+    highest_are_out_of_reach(rules, count, side, n, lineup, target, final.won)
   } else {
     prove final.open > 0 and every won in final.won { won < rules.seats }
     seats = range_list(0, side.size).map(party => Seats.of(claimed(final, party)) else 0)
     claimed_are_highest(rules, count, final, seats)
     claimed_add_up(side, final, seats, side.size)
     claims_add_up(final, side, side.size)
-    highest_are_out_of_reach(rules, count, side, n, line, target, seats)
+    highest_are_out_of_reach(rules, count, side, n, lineup, target, seats)
   }
 }
 
@@ -497,11 +500,11 @@ proof fn won_is_out_of_reach(
   count: Count,
   side: [Bool],
   n: Int,
-  line: Line,
+  lineup: Lineup,
   target: Quotient,
 ) {
-  require is_nth(rules, count, side, n, line, target)
-  claim if have_won_for_good(rules, count, side, n) {
+  require is_nth(rules, count, side, n, lineup, target)
+  claim if side_has_won_for_good(rules, count, side, n) {
     not can_fill(rules, count, side, target, side.size, rules.seats - n + 1, 0)
   }
 
@@ -510,7 +513,7 @@ proof fn won_is_out_of_reach(
       not can_fill(rules, count, side, target, side.size, rules.seats - n + 1, 0)
     }
   } by {
-    share_is_out_of_reach(rules, count, side, n, line, target, final)
+    share_is_out_of_reach(rules, count, side, n, lineup, target, final)
   }
 }
 

@@ -14,7 +14,7 @@ spec fn report_on(district: District, text: [u8]) -> Written? {
   }
 
   if text.size > Size.max_items() or text.trim().is_empty() { return none }
-  if json.decode_strict<Line>(text, ignores_unknown_names: true) returns line {
+  if json.decode_strict<ReportLine>(text, ignores_unknown_names: true) returns line {
     if line.district == district.name
         and is_valid_for(district, line)
         and (line.uncounted is not none or has_only_known_fields(text)) {
@@ -40,16 +40,16 @@ spec fn has_only_known_fields(text: [u8]) -> Bool {
   false
 }
 
-spec fn votes_on(district: District, line: Line) -> List<Votes> {
+spec fn votes_on(district: District, line: ReportLine) -> List<Votes> {
   district.ballot.map(code => line.votes.get(code) else Votes(0))
 }
 
-spec fn names_the_ballot(district: District, line: Line) -> Bool {
+spec fn names_the_ballot(district: District, line: ReportLine) -> Bool {
   every code, _ in line.votes { district.ballot.has(code) }
     and every code in district.ballot { line.votes.has(code) }
 }
 
-spec fn is_valid_for(district: District, line: Line) -> Bool {
+spec fn is_valid_for(district: District, line: ReportLine) -> Bool {
   names_the_ballot(district, line)
     and votes_on(district, line).sum() + (line.uncounted else 0) <= max_ballots
 }

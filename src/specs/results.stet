@@ -61,7 +61,7 @@ spec fn shows_seats(district: District, count: Count, result: DistrictResult) ->
 
 spec fn shows_safe_seats(district: District, count: Count, result: DistrictResult) -> Bool {
   every at, own in result.parties {
-    is_sure_of(district.rules, count, at, own.safe)
+    party_is_sure_of(district.rules, count, at, own.safe)
       and if count.uncounted == 0 { own.safe == own.seats }
   }
 }
