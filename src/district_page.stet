@@ -95,10 +95,10 @@ fn cell(rules: Rules, counted: Votes, result: PartyResult, column: Column) -> Te
 
 // The quotient is rounded down for reading. Seats never depend on this figure.
 fn quotient_text(method: Method, votes: Votes, held: Seats) -> Text {
-  scale = if method is :modified_sainte_lague { 5 } else { 1 }
   divisor = method.divisor(held)
-  hundredths = 100 * scale * votes / divisor
-  "{(hundredths / 100).with_commas()}.{(hundredths % 100).zero_pad(2)} (÷{F64(divisor) / F64(scale)})"
+  hundredths = 100 * method.scale * votes / divisor
+  unscaled = F64(divisor) / F64(method.scale)
+  "{(hundredths / 100).with_commas()}.{(hundredths % 100).zero_pad(2)} (÷{unscaled})"
 }
 
 expect quotient_text(:dhondt, 10_000, 2) == "3,333.33 (÷3)"

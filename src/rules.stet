@@ -13,10 +13,14 @@ pub type SeatCount = Int where 1 <= it <= max_seats
 pub type Percent = Decimal(2)
 pub type Threshold = Percent where 0 <= it < 100
 
-pub table Method        | title: Str {
-  dhondt                | "D'Hondt"
-  sainte_lague          | "Sainte-Laguë"
-  modified_sainte_lague | "Modified Sainte-Laguë"
+// The modified series 1.4, 3, 5, … is multiplied by this to make it whole, which keeps its order.
+const modified_scale = 5
+
+// `divisor` gives a method's series multiplied by its `scale`.
+pub table Method        | title: Str              | scale: Int {
+  dhondt                | "D'Hondt"               | 1
+  sainte_lague          | "Sainte-Laguë"          | 1
+  modified_sainte_lague | "Modified Sainte-Laguë" | modified_scale
 }
 
 pub Method is Json
@@ -26,12 +30,12 @@ pub data Rules { method: Method, threshold: Threshold, seats: SeatCount }
 pub type Divisor = Int where 1 <= it <= 10 * max_seats + 5
 
 // Returns what a party's votes are divided by to compete for one more seat, once it holds `held`.
-// The modified series 1.4, 3, 5, … is multiplied by 5 to make it whole, which keeps its order.
 pub fn Method.divisor(self, held: Seats) -> Divisor {
   match self {
     :dhondt => held + 1
     :sainte_lague => 2 * held + 1
-    :modified_sainte_lague => if held == 0 { 7 } else { 10 * held + 5 }
+    :modified_sainte_lague if held == 0 => 14 * modified_scale / 10
+    :modified_sainte_lague => (2 * held + 1) * modified_scale
   }
 }
 

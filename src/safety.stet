@@ -9,26 +9,12 @@ part proofs/safety
 
 import ./count { Count }
 import ./law { can_follow, competes, is_higher, nth_divisor, qualifies }
-import ./seats { Allocation, award, highest_have_won, is_lawful }
+import ./seats { Allocation, highest_have_won, is_lawful }
 import ./rules { Quotient, Rules, Seats, Votes, max_ballots }
 import ./sides { held_by, is_on, no_member_has_a_seat, share_of, tied_outside }
 
 // A number of ballots, where one more than are uncounted stands for any that's out of reach.
 type Price = Int where 0 <= it <= max_ballots + 1
-
-// However the uncounted ballots fall, a party wins its safe seats outright.
-pub proof fn safe_seats_are_kept(
-  rules: Rules,
-  count: Count,
-  party: Size,
-  won: Seats,
-  later: Count,
-) {
-  require party < count.votes.size, won <= rules.seats, can_follow(count, later)
-  claim if award(rules, later) returns final {
-    final.won[party] >= safe_seats(rules, count, party, won)
-  }
-}
 
 // Whether a party wins at least so many seats outright, however the uncounted ballots fall.
 pub spec fn party_is_sure_of(rules: Rules, count: Count, party: Int, seats: Int) -> Bool {
@@ -68,6 +54,8 @@ pub spec fn side_has_won_for_good(rules: Rules, count: Count, side: [Bool], seat
 pub fn safe_seats(rules: Rules, count: Count, party: Size, won: Seats) -> Seats {
   require party < count.votes.size and won <= rules.seats
   claim result <= won
+
+  // However the uncounted ballots fall, the party wins its safe seats outright.
   claim party_is_sure_of(rules, count, party, result)
 
   // Once no ballot is left, every seat that's won is safe.
