@@ -90,7 +90,8 @@ fn could_become_json(source: [u8]) -> Bool {
   })
 }
 
-// `before` is the lines that it has read so far.
+// Accepts a line, ignores it, or fails with the first reason that there is to refuse it. `before`
+// is the lines that it has read so far.
 fn Reader.add(edit self, source: [u8], before: ProofOnly<[[u8]]>) {
   proved require has_read(self, before)
   claim identical(@election, old @election)
@@ -98,55 +99,45 @@ fn Reader.add(edit self, source: [u8], before: ProofOnly<[[u8]]>) {
   claim succeeds == ends_well(@election, before + [source])
 
   if source.trim().is_empty() { return }
+  line = ReportLine.parse(source)
+  position = @positions.get(line.district)
+    else fail BadReport { reason: "there's no district {line.district}" }
+  votes = line.ballot_votes(@election.districts[position])
+
+  // Only a number that's higher than any before it can be accepted.
+  if line.number <= (@latest[position]?.number else 0) {
+    return @ignore_if_repeat(position, line, votes)
+  }
+
+  uncounted = line.uncounted else line.work_out_uncounted(votes, @latest[position])
+  count = line.count(votes, uncounted)
+  @latest[position] = Report.after(@latest[position].take(), line.number, count)
+  @accepted[(position, line.number)] = count
+}
+
+// Refuses a line whose number isn't new, unless it repeats the report that has that number.
+fn Reader.ignore_if_repeat(self, position: Size, line: ReportLine, take votes: List<Votes>) {
+  if @accepted.get((position, line.number)) is some(earlier) {
+    // With no figure it has that report's, since the district's ballots may have changed since.
+    if line.count(votes, line.uncounted else earlier.uncounted) == earlier { return }
+    fail line.refuse("it came before with other figures, and a correction needs a higher number")
+  }
+
+  // A late report is listed too, or one mistyped number would silence a district all night.
+  late = "it came after a report with a higher number"
+  given = line.uncounted else fail line.refuse("{late}, and it needs uncounted")
+  _ = line.count(votes, given)  // Too many ballots is the reason, if it has both faults.
+  fail line.refuse(late)
+}
+
+fn ReportLine.parse(source: [u8]) -> ReportLine {
   line = json.decode_strict<ReportLine>(source, ignores_unknown_names: true) catch e {
     fail BadReport { reason: "{e}" }
   }
 
   // An unknown field may be a misspelled `uncounted`, so it only does no harm beside a real one.
   if line.uncounted is none { line.deny_unknown_fields(source) }
-
-  position = @positions.get(line.district)
-    else fail BadReport { reason: "there's no district {line.district}" }
-  votes = line.ballot_votes(@election.districts[position])
-  uncounted = line.uncounted else @work_out_uncounted(position, line, votes)
-  count = Count.of(votes, uncounted)
-    else fail line.refuse("it has over {max_ballots.with_commas()} ballots")
-  if @accepted.get((position, line.number)) is some(earlier) {
-    if earlier == count { return }
-    fail line.refuse("it came before with other figures, and a correction needs a higher number")
-  }
-
-  // A late report is listed too, or one mistyped number would silence a district all night.
-  if not receive(edit @latest[position], line.number, count) {
-    fail line.refuse("it came after a report with a higher number")
-  }
-
-  @accepted[(position, line.number)] = count
-}
-
-// Returns the figure for a line that gives none. `votes` are the line's.
-fn Reader.work_out_uncounted(self, position: Size, line: ReportLine, votes: [Votes]) -> Votes {
-  // A repeat is compared with its own report, since the district's ballots may have changed since.
-  if @accepted.get((position, line.number)) is some(earlier) { return earlier.uncounted }
-
-  latest = @latest[position]
-    else fail line.refuse("uncounted is missing, and there's no earlier report to work it out from")
-  if line.number < latest.number {
-    fail line.refuse("it came after a report with a higher number, and it needs uncounted")
-  }
-
-  // A report in between may have changed the district's ballots.
-  if line.number - 1 != latest.number {
-    fail line.refuse("it needs uncounted, since report {line.number - 1} hasn't been accepted")
-  }
-
-  ballots = latest.count.counted + latest.count.uncounted
-
-  // Nothing says how many are left after too many votes, and 0 would call every won seat safe.
-  Votes.of(ballots - votes.sum()) else fail line.refuse(
-    "uncounted is missing, and it has more votes than report {latest.number}'s "
-      + "{ballots.with_commas()} ballots"
-  )
+  line
 }
 
 fn ReportLine.refuse(self, reason: Str) -> BadReport {
@@ -158,7 +149,8 @@ const field_names: [Str] = ["district", "number", "votes", "uncounted"]
 // As when a line is decoded, an unknown field may be repeated, and may hold anything.
 const any_fields = json.Options { allow_duplicates: true, keep_deeper_raw: true }
 
-// `source` is what the line was decoded from.
+// This parses the line's `source` a second time, since decoding skips unknown fields without naming
+// them. Decoding that denied them would only name the first, and would refuse 60.0 for 60 as well.
 fn ReportLine.deny_unknown_fields(self, source: [u8]) {
   claim succeeds == has_only_known_fields(source)
 
@@ -187,45 +179,58 @@ fn ReportLine.ballot_votes(self, district: District) -> List<Votes> {
   votes
 }
 
-// Replaces a district's report, and returns true, if this one has a higher number.
-fn receive(edit latest: Report?, number: ReportNumber, take count: Count) -> Bool {
-  claim result == (number > ((old latest)?.number else 0))
-  claim if result {
-    latest is some(now) and now.number == number and now.count == count
-  } else {
-    latest == old latest
+fn ReportLine.count(self, take votes: List<Votes>, uncounted: Votes) -> Count {
+  Count.of(votes, uncounted) else fail @refuse("it has over {max_ballots.with_commas()} ballots")
+}
+
+// Returns the ballots of the district's `latest` report that this line's `votes` haven't counted.
+fn ReportLine.work_out_uncounted(self, votes: [Votes], latest: Report?) -> Votes {
+  earlier = latest
+    else fail @refuse("uncounted is missing, and there's no earlier report to work it out from")
+
+  // A report in between may have changed the district's ballots.
+  if @number - 1 != earlier.number {
+    fail @refuse("it needs uncounted, since report {@number - 1} hasn't been accepted")
   }
 
+  ballots = earlier.count.counted + earlier.count.uncounted
+
+  // Nothing says how many are left after too many votes, and 0 would call every won seat safe.
+  Votes.of(ballots - votes.sum()) else fail @refuse(
+    "uncounted is missing, and it has more votes than report {earlier.number}'s "
+      + "{ballots.with_commas()} ballots"
+  )
+}
+
+// Returns the report that replaces a district's `latest`.
+fn Report.after(take latest: Report?, number: ReportNumber, take count: Count) -> Report {
+  proved require number > (latest?.number else 0)
+  claim result.number == number and result.count == count
+
   // A count that the earlier report's safe seats didn't allow for is marked as a correction.
-  claim if result and old latest is some(earlier) and not can_follow(earlier.count, count) {
-    latest?.last_correction == Correction { number, count }
+  claim if latest is some(earlier) and not can_follow(earlier.count, count) {
+    result.last_correction == Correction { number, count }
   }
 
   // So is one that raises the limit on the ballots, and no other.
-  claim if result and latest is some(now) {
-    if old latest is some(earlier) {
-      if corrects(as_sent(earlier.number, earlier.count), as_sent(number, count)) {
-        now.last_correction == Correction { number, count }
-      } else {
-        now.last_correction == earlier.last_correction
-      }
+  claim if latest is some(earlier) {
+    if corrects(as_sent(earlier.number, earlier.count), as_sent(number, count)) {
+      result.last_correction == Correction { number, count }
     } else {
-      now.last_correction is none
+      result.last_correction == earlier.last_correction
     }
+  } else {
+    result.last_correction is none
   }
 
-  var last_correction: Correction? = none
-  if latest is some(earlier) {
-    if number <= earlier.number { return false }
-    last_correction = if continues(earlier.count, count) {
-      earlier.last_correction
-    } else {
-      Correction { number, count }
-    }
+  earlier = latest else return Report { number, count }
+  last_correction: Correction? = if continues(earlier.count, count) {
+    earlier.last_correction
+  } else {
+    Correction { number, count }
   }
 
-  latest = Report { number, count, last_correction }
-  true
+  Report { number, count, last_correction }
 }
 
 // Whether no party has lost votes, and the district has no more ballots than it allowed for.
