@@ -1,4 +1,6 @@
-import ./results { LastSeat, PartyResult, Progress, Tie }
+import ./feed { Report }
+import ./model { count_of }
+import ./results { LastSeat, PartyResult, Tie }
 import ./samples {
   AnyReport, Town, bloc_town, elm_alone, harbour_report, isles_report, left, numbered, outlooks,
   threshold_town,
@@ -16,7 +18,7 @@ test "a district's result names its parties" {
     == DistrictResult {
       name: "Isles",
       seats: 3,
-      report: Progress { number: 4, last_correction: none, counted: 140, uncounted: 20 },
+      report: Report { number: 4, count: count_of([40, 100], uncounted: 20) },
       parties: [
         PartyResult { party: "OAK", votes: 40, seats: 1, safe: 0 },
         PartyResult { party: "ASH", votes: 100, seats: 2, safe: 2 },
@@ -58,7 +60,7 @@ test "report by report, every seat is counted once, and only a correction takes 
     totals = next.totals()
     expect totals.parties.sum(party => party.seats) + totals.tied + totals.undecided == 8
     for at, district in next.districts {
-      if district.report?.last_correction == index + 1 { continue }
+      if district.report?.last_correction?.number == index + 1 { continue }
       for party, result in district.parties {
         expect result.safe >= board.districts[at].parties[party].safe
       }
@@ -107,7 +109,7 @@ test "report by report, blocs change no party's figures, and only a correction w
     expect next.blocs == bloc_town.board(lines[..end]).blocs
     expect next.districts == Town { ..bloc_town, blocs: [] }.board(lines[..end]).districts
 
-    if not next.districts.any(district => district.report?.last_correction == end) {
+    if not next.districts.any(district => district.report?.last_correction?.number == end) {
       for at, was in board.blocs {
         expect next.blocs[at].safe >= was.safe and next.blocs[at].at_most <= was.at_most
       }

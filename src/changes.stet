@@ -6,13 +6,14 @@ import ./blocs { BlocResult, Figures, Verdict, is_verdict_for }
 import ./board { Board, majority_in }
 import ./count { Count }
 import ./election { Bloc, District, Election }
-import ./feed { Refusal, Report, ReportNumber }
+import ./feed { Refusal, ReportNumber }
 import ./results { DistrictResult, Tie, is_result_for, lists_each_party_once }
 import ./rules { Seats, Votes }
 
 pub data PartyCall { seats: Seats = 0, safe: Seats = 0 }
 
-// The votes are by party, since a ballot's order can be edited.
+// A Correction's count, in a shape that's only for acknowledged.json. The votes are by party, since
+// a ballot's order can be edited between runs.
 pub data CorrectedCount { votes: Map<Text, Votes>, uncounted: Votes }
 
 fn CorrectedCount.of(district: DistrictResult, count: Count) -> CorrectedCount {
@@ -27,21 +28,21 @@ fn CorrectedCount.of(district: DistrictResult, count: Count) -> CorrectedCount {
   CorrectedCount { votes, uncounted: count.uncounted }
 }
 
-// The part of a district's result that an editor answers for. `parties` has those with seats. A
-// report that only adds votes leaves it as it was.
+// The part of a district's result that an editor answers for, as acknowledged.json holds it.
+// `parties` has those with seats. A report that only adds votes leaves it as it was.
 pub data Call {
   parties: Map<Text, PartyCall> = Map(),
   tie: Tie? = none,
+  // These two are the district's latest Correction, and are only apart for the file's sake. An
+  // older build saved the number alone, which matches no correction.
   last_correction: ReportNumber? = none,
-  // That correction's own figures. Older acknowledgements have none, and so match no correction.
   corrected_count: CorrectedCount? = none,
 }
 
-// `latest` is the report that the result is for.
-pub fn Call.of(district: DistrictResult, latest: Report?) -> Call {
+fn Call.of(district: DistrictResult) -> Call {
   claim if lists_each_party_once(district) {
-    is_call_of(result, district, latest)
-      and every call: Call { (call == result) == is_call_of(call, district, latest) }
+    is_call_of(result, district)
+      and every call: Call { (call == result) == is_call_of(call, district) }
   }
 
   var parties = Map<Text, PartyCall>()
@@ -51,11 +52,12 @@ pub fn Call.of(district: DistrictResult, latest: Report?) -> Call {
     }
   }
 
+  correction = district.report?.last_correction
   Call {
     parties,
     tie: district.tie,
-    last_correction: district.report?.last_correction,
-    corrected_count: latest?.last_correction.map(made => CorrectedCount.of(district, made.count)),
+    last_correction: correction?.number,
+    corrected_count: correction.map(made => CorrectedCount.of(district, made.count)),
   }
 }
 
@@ -93,7 +95,17 @@ pub Acknowledged is Json {
   omits_defaults = true
 }
 
-pub fn Acknowledged.call(self, district: Str) -> Call { @calls.get(district) else Call {} }
+// Returns how a district differs from what was last acknowledged of it, if it does.
+pub fn Acknowledged.change_in(self, district: DistrictResult) -> CallChange? {
+  proved require lists_each_party_once(district)
+  claim (result is none) == is_acknowledged(district, self)
+  claim if result is some(changed) {
+    changed.before == last_call(self, district.name) and presents(:call(changed), district)
+  }
+
+  (before, after) = (@calls.get(district.name) else Call {}, Call.of(district))
+  if before == after { none } else { CallChange { district: district.name, before, after } }
+}
 
 // A bloc that has never been acknowledged is taken as it stood before any report.
 fn Acknowledged.bloc_call(self, election: Election, bloc: Bloc) -> BlocCall {
@@ -124,12 +136,7 @@ pub fn pending(board: Board, acknowledged: Acknowledged) -> List<Change> {
     invariant every change in changes { is_waiting(board, acknowledged, change) }
     invariant has_waiting_districts(board, acknowledged, changes, at)
 
-    prove lists_each_party_once(district)
-
-    (before, after) = (acknowledged.call(district.name), Call.of(district, board.feed.latest[at]))
-    if before != after {
-      changes.push(:call(CallChange { district: district.name, before, after }))
-    }
+    if acknowledged.change_in(district) is some(changed) { changes.push(:call(changed)) }
   }
 
   changes.append(pending_blocs(board, acknowledged))

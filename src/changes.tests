@@ -178,7 +178,8 @@ test "every change has something to say, and acknowledging them all leaves none"
 // Returns what an editor has to be told about a district, worked out from its two results.
 fn moves_between(was: DistrictResult, now: DistrictResult) -> Set<Text> {
   var moves = Set<Text>()
-  if now.report?.last_correction is some(number) and number != was.report?.last_correction {
+  if now.report?.last_correction?.number is some(number)
+      and number != was.report?.last_correction?.number {
     moves.add("corrected by report {number}")
   }
 
@@ -234,7 +235,7 @@ test "when lines are lost from the end of the feed, no district is said to have 
   )
   for was in threshold_town.board(lines).districts {
     text = changes.first_where(change => change.subject() == was.name)?.description() else ""
-    has_lost_correction = (was.report?.last_correction else 0) > kept.size
+    has_lost_correction = (was.report?.last_correction?.number else 0) > kept.size
     expect text.contains("a correction has left the feed") == has_lost_correction
     expect not text.contains("corrected by")
   }
@@ -345,7 +346,7 @@ fn near_lines(reports: [NearReport]) -> List<Text> {
 
 // A line has just a report's number, votes and uncounted ballots, so it can stand for them.
 fn correcting_line(lines: [Text]) -> Text? {
-  number = try threshold_town.board(lines).districts[0].report?.last_correction
+  number = try threshold_town.board(lines).districts[0].report?.last_correction?.number
   copy try lines.first_where(line => line.contains("\"number\": {number},"))
 }
 

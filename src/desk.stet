@@ -1,8 +1,8 @@
 // A board, together with what editors have acknowledged of it.
 import ./board { Board }
 import ./changes {
-  Acknowledged, Call, Change, adds_only, are_changes_of, is_acknowledged, is_all_acknowledged,
-  pending, records,
+  Acknowledged, Change, adds_only, are_changes_of, is_acknowledged, is_all_acknowledged, pending,
+  records,
 }
 import ./feed { is_feed_of }
 
@@ -33,11 +33,9 @@ fn Desk.of(take board: Frozen<Board>, take acknowledged: Frozen<Acknowledged>) -
 // A district is given by its position in the election's list.
 pub fn Desk.has_changed(self, at: Size) -> Bool {
   require at < @board.districts.size
-  claim result
-    == not is_acknowledged(@board.districts[at], @board.feed.latest[at], @acknowledged.value)
+  claim result == not is_acknowledged(@board.districts[at], @acknowledged.value)
 
-  district = @board.districts[at]
-  @acknowledged.call(district.name) != Call.of(district, @board.feed.latest[at])
+  @acknowledged.change_in(@board.districts[at]) is not none
 }
 
 pub fn Desk.read_feed(edit self, source: [u8]) {

@@ -34,7 +34,7 @@ pub fn show(election: Election, rules: Rules, district: DistrictResult, selected
     align: if column is :party { :left } else { :right },
   })
 
-  counted = district.report?.counted else 0
+  counted = district.report?.count.counted else 0
   ui.table_list("parties", columns, district.parties.size, selected, (row, at) => {
     result = district.parties[row]
     text = cell(rules, counted, result, Column.all[at])
@@ -48,15 +48,15 @@ pub fn show(election: Election, rules: Rules, district: DistrictResult, selected
 
 fn progress_text(district: DistrictResult) -> Text {
   report = district.report else return "No report has come yet."
-  left = if report.uncounted == 0 {
+  left = if report.count.uncounted == 0 {
     Text("none")
   } else {
-    "at most {report.uncounted.with_commas()}"
+    "at most {report.count.uncounted.with_commas()}"
   }
 
-  text = "Report {report.number}: {report.counted.with_commas()} counted, {left} uncounted."
-  corrected = report.last_correction else return text
-  "{text} Report {corrected} was a correction."
+  text = "Report {report.number}: {report.count.counted.with_commas()} counted, {left} uncounted."
+  correction = report.last_correction else return text
+  "{text} Report {correction.number} was a correction."
 }
 
 fn last_seat_text(district: DistrictResult) -> Text {

@@ -1,8 +1,8 @@
 // The table with a row for each district.
 import extra/term_ui as ui
 import extra/tui { Run, Style }
+import ./count { Count }
 import ./desk { Desk }
-import ./results { Progress }
 import ./styles
 
 table Column | title: Str    | width: ui.Length | align: ui.Align {
@@ -37,7 +37,7 @@ fn cell(desk: Desk, row: Size, column: Column) -> List<Run> {
     :changed => if desk.has_changed(row) { run("!", styles.attention) } else { [] }
     :name => run(district.name)
     :counted => if district.report is some(report) {
-      run(share_counted(report))
+      run(share_counted(report.count))
     } else {
       run("waiting", styles.muted)
     }
@@ -62,7 +62,7 @@ fn cell(desk: Desk, row: Size, column: Column) -> List<Run> {
 fn run(text: Str, style: Style = Style {}) -> List<Run> { [Run { text, style }] }
 
 // This rounds down, so that 100% means that no ballot is left.
-fn share_counted(report: Progress) -> Text {
-  if report.uncounted == 0 { return "100%" }
-  "{100 * report.counted / (report.counted + report.uncounted)}%"
+fn share_counted(count: Count) -> Text {
+  if count.uncounted == 0 { return "100%" }
+  "{100 * count.counted / (count.counted + count.uncounted)}%"
 }

@@ -15,7 +15,8 @@ data ReportLine { district: Text, number: ReportNumber, votes: Map<Text, Votes>,
 // `uncounted` may be left out, but a null is refused.
 ReportLine is Json { null_is_none = false }
 
-// A report that contradicted the one before it.
+// A report that contradicted the one before it. Two are the same only if their numbers, votes and
+// uncounted ballots all are.
 pub data Correction { number: ReportNumber, count: Count }
 
 // `last_correction` is the district's latest, which may be this report or an earlier one.

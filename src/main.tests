@@ -5,9 +5,9 @@ import tasks
 import extra/tui
 import server/scenarios { HostProcess, becomes_true, start_command, write_file }
 import ./blocs { BlocResult }
-import ./board { Totals }
-import ./results { DistrictResult }
+import ./board { Board, Totals }
 import ./samples { Town, harbour_report }
+import ./snapshot { PublishedDistrict }
 
 pub const election_path = "night/election.json"
 pub const feed_path = "night/reports.jsonl"
@@ -72,7 +72,7 @@ pub data SavedRefusal { line: Int }
 // The parts of a snapshot's file that the tests look at.
 pub data SavedSnapshot is json.Json {
   totals: Totals,
-  districts: List<DistrictResult>,
+  districts: List<PublishedDistrict>,
   blocs: List<BlocResult>,
   refused_lines: List<SavedRefusal>,
 }
@@ -87,6 +87,11 @@ pub fn saved_snapshots(skips_hidden: Bool = false) -> List<SavedSnapshot> {
   names
     .filter(name => not (skips_hidden and name.starts_with(".")))
     .map(name => json.decode<SavedSnapshot>(io.read("night/snapshots/{name}")))
+}
+
+// Returns the districts that a snapshot of this board has to have.
+pub fn published_districts(shown: Board) -> List<PublishedDistrict> {
+  shown.districts.map(district => PublishedDistrict.of(district))
 }
 
 // Acknowledges everything in the feed, and returns the snapshot that's then saved.

@@ -4,7 +4,7 @@ part specs/results
 import json { Json }
 import ./count { Count }
 import ./election { District }
-import ./feed { Report, ReportNumber }
+import ./feed { Report }
 import ./last_seat { holds_last_seat, none_is_nearer, would_pass }
 import ./law { can_follow }
 import ./rules { SeatCount, Seats, Votes }
@@ -19,29 +19,20 @@ pub data Tie { seats: Seats, parties: List<Text> }
 // A challenger needs `gap` more votes to win the seat outright.
 pub data LastSeat { holders: List<Text>, challengers: List<Text>, gap: Int? }
 
-pub data Progress {
-  number: ReportNumber,
-  last_correction: ReportNumber?,
-  counted: Votes,
-  uncounted: Votes,
-}
+// A snapshot's readers always find the same fields.
+pub LastSeat is Json { writes_null = true }
 
-// Seats are `undecided` until some party has the votes to compete. There's a `last_seat` unless
-// some are tied or undecided.
+// `report` is the one that the result is for. Seats are `undecided` until some party has the votes
+// to compete. There's a `last_seat` unless some are tied or undecided.
 pub data DistrictResult {
   name: Text,
   seats: SeatCount,
-  report: Progress?,
+  report: Report?,
   parties: List<PartyResult>,
   tie: Tie?,
   undecided: Seats,
   last_seat: LastSeat?,
 }
-
-// A snapshot's readers always find the same fields.
-pub DistrictResult is Json { writes_null = true }
-pub Progress is Json { writes_null = true }
-pub LastSeat is Json { writes_null = true }
 
 pub fn DistrictResult.of(district: District, latest: Report?) -> DistrictResult {
   require if latest is some(report) { report.count.votes.size == district.ballot.size }
@@ -60,12 +51,7 @@ pub fn DistrictResult.of(district: District, latest: Report?) -> DistrictResult 
   DistrictResult {
     name: district.name,
     seats: district.rules.seats,
-    report: latest.map(report => Progress {
-      number: report.number,
-      last_correction: report.last_correction?.number,
-      counted: count.counted,
-      uncounted: count.uncounted,
-    }),
+    report: latest,
     parties: party_results(district, count, allocation),
     tie,
     undecided: if tie is none { allocation.open } else { 0 },

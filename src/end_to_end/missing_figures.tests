@@ -5,20 +5,22 @@ import ../main {
   SavedSnapshot, feed_path, press, publish, restart, screen, start_harbour, wait_for,
   wait_for_next_read, with_folder,
 }
-import ../results { DistrictResult, Progress }
 import ../samples { Town, centre, full_report, harbour_report, outlooks, plain_town, with_field }
+import ../snapshot { PublishedDistrict, PublishedReport }
 
 with scenarios
 
 const centre_town = Town { blocs: [centre] }
 
-fn seats_and_safe(district: DistrictResult) -> List<(Int, Int)> {
+fn seats_and_safe(district: PublishedDistrict) -> List<(Int, Int)> {
   district.parties.map(own => (Int(own.seats), Int(own.safe)))
 }
 
+fn safe_seats(district: PublishedDistrict) -> Int { district.parties.sum(own => Int(own.safe)) }
+
 fn expect_first_report(saved: SavedSnapshot) {
   expect saved.districts[0].report
-    == Progress { number: 1, last_correction: none, counted: 110, uncounted: 20 }
+    == PublishedReport { number: 1, last_correction: none, counted: 110, uncounted: 20 }
   expect seats_and_safe(saved.districts[0]) == [(2, 2), (1, 1), (2, 1)]
 }
 
@@ -33,7 +35,7 @@ test "a report with no figure can move a bloc alone, and is saved with its figur
 
     saved = publish(program)
     expect saved.districts[0].report
-      == Progress { number: 2, last_correction: none, counted: 120, uncounted: 10 }
+      == PublishedReport { number: 2, last_correction: none, counted: 120, uncounted: 10 }
     expect seats_and_safe(saved.districts[0]) == [(2, 2), (1, 1), (2, 1)]
     expect outlooks(saved.blocs) == ["Centre 3/3/3 safe majority"]
   })
@@ -58,7 +60,7 @@ test "reports with no figure finish a count, and a late copy of one is ignored" 
     wait_for_next_read()
     expect screen(program).contains("No changes waiting")
     expect publish(program).districts[0].report
-      == Progress { number: 3, last_correction: none, counted: 130, uncounted: 0 }
+      == PublishedReport { number: 3, last_correction: none, counted: 130, uncounted: 0 }
   })
 }
 
@@ -68,7 +70,7 @@ test "a figure that's given sets the ballots for the reports after it" {
     io.append_lines(feed_path, harbour_report(2, [48, 30, 42], uncounted: 4))
     io.append_lines(feed_path, harbour_report(3, [49, 31, 43], uncounted: none))
     expect publish(program).districts[0].report
-      == Progress { number: 3, last_correction: none, counted: 123, uncounted: 1 }
+      == PublishedReport { number: 3, last_correction: none, counted: 123, uncounted: 1 }
   })
 }
 
@@ -82,7 +84,7 @@ test "a correction with no figure can withdraw a safe seat" {
 
     saved = publish(program)
     expect saved.districts[0].report
-      == Progress { number: 2, last_correction: 2, counted: 106, uncounted: 24 }
+      == PublishedReport { number: 2, last_correction: 2, counted: 106, uncounted: 24 }
     expect outlooks(saved.blocs) == ["Centre 3/2/4 majority for now"]
   })
 }
@@ -99,7 +101,7 @@ test "other districts and refused lines play no part in a figure" {
     wait_for(program, "2 of 2 districts")
     press(program, "c", "Harbour, report 2: FIR isn't on the ballot")
     expect publish(program).districts[0].report
-      == Progress { number: 2, last_correction: none, counted: 120, uncounted: 10 }
+      == PublishedReport { number: 2, last_correction: none, counted: 120, uncounted: 10 }
   })
 }
 
@@ -139,8 +141,8 @@ test "a line with no figure and an unknown field is refused, and calls no seat" 
     io.append_lines(feed_path, with_field(full, `"time": "21:04"`))
     saved = publish(program)
     expect saved.districts[0].report
-      == Progress { number: 2, last_correction: 2, counted: 130, uncounted: 500 }
-    expect saved.districts[0].safe() == 0
+      == PublishedReport { number: 2, last_correction: 2, counted: 130, uncounted: 500 }
+    expect safe_seats(saved.districts[0]) == 0
   })
 }
 
@@ -155,13 +157,13 @@ test "no figure is worked out across a missing report, until that has come" {
 
     io.append_lines(feed_path, harbour_report(2, [48, 32, 40], uncounted: 500))
     expect publish(program).districts[0].report
-      == Progress { number: 2, last_correction: 2, counted: 120, uncounted: 500 }
+      == PublishedReport { number: 2, last_correction: 2, counted: 120, uncounted: 500 }
 
     io.append_lines(feed_path, third)
     saved = publish(program)
     expect saved.districts[0].report
-      == Progress { number: 3, last_correction: 2, counted: 130, uncounted: 490 }
-    expect saved.districts[0].safe() == 0 and saved.refused_numbers() == [2]
+      == PublishedReport { number: 3, last_correction: 2, counted: 130, uncounted: 490 }
+    expect safe_seats(saved.districts[0]) == 0 and saved.refused_numbers() == [2]
   })
 }
 
@@ -179,8 +181,8 @@ test "after a refused report the next needs a figure, though a repeat never does
     io.append_lines(feed_path, eighth)
     saved = publish(program)
     expect saved.districts[0].report
-      == Progress { number: 8, last_correction: none, counted: 130, uncounted: 0 }
-    expect saved.districts[0].safe() == 5 and saved.refused_numbers() == [2, 3]
+      == PublishedReport { number: 8, last_correction: none, counted: 130, uncounted: 0 }
+    expect safe_seats(saved.districts[0]) == 5 and saved.refused_numbers() == [2, 3]
 
     io.append_lines(feed_path, harbour_report(1, [44, 29, 37], uncounted: none) + eighth)
     wait_for_next_read()

@@ -2,7 +2,9 @@
 import io
 import tasks
 import server/scenarios { becomes_true, main_host, write_file }
-import ../main { feed_path, press, saved_snapshots, screen, start, with_folder }
+import ../main {
+  feed_path, press, published_districts, saved_snapshots, screen, start, with_folder,
+}
 import ../samples { AnyReport, harbour_report, numbered, threshold_town }
 
 with scenarios
@@ -79,7 +81,10 @@ test "while reports pour in, each snapshot shows one moment of the feed" {
     program.type_text("cAs")
     _ = tasks.sleep(1s)
 
-    moments = List.filled_by(lines.size + 1, size => threshold_town.board(lines[..size]).districts)
+    moments = List.filled_by(
+      lines.size + 1,
+      size => published_districts(threshold_town.board(lines[..size])),
+    )
     saved = saved_snapshots().map(taken => taken.districts)
     expect saved.all(districts => moments.has(districts)) and saved.last() == moments.last()
   })

@@ -2,7 +2,8 @@
 import server/scenarios { write_file }
 import ../board { Board }
 import ../main {
-  feed_path, restart, saved_snapshots, start, wait_for_answer, wait_for_next_read, with_folder,
+  feed_path, published_districts, restart, saved_snapshots, start, wait_for_answer,
+  wait_for_next_read, with_folder,
 }
 import ../samples { AnyReport, Town, bloc_town, numbered, outlooks, threshold_town }
 
@@ -13,7 +14,7 @@ fn calls_on(shown: Board) -> List<Text> {
   districts = shown.districts.map(district => {
     parties = district.parties.map(own => "{own.party} {own.seats} {own.safe}").join(", ")
     tie = district.tie.map(tie => "{tie.parties} {tie.seats}") else "no tie"
-    "{parties}; {tie}; {district.report?.last_correction else 0}"
+    "{parties}; {tie}; {district.report?.last_correction?.number else 0}"
   })
 
   districts + outlooks(shown.blocs)
@@ -59,7 +60,7 @@ fn play_night(town: Town, steps: [Step]) {
 
       wait_for_answer()
       expect saved_snapshots().map(saved => (saved.districts, saved.blocs))
-        == published.map(shown => (shown.districts, shown.blocs))
+        == published.map(shown => (published_districts(shown), shown.blocs))
     }
 
     expect not published.is_empty()

@@ -11,13 +11,14 @@ spec fn is_count_of(corrected: CorrectedCount, district: DistrictResult, count: 
 
 // Whether a call has a district's seats, safe seats and tie, its latest correction's number and
 // count, and nothing else.
-pub spec fn is_call_of(call: Call, district: DistrictResult, latest: Report?) -> Bool {
+pub spec fn is_call_of(call: Call, district: DistrictResult) -> Bool {
   call.tie == district.tie
-    and call.last_correction == district.report?.last_correction
-    and if latest?.last_correction is some(made) {
-      call.corrected_count is some(corrected) and is_count_of(corrected, district, made.count)
+    and if district.report?.last_correction is some(made) {
+      call.last_correction == made.number
+        and call.corrected_count is some(corrected)
+        and is_count_of(corrected, district, made.count)
     } else {
-      call.corrected_count is none
+      call.last_correction is none and call.corrected_count is none
     }
     and every own in district.parties {
       if call.parties.get(own.party) is some(called) {
@@ -33,12 +34,8 @@ spec fn last_call(acknowledged: Acknowledged, name: Text) -> Call {
   acknowledged.calls.get(name) else Call {}
 }
 
-pub spec fn is_acknowledged(
-  district: DistrictResult,
-  latest: Report?,
-  acknowledged: Acknowledged,
-) -> Bool {
-  is_call_of(last_call(acknowledged, district.name), district, latest)
+pub spec fn is_acknowledged(district: DistrictResult, acknowledged: Acknowledged) -> Bool {
+  is_call_of(last_call(acknowledged, district.name), district)
 }
 
 spec fn key_of(bloc: Bloc) -> BlocKey {
@@ -85,26 +82,23 @@ spec fn presents_bloc(change: Change, board: Board, at: Int) -> Bool {
 }
 
 pub spec fn is_all_acknowledged(board: Board, acknowledged: Acknowledged) -> Bool {
-  every at, district in board.districts {
-    is_acknowledged(district, board.feed.latest[at], acknowledged)
-  }
+  every district in board.districts { is_acknowledged(district, acknowledged) }
     and every at in 0..board.blocs.size { is_bloc_acknowledged(board, at, acknowledged) }
     and board.feed.refusals.all(refusal => acknowledged.refusals.has(refusal))
 }
 
 // Whether a change puts a district before an editor just as it stands.
-pub spec fn presents(change: Change, district: DistrictResult, latest: Report?) -> Bool {
+pub spec fn presents(change: Change, district: DistrictResult) -> Bool {
   change is :call(changed)
     and changed.district == district.name
-    and is_call_of(changed.after, district, latest)
+    and is_call_of(changed.after, district)
 }
 
 spec fn is_waiting(board: Board, acknowledged: Acknowledged, change: Change) -> Bool {
   match change {
     :call(changed) => changed.before == last_call(acknowledged, changed.district)
-      and any at, district in board.districts {
-        presents(change, district, board.feed.latest[at])
-          and not is_acknowledged(district, board.feed.latest[at], acknowledged)
+      and any district in board.districts {
+        presents(change, district) and not is_acknowledged(district, acknowledged)
       }
     :bloc(changed) => any at, bloc in board.election.blocs {
       presents_bloc(change, board, at)
@@ -124,8 +118,8 @@ spec fn has_waiting_districts(
 ) -> Bool {
   every at, district in board.districts {
     at >= end
-      or is_acknowledged(district, board.feed.latest[at], acknowledged)
-      or any change in changes { presents(change, district, board.feed.latest[at]) }
+      or is_acknowledged(district, acknowledged)
+      or any change in changes { presents(change, district) }
   }
 }
 
@@ -201,12 +195,11 @@ pub proof fn unseen_result_stays_waiting(
   shown: [Change],
   after: Acknowledged,
   district: DistrictResult,
-  latest: Report?,
 ) {
   require adds_only(before, shown, after)
-  require not is_acknowledged(district, latest, before)
-  require not shown.any(change => presents(change, district, latest))
-  claim not is_acknowledged(district, latest, after)
+  require not is_acknowledged(district, before)
+  require not shown.any(change => presents(change, district))
+  claim not is_acknowledged(district, after)
 }
 
 // Nor does a bloc.
@@ -227,16 +220,14 @@ pub proof fn unseen_bloc_stays_waiting(
 pub proof fn every_move_is_a_change(
   district: District,
   acknowledged: Acknowledged,
-  seen_report: Report?,
   seen: DistrictResult,
-  report: Report?,
   now: DistrictResult,
 ) {
-  require is_result_for(district, seen_report, seen), is_result_for(district, report, now)
-  require is_acknowledged(seen, seen_report, acknowledged)
-  claim is_acknowledged(now, report, acknowledged)
+  require is_result_for(district, seen.report, seen), is_result_for(district, now.report, now)
+  require is_acknowledged(seen, acknowledged)
+  claim is_acknowledged(now, acknowledged)
     == (now.tie == seen.tie
-      and report?.last_correction == seen_report?.last_correction
+      and now.report?.last_correction == seen.report?.last_correction
       and every at, own in now.parties {
         own.seats == seen.parties[at].seats and own.safe == seen.parties[at].safe
       })

@@ -6,6 +6,7 @@ part of results
 pub spec fn is_result_for(district: District, latest: Report?, result: DistrictResult) -> Bool {
   result.name == district.name
     and result.seats == district.rules.seats
+    and result.report == latest
     and result.parties.size == district.ballot.size
     and every at, own in result.parties {
       own.party == district.ballot[at] and own.safe <= own.seats
@@ -13,13 +14,12 @@ pub spec fn is_result_for(district: District, latest: Report?, result: DistrictR
     and result.parties.sum(own => own.seats) + (result.tie?.seats else 0) + result.undecided
       == district.rules.seats
     and if latest is some(report) {
-      shows_progress(report, result)
+      shows_votes(report.count, result)
         and shows_seats(district, report.count, result)
         and shows_safe_seats(district, report.count, result)
         and shows_last_seat(district, report.count, result)
     } else {
-      result.report is none
-        and result.tie is none
+      result.tie is none
         and result.last_seat is none
         and every own in result.parties { own.votes == 0 and own.seats == 0 }
     }
@@ -31,14 +31,9 @@ pub spec fn lists_each_party_once(result: DistrictResult) -> Bool {
   }
 }
 
-spec fn shows_progress(report: Report, result: DistrictResult) -> Bool {
-  result.report is some(progress)
-    and progress.number == report.number
-    and progress.last_correction == report.last_correction?.number
-    and progress.counted == report.count.counted
-    and progress.uncounted == report.count.uncounted
-    and result.parties.size == report.count.votes.size
-    and every at, own in result.parties { own.votes == report.count.votes[at] }
+spec fn shows_votes(count: Count, result: DistrictResult) -> Bool {
+  result.parties.size == count.votes.size
+    and every at, own in result.parties { own.votes == count.votes[at] }
 }
 
 // The seats and the tie as a reader takes them from a result.
