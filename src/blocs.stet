@@ -25,16 +25,11 @@ pub fn Figures.before_report(bloc: Bloc, district: District) -> Figures {
   Figures { name: district.name, seats: 0, safe: 0, at_most }
 }
 
-pub fn Figures.of(
-  bloc: Bloc,
-  district: District,
-  latest: Report?,
-  shown: DistrictResult,
-) -> Figures {
-  proved require is_result_for(district, latest, shown)
-  claim are_figures_for(bloc, district, latest, shown, result)
+pub fn Figures.of(bloc: Bloc, district: District, shown: DistrictResult) -> Figures {
+  proved require is_result_for(district, shown.report, shown)
+  claim are_figures_for(bloc, district, shown, result)
 
-  report = latest else return Figures.before_report(bloc, district)
+  report = shown.report else return Figures.before_report(bloc, district)
   (rules, allocation) = (district.rules, shown.allocation())
   side = district.ballot.map(code => bloc.parties.has(code))
   seats = seats_between(side, allocation)

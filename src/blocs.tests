@@ -27,7 +27,7 @@ fn Contest.of(rules: Rules, side: [Bool]) -> Contest {
 fn Contest.after(self, votes: [Votes], uncounted: Votes) -> (Figures, DistrictResult) {
   report = Report { number: 1, count: count_of(votes, uncounted) }
   shown = DistrictResult.of(@district, report)
-  (Figures.of(@bloc, @district, report, shown), shown)
+  (Figures.of(@bloc, @district, shown), shown)
 }
 
 // Gives seats/safe/at most for Left, Centre and Oak, which are parties 0 and 1, 1 and 2, and 2.

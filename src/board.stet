@@ -30,7 +30,7 @@ pub type Board {
     @districts[at] == DistrictResult.of(@election.districts[at], @feed.latest[at])
   }
 
-  claim are_blocs_of(@election, @feed, @districts, @blocs)
+  claim are_blocs_of(@election, @districts, @blocs)
 
 pub fn Board.new(take election: Election) -> Board {
   claim is_feed_of(result.election, List<u8>().parts('\n'), result.feed)
@@ -59,30 +59,28 @@ pub fn Board.with_feed(self, source: [u8]) -> Board {
     )
   }
 
-  totals = List.filled_by(@blocs.size, at => @bloc_after(at, feed, districts))
+  totals = List.filled_by(@blocs.size, at => @bloc_after(at, districts))
   Board { election: copy @election, feed, districts, blocs: totals }
 }
 
 // Returns the result of the bloc at `position` for a newer feed, which has given these `districts`.
-fn Board.bloc_after(self, position: Size, feed: Feed, districts: [DistrictResult]) -> BlocResult {
-  require position < @blocs.size
-  require feed.latest.size == @districts.size and districts.size == @districts.size
+fn Board.bloc_after(self, position: Size, districts: [DistrictResult]) -> BlocResult {
+  require position < @blocs.size and districts.size == @districts.size
   proved require every at, shown in districts {
-    is_result_for(@election.districts[at], feed.latest[at], shown)
-      and if feed.latest[at] == @feed.latest[at] { shown == @districts[at] }
+    is_result_for(@election.districts[at], shown.report, shown)
+      and if shown.report == @districts[at].report { shown == @districts[at] }
   }
 
-  claim is_bloc_of(@election, feed, districts, @election.blocs[position], result)
+  claim is_bloc_of(@election, districts, @election.blocs[position], result)
 
   bloc = @election.blocs[position]
   var figures = List<Figures>()
-  for at, district in @election.districts {
-    latest = feed.latest[at]
+  for at, shown in districts {
     figures.push(
-      if latest == @feed.latest[at] {
+      if shown.report == @districts[at].report {
         @blocs[position].districts[at]
       } else {
-        Figures.of(bloc, district, latest, districts[at])
+        Figures.of(bloc, @election.districts[at], shown)
       }
     )
   }

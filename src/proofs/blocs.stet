@@ -101,14 +101,12 @@ proof fn bounds_hold(rules: Rules, count: Count, side: [Bool], safe: Int, most: 
 pub proof fn district_ends_within(
   bloc: Bloc,
   district: District,
-  latest: Report?,
   shown: DistrictResult,
   figures: Figures,
-  last_report: Report?,
   last: DistrictResult,
   drawn: List<Seats>,
 ) {
-  require are_figures_for(bloc, district, latest, shown, figures), leads_to(latest, last_report)
-  require is_result_for(district, last_report, last), is_draw_of(allocation_in(last), drawn)
+  require are_figures_for(bloc, district, shown, figures), leads_to(shown.report, last.report)
+  require is_result_for(district, last.report, last), is_draw_of(allocation_in(last), drawn)
   claim figures.safe <= seats_drawn(bloc, district, drawn) <= figures.at_most
 }

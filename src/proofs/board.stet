@@ -47,10 +47,8 @@ proof fn endings_add_up(shown: Board, at: Size, last: Board, drawn: [List<Seats>
   district_ends_within(
     shown.election.blocs[at],
     shown.election.districts[place],
-    shown.feed.latest[place],
     shown.districts[place],
     shown.blocs[at].districts[place],
-    last.feed.latest[place],
     last.districts[place],
     drawn[place],
   )

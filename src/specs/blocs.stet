@@ -31,11 +31,10 @@ spec fn ends_within(rules: Rules, count: Count, side: [Bool], fewest: Int, most:
   }
 }
 
-// `shown` is the district's own result for its latest report.
+// `shown` is the district's own result.
 pub spec fn are_figures_for(
   bloc: Bloc,
   district: District,
-  latest: Report?,
   shown: DistrictResult,
   figures: Figures,
 ) -> Bool {
@@ -43,7 +42,7 @@ pub spec fn are_figures_for(
   figures.name == district.name
     and figures.safe <= figures.seats <= figures.at_most <= district.rules.seats
     and (side.has(true) or figures.at_most == 0)
-    and if latest is some(report) {
+    and if shown.report is some(report) {
       figures.seats == share_of(side, allocation_in(shown))
         and ends_within(district.rules, report.count, side, figures.safe, figures.at_most)
         and if report.count.uncounted == 0 {

@@ -52,28 +52,24 @@ pub spec fn majority_in(election: Election) -> Int {
 // Whether each bloc has its figures for every district's latest report, and their sums.
 spec fn are_blocs_of(
   election: Election,
-  feed: Feed,
   districts: [DistrictResult],
   totals: [BlocResult],
 ) -> Bool {
-  totals.size == election.blocs.size and every at, total in totals {
-    is_bloc_of(election, feed, districts, election.blocs[at], total)
-  }
+  totals.size == election.blocs.size
+    and every at, total in totals { is_bloc_of(election, districts, election.blocs[at], total) }
 }
 
 spec fn is_bloc_of(
   election: Election,
-  feed: Feed,
   districts: [DistrictResult],
   bloc: Bloc,
   total: BlocResult,
 ) -> Bool {
-  feed.latest.size == election.districts.size
-    and districts.size == election.districts.size
+  districts.size == election.districts.size
     and total.districts.size == election.districts.size
     and is_sum_for(bloc, majority_in(election), total)
     and every at, figures in total.districts {
-      are_figures_for(bloc, election.districts[at], feed.latest[at], districts[at], figures)
+      are_figures_for(bloc, election.districts[at], districts[at], figures)
     }
 }
 
@@ -91,10 +87,9 @@ spec fn seats_at_the_end(election: Election, bloc: Bloc, drawn: [List<Seats>], e
 spec fn can_end_as(shown: Board, last: Board, drawn: [List<Seats>]) -> Bool {
   last.election == shown.election
     and drawn.size == last.districts.size
-    and drawn.size == last.feed.latest.size
-    and drawn.size == shown.feed.latest.size
+    and drawn.size == shown.districts.size
     and every at, seats in drawn {
-      leads_to(shown.feed.latest[at], last.feed.latest[at])
+      leads_to(shown.districts[at].report, last.districts[at].report)
         and is_draw_of(allocation_in(last.districts[at]), seats)
     }
 }
