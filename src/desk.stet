@@ -4,14 +4,18 @@ import ./changes {
   Acknowledged, Change, adds_only, are_changes_of, is_acknowledged, is_all_acknowledged, pending,
   records,
 }
+import ./election { Election }
 import ./feed { is_feed_of }
 
 // The screen copies its state for each key, so the parts are shared and not copied.
 pub type Desk {
+  pub readonly feed_bytes: Frozen<List<u8>>,
   pub readonly board: Frozen<Board>,
   pub readonly acknowledged: Frozen<Acknowledged>,
   pub readonly changes: Frozen<List<Change>>,
 }
+  // The board is for the bytes that were last read from the feed.
+  claim is_feed_of(@board.election, @feed_bytes.value.parts('\n'), @board.feed)
   claim @changes.value.is_empty() == is_all_acknowledged(@board.value, @acknowledged.value)
   claim are_changes_of(@board.value, @acknowledged.value, @changes.value)
 
@@ -20,14 +24,27 @@ pub type Desk {
     identical(@acknowledged.value, old @acknowledged.value)
   }
 
-pub fn Desk.new(take board: Board, take acknowledged: Acknowledged) -> Desk {
-  claim identical(result.board.value, board) and identical(result.acknowledged.value, acknowledged)
+// Returns the desk as it is before any of the feed has been read.
+pub fn Desk.new(take election: Election, take acknowledged: Acknowledged) -> Desk {
+  claim result.board.election == election and result.feed_bytes.value.is_empty()
+  claim identical(result.acknowledged.value, acknowledged)
 
-  Desk.of(Frozen.of(board), Frozen.of(acknowledged))
+  Desk.of(Frozen.of(List<u8>()), Frozen.of(Board.new(election)), Frozen.of(acknowledged))
 }
 
-fn Desk.of(take board: Frozen<Board>, take acknowledged: Frozen<Acknowledged>) -> Desk {
-  Desk { changes: Frozen.of(pending(board.value, acknowledged.value)), board, acknowledged }
+fn Desk.of(
+  take feed_bytes: Frozen<List<u8>>,
+  take board: Frozen<Board>,
+  take acknowledged: Frozen<Acknowledged>,
+) -> Desk {
+  proved require is_feed_of(board.election, feed_bytes.value.parts('\n'), board.feed)
+
+  Desk {
+    changes: Frozen.of(pending(board.value, acknowledged.value)),
+    feed_bytes,
+    board,
+    acknowledged,
+  }
 }
 
 // A district is given by its position in the election's list.
@@ -38,11 +55,14 @@ pub fn Desk.has_changed(self, at: Size) -> Bool {
   @acknowledged.change_in(@board.districts[at]) is not none
 }
 
-pub fn Desk.read_feed(edit self, source: [u8]) {
+// `source` is all that the feed now holds.
+pub fn Desk.read_feed(edit self, take source: List<u8>) {
   claim @board.election == old @board.election
-  claim is_feed_of(@board.election, source.parts('\n'), @board.feed)
+  claim @feed_bytes.value == source
 
-  self = Desk.of(Frozen.of(@board.with_feed(source)), @acknowledged)
+  if source == @feed_bytes.value { return }
+  newer = @board.with_feed(source)
+  self = Desk.of(Frozen.of(source), Frozen.of(newer), @acknowledged)
 }
 
 // Records the changes as they were shown. If a district has moved on since, it stays pending.
@@ -59,5 +79,5 @@ pub fn Desk.acknowledge(edit self, shown: [Change]) {
     acknowledged.add(change)
   }
 
-  self = Desk.of(@board, Frozen.of(acknowledged))
+  self = Desk.of(@feed_bytes, @board, Frozen.of(acknowledged))
 }

@@ -3,41 +3,33 @@ import io
 import json
 import system
 import ./app { App, Command, Notice }
-import ./board { Board }
 import ./changes { Acknowledged, is_all_acknowledged }
 import ./desk { Desk }
 import ./election { Election }
-import ./feed { is_feed_of }
 import ./snapshot { Snapshot, is_file_of, is_snapshot_of }
 
 pub data Failure { message: LogLine }
 
-// The bytes are what the app's board was made from.
-pub type Folder { path: Path, election_bytes: Frozen<List<u8>>, feed_bytes: Frozen<List<u8>> }
-  claim every method except [load] { @election_bytes.value == old @election_bytes.value }
-
-// Whether the app's board is for the bytes that were last read from the feed.
-pub spec fn is_in_step(files: Folder, state: App) -> Bool {
-  board = state.desk.board.value
-  is_feed_of(board.election, files.feed_bytes.value.parts('\n'), board.feed)
+// A folder that this screen has to itself. Nothing in it changes once it's open.
+pub type Folder {
+  path: Path,
+  // Two screens on one folder would overwrite each other's acknowledgements. Another folder can
+  // take this one's name, with another screen on it, so they're only read and saved through
+  // `locked`.
+  locked: io.Folder,
+  lock: io.Lock,
+  // election.json as it was at the start.
+  election_bytes: List<u8>,
 }
 
-pub fn Folder.new(take path: Path) -> Folder {
-  Folder { path, election_bytes: Frozen.of(List<u8>()), feed_bytes: Frozen.of(List<u8>()) }
-}
+fn election_path(folder: Path) -> Path { "{folder}/election.json" }
 
-fn Folder.election_path(self) -> Path { "{@path}/election.json" }
+pub fn Folder.open(take path: Path) -> Folder {
+  claim never uses files except [files.read, io.Folder.open_to_edit, io.Folder.lock]
 
-// Two screens on one folder would overwrite each other's acknowledgements. Another folder can take
-// this one's name, with another screen on it, so they're only read and saved through `folder`.
-pub type Lock { folder: io.Folder, held: io.Lock }
-
-pub fn Folder.lock(self) -> Lock {
-  claim never uses files except [io.Folder.open_to_edit, io.Folder.lock]
-
-  {
-    folder = io.Folder.open_to_edit("{@path}/")
-    Lock { held: folder.lock(wait: 0s), folder }
+  (lock, locked) = {
+    opened = io.Folder.open_to_edit("{path}/")
+    (opened.lock(wait: 0s), opened)
   } catch e {
     if e.reason is :busy {
       fail Failure { message: "another seatwatch is using that folder" }
@@ -45,36 +37,36 @@ pub fn Folder.lock(self) -> Lock {
 
     fail Failure { message: "{e}" }
   }
+
+  election_bytes = io.read(election_path(path)) catch e { fail Failure { message: "{e}" } }
+  Folder { path, locked, lock, election_bytes }
 }
 
 // Whether the folder that has this name now isn't the one that was locked.
-fn Folder.is_replaced(self, lock: Lock) -> Bool {
-  (some(named), some(locked)) = (io.stat(@path), lock.folder.stat()) else return true
-  not named.is_same_file(locked)
+fn Folder.is_replaced(self) -> Bool {
+  (some(named), some(own)) = (io.stat(@path), @locked.stat()) else return true
+  not named.is_same_file(own)
 }
 
-pub fn Folder.load(edit self, lock: Lock) -> App {
-  proved require @feed_bytes.value.is_empty()
-  claim if succeeds { is_in_step(self, result) }
+// Returns the screen's first state.
+pub fn Folder.load(self) -> App {
   claim if succeeds {
     any Election.parse(source) returned parsed {
-      source == @election_bytes.value and parsed == result.desk.board.election
+      source == @election_bytes and parsed == result.desk.board.election
     }
   }
 
-  source = io.read(@election_path()) catch e { fail Failure { message: "{e}" } }
-  parsed = Election.parse(source) catch e {
+  parsed = Election.parse(@election_bytes) catch e {
     fail Failure { message: "election.json: {system.unquoted_line(e.reason)}" }
   }
 
-  @election_bytes = Frozen.of(source)
-  var loaded = App { desk: Desk.new(Board.new(parsed), lock.read_acknowledged()) }
+  var loaded = App { desk: Desk.new(parsed, @read_acknowledged()) }
   @read_feed(edit loaded)
   loaded
 }
 
-fn Lock.read_acknowledged(self) -> Acknowledged {
-  source = @folder.read("acknowledged.json") catch e {
+fn Folder.read_acknowledged(self) -> Acknowledged {
+  source = @locked.read("acknowledged.json") catch e {
     if e.reason is :missing { return Acknowledged {} }
     fail Failure { message: "{e}" }
   }
@@ -85,18 +77,15 @@ fn Lock.read_acknowledged(self) -> Acknowledged {
 }
 
 // Brings the screen up to date with the folder.
-pub fn Folder.refresh(edit self, lock: Lock, edit state: App) {
-  proved require is_in_step(self, state)
-  claim is_in_step(self, state)
-
+pub fn Folder.refresh(self, edit state: App) {
   @read_feed(edit state)
-  state.restart_reason = @restart_reason(lock)
+  state.restart_reason = @restart_reason()
 }
 
-fn Folder.restart_reason(self, lock: Lock) -> Text? {
+fn Folder.restart_reason(self) -> Text? {
   {
-    if @is_replaced(lock) { return "its folder has been removed or replaced." }
-    if io.read(@election_path()) != @election_bytes.value { return "election.json has changed." }
+    if @is_replaced() { return "its folder has been removed or replaced." }
+    if io.read(election_path(@path)) != @election_bytes { return "election.json has changed." }
   } catch e {
     return "can't read {e.unquoted()}"
   }
@@ -106,16 +95,15 @@ fn Folder.restart_reason(self, lock: Lock) -> Text? {
 
 // Reads the whole feed each time, so that a line that's mended in place is noticed too. If it can't
 // be read, the last figures stay up.
-fn Folder.read_feed(edit self, edit state: App) {
-  proved require is_in_step(self, state)
-  claim is_in_step(self, state)
+fn Folder.read_feed(self, edit state: App) {
   claim identical(state.desk.acknowledged.value, old state.desk.acknowledged.value)
   claim identical(state.page, old state.page)
 
   // Without a warning, the figures are for what was just read, or for a feed that's yet to come.
   claim if state.feed_trouble is none {
-    any io.read(_, _) returned source { source == @feed_bytes.value }
-      or (io.read failed io.Error { reason: :missing, .. } and @feed_bytes.value.is_empty())
+    any io.read(_, _) returned source { source == state.desk.feed_bytes.value }
+      or (io.read failed io.Error { reason: :missing, .. }
+        and state.desk.feed_bytes.value.is_empty())
   }
 
   // Once anything has been acknowledged, in this run or an earlier one, only a feed that was read
@@ -127,28 +115,24 @@ fn Folder.read_feed(edit self, edit state: App) {
   source = io.read("{@path}/reports.jsonl") catch e {
     // An acknowledgement shows that there was a feed, even if this run never saw it.
     is_yet_to_come = e.reason is :missing
-      and @feed_bytes.value.is_empty()
+      and state.desk.feed_bytes.value.is_empty()
       and state.desk.acknowledged.value == Acknowledged {}
     state.feed_trouble = if is_yet_to_come { none } else { "{e.unquoted()}" }
     return
   }
 
   state.feed_trouble = none
-  if source == @feed_bytes.value { return }
   state.desk.read_feed(source)
-  @feed_bytes = Frozen.of(source)
 }
 
-pub fn Folder.carry_out(edit self, lock: Lock, command: Command, edit state: App) {
-  proved require is_in_step(self, state)
-  claim is_in_step(self, state)
+pub fn Folder.carry_out(self, command: Command, edit state: App) {
   claim before Folder.try_snapshot(_, _) { Folder.read_feed called }
 
   // The last thing that's read before a snapshot is election.json, and it's as it was at the start.
   claim before Folder.save_snapshot(_, _) {
     last io.read(from, _) returned source
-      and from == (old self).election_path()
-      and source == old @election_bytes.value
+      and from == election_path(@path)
+      and source == @election_bytes
   }
 
   claim before Folder.save_snapshot(_, _) { last Folder.is_replaced returned false }
@@ -160,11 +144,11 @@ pub fn Folder.carry_out(edit self, lock: Lock, command: Command, edit state: App
 
   // An acknowledgement only counts once it's saved.
   claim identical(state.desk.acknowledged.value, old state.desk.acknowledged.value)
-    or any Folder.save_acknowledged(_, _, saved) returned _ { identical(saved, state.desk) }
+    or any Folder.save_acknowledged(_, saved) returned _ { identical(saved, state.desk) }
 
   match command {
     :acknowledge(first, end) => {
-      state.acknowledge(first, end, after => @save_acknowledged(lock, after)) catch e {
+      state.acknowledge(first, end, after => @save_acknowledged(after)) catch e {
         state.notice = :failed(match e {
           Replaced(_) => "Not acknowledged: this screen needs restarting."
           io.Error(failure) => "Not acknowledged: {failure.unquoted()}"
@@ -173,7 +157,7 @@ pub fn Folder.carry_out(edit self, lock: Lock, command: Command, edit state: App
     }
     :save_snapshot => {
       // A correction may have come, or the election been mended, since the last read.
-      @refresh(lock, edit state)
+      @refresh(edit state)
       state.notice = @try_snapshot(state)
     }
   }
@@ -181,7 +165,7 @@ pub fn Folder.carry_out(edit self, lock: Lock, command: Command, edit state: App
 
 data Replaced {}
 
-fn Folder.save_acknowledged(self, lock: Lock, desk: Desk) {
+fn Folder.save_acknowledged(self, desk: Desk) {
   claim never uses files except [files.read, io.Folder.save]
   claim before io.Folder.save(_, _, text, _, is_durable) {
     json.spells(text, desk.acknowledged.value) and is_durable
@@ -190,12 +174,11 @@ fn Folder.save_acknowledged(self, lock: Lock, desk: Desk) {
   claim if succeeds { io.Folder.save returned _ }
 
   // A folder that has been moved away could still be saved in, but a restart wouldn't look there.
-  if @is_replaced(lock) { fail Replaced {} }
-  lock.folder.save("acknowledged.json", json.encode(desk.acknowledged.value))
+  if @is_replaced() { fail Replaced {} }
+  @locked.save("acknowledged.json", json.encode(desk.acknowledged.value))
 }
 
 fn Folder.try_snapshot(self, state: App) -> Notice {
-  proved require is_in_step(self, state)
   claim before Folder.save_snapshot(_, taken) {
     state.feed_trouble is none
       and is_snapshot_of(state.desk.board.value, taken)

@@ -11,15 +11,14 @@ fn disk_with_feed() -> FakeDisk {
 
 with Fs, Disk, FileInfo, FileControl = disk_with_feed()
 
-type Running { files: Folder, lock: Lock, state: App }
+type Running { files: Folder, state: App }
 
 fn start() -> Running {
-  var files = Folder.new("night")
-  lock = files.lock()
-  Running { state: files.load(lock), files, lock }
+  files = Folder.open("night")
+  Running { state: files.load(), files }
 }
 
-fn Running.carry_out(edit self, command: Command) { @files.carry_out(@lock, command, edit @state) }
+fn Running.carry_out(edit self, command: Command) { @files.carry_out(command, edit @state) }
 
 fn Running.acknowledge_all(edit self) {
   @state.open_review()
@@ -72,7 +71,7 @@ test "a second snapshot with the same name leaves the first as it was" {
   first = Snapshot.of(screen.state.desk, Moment.epoch()) else panic("everything was acknowledged")
   screen.files.save_snapshot(first)
 
-  screen.state.desk.read_feed(harbour_report(1, [701, 300, 0], uncounted: 99))
+  screen.state.desk.read_feed(harbour_report(1, [701, 300, 0], uncounted: 99).into_bytes())
   second = Snapshot.of(screen.state.desk, Moment.epoch()) else panic("no seat has moved")
   expect screen.files.save_snapshot(second) fails io.Error { reason: :exists, .. }
   expect io.read_text("night/snapshots/{first.file_name()}") == first.file_text()

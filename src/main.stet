@@ -9,7 +9,7 @@ import extra/term_ui as ui
 import ./app { App }
 import ./changes { Acknowledged }
 import ./desk { Desk }
-import ./folder { Failure, Folder, Lock, is_in_step }
+import ./folder { Failure, Folder }
 import ./view
 
 // Turns partial vote counts into seats. FOLDER holds election.json and reports.jsonl.
@@ -22,13 +22,10 @@ const time_to_stop = 5s
 
 const time_between_reads = 500ms
 
-type State { app: App, folder: Folder }
-  claim is_in_step(@folder, @app)
-
 // The claims on these functions would say little if there were a way around them.
 claim never uses files except [
   files.read,
-  Folder.lock,
+  Folder.open,
   Folder.save_acknowledged,
   Folder.save_snapshot,
 ]
@@ -38,22 +35,20 @@ claim never uses Folder.try_snapshot except [Folder.carry_out]
 claim never uses Folder.save_acknowledged except [Folder.carry_out]
 claim never uses App.acknowledge except [Folder.carry_out]
 claim never uses Desk.acknowledge except [App.acknowledge]
+claim never uses Desk.read_feed except [Folder.read_feed]
 claim never uses Desk.new except [Folder.load]
 
-fn run_view(lock: Lock, edit state: State) {
-  if ui.every("feed", time_between_reads) { state.folder.refresh(lock, edit state.app) }
-  if view.show(edit state.app) is some(command) {
-    state.folder.carry_out(lock, command, edit state.app)
-  }
+fn run_view(files: Folder, edit state: App) {
+  if ui.every("feed", time_between_reads) { files.refresh(edit state) }
+  if view.show(edit state) is some(command) { files.carry_out(command, edit state) }
 }
 
 fn run(path: Path) -> ui.Ending {
-  var files = Folder.new(path)
-  lock = files.lock()
-  var state = State { app: files.load(lock), folder: files }
+  files = Folder.open(path)
+  var state = files.load()
   (ending, received) = terminal.full_screen(time_to_stop, screen => with ScreenIo = screen.io() {
     ui.run(edit state, (edit draft, edit provider) => with ui.View = edit provider {
-      run_view(lock, edit draft)
+      run_view(files, edit draft)
     })
   }) catch e {
     fail Failure { message: "can't use the terminal: {e}" }

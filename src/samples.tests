@@ -2,6 +2,8 @@
 import arrays
 import ./blocs { BlocResult }
 import ./board { Board }
+import ./changes { Acknowledged }
+import ./desk { Desk }
 import ./election { Election }
 import ./rules { Method }
 
@@ -55,6 +57,13 @@ pub fn Town.election(self) -> Election {
 }
 
 pub fn Town.board(self, lines: [Text]) -> Board { Board.new(@election()).with_feed(lines.join("")) }
+
+// Returns a desk that has read the lines, and has acknowledged nothing.
+pub fn Town.desk(self, lines: [Text]) -> Desk {
+  var fresh = Desk.new(@election(), Acknowledged {})
+  fresh.read_feed(lines.join("").into_bytes())
+  fresh
+}
 
 // Returns a line of the feed. If `uncounted` is none, the line leaves it out.
 fn report_line(district: Str, number: Int, votes: [(Str, Int)], uncounted: Int?) -> Text {

@@ -1,23 +1,23 @@
 import ./changes { Acknowledged, pending }
 import ./samples {
-  AnyReport, Tens, bloc_town, harbour_report, isles_report, numbered, threshold_town,
+  AnyReport, Tens, Town, bloc_town, harbour_report, isles_report, numbered, threshold_town,
 }
 
 const evening = Moment.from_ms(1_799_355_845_060)
 
-fn snapshot_of(shown: Board) -> Snapshot {
-  var desk = Desk.new(shown, Acknowledged {})
+fn snapshot_of(town: Town, lines: [Text]) -> Snapshot {
+  var desk = town.desk(lines)
   desk.acknowledge(desk.changes.value)
   Snapshot.of(desk, evening) else panic("everything was acknowledged")
 }
 
 test "there's no snapshot while a change or a refused line is waiting" {
   line = each(isles_report(1, ash: 100, oak: 40, uncounted: 20), Text("hello\n"))
-  expect Snapshot.of(Desk.new(threshold_town.board([line]), Acknowledged {}), evening) is none
+  expect Snapshot.of(threshold_town.desk([line]), evening) is none
 }
 
 test "the file's name and contents" {
-  snapshot = snapshot_of(threshold_town.board([isles_report(1, ash: 50, oak: 50, uncounted: 9)]))
+  snapshot = snapshot_of(threshold_town, [isles_report(1, ash: 50, oak: 50, uncounted: 9)])
   expect snapshot.file_name() == "2027-01-07T210405.060Z.json"
 
   saved = json.parse(snapshot.file_text())
@@ -35,13 +35,13 @@ test "the file's name and contents" {
 
 test "a snapshot lists the lines that were refused" {
   unknown = isles_report(1, ash: 50, oak: 50, uncounted: 9).replace("Isles", "South")
-  saved = json.parse(snapshot_of(threshold_town.board(["\n", unknown])).file_text())
+  saved = json.parse(snapshot_of(threshold_town, ["\n", unknown]).file_text())
   expect saved.at("refused_lines").json() == `[{"line":2,"reason":"there's no district South"}]`
 }
 
 test "the saved totals are the sums of the saved districts" (reports: List<AnyReport>) {
   lines = numbered(reports)
-  saved = json.decode<Snapshot>(snapshot_of(threshold_town.board(lines)).file_text())
+  saved = json.decode<Snapshot>(snapshot_of(threshold_town, lines).file_text())
   for total in saved.totals.parties {
     own = saved.districts.flat_map(
       district => district.parties.filter(result => result.party == total.party)
@@ -57,11 +57,11 @@ test "the saved totals are the sums of the saved districts" (reports: List<AnyRe
 }
 
 test "with no blocs, a snapshot's list of them is empty" {
-  expect json.parse(snapshot_of(threshold_town.board([])).file_text()).at("blocs").json() == "[]"
+  expect json.parse(snapshot_of(threshold_town, []).file_text()).at("blocs").json() == "[]"
 }
 
 test "a snapshot has each bloc, with its figures in every district" {
-  taken = snapshot_of(bloc_town.board([harbour_report(1, uncounted: 20)]))
+  taken = snapshot_of(bloc_town, [harbour_report(1, uncounted: 20)])
   expect taken.blocs.map(bloc => bloc.name) == ["Left", "Centre", "Oak", "Elm"]
   expect json.encode(taken).contains(
     [
@@ -73,7 +73,7 @@ test "a snapshot has each bloc, with its figures in every district" {
 }
 
 test "a bloc's saved totals are the sums of its saved districts" (reports: List<AnyReport>) {
-  saved = json.parse(snapshot_of(bloc_town.board(numbered(reports))).file_text())
+  saved = json.parse(snapshot_of(bloc_town, numbered(reports)).file_text())
   for bloc in saved.at("blocs").items() {
     for figure in ["seats", "safe", "at_most"] {
       var sum = 0
@@ -138,7 +138,7 @@ test "leaving figures out changes nothing from working them out by hand" (
     == pending(full, Acknowledged {}).filter(change => change is not :refusal(_))
 
   // The same lines are refused, though not always in the same words.
-  (saved, expected) = (snapshot_of(short), snapshot_of(full))
+  (saved, expected) = (snapshot_of(bloc_town, as_sent), snapshot_of(bloc_town, by_hand))
   expect saved.refused_lines.map(refused => refused.line)
     == expected.refused_lines.map(refused => refused.line)
   expect Snapshot { ..saved, refused_lines: [] } == Snapshot { ..expected, refused_lines: [] }

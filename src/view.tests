@@ -1,7 +1,5 @@
 // A Session runs the view with no terminal.
 import extra/tui { Frame }
-import ./board { Board }
-import ./changes { Acknowledged }
 import ./election { Color }
 import ./samples {
   AnyReport, Town, bloc_town, centre, elm_alone, harbour, harbour_report, isles_report, left,
@@ -10,10 +8,11 @@ import ./samples {
 
 type Screen { app: App, session: ui.Session }
 
-fn Screen.of(take board: Board, size: (Int, Int) = (80, 24)) -> Screen {
-  app = App { desk: Desk.new(board, Acknowledged {}) }
-  Screen { app, session: ui.Session.new(size) }
+fn Screen.of(take desk: Desk, size: (Int, Int) = (80, 24)) -> Screen {
+  Screen { app: App { desk }, session: ui.Session.new(size) }
 }
+
+fn Screen.read_feed(edit self, lines: [Text]) { @app.desk.read_feed(lines.join("").into_bytes()) }
 
 fn Screen.frame_after(edit self, keys: Str) -> Frame {
   @session.send_keys(keys)
@@ -30,7 +29,7 @@ fn Screen.press(edit self, keys: Str) -> Text {
 }
 
 fn shown(town: Town, lines: [Text], keys: Str = "") -> Text {
-  var screen = Screen.of(town.board(lines))
+  var screen = Screen.of(town.desk(lines))
   screen.press(keys)
 }
 
@@ -84,7 +83,7 @@ test "a majority is called only when its seats are safe" {
 
 test "parties that don't fit are added up in one row" {
   var screen = Screen.of(
-    threshold_town.board([harbour_report(1, [310, 210, 90], uncounted: 0)]),
+    threshold_town.desk([harbour_report(1, [310, 210, 90], uncounted: 0)]),
     size: (80, 10),
   )
   expect screen.press("").contains("2 others 2 2 49.1%")
@@ -94,7 +93,7 @@ const down = "\x1b[B"
 const escape = "\x1b"
 
 test "Enter shows how a district's seats were worked out, and Esc goes back" {
-  var screen = Screen.of(threshold_town.board([
+  var screen = Screen.of(threshold_town.desk([
     harbour_report(1, [7000, 3000, 400], uncounted: 0),
     harbour_report(2, [7000, 2900, 400], uncounted: 150),
   ]))
@@ -182,7 +181,7 @@ test "each figure on the screen is the board's, beside the right name" (reports:
   lines = numbered(reports)
 
   // No column is cut short at this width.
-  var screen = Screen.of(threshold_town.board(lines), size: (100, 24))
+  var screen = Screen.of(threshold_town.desk(lines), size: (100, 24))
   board = copy screen.app.desk.board.value
   rows = screen.press("").lines().map(line => Text(line))
   for total in board.totals().parties {
@@ -217,7 +216,7 @@ test "each figure on the screen is the board's, beside the right name" (reports:
 }
 
 test "a party's seats and its code are drawn in its color" {
-  var screen = Screen.of(threshold_town.board([
+  var screen = Screen.of(threshold_town.desk([
     harbour_report(1, [310, 210, 90], uncounted: 0),
     isles_report(1, 0, oak: 9, uncounted: 0),
   ]))
@@ -235,7 +234,7 @@ const first_reports: List<Text> = [
 ]
 
 test "changes are acknowledged one by one, or all at once" {
-  var screen = Screen.of(threshold_town.board(first_reports))
+  var screen = Screen.of(threshold_town.desk(first_reports))
   expect screen.press("").contains(each("2 changes waiting", "! Harbour", "! Isles"))
   expect screen.press("c")
     .contains("Harbour\nASH seats 0→4, safe 0→3; ELM seats 0→1, safe 0→1\nIsles\n")
@@ -248,11 +247,9 @@ test "changes are acknowledged one by one, or all at once" {
 }
 
 test "a report that comes during a review isn't acknowledged by it" {
-  var screen = Screen.of(threshold_town.board(first_reports))
+  var screen = Screen.of(threshold_town.desk(first_reports))
   _ = screen.press("c")
-  screen.app.desk.read_feed(
-    first_reports.join("") + harbour_report(2, [300, 700, 0], uncounted: 100)
-  )
+  screen.read_feed(first_reports + [harbour_report(2, [300, 700, 0], uncounted: 100)])
   expect screen.press("").contains("Newer changes have come in")
   expect screen.press("A").contains("SAFE SEAT WITHDRAWN 1 change waiting")
   expect screen.press("c")
@@ -260,17 +257,15 @@ test "a report that comes during a review isn't acknowledged by it" {
 }
 
 test "a withdrawn safe seat is flagged among other changes, and only then" {
-  var screen = Screen.of(threshold_town.board(first_reports[..1]))
+  var screen = Screen.of(threshold_town.desk(first_reports[..1]))
   expect not screen.press("").contains("WITHDRAWN") and not screen.press("c").contains("WITHDRAWN")
   _ = screen.press("A")
-  screen.app.desk.read_feed(
-    first_reports.join("") + harbour_report(2, [300, 700, 0], uncounted: 100)
-  )
+  screen.read_feed(first_reports + [harbour_report(2, [300, 700, 0], uncounted: 100)])
   expect screen.press("").contains("SAFE SEAT WITHDRAWN 2 changes waiting")
 }
 
 test "a acknowledges the change that's highlighted, however far the list has scrolled" {
-  var screen = Screen.of(threshold_town.board(List.filled(30, Text("hello\n"))))
+  var screen = Screen.of(threshold_town.desk(List.filled(30, Text("hello\n"))))
   steps = each(0, 1, 12, 29)
   highlighted = ui.highlighted_text(screen.frame_after("c" + down.repeat(steps)))
   expect highlighted.contains("Line {steps + 1} of the feed")
@@ -287,7 +282,7 @@ test "no keys crash the screen, at any size" (
   choices: List<u8>,
 ) {
   lines = numbered(reports)
-  var screen = Screen.of(threshold_town.board(lines[..lines.size / 2]), (columns, rows))
+  var screen = Screen.of(threshold_town.desk(lines[..lines.size / 2]), (columns, rows))
   screen.wander(choices, lines)
 }
 
@@ -295,7 +290,7 @@ test "no keys crash the screen, at any size" (
 fn Screen.wander(edit self, choices: [u8], lines: [Text]) {
   _ = @press("")
   for step, choice in choices.first_items(20) {
-    if step == 3 { @app.desk.read_feed(lines.join("")) }
+    if step == 3 { @read_feed(lines) }
     events = @session.active_events()
     @session.send_event(events[choice % events.size])
     _ = @press("")
@@ -329,14 +324,14 @@ test "a review still has its keys on one row" {
 test "each of many blocs can be reached, and a long name is whole" {
   name = "The Grand Alliance for Harbours, Hills and Everything Between"
   many = List.filled_by(12, at => "\{\"name\": \"{name} {at}\", \"parties\": [\"OAK\", \"ASH\"]}")
-  var screen = Screen.of(Town { blocs: many }.board([]))
+  var screen = Screen.of(Town { blocs: many }.desk([]))
   expect ui.highlighted_text(screen.frame_after("b" + down.repeat(11)))
     .contains(each("The Grand Alliance", "Between 11", "OAK, ASH", "at most 5", "within reach"))
 }
 
 test "Enter lists a bloc's open districts, and Esc goes back a page at a time" {
   town = Town { ..bloc_town, blocs: [left, elm_alone] }
-  var screen = Screen.of(town.board([harbour_report(1, uncounted: 0)]))
+  var screen = Screen.of(town.desk([harbour_report(1, uncounted: 0)]))
   expect screen.press("b\r")
     .contains("1 district still open\nDistrict Seats Safe At most\nIsles 0 0 3\n\n")
   expect screen.press(escape).contains("Elm seats 1 safe 1 at most 1 out of reach")
@@ -357,8 +352,8 @@ test "the widest difference comes first, and then the election's order" {
 test "each bloc's figures on the screen are the board's, beside the right name" (
   reports: List<AnyReport>,
 ) {
-  board = bloc_town.board(numbered(reports))
-  var screen = Screen.of(board)
+  var screen = Screen.of(bloc_town.desk(numbered(reports)))
+  board = copy screen.app.desk.board.value
   list = screen.press("b")
   for bloc in board.blocs {
     row =
@@ -383,7 +378,7 @@ test "no keys crash the blocs' pages, at any size" (
   choices: List<u8>,
 ) {
   lines = numbered(reports)
-  var screen = Screen.of(bloc_town.board(lines[..lines.size / 2]), (columns, rows))
+  var screen = Screen.of(bloc_town.desk(lines[..lines.size / 2]), (columns, rows))
   _ = screen.press(each("b", "b\r"))
   screen.wander(choices, lines)
 }
