@@ -1,6 +1,7 @@
 // The state of the screen. There are no ports here.
-import ./changes { Change, adds_only, records }
+import ./changes { Change, adds_only, is_all_acknowledged, records }
 import ./desk { Desk }
+import ./snapshot { Snapshot, is_snapshot_of }
 
 // A review lists the changes as they were when it was opened, so that a report can't slip in
 // between an editor's reading and their key.
@@ -19,12 +20,14 @@ pub type Command = acknowledge(first: Size, end: Size) | save_snapshot
 // How the last command went.
 pub type Notice = done(Text) | failed(Text)
 
+// Why the screen has to be restarted. `unreadable` says what can't be read, and why.
+pub type RestartReason = folder_replaced | election_changed | unreadable(Text)
+
 pub data App {
   desk: Desk,
   // Why the feed can't be read, in which case the board may be out of date.
   feed_trouble: Text? = none,
-  // Why the screen has to be restarted before it can save a snapshot.
-  restart_reason: Text? = none,
+  restart_reason: RestartReason? = none,
   notice: Notice? = none,
   // How many commands keys have asked for, which tells a notice from an earlier one like it.
   commands: Int = 0,
@@ -76,4 +79,23 @@ pub fn App.acknowledge<E>(edit self, first: Size, end: Size, save: fn(Desk) fail
   } else {
     :review(Review { selected: min(first, left.size - 1), changes: Frozen.of(left) })
   }
+}
+
+pub table NoSnapshot | reason: Str {
+  needs_restart      | "this screen is out of date."
+  feed_unreadable    | "the feed can't be read."
+  changes_waiting    | "changes are waiting. Press c to review them."
+}
+
+// Returns the snapshot to save, or fails with the first reason that there is to refuse one.
+pub fn App.snapshot(self, now: Moment) -> Snapshot {
+  claim succeeds
+    == (@restart_reason is none
+      and @feed_trouble is none
+      and is_all_acknowledged(@desk.board.value, @desk.acknowledged.value))
+  claim if succeeds { is_snapshot_of(@desk.board.value, result) }
+
+  if @restart_reason is not none { fail NoSnapshot.needs_restart }
+  if @feed_trouble is not none { fail NoSnapshot.feed_unreadable }
+  Snapshot.of(@desk, now) else fail NoSnapshot.changes_waiting
 }

@@ -2,22 +2,21 @@
 import io
 import json
 import system
-import ./app { App, Command, Notice }
-import ./changes { Acknowledged, is_all_acknowledged }
+import ./app { App, Command, NoSnapshot, RestartReason }
+import ./changes { Acknowledged }
 import ./desk { Desk }
 import ./election { Election }
-import ./snapshot { Snapshot, is_file_of, is_snapshot_of }
+import ./snapshot { Snapshot, is_file_of }
 
 pub data Failure { message: LogLine }
 
 // A folder that this screen has to itself. Nothing in it changes once it's open.
 pub type Folder {
   path: Path,
-  // Two screens on one folder would overwrite each other's acknowledgements. Another folder can
-  // take this one's name, with another screen on it, so they're only read and saved through
-  // `locked`.
+  // Another folder can take this one's name, with another screen on it. So acknowledgements are
+  // only read and saved through this, and one screen never overwrites another's.
   locked: io.Folder,
-  lock: io.Lock,
+  lock: io.Lock,  // Holding it keeps other screens out.
   // election.json as it was at the start.
   election_bytes: List<u8>,
 }
@@ -82,12 +81,12 @@ pub fn Folder.refresh(self, edit state: App) {
   state.restart_reason = @restart_reason()
 }
 
-fn Folder.restart_reason(self) -> Text? {
+fn Folder.restart_reason(self) -> RestartReason? {
   {
-    if @is_replaced() { return "its folder has been removed or replaced." }
-    if io.read(election_path(@path)) != @election_bytes { return "election.json has changed." }
+    if @is_replaced() { return :folder_replaced }
+    if io.read(election_path(@path)) != @election_bytes { return :election_changed }
   } catch e {
-    return "can't read {e.unquoted()}"
+    return :unreadable("{e.unquoted()}")
   }
 
   none
@@ -126,44 +125,29 @@ fn Folder.read_feed(self, edit state: App) {
 }
 
 pub fn Folder.carry_out(self, command: Command, edit state: App) {
-  claim before Folder.try_snapshot(_, _) { Folder.read_feed called }
+  claim if command is :save_snapshot { Folder.publish called } else { Folder.acknowledge called }
 
-  // The last thing that's read before a snapshot is election.json, and it's as it was at the start.
-  claim before Folder.save_snapshot(_, _) {
-    last io.read(from, _) returned source
-      and from == election_path(@path)
-      and source == @election_bytes
+  match command {
+    :acknowledge(first, end) => @acknowledge(first, end, edit state)
+    :save_snapshot => @publish(edit state)
   }
+}
 
-  claim before Folder.save_snapshot(_, _) { last Folder.is_replaced returned false }
-  claim if command is :save_snapshot {
-    Folder.try_snapshot called
-  } else {
-    Folder.save_acknowledged called
-  }
+// Acknowledges some of the review's changes, or says why it can't.
+fn Folder.acknowledge(self, first: Size, end: Size, edit state: App) {
+  claim Folder.save_acknowledged called
 
   // An acknowledgement only counts once it's saved.
   claim identical(state.desk.acknowledged.value, old state.desk.acknowledged.value)
     or any Folder.save_acknowledged(_, saved) returned _ { identical(saved, state.desk) }
 
-  match command {
-    :acknowledge(first, end) => {
-      state.acknowledge(first, end, after => @save_acknowledged(after)) catch e {
-        state.notice = :failed(match e {
-          Replaced(_) => "Not acknowledged: this screen needs restarting."
-          io.Error(failure) => "Not acknowledged: {failure.unquoted()}"
-        })
-      }
-    }
-    :save_snapshot => {
-      // A correction may have come, or the election been mended, since the last read.
-      @refresh(edit state)
-      state.notice = @try_snapshot(state)
-    }
+  state.acknowledge(first, end, after => @save_acknowledged(after)) catch e {
+    state.notice = :failed(match e {
+      RestartReason(_) => "Not acknowledged: this screen needs restarting."
+      io.Error(failure) => "Not acknowledged: {failure.unquoted()}"
+    })
   }
 }
-
-data Replaced {}
 
 fn Folder.save_acknowledged(self, desk: Desk) {
   claim never uses files except [files.read, io.Folder.save]
@@ -174,25 +158,43 @@ fn Folder.save_acknowledged(self, desk: Desk) {
   claim if succeeds { io.Folder.save returned _ }
 
   // A folder that has been moved away could still be saved in, but a restart wouldn't look there.
-  if @is_replaced() { fail Replaced {} }
+  if @is_replaced() { fail RestartReason.folder_replaced }
   @locked.save("acknowledged.json", json.encode(desk.acknowledged.value))
 }
 
-fn Folder.try_snapshot(self, state: App) -> Notice {
+// Saves a snapshot, or says why it can't. `App.snapshot` has the reasons for refusing one.
+fn Folder.publish(self, edit state: App) {
+  claim identical(state.desk.acknowledged.value, old state.desk.acknowledged.value)
+
+  // It saves only what `App.snapshot` allows once the feed has been read again.
+  claim App.snapshot called
+  claim before App.snapshot(_, _) { Folder.read_feed called }
   claim before Folder.save_snapshot(_, taken) {
-    state.feed_trouble is none
-      and is_snapshot_of(state.desk.board.value, taken)
-      and is_all_acknowledged(state.desk.board.value, state.desk.acknowledged.value)
+    last App.snapshot returned allowed and identical(allowed, taken)
   }
 
-  claim (result is :done(_)) == (Folder.save_snapshot returned _)
+  // The last thing that's read before a snapshot is election.json, and it's as it was at the start.
+  claim before Folder.save_snapshot(_, _) {
+    last io.read(from, _) returned source
+      and from == election_path(@path)
+      and source == @election_bytes
+  }
 
-  if state.restart_reason is not none { return :failed("Not saved: this screen is out of date.") }
-  if state.feed_trouble is not none { return :failed("Not saved: the feed can't be read.") }
-  taken = Snapshot.of(state.desk, Clock.now())
-    else return :failed("Not saved: changes are waiting. Press c to review them.")
-  @save_snapshot(taken) catch e { return :failed("Not saved: {e.unquoted()}") }
-  :done("Saved snapshots/{taken.file_name()}")
+  claim before Folder.save_snapshot(_, _) { last Folder.is_replaced returned false }
+  claim (state.notice is some(:done(_))) == (Folder.save_snapshot returned _)
+
+  // A correction may have come, or the election been mended, since the last read.
+  @refresh(edit state)
+  state.notice = {
+    taken = state.snapshot(Clock.now())
+    @save_snapshot(taken)
+    :done("Saved snapshots/{taken.file_name()}")
+  } catch e {
+    :failed(match e {
+      NoSnapshot(refusal) => "Not saved: {refusal.reason}"
+      io.Error(failure) => "Not saved: {failure.unquoted()}"
+    })
+  }
 }
 
 fn Folder.save_snapshot(self, taken: Snapshot) {

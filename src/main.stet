@@ -30,10 +30,11 @@ claim never uses files except [
   Folder.save_snapshot,
 ]
 
-claim never uses Folder.save_snapshot except [Folder.try_snapshot]
-claim never uses Folder.try_snapshot except [Folder.carry_out]
-claim never uses Folder.save_acknowledged except [Folder.carry_out]
-claim never uses App.acknowledge except [Folder.carry_out]
+claim never uses Folder.publish except [Folder.carry_out]
+claim never uses Folder.save_snapshot except [Folder.publish]
+claim never uses Folder.acknowledge except [Folder.carry_out]
+claim never uses Folder.save_acknowledged except [Folder.acknowledge]
+claim never uses App.acknowledge except [Folder.acknowledge]
 claim never uses Desk.acknowledge except [App.acknowledge]
 claim never uses Desk.read_feed except [Folder.read_feed]
 claim never uses Desk.new except [Folder.load]

@@ -60,10 +60,7 @@ pub fn show(edit app: App) -> Command? {
   if ui.is_pressed(:char('q'), help: "quit") { ui.quit() }
   if command is not none { app.commands += 1 }
 
-  if app.restart_reason is some(reason) {
-    ui.text("This screen needs restarting: {reason}", style: styles.alarm)
-  }
-
+  restart_warning(app)
   feed_status(app)
   notice(edit app)
   ui.key_help()
@@ -108,6 +105,17 @@ fn bloc_list(edit app: App, totals: Totals) {
   if not board.blocs.is_empty() and ui.is_pressed(:enter, help: "open districts") {
     app.page = :bloc(0)
   }
+}
+
+fn restart_warning(app: App) {
+  reason = app.restart_reason else return
+  why = match reason {
+    :folder_replaced => Text("its folder has been removed or replaced.")
+    :election_changed => "election.json has changed."
+    :unreadable(trouble) => "can't read {trouble}"
+  }
+
+  ui.text("This screen needs restarting: {why}", style: styles.alarm)
 }
 
 fn feed_status(app: App) {
