@@ -162,5 +162,3 @@ fn add_district(
     if district.tie is some(tie) and tie.parties.has(result.party) { total.ties += 1 }
   }
 }
-
-pub fn Totals.safe(self) -> Int { @parties.sum(party => party.safe) }

@@ -7,7 +7,6 @@ import screen_io { ScreenIo }
 import terminal
 import extra/term_ui as ui
 import ./app { App }
-import ./changes { Acknowledged }
 import ./desk { Desk }
 import ./folder { Failure, Folder }
 import ./view
