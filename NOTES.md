@@ -29,7 +29,7 @@ These are the ones that neither SPEC.md nor README.md gives. "(Owner)" marks one
 - Blank lines are ignored. A report that first arrives after one with a higher number is refused.
 - A line with an accepted report's number is a repeat, wherever it comes, if it has the same votes and either no figure or the same one, whether that was given or worked out. With no figure and an unknown field, it's refused all the same.
 - With other votes or another figure it's refused, and the reason says that a correction needs a higher number. The earlier figures and their safe seats stay up until one comes or the line is mended, and once the refusal is acknowledged a snapshot publishes them. (Owner)
-- A line that's refused for want of a figure stays refused when the missing report comes later in the feed. If it's refused for unknown fields, the reason names each of them.
+- A refused line stays refused when the report that it needed comes later in the feed. If it's sent again, it's judged where it then stands. If it's refused for unknown fields, the reason names each of them.
 - A line with no figure and too many votes leaves the earlier report up. Nothing then says how many ballots are left, and taking it as 0 would call every won seat safe, against rule 3.
 - A last line with no newline that's waited for doesn't hold up a snapshot. If it's never finished, it's only a warning on the screen, and snapshots don't mention it. (Owner)
 - The screen shows what the feed holds now, so editing or removing a line takes effect. That can change or refuse later reports whose figures were worked out from it.
@@ -40,7 +40,7 @@ These are the ones that neither SPEC.md nor README.md gives. "(Owner)" marks one
 - A pipe in the feed's place isn't refused, and can freeze the screen.
 
 ### Changes and reviews
-- A correction can take a safe seat, so every correction that's added to the feed is put before an editor. (Owner)
+- Every correction that's added to the feed is put before an editor. (Owner)
 - A district's latest correction waits again if its number, votes or uncounted ballots differ from those that were acknowledged, even if its line was edited in place or later reports have followed it. So does one that an older build acknowledged by its number alone.
 - A refused line has to be acknowledged again if its text, place or reason changes.
 - "SAFE SEAT WITHDRAWN" means that a party has fewer safe seats in a district than were acknowledged, or that a bloc has a lower safe total. Such changes are listed first. Otherwise districts come first, then blocs, then refused lines.
@@ -49,7 +49,7 @@ These are the ones that neither SPEC.md nor README.md gives. "(Owner)" marks one
 ### Blocs
 - A bloc's safe is never below the sum of its parties' safe seats, and its at most is never above the district's seats less the other parties' safe seats. All three of its figures are 0 where none of its parties can still qualify.
 - A bloc is one change, and can be waiting when no district is. The review gives all its totals and its verdict, with the old value of each that moved.
-- The order of a bloc's parties plays no part in its acknowledgement. A removed bloc isn't waiting, and if it's put back, its last acknowledgement counts again.
+- A bloc is acknowledged under its name and parties, in whatever order they're listed. One that never has been is compared with its figures before any report, which need no acknowledgement. A removed bloc isn't waiting, and if it's put back, its last acknowledgement counts again.
 - A bloc's open districts are listed with the widest difference between safe and at most first, and then in the election's order.
 - If no party has a safe majority but blocs do, the overview names the first of them, and counts the others.
 - A bloc's bar is scaled to the screen, but passes the majority line only with a figure that reaches the majority.
@@ -57,7 +57,7 @@ These are the ones that neither SPEC.md nor README.md gives. "(Owner)" marks one
 ### The folder
 - An election.json that breaks README.md's rules stops the program from starting, as with a bloc that has a blank or repeated name, no parties, or an unknown or repeated party.
 - So does an acknowledged.json that's damaged, or is a link. It has to be the file in the folder that the screen has locked.
-- While election.json differs, the screen follows the feed by the election that it started with, and changes can still be acknowledged.
+- While election.json differs, the screen follows the feed by the election that it started with, and changes can still be acknowledged. If the old text is put back, the warning goes.
 - While its folder is removed or replaced, the screen follows the feed that has that name, and a new screen can use the new folder. If its own folder is moved back, the warning goes.
 - After a rehearsal, quit the screen and then remove acknowledged.json too. A screen that's still running keeps its acknowledgements, and writes them back with the next one.
 

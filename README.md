@@ -1,14 +1,53 @@
 # Election Night Seat Watch
 
-A newsroom screen that turns partial vote counts into proportional seats, and sets safe seats apart from those that could still move. It follows a feed of district reports, shows each district's last seat, its nearest challenger and the votes between them, follows coalitions to a majority, and saves snapshots for publication once editors have acknowledged the changes.
+Seat Watch is a terminal screen for a newsroom's graphics desk. While districts report their counts, it turns the votes so far into proportional seats, and shows which of those could still move. When editors have seen what has changed, it saves a *snapshot*, which is a JSON file of the results at that moment, for publication.
 
-## Try it
-This builds the program and plays an invented night, a report a second. Watch for the correction in Dunmere and the tie in Outer Skerries, and press `b` to follow Left and Right. The terminal should be at least 80 by 24.
+- A **report** gives a district's whole count so far, and an upper limit on the ballots that are still uncounted. Reports arrive as lines in a file, which is called the *feed*.
+- A **safe seat** is one that a party will win outright however those ballots fall, provided that the latest report is true.
+- A **correction** is a report in which a party's votes fall, or the counted and uncounted ballots add up to more than in the district's report before it. It can withdraw a safe seat.
+- A **bloc** is a group of parties that the desk follows together, such as a likely coalition.
+- A **change** is a difference from what an editor last acknowledged in a district's seats, safe seats, tie or latest correction, or in a bloc's totals or verdict. A line of the feed that was refused is a change too. Votes that move none of those aren't. No snapshot is saved while a change is waiting.
 
-    stet release
-    mkdir -p tmp/night && cp demo/election.json tmp/night/
-    while read -r report; do echo "$report"; sleep 1; done < demo/night.jsonl > tmp/night/reports.jsonl &
-    out/main tmp/night
+## From a folder to a snapshot
+Build the program, and make a folder that has your election and a first report.
+
+```sh
+stet release
+mkdir -p tmp/town
+cat > tmp/town/election.json <<'END'
+{
+  "name": "Town Council",
+  "method": "dhondt",
+  "threshold_percent": 5,
+  "parties": [
+    {"code": "ASH", "name": "Ash Party", "color": "red"},
+    {"code": "ELM", "name": "Elm Party", "color": "green"},
+    {"code": "OAK", "name": "Oak Party", "color": "blue"}
+  ],
+  "districts": [
+    {"name": "Harbour", "seats": 5},
+    {"name": "Hill", "seats": 3, "parties": ["ASH", "OAK"]}
+  ],
+  "blocs": [
+    {"name": "Left", "parties": ["ASH", "ELM"]}
+  ]
+}
+END
+echo '{"district": "Hill", "number": 1, "votes": {"ASH": 4100, "OAK": 1800}, "uncounted": 900}' > tmp/town/reports.jsonl
+out/main tmp/town
+```
+
+The terminal should be at least 80 by 24. The screen gives two of Hill's seats to ASH and one to OAK, and calls all three safe. Two changes are waiting, one for Hill and one for the bloc Left.
+
+1. Press `c` to review the changes.
+2. Press `A` to acknowledge them all.
+3. Press `s` to save a snapshot, and then `q` to quit.
+
+```sh
+cat tmp/town/snapshots/*.json
+```
+
+On the night, leave the screen running. It shows each line that's added to reports.jsonl, and you repeat those keys whenever you want to publish.
 
 | Key | What it does |
 |-|-|
@@ -20,40 +59,51 @@ This builds the program and plays an invented night, a report a second. Watch fo
 | Esc | Go back |
 | q | Quit |
 
-## The folder
-**election.json** takes effect at the start. While its text differs from what was read then, or can't be read, the screen warns that it needs restarting and saves no snapshot.
+To see a larger, invented night at a report a second, run this. Watch for the correction in Dunmere and the tie in Outer Skerries, and press `b` to follow Left and Right.
 
-    {
-      "name": "Town Council",
-      "method": "dhondt",
-      "threshold_percent": 5,
-      "parties": [
-        {"code": "ASH", "name": "Ash Party", "color": "red"},
-        {"code": "ELM", "name": "Elm Party", "color": "green"},
-        {"code": "OAK", "name": "Oak Party", "color": "blue"}
-      ],
-      "districts": [
-        {"name": "Harbour", "seats": 5},
-        {"name": "Hill", "seats": 3, "parties": ["ASH", "OAK"]}
-      ],
-      "blocs": [
-        {"name": "Left", "parties": ["ASH", "ELM"]}
-      ]
-    }
+```sh
+mkdir -p tmp/night && cp demo/election.json tmp/night/
+while read -r report; do echo "$report"; sleep 1; done < demo/night.jsonl > tmp/night/reports.jsonl &
+out/main tmp/night
+```
+
+## Seats and blocs
+Each party's votes are divided by a series of numbers, and a district's seats go to the highest of those *quotients*. Seats are *tied* if more parties are exactly level than there are seats for, and *undecided* until some party qualifies. The *last seat* is the one with the lowest winning quotient. Its *challenger* is the other party that needs the fewest new votes to meet the threshold and pass that quotient, and those votes are the *gap*, which the screen calls "Votes apart".
+
+A seat that can only pass between allies is safe for neither, but safe for the pair. So a bloc has three figures of its own in each district, and its totals are their sums. It pools no votes.
+
+| Figure | What it is | In the bar |
+|-|-|-|
+| Seats | What its parties hold now, plus tied seats that they'd get between them however lots were drawn | ● and ○ |
+| Safe | What it's sure of, however the uncounted ballots and any lots fall | ● |
+| At most | What it can't exceed, however they fall | ●, ○ and · |
+
+Before a district reports, those are 0, 0 and all its seats, and where none of the bloc's parties stands they're always 0. A district is *open* while safe is below at most. With a threshold, both may be cautious while ballots are left, and otherwise they're exact.
+
+A bloc's *verdict* is "safe majority" if safe reaches the majority, "majority for now" if seats does, "within reach" if at most does, and otherwise "out of reach".
+
+## The folder
+Only one screen can use a folder. If the folder is removed or replaced under a running screen, that screen says that it needs restarting, and saves nothing more.
+
+### Snapshots and acknowledgements
+The program writes each snapshot in **snapshots/**, named by its time in UTC. A snapshot has the totals, each district's result and report number, and the lines that were refused. Its `blocs` has each bloc's `name`, `parties`, `seats`, `safe`, `at_most` and `verdict`, and under `districts` the `name`, `seats`, `safe` and `at_most` of every district.
+
+It keeps what editors have acknowledged in **acknowledged.json**, so that this outlasts a restart.
+
+### election.json
+This takes effect at the start. While its text differs from what was read then, or can't be read, the screen warns that it needs restarting and saves no snapshot.
 
 - `method` is `dhondt` (1, 2, 3, …), `sainte_lague` (1, 3, 5, …) or `modified_sainte_lague` (1.4, 3, 5, …).
 - `threshold_percent` is optional, has up to two decimals and applies within each district.
-- The chart seats the parties from left to right in this order. The colors are red, orange, yellow, green, teal, blue, purple, pink, brown and gray.
-- Every party stands in a district, unless the district lists its own. A district can have up to 1,000 seats and a trillion ballots.
+- Each party has its own code, and the chart seats them from left to right in this order. The colors are red, orange, yellow, green, teal, blue, purple, pink, brown and gray.
+- Each district has its own name. Every party stands there, unless it lists its own. It can have up to 1,000 seats and a trillion ballots.
 - `blocs` is optional. Each has its own name, and one or more of the parties. Blocs may overlap.
 
-**reports.jsonl** is read twice a second, so it has to be a plain file in the folder, and not a pipe or a link that leads out of it. Add a line for each report:
+### reports.jsonl
+This is read twice a second, so it has to be a plain file in the folder, and not a pipe or a link that leads out of it. In each line, `votes` has every party on the district's ballot, and `uncounted` is a whole number that isn't negative. A report replaces the district's earlier one, so give an update or a correction a higher `number`. A repeat is ignored, and any other line that can't be used is refused.
 
-    {"district": "Hill", "number": 1, "votes": {"ASH": 4100, "OAK": 1800}, "uncounted": 900}
-
-`votes` is the whole count so far, for every party on the ballot. `uncounted` is an upper limit on the ballots still to come. A report replaces the district's earlier one, so give an update or a correction a higher `number`.
-
-Once a district has reported, the report with the very next number can leave out `uncounted`:
+### Leaving out `uncounted`
+Once a district has reported, the report with the very next number can leave out `uncounted`. This one could follow Hill's report above:
 
     {"district": "Hill", "number": 2, "votes": {"ASH": 4500, "OAK": 2000}}
 
@@ -69,59 +119,23 @@ Those rules have limits, and in each of these cases seats can be called safe too
 - A line that gives `uncounted` is taken at its word, whatever number it skips to. Its unknown fields are ignored, even `"uncouted": 500` beside `"uncounted": 0`.
 - Only a gap in the numbers shows that a report was missed. If a lost or refused report shares its number with one that's accepted, such as a correction that wasn't given a higher number, figures are worked out without it.
 
-Only one screen can use a folder. If the folder is removed or replaced under a running screen, that screen says that it needs restarting, and saves nothing more.
-
-The program writes **acknowledged.json**, and a JSON file in **snapshots/** for each snapshot, named by its time in UTC. A snapshot has the totals, each district's result and report number, and the lines that were refused. Its `blocs` has each bloc's `name`, `parties`, `seats`, `safe`, `at_most` and `verdict`, and under `districts` the `name`, `seats`, `safe` and `at_most` of every district.
-
-## Blocs
-A seat that can only pass between allies is safe for neither, but safe for the pair. So a bloc has three figures of its own in each district, and its totals are their sums.
-
-| Figure | What it is | In the bar |
-|-|-|-|
-| Seats | What its parties hold now, plus tied seats that they'd get between them however lots were drawn | ● and ○ |
-| Safe | What it's sure of, however the uncounted ballots and any lots fall | ● |
-| At most | What it can't exceed, however they fall | ●, ○ and · |
-
-The verdict is "safe majority" if safe reaches the majority, "majority for now" if seats does, "within reach" if at most does, and otherwise "out of reach". With a threshold, safe and at most may be cautious while ballots are left. A bloc whose totals or verdict have moved is a change, and has to be acknowledged before a snapshot.
-
 ## What's proved
-These hold for every input, in any call that returns. They're about the results and totals that the screen is drawn from, and that a snapshot holds, for the feed as it was last read. src/law.stet and src/specs/ have the terms that the claims use.
+These hold for every input, in the results that the screen is drawn from and that a snapshot holds. src/law.stet and src/specs/ have the exact terms.
 
-- **The election.** No two parties share a code, and no two districts a name. A ballot lists known parties, each once, and each district has the election's method and threshold. No two blocs share a name, and each lists one or more known parties, each once.
-- **Reports.** A valid report that gives `uncounted` is accepted exactly when its number is higher than any accepted for that district before. A district's figures are those of its last accepted report alone. A copy of an earlier line changes no district, except that a line whose `uncounted` couldn't be worked out is judged again. Every line that isn't blank, accepted or a repeat of an accepted one is listed as refused, and no other is. Only a last line that isn't JSON yet may be waited for instead.
-- **Reports with no figure for `uncounted`.** One that has an unknown field is refused. One that's otherwise valid is accepted exactly when its number is one more than that of the district's accepted report before it, and it has no more votes than that report had ballots. The district then has just as many ballots as before. Whatever lines follow, the district's count is the same as if the line had given that figure. A line with an accepted report's number and votes, and no other field, changes nothing and isn't refused.
-- **Corrections.** A report is marked as one exactly when a party's votes fall, or the counted and uncounted ballots add up to more than in the district's accepted report before it in the feed. However many whole lines are added, a district either shows a new correction, or has a count that its uncounted ballots could have led to.
-- **Seats.** Each party's votes and seats stand under its own code. In a district, each quotient that wins is strictly higher than each that doesn't, among the parties that meet the threshold. Won, tied and undecided seats add up to the district's. Seats are undecided only if no party qualifies. A party never has fewer seats than one with no more votes.
-- **Ties.** Seats are tied only if more parties are exactly level than there are seats for, and the tie names just those parties. Parties with equal votes have equal seats, and a tie names both or neither.
-- **Safe seats.** However the uncounted ballots fall, a party wins its safe seats outright. That takes the last accepted report as true, with its `uncounted`, whether given or worked out. So a correction can still withdraw a safe seat, and a refused line doesn't, whatever it says. Once no ballot is left, every seat that's won is safe.
-- **The last seat.** Its holders are just the parties with the lowest winning quotient. The gap is the fewest new votes with which another party would meet the threshold and pass a holder's quotient, and is at least 1. The challengers are just the parties that the gap is enough for.
-- **Totals.** Each party's votes, seats, safe seats and ties are the sums over the districts, every seat is counted once, and a majority is the fewest seats that are more than half.
-- **Blocs' limits.** Unless a report is corrected, a bloc never ends with fewer seats than were called safe, or more than its at most, however ballots and lots fall. That holds in each district and in total.
-- **Blocs' figures.** In a district, a bloc's seats are its parties' seats, and the tied seats that are left if every other tied party gets one. Once no ballot is left, safe equals seats, and at most is its parties' seats and as many tied seats as they could take. Before a district reports, the figures are 0, 0 and all its seats, and where none of the parties stands they're always 0. The totals are the sums over the districts, and the verdict is the first that applies to them. Its open districts are just those where safe is below at most.
-- **Changes.** A district is waiting exactly when its seats, safe seats, tie or latest correction differ from what was acknowledged. A correction is only the same if its number, votes and uncounted ballots all are. A bloc is waiting exactly when its totals or verdict differ from what was last acknowledged under its name and parties, or if nothing was, from those before any report. A review opens with each such district and bloc as it stands, each refused line that isn't acknowledged, and nothing else.
-- **Acknowledgements.** One records the chosen changes as the review listed them, and no others. A district or bloc that the review didn't list as it now stands stays waiting. A refused line is acknowledged by its text and its place, so another bad line in that place waits too. An acknowledgement only counts once it's saved, and nothing in the feed acknowledges anything.
-- **Snapshots.** None is saved while a change is waiting. `s` reads the feed first, and saves nothing if it can't. The exception is a missing feed when nothing has been acknowledged, which can give a snapshot with no reports. It then reads election.json, and saves nothing unless that has the very text that the screen's election came from. A snapshot's districts, blocs, totals and refused lines are all for what was read, each bloc's totals are the sums of its figures there, and the file's JSON says the same. `s` only reports success once the file is saved.
-- **Files.** The program saves only acknowledgements and snapshots, and saving a snapshot never replaces a file.
+- **A safe seat is kept.** However the uncounted ballots fall, a party wins its safe seats outright, and a bloc ends between its safe and its at most. That takes each district's last accepted report as true. Once no ballot is left, every seat that's won is safe.
+- **Nothing is published unacknowledged.** No snapshot is saved while a change is waiting, and a review opens with just the changes that are. An acknowledgement covers only the chosen changes as that review listed them, and only counts once it's saved.
+- **A snapshot is of one moment.** `s` reads the feed and election.json again, and saves nothing if either can't be read or the election's text has changed. The exception is a missing feed when nothing has been acknowledged. All of the file is for what was read, and it never replaces another. `s` only reports success once it's saved.
+- **The seats are right.** Among the parties that meet the threshold, each quotient that wins is strictly higher than each that doesn't. A tie names just the parties that are level. The last seat, its challengers and the gap, and a bloc's seats and verdict, are as described above. Every seat is counted once, and the totals are the sums over the districts.
+- **No vote is counted twice, and no correction is missed.** A district's figures are those of its last accepted report alone, and a valid report that gives `uncounted` is accepted exactly when its number is higher than any accepted for that district. However many whole lines are added, a district either shows a new correction, or has a count that its uncounted ballots could have led to. Every line that isn't blank, accepted or a repeat is listed as refused, except that a last line which isn't JSON yet may be waited for.
+- **A missing `uncounted` is worked out just when the rules above allow.** The district then has just as many ballots as before.
 
-The proofs take Stet's libraries on trust, including how JSON is read and how files are saved. They stop before the screen, and can't tell whether an editor read what a review listed.
+The proofs cover the calls that return, and nothing proves that the program never panics. They take Stet's libraries on trust, including how JSON is read and how files are saved. They stop before the screen, and can't tell whether an editor read what a review listed.
 
 ## What's only tested
-- That the safe bound isn't too cautious while ballots are left. On small districts it's compared with every way that the count could finish, and matches exactly when there's no threshold. Another test checks that counting more ballots never lowers it.
-- The same for a bloc's safe and at most, over every finish and every draw of lots. On larger districts, tests check that they're no more cautious than the parties' own safe seats, and that counting more ballots never lowers safe or raises at most.
-- That blocs change no party's figures, and that each waiting bloc is listed only once.
-- Which lines are well-formed reports. For example, unknown fields are ignored beside `uncounted`, and an `uncounted` that's null, negative or not a whole number is refused.
+- All that's drawn, and what each key does, including that `s` does save when nothing is waiting. Generated nights run through the whole program and are compared with a model.
+- That acknowledgements and snapshots are whole and outlast a crash, a failing disk or a power cut, on a simulated machine, and that an older build's acknowledgements load.
+- That a second screen is kept out, that one whose folder is replaced erases no other's acknowledgements, and that the warnings come and go as they should.
+- That safe and at most aren't too cautious while ballots are left, that counting more ballots never lowers safe or raises at most, and that blocs change no party's figures.
+- That the election has election.json's values, which lines are well-formed reports, and the reasons that are given for refusing either. A last line with no newline is waited for if it stops too soon, and refused if it has a mistake in it.
 - That a report which stands has the ballots that its district meant, when figures are misspelled and reports are lost, delayed or repeated.
-- That leaving figures out gives the same changes and snapshot as working them out by hand, apart from the reasons for refused lines.
-- That a last line which isn't JSON is waited for if it stops too soon, and refused if it has a mistake in it.
-- All that's drawn: the tables, the chart, the blocs' bars, the overview's majority, a change's wording, and the order of the changes and of a bloc's open districts. Generated nights compare the votes, seats, safe seats, ties, last seats, blocs' figures and wording with the proved results.
-- What each key does, such as that `a` acknowledges the highlighted change, and that `s` does save when nothing is waiting. Generated nights of reports, reviews, snapshots and crashes run through the whole program and are compared with a model, and another test writes the feed while snapshots are saved.
-- That the election has election.json's values, that a valid one is accepted, and the reasons that are given for refusing a file or a line.
-- That a changed election.json gives a warning, which goes when its text is put back, and that the feed is still followed.
-- That a feed which goes missing gives a warning, if reports are showing but nothing has been acknowledged.
-- The files' names, reading the acknowledgements back, including an older build's, and keeping a second screen out.
-- That a screen whose folder has been replaced says so and saves nothing, and erases no other screen's acknowledgements, even if that happens in the middle of a save.
-- That acknowledgements and snapshots are whole and outlast a crash, a failing disk or a power cut, on a simulated machine.
-- That a report shows within a second with ten blocs, 20 parties and 52 seven-seat districts, in the built program.
-
-## What's checked at run time
-Ranges, indexes and `require` lines that aren't proved, such as that a count has a figure for each party on the ballot. Nothing proves that the program never panics.
+- That a report shows within a second with ten blocs, 20 parties and 52 seven-seat districts.
