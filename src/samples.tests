@@ -1,5 +1,4 @@
 // The small election that the tests share, and its reports.
-import arrays
 import ./blocs { BlocResult }
 import ./board { Board }
 import ./changes { Acknowledged }
@@ -95,9 +94,12 @@ pub type Tens = Int where 0 <= it <= 6
 pub data AnyReport { is_harbour: Bool, votes: [Tens; 3], uncounted: Tens }
 
 pub fn AnyReport.line(self, number: Int) -> Text {
-  votes = arrays.map(@votes, tens => 10 * tens)
-  if @is_harbour { return harbour_report(number, votes, 10 * @uncounted) }
-  isles_report(number, votes[0], votes[2], 10 * @uncounted)
+  (ash, elm, oak) = (10 * @votes[0], 10 * @votes[1], 10 * @votes[2])
+  if @is_harbour {
+    return harbour_report(number, [ash, elm, oak], 10 * @uncounted)
+  }
+
+  isles_report(number, ash, oak, 10 * @uncounted)
 }
 
 // Returns the reports' lines, numbered from 1.
