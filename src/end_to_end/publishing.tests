@@ -3,11 +3,23 @@ import io
 import tasks
 import server/scenarios { becomes_true, main_host, write_file }
 import ../main {
-  feed_path, press, published_districts, saved_snapshots, screen, start, with_folder,
+  feed_path, press, published_districts, saved_snapshots, screen, start, start_harbour, wait_for,
+  with_folder,
 }
-import ../samples { AnyReport, harbour_report, numbered, threshold_town }
+import ../samples { AnyReport, Town, harbour_report, numbered, threshold_town }
 
 with scenarios
+
+const harbour_town = Town { blocs: [] }
+const changes_waiting = "Not saved: changes are waiting. Press c to review them."
+
+// Returns the number of Harbour's report in each snapshot, and its counted and uncounted ballots.
+fn published_reports() -> List<(Int, Int, Int)> {
+  saved_snapshots().map(saved => {
+    report = saved.districts[0].report else panic("Harbour has reported")
+    (report.number, report.counted, report.uncounted)
+  })
+}
 
 test "a snapshot waits for acknowledgement, and a later one leaves it alone" {
   with_folder(threshold_town, () => {
@@ -23,6 +35,45 @@ test "a snapshot waits for acknowledgement, and a later one leaves it alone" {
     press(program, "s", "Not saved: changes are waiting")
     press(program, "cAs", "Saved snapshots/")
     expect saved_snapshots().map(saved => saved.totals.parties[0].seats) == [4, 1]
+  })
+}
+
+test "a correction that comes just before s waits, and is published once it's acknowledged" {
+  with_folder(harbour_town, () => {
+    program = start_harbour()
+    io.append_lines(feed_path, harbour_report(2, [44, 28, 37], uncounted: 20))
+    press(program, "s", changes_waiting)
+    press(program, "cAs", "Saved snapshots/")
+    expect published_reports() == [(2, 109, 20)]
+  })
+}
+
+test "a report that comes just before s, and makes no change, is published" {
+  with_folder(harbour_town, () => {
+    program = start_harbour()
+    io.append_lines(feed_path, harbour_report(2, [45, 30, 37], uncounted: 18))
+    press(program, "s", "Saved snapshots/")
+    expect published_reports() == [(2, 112, 18)]
+  })
+}
+
+test "a correction that comes just before s waits, even among hundreds of other changes" {
+  with_folder(harbour_town, () => {
+    program = start_harbour()
+    correction = harbour_report(2, [44, 28, 37], uncounted: 20)
+    io.append_lines(feed_path, correction + "oops\n".repeat(600))
+    press(program, "s", changes_waiting)
+    wait_for(program, "601 changes waiting")
+    expect saved_snapshots().is_empty()
+  })
+}
+
+test "a feed that's removed just before s isn't published" {
+  with_folder(harbour_town, () => {
+    program = start_harbour()
+    io.remove(feed_path)
+    press(program, "s", "Not saved: the feed can't be read.")
+    expect saved_snapshots().is_empty()
   })
 }
 
