@@ -3,10 +3,10 @@ import io
 import json
 import system
 import ./app { App, Command, NoSnapshot, RestartReason }
-import ./changes { Acknowledged }
+import ./changes { Acknowledged, is_all_acknowledged }
 import ./desk { Desk }
 import ./election { Election }
-import ./snapshot { Snapshot, is_file_of }
+import ./snapshot { Snapshot, is_file_of, is_snapshot_of }
 
 pub data Failure { message: LogLine }
 
@@ -22,6 +22,19 @@ pub type Folder {
 }
 
 fn election_path(folder: Path) -> Path { "{folder}/election.json" }
+
+fn feed_path(folder: Path) -> Path { "{folder}/reports.jsonl" }
+
+// Whether a desk's figures are for what this call has read from the feed, or for a feed that it
+// found was yet to come. That can't be once anything has been acknowledged, in any run.
+spec fn is_freshly_read(folder: Path, desk: Desk) -> Bool {
+  any io.read(from, _) returned source {
+    from == feed_path(folder) and source == desk.feed_bytes.value
+  }
+    or (io.read(feed_path(folder)) failed io.Error { reason: :missing, .. }
+      and desk.feed_bytes.value.is_empty()
+      and desk.acknowledged.value == Acknowledged {})
+}
 
 pub fn Folder.open(take path: Path) -> Folder {
   claim never uses files except [files.read, io.Folder.open_to_edit, io.Folder.lock]
@@ -97,21 +110,9 @@ fn Folder.restart_reason(self) -> RestartReason? {
 fn Folder.read_feed(self, edit state: App) {
   claim identical(state.desk.acknowledged.value, old state.desk.acknowledged.value)
   claim identical(state.page, old state.page)
+  claim if state.feed_trouble is none { is_freshly_read(@path, state.desk) }
 
-  // Without a warning, the figures are for what was just read, or for a feed that's yet to come.
-  claim if state.feed_trouble is none {
-    any io.read(_, _) returned source { source == state.desk.feed_bytes.value }
-      or (io.read failed io.Error { reason: :missing, .. }
-        and state.desk.feed_bytes.value.is_empty())
-  }
-
-  // Once anything has been acknowledged, in this run or an earlier one, only a feed that was read
-  // can clear the warning.
-  claim if state.feed_trouble is none and state.desk.acknowledged.value != Acknowledged {} {
-    io.read returned _
-  }
-
-  source = io.read("{@path}/reports.jsonl") catch e {
+  source = io.read(feed_path(@path)) catch e {
     // An acknowledgement shows that there was a feed, even if this run never saw it.
     is_yet_to_come = e.reason is :missing
       and state.desk.feed_bytes.value.is_empty()
@@ -124,8 +125,34 @@ fn Folder.read_feed(self, edit state: App) {
   state.desk.read_feed(source)
 }
 
+// A command's claims are here, and not on its own function, so that they cover all of it.
 pub fn Folder.carry_out(self, command: Command, edit state: App) {
   claim if command is :save_snapshot { Folder.publish called } else { Folder.acknowledge called }
+
+  // A snapshot has the figures of the feed as this command read it, and editors had acknowledged
+  // all of those before it began.
+  claim before Folder.save_snapshot(_, taken) {
+    last App.snapshot(used, _) returned _
+      and is_freshly_read(@path, used.desk)
+      and used.desk.board.election == old state.desk.board.election
+      and identical(used.desk.acknowledged.value, old state.desk.acknowledged.value)
+      and is_all_acknowledged(used.desk.board.value, used.desk.acknowledged.value)
+      and is_snapshot_of(used.desk.board.value, taken)
+  }
+
+  // There's only one read of the feed that it could be of. The other is of election.json, which
+  // comes last, and is as it was at the start.
+  claim before Folder.save_snapshot(_, _) {
+    io.read.calls.size == 2
+      and last io.read(from, _) returned source
+      and from == election_path(@path)
+      and source == @election_bytes
+  }
+
+  claim before Folder.save_snapshot(_, _) { last Folder.is_replaced returned false }
+  claim if command is :save_snapshot {
+    (state.notice is some(:done(_))) == (Folder.save_snapshot returned _)
+  }
 
   match command {
     :acknowledge(first, end) => @acknowledge(first, end, edit state)
@@ -166,22 +193,11 @@ fn Folder.save_acknowledged(self, desk: Desk) {
 fn Folder.publish(self, edit state: App) {
   claim identical(state.desk.acknowledged.value, old state.desk.acknowledged.value)
 
-  // It saves only what `App.snapshot` allows once the feed has been read again.
+  // It saves only what `App.snapshot` allows.
   claim App.snapshot called
-  claim before App.snapshot(_, _) { Folder.read_feed called }
   claim before Folder.save_snapshot(_, taken) {
     last App.snapshot returned allowed and identical(allowed, taken)
   }
-
-  // The last thing that's read before a snapshot is election.json, and it's as it was at the start.
-  claim before Folder.save_snapshot(_, _) {
-    last io.read(from, _) returned source
-      and from == election_path(@path)
-      and source == @election_bytes
-  }
-
-  claim before Folder.save_snapshot(_, _) { last Folder.is_replaced returned false }
-  claim (state.notice is some(:done(_))) == (Folder.save_snapshot returned _)
 
   // A correction may have come, or the election been mended, since the last read.
   @refresh(edit state)
