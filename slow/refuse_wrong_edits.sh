@@ -23,7 +23,7 @@ status=0
 for edit in "$@"; do
   name=$(basename "$edit" .patch)
   fresh_copy
-  patch --silent --forward -p1 -d "$work/copy" < "$edit" && prove_copy
+  patch --silent --forward --fuzz=0 -p1 -d "$work/copy" < "$edit" && prove_copy
   case $? in
     3 | 7) echo "refused $name: $(tail -n 1 "$work/log")" ;;
     0) echo "FAILED $name: the proofs pass"; status=1 ;;

@@ -48,6 +48,7 @@ pub fn App.open_review(edit self) {
 pub fn App.acknowledge<E>(edit self, first: Size, end: Size, save: fn(Desk) fails E) {
   claim if fails { identical(self, old self) }
   claim identical(@desk.board.value, old @desk.board.value)
+  claim @desk.feed_bytes.value == old @desk.feed_bytes.value
 
   // It covers those changes as the review listed them, and no others.
   claim if succeeds {

@@ -24,6 +24,17 @@ pub type Desk {
     identical(@acknowledged.value, old @acknowledged.value)
   }
 
+// Whether a desk is for the latest bytes that this call has read into any desk, or if it has read
+// none, for those that it had `before`.
+pub spec fn keeps_last_read(before: Desk, now: Desk) -> Bool {
+  now.board.election == before.board.election
+    and if Desk.read_feed called {
+      last Desk.read_feed(_, source) returned _ and now.feed_bytes.value == source
+    } else {
+      now.feed_bytes.value == before.feed_bytes.value
+    }
+}
+
 // Returns the desk as it is before any of the feed has been read.
 pub fn Desk.new(take election: Election, take acknowledged: Acknowledged) -> Desk {
   claim result.board.election == election and result.feed_bytes.value.is_empty()
@@ -67,7 +78,7 @@ pub fn Desk.read_feed(edit self, take source: List<u8>) {
 
 // Records the changes as they were shown. If a district has moved on since, it stays pending.
 pub fn Desk.acknowledge(edit self, shown: [Change]) {
-  claim identical(@board.value, old @board.value)
+  claim identical(@board.value, old @board.value) and @feed_bytes.value == old @feed_bytes.value
   claim adds_only(old @acknowledged.value, shown, @acknowledged.value)
   claim records(shown, @acknowledged.value)
 

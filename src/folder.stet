@@ -4,7 +4,7 @@ import json
 import system
 import ./app { App, Command, NoSnapshot, RestartReason }
 import ./changes { Acknowledged, is_all_acknowledged }
-import ./desk { Desk }
+import ./desk { Desk, keeps_last_read }
 import ./election { Election }
 import ./snapshot { Snapshot, is_file_of, is_snapshot_of }
 
@@ -68,6 +68,8 @@ pub fn Folder.load(self) -> App {
     }
   }
 
+  claim if succeeds and result.feed_trouble is none { is_freshly_read(@path, result.desk) }
+
   parsed = Election.parse(@election_bytes) catch e {
     fail Failure { message: "election.json: {system.unquoted_line(e.reason)}" }
   }
@@ -90,6 +92,8 @@ fn Folder.read_acknowledged(self) -> Acknowledged {
 
 // Brings the screen up to date with the folder.
 pub fn Folder.refresh(self, edit state: App) {
+  claim keeps_last_read(old state.desk, state.desk)
+
   @read_feed(edit state)
   state.restart_reason = @restart_reason()
 }
@@ -112,6 +116,10 @@ fn Folder.read_feed(self, edit state: App) {
   claim identical(state.page, old state.page)
   claim if state.feed_trouble is none { is_freshly_read(@path, state.desk) }
 
+  // Whatever it reads is shown, and the figures change in no other way.
+  claim every io.read(_, _) returned source { source == state.desk.feed_bytes.value }
+  claim io.read returned _ or identical(state.desk, old state.desk)
+
   source = io.read(feed_path(@path)) catch e {
     // An acknowledgement shows that there was a feed, even if this run never saw it.
     is_yet_to_come = e.reason is :missing
@@ -128,6 +136,7 @@ fn Folder.read_feed(self, edit state: App) {
 // A command's claims are here, and not on its own function, so that they cover all of it.
 pub fn Folder.carry_out(self, command: Command, edit state: App) {
   claim if command is :save_snapshot { Folder.publish called } else { Folder.acknowledge called }
+  claim keeps_last_read(old state.desk, state.desk)
 
   // A snapshot has the figures of the feed as this command read it, and editors had acknowledged
   // all of those before it began.

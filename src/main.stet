@@ -7,7 +7,7 @@ import screen_io { ScreenIo }
 import terminal
 import extra/term_ui as ui
 import ./app { App }
-import ./desk { Desk }
+import ./desk { Desk, keeps_last_read }
 import ./folder { Failure, Folder }
 import ./view
 
@@ -47,8 +47,11 @@ fn run(path: Path) -> ui.Ending {
   files = Folder.open(path)
   var state = files.load()
   (ending, received) = terminal.full_screen(time_to_stop, screen => with ScreenIo = screen.io() {
-    ui.run(edit state, (edit draft, edit provider) => with ui.View = edit provider {
-      run_view(files, edit draft)
+    ui.run(edit state, (edit draft, edit provider) => {
+      // No key or timer puts earlier figures back.
+      claim keeps_last_read(old draft.desk, draft.desk)
+
+      with ui.View = edit provider { run_view(files, edit draft) }
     })
   }) catch e {
     fail Failure { message: "can't use the terminal: {e}" }

@@ -2,7 +2,7 @@ Acknowledging some changes covers one more, which isn't saved.
 
 --- a/src/desk.stet
 +++ b/src/desk.stet
-@@ -49,2 +49,8 @@
+@@ -60,2 +60,8 @@
  
 +pub fn with_first_seen(desk: Desk) -> Desk {
 +  var seen = copy desk.acknowledged.value
@@ -13,16 +13,11 @@ Acknowledging some changes covers one more, which isn't saved.
  // A district is given by its position in the election's list.
 --- a/src/folder.stet
 +++ b/src/folder.stet
-@@ -6,3 +6,3 @@
- import ./changes { Acknowledged, is_all_acknowledged }
--import ./desk { Desk }
-+import ./desk { Desk, with_first_seen }
- import ./election { Election }
-@@ -157,3 +157,6 @@
+@@ -166,3 +166,6 @@
    match command {
 -    :acknowledge(first, end) => @acknowledge(first, end, edit state)
 +    :acknowledge(first, end) => {
 +      @acknowledge(first, end, edit state)
-+      state.desk = with_first_seen(state.desk)
++      state.desk = desk.with_first_seen(state.desk)
 +    }
      :save_snapshot => @publish(edit state)

@@ -2,8 +2,8 @@ A refresh reads the feed, and puts the earlier figures back if over 500 changes 
 
 --- a/src/folder.stet
 +++ b/src/folder.stet
-@@ -79,3 +79,5 @@
- pub fn Folder.refresh(self, edit state: App) {
+@@ -96,3 +96,5 @@
+ 
 +  earlier = state.desk
    @read_feed(edit state)
 +  if state.desk.changes.value.size > 500 { state.desk = earlier }
