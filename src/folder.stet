@@ -138,6 +138,10 @@ pub fn Folder.carry_out(self, command: Command, edit state: App) {
   claim if command is :save_snapshot { Folder.publish called } else { Folder.acknowledge called }
   claim keeps_last_read(old state.desk, state.desk)
 
+  // An acknowledgement only counts once it's saved.
+  claim identical(state.desk.acknowledged.value, old state.desk.acknowledged.value)
+    or any Folder.save_acknowledged(_, saved) returned _ { identical(saved, state.desk) }
+
   // A snapshot has the figures of the feed as this command read it, and editors had acknowledged
   // all of those before it began.
   claim before Folder.save_snapshot(_, taken) {
@@ -172,10 +176,6 @@ pub fn Folder.carry_out(self, command: Command, edit state: App) {
 // Acknowledges some of the review's changes, or says why it can't.
 fn Folder.acknowledge(self, first: Size, end: Size, edit state: App) {
   claim Folder.save_acknowledged called
-
-  // An acknowledgement only counts once it's saved.
-  claim identical(state.desk.acknowledged.value, old state.desk.acknowledged.value)
-    or any Folder.save_acknowledged(_, saved) returned _ { identical(saved, state.desk) }
 
   state.acknowledge(first, end, after => @save_acknowledged(after)) catch e {
     state.notice = :failed(match e {
