@@ -60,14 +60,14 @@ fn Folder.is_replaced(self) -> Bool {
   not named.is_same_file(own)
 }
 
+// Whether a desk's election is the one that election.json had at the start.
+pub spec fn has_election_of(files: Folder, desk: Desk) -> Bool {
+  Election.parse(files.election_bytes) returns parsed and parsed == desk.board.election
+}
+
 // Returns the screen's first state.
 pub fn Folder.load(self) -> App {
-  claim if succeeds {
-    any Election.parse(source) returned parsed {
-      source == @election_bytes and parsed == result.desk.board.election
-    }
-  }
-
+  claim if succeeds { has_election_of(self, result.desk) }
   claim if succeeds and result.feed_trouble is none { is_freshly_read(@path, result.desk) }
 
   parsed = Election.parse(@election_bytes) catch e {
@@ -114,6 +114,7 @@ fn Folder.restart_reason(self) -> RestartReason? {
 fn Folder.read_feed(self, edit state: App) {
   claim identical(state.desk.acknowledged.value, old state.desk.acknowledged.value)
   claim identical(state.page, old state.page)
+  claim keeps_last_read(old state.desk, state.desk)
   claim if state.feed_trouble is none { is_freshly_read(@path, state.desk) }
 
   // Whatever it reads is shown, and the figures change in no other way.

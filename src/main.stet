@@ -8,7 +8,7 @@ import terminal
 import extra/term_ui as ui
 import ./app { App }
 import ./desk { Desk, keeps_last_read }
-import ./folder { Failure, Folder }
+import ./folder { Failure, Folder, has_election_of }
 import ./view
 
 // Turns partial vote counts into seats. FOLDER holds election.json and reports.jsonl.
@@ -45,7 +45,16 @@ fn run_view(files: Folder, edit state: App) {
 
 fn run(path: Path) -> ui.Ending {
   files = Folder.open(path)
-  var state = files.load()
+  watch(files, files.load())
+}
+
+// Runs the screen until it's told to stop.
+fn watch(files: Folder, take first: App) -> ui.Ending {
+  // Neither `files` nor the desk's election changes from here on.
+  proved require has_election_of(files, first.desk)
+  claim never uses Folder.open
+
+  var state = first
   (ending, received) = terminal.full_screen(time_to_stop, screen => with ScreenIo = screen.io() {
     ui.run(edit state, (edit draft, edit provider) => {
       // No key or timer puts earlier figures back.

@@ -2,8 +2,8 @@ The start reads election.json again, once the election has been made from it.
 
 --- a/src/folder.stet
 +++ b/src/folder.stet
-@@ -60,2 +60,6 @@
-   not named.is_same_file(own)
+@@ -65,2 +65,6 @@
+   Election.parse(files.election_bytes) returns parsed and parsed == desk.board.election
 +}
 +
 +pub fn Folder.read_election(edit self) {
@@ -11,10 +11,12 @@ The start reads election.json again, once the election has been made from it.
  }
 --- a/src/main.stet
 +++ b/src/main.stet
-@@ -46,4 +46,5 @@
+@@ -46,4 +46,6 @@
  fn run(path: Path) -> ui.Ending {
 -  files = Folder.open(path)
+-  watch(files, files.load())
 +  var files = Folder.open(path)
-   var state = files.load()
++  first = files.load()
 +  files.read_election()
-   (ending, received) = terminal.full_screen(time_to_stop, screen => with ScreenIo = screen.io() {
++  watch(files, first)
+ }
