@@ -9,7 +9,7 @@
 6. An acknowledgement covers only what was in the review that the editor opened.
 7. One screen never erases another's saved acknowledgements.
 8. No snapshot has a change that an editor hasn't acknowledged, whether that's in a district, its latest correction or a bloc.
-9. A snapshot shows one moment, and the totals of its parties and blocs are the sums of its districts.
+9. A snapshot shows one moment, which is the feed as it was read for that `s`, and the totals of its parties and blocs are the sums of its districts.
 10. No snapshot is saved while election.json differs from what the screen started with.
 11. A saved snapshot is whole, and is never overwritten.
 

@@ -124,7 +124,8 @@ These hold for every input, in the results that the screen is drawn from and tha
 
 - **A safe seat is kept.** However the uncounted ballots fall, a party wins its safe seats outright, and a bloc ends between its safe and its at most. That takes each district's last accepted report as true. Once no ballot is left, every seat that's won is safe.
 - **Nothing is published unacknowledged.** No snapshot is saved while a change is waiting, and a review opens with just the changes that are. An acknowledgement covers only the chosen changes as that review listed them, and only counts once it's saved.
-- **A snapshot is of one moment.** `s` reads the feed and election.json again, and saves nothing if either can't be read or the election's text has changed. The exception is a missing feed when nothing has been acknowledged. All of the file is for what was read, and it never replaces another. `s` only reports success once it's saved.
+- **A snapshot is of one moment.** `s` reads the feed and election.json again, and saves nothing if either can't be read or the election's text has changed. The exception is a missing feed when nothing has been acknowledged, which can give a snapshot with no reports. All of the file's figures are for what that `s` read, so a correction that lands just before it waits like any other change. The file never replaces another, and `s` only reports success once it's saved.
+- **The screen keeps what it last read.** Once the feed has been read, no key or timer puts earlier figures back.
 - **The seats are right.** Among the parties that meet the threshold, each quotient that wins is strictly higher than each that doesn't. A tie names just the parties that are level. The last seat, its challengers and the gap, and a bloc's seats and verdict, are as described above. Every seat is counted once, and the totals are the sums over the districts.
 - **No vote is counted twice, and no correction is missed.** A district's figures are those of its last accepted report alone, and a valid report that gives `uncounted` is accepted exactly when its number is higher than any accepted for that district. However many whole lines are added, a district either shows a new correction, or has a count that its uncounted ballots could have led to. Every line that isn't blank, accepted or a repeat is listed as refused, except that a last line which isn't JSON yet may be waited for.
 - **A missing `uncounted` is worked out just when the rules above allow.** The district then has just as many ballots as before.
@@ -132,7 +133,7 @@ These hold for every input, in the results that the screen is drawn from and tha
 The proofs cover the calls that return, and nothing proves that the program never panics. They take Stet's libraries on trust, including how JSON is read and how files are saved. They stop before the screen, and can't tell whether an editor read what a review listed.
 
 ## What's only tested
-- All that's drawn, and what each key does, including that `s` does save when nothing is waiting. Generated nights run through the whole program and are compared with a model.
+- All that's drawn, that the feed is read between keys, and what each key does, including that `s` does save when nothing is waiting. Generated nights run through the whole program and are compared with a model.
 - That acknowledgements and snapshots are whole and outlast a crash, a failing disk or a power cut, on a simulated machine, and that an older build's acknowledgements load.
 - That a second screen is kept out, that one whose folder is replaced erases no other's acknowledgements, and that the warnings come and go as they should.
 - That safe and at most aren't too cautious while ballots are left, that counting more ballots never lowers safe or raises at most, and that blocs change no party's figures.

@@ -24,8 +24,8 @@ pub type Desk {
     identical(@acknowledged.value, old @acknowledged.value)
   }
 
-// Whether a desk is for the latest bytes that this call has read into any desk, or if it has read
-// none, for those that it had `before`.
+// Whether a desk has the election that it had `before`, and the last feed that this call gave to
+// any desk. If there was none, it has the feed that it had.
 pub spec fn keeps_last_read(before: Desk, now: Desk) -> Bool {
   now.board.election == before.board.election
     and if Desk.read_feed called {
